@@ -1,0 +1,62 @@
+// What the store asks of a disk, and how little it trusts one.
+//
+// A call that fails may have done all, some or none of its work. After a failed write or flush, the
+// file's unflushed blocks may be lost or garbled while reads still show them, and the next flush
+// may succeed without saving them.
+//
+// The store does rely on three things:
+// - A file's first flushes are honest: until one of its calls fails, a flush that succeeds has made
+//   all of its writes durable.
+// - Writing to one block never harms another.
+// - The list of files includes every durable one that hasn't been removed.
+
+pub module
+
+// The unit that a disk may lose or garble.
+pub const block_size = 4096
+
+pub type FileKind = log | pages
+pub data FileId { kind: FileKind, number: Size }
+
+// Why a call failed. `io_error` covers anything that has no case of its own, and `in_use` means
+// that someone else has the store open.
+pub type Fault = io_error | no_space | write_protected | missing | in_use
+
+Fault is Shown {
+  fn text(self) -> Text {
+    match self {
+      :io_error => "the disk reported an error"
+      :no_space => "the disk is full"
+      :write_protected => "the disk refuses writes"
+      :missing => "a file of the store is missing"
+      :in_use => "the store is open elsewhere"
+    }
+  }
+}
+
+pub port Device {
+  // Shuts out other processes, and remembers `owner` in place of any earlier one.
+  acquire(owner: Int) keeps fails Fault
+  is_owned_by(owner: Int) readonly -> Bool
+
+  list() within forever -> ok(List<FileId>) | failed(Fault)
+  size(file: FileId) -> Size fails Fault
+
+  // Returns fewer than `size` bytes only if the file ends first.
+  read(file: FileId, at: Size, size: Size) -> List<u8> fails Fault
+
+  // Makes an empty file, and fails if it exists. The store only writes to the file that it made
+  // last, and never leaves a gap in it.
+  create(file: FileId) keeps fails Fault
+  write(file: FileId, at: Size, bytes: [u8]) keeps fails Fault
+
+  // Makes the file's bytes durable, but not its name.
+  flush(file: FileId) keeps fails Fault
+
+  // Makes the names of new files durable.
+  flush_names() keeps fails Fault
+
+  // These two free space. A power cut may undo them.
+  truncate(file: FileId, size: Size) keeps fails Fault
+  remove(file: FileId) keeps within forever -> done | failed(Fault)
+}
