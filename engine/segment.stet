@@ -1,0 +1,86 @@
+// A log segment that has never seen a failure.
+//
+// Each function here takes the Segment and gives it back only on success, and it can't be copied.
+// So once a write or a flush has failed, no code can try that file again.
+
+must only panic explicitly
+
+import ../device { Device, Fault, FileId }
+import ./frames { Position }
+
+// A flush is about twice as fast when it doesn't have to grow the file, so a segment is filled with
+// zeros ahead of its frames. It grows by its own size, up to this much at a time.
+const max_spare_bytes = 1 << 20
+
+// Everything before `end` is durable, and there are zeros from there to `reserved`.
+pub unique type Segment { pub readonly end: Position, reserved: Size }
+
+pub fn segment_file(number: Size) -> FileId { FileId { kind: :log, number } }
+
+// Makes a segment whose first frame is durable, name and all.
+pub fn Segment.create(number: Size, payload: [u8]) -> Segment fails Fault {
+  claim if succeeds {
+    result.end.segment == number and Device.flush_names returned _
+  }
+
+  claim before Device.flush_names() { Device.flush(segment_file(number)) returned _ }
+
+  file = segment_file(number)
+  frame = frames.encode(payload, Position { segment: number, offset: 0 })
+  Device.create(file)
+  write_and_flush(file, 0, frame)
+  Device.flush_names()
+  Segment { end: Position { segment: number, offset: frame.size }, reserved: frame.size }
+}
+
+// Makes room for a payload. This is where a full disk usually shows, and the disk hasn't been
+// given the payload yet, so a failure here leaves no doubt about it.
+pub fn Segment.reserve(take self, payload_size: Size) -> Segment fails Fault {
+  claim Device.flush never called and Device.flush_names never called
+
+  needed = file_offset(@end.offset + frames.frame_size(payload_size))
+  if needed <= @reserved { return self }
+
+  file = segment_file(@end.segment)
+  reserved = file_offset(needed + min(@end.offset, max_spare_bytes))
+  Device.write(file, @reserved, List.filled(reserved - @reserved, u8(0))) catch fault {
+    free_space(file, @end.offset, fault)
+    fail fault
+  }
+
+  Segment { end: @end, reserved }
+}
+
+// Adds a durable frame, with one flush.
+pub fn Segment.append(take self, payload: [u8]) -> Segment fails Fault {
+  claim if succeeds {
+    Device.flush.calls.size == 1 and Device.flush_names never called
+  }
+
+  frame = frames.encode(payload, @end)
+  write_and_flush(segment_file(@end.segment), @end.offset, frame)
+  offset = file_offset(@end.offset + frame.size)
+  Segment { end: Position { ..@end, offset }, reserved: max(@reserved, offset) }
+}
+
+fn write_and_flush(file: FileId, at: Size, frame: [u8]) fails Fault {
+  claim if succeeds { Device.flush(file) returned _ }
+  claim before Device.flush(_) { Device.write(file, at, frame) returned _ }
+
+  {
+    Device.write(file, at, frame)
+    Device.flush(file)
+  } catch fault {
+    free_space(file, at, fault)
+    fail fault
+  }
+}
+
+// On a full disk, gives back what a failed write took, so that a smaller one can succeed.
+fn free_space(file: FileId, durable_size: Size, fault: Fault) {
+  if fault is :no_space {
+    Device.truncate(file, durable_size) catch _ {}  // Nothing depends on the bytes being gone.
+  }
+}
+
+fn file_offset(offset: Int) -> Size { Size.of(offset) else panic("no disk holds a file this long") }
