@@ -1,0 +1,112 @@
+// Writes the log: a list of entries, spread over a chain of segments.
+//
+// A segment's first frame begins with a link, which is the position in an earlier segment that it
+// continues from. Recovery starts at the newest segment and follows the links back. So once a fresh
+// segment is durable, whatever a failure left beyond its link is cut off for good.
+
+must only panic explicitly
+
+import cursor { Cursor }
+import leb128
+import ../device { Device, Fault }
+import ./frames { Position }
+import ./remedy { remedy }
+import ./segment { Segment }
+
+pub unique type Log {
+  // The end of the entries that are known to be durable, or none if there are none.
+  pub readonly end: Position?,
+
+  // The numbers of the segments that hold those entries.
+  pub readonly chain: List<Size>,
+
+  // The highest number that a segment has had, even one that failed.
+  pub readonly last_number: Size,
+
+  // How many times an entry has been written again after a failure.
+  pub readonly rewrites: Int = 0,
+
+  segment: Segment? = none,
+}
+
+// An entry wasn't stored. If `may_be_on_disk`, recovery could still find it, until a later segment
+// is durable.
+pub data NotStored { fault: Fault, may_be_on_disk: Bool }
+
+// Returns a log that has to start a segment before it can append. It never writes to the files that
+// it inherits, since it can't know what failures they've seen.
+pub fn Log.inherit(end: Position?, take chain: List<Size>, last_number: Size) -> Log {
+  Log { end, chain, last_number }
+}
+
+pub fn Log.can_append(self) -> Bool { @segment is not none }
+
+// Makes an entry durable. If the disk fails, the entry is written again in a fresh segment.
+pub fn Log.append(edit self, entry: [u8]) fails NotStored {
+  require @can_append()
+
+  current = @segment.take() else panic("the log has no segment")
+  reserved = current.reserve(entry.size) catch fault {
+    return @rewrite(entry, NotStored { fault, may_be_on_disk: false })
+  }
+
+  appended = reserved.append(entry) catch fault {
+    return @rewrite(entry, NotStored { fault, may_be_on_disk: true })
+  }
+
+  @end = appended.end
+  @segment = appended
+}
+
+fn Log.rewrite(edit self, entry: [u8], failure: NotStored) fails NotStored {
+  if remedy(:log, failure.fault, 1) is :turn_read_only { fail failure }
+  @rewrites += 1
+  @start_segment(@end, entry, earlier_failures: 1) catch fault {
+    fail NotStored { fault, may_be_on_disk: true }
+  }
+}
+
+// Makes an entry durable in a fresh segment, which cuts off any entry that wasn't stored.
+pub fn Log.resume(edit self, entry: [u8]) fails Fault { @start_segment(@end, entry) }
+
+// Makes an entry durable in place of all the earlier ones.
+pub fn Log.restart(edit self, entry: [u8]) fails Fault { @start_segment(none, entry) }
+
+fn Log.start_segment(edit self, link: Position?, entry: [u8], earlier_failures: Int = 0)
+    fails Fault {
+  // Even an attempt that fails may leave a newer segment, which would hide later appends to this
+  // one.
+  @segment = none
+
+  payload = with_link(link, entry)
+  var failures = earlier_failures
+  loop {
+    @last_number = Size.of(@last_number + 1) else panic("the segment numbers have run out")
+    created = Segment.create(@last_number, payload) catch fault {
+      failures += 1
+      if remedy(:log, fault, failures) is :turn_read_only { fail fault }
+      @rewrites += 1
+      continue
+    }
+
+    if link is none { @chain.clear() }
+    @chain.push(created.end.segment)
+    @end = created.end
+    @segment = created
+    return
+  }
+}
+
+// Segments are numbered from 1, so 0 stands for no link.
+fn with_link(link: Position?, entry: [u8]) -> List<u8> {
+  var payload = List<u8>()
+  leb128.put(edit payload, u64(link?.segment else 0))
+  leb128.put(edit payload, u64(link?.offset else 0))
+  payload.extend(entry)
+  payload
+}
+
+pub fn read_link(edit payload: Cursor) -> Position? fails cursor.Error {
+  link = Position { segment: payload.varint_size(), offset: payload.varint_size() }
+  if link.segment == 0 { none } else { link }
+}

@@ -1,0 +1,79 @@
+import ./segment
+import ../simulated { Failure, Operation, SimulatedDisk }
+
+with Device = SimulatedDisk.new()
+
+fn started_log() -> Log {
+  var log = Log.inherit(none, [], 0)
+  log.resume("first")
+  log
+}
+
+test "a healthy log stays in one segment" {
+  var log = started_log()
+  log.append("second")
+  expect log.chain == [1] and log.end == Position { segment: 1, offset: 8192 }
+  expect log.rewrites == 0
+}
+
+test "after an I/O error, the entry goes to a fresh segment that links to the durable end" {
+  var log = started_log()
+  Device.plan(
+    each(
+      Failure { operation: :write },
+      Failure { operation: :write, after: 1 },
+      Failure { operation: :flush },
+    )
+  )
+
+  log.append("second")
+  expect log.chain == [1, 2] and log.rewrites == 1 and Device.retries == 0
+
+  Device.cut_power()
+  bytes = Device.read(segment.segment_file(2), 0, 4096)
+  frame = frames.decode(bytes, Position { segment: 2, offset: 0 }) else panic("no frame")
+  var payload = cursor.new(frame.payload)
+  expect read_link(edit payload) == Position { segment: 1, offset: 4096 }
+  expect payload.rest == "second"
+}
+
+test "a fresh segment that fails is left behind too" {
+  var log = started_log()
+  Device.plan(Failure { operation: :flush })
+  Device.plan(Failure { operation: each(Operation.create, :flush_names) })
+  log.append("second")
+  expect log.chain == [1, 3] and log.rewrites == 2 and Device.retries == 0
+}
+
+test "the log gives up after three failures" {
+  var log = started_log()
+  Device.plan(Failure { operation: :flush, times: 3 })
+  expect log.append("second") fails NotStored { fault: :io_error, may_be_on_disk: true }
+  expect not log.can_append() and log.end == Position { segment: 1, offset: 4096 }
+}
+
+test "no fresh segment is tried on a disk that's full or refuses writes" {
+  var log = started_log()
+  fault = each(Fault.no_space, :write_protected)
+  operation = each(Operation.write, :flush)
+  Device.plan(Failure { operation, fault })
+  failure: NotStored? = {
+    log.append("second")
+    none
+  } catch e {
+    e
+  }
+
+  expect failure == NotStored { fault, may_be_on_disk: operation is :flush }
+  expect log.last_number == 1
+}
+
+test "a restart drops the earlier segments, and one that fails ends appending" {
+  var log = started_log()
+  log.restart("all so far")
+  expect log.chain == [2]
+
+  Device.plan(Failure { fault: :no_space })
+  expect log.restart("again") fails :no_space
+  expect not log.can_append() and log.chain == [2]
+}
