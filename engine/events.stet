@@ -1,0 +1,39 @@
+// What a log entry can say.
+
+must only panic explicitly
+
+import cursor
+import leb128
+import ./ledger { TransactionId }
+
+const fence_tag: u8 = 1
+const transaction_tag: u8 = 2
+
+// A fence changes no record. It's the entry of a segment that's only there to cut off another.
+pub type Event = fence | transaction(TransactionId, [u8])
+
+pub data Malformed {}
+
+pub fn fence() -> List<u8> { [fence_tag] }
+
+pub fn transaction(id: TransactionId, records: [u8]) -> List<u8> {
+  var entry = List<u8>()
+  entry.reserve(1 + 2 * leb128.max_size + records.size)
+  entry.push(transaction_tag)
+  leb128.put(edit entry, u64(id.epoch))
+  leb128.put(edit entry, u64(id.number))
+  entry.extend(records)
+  entry
+}
+
+pub fn decode(entry: [u8]) -> Event fails Malformed | cursor.Error {
+  var input = cursor.new(entry)
+  match input.u8() {
+    events.fence_tag => :fence
+    events.transaction_tag => {
+      id = TransactionId { epoch: input.varint_size(), number: input.varint_size() }
+      :transaction(id, input.rest)
+    }
+    else => fail Malformed {}
+  }
+}

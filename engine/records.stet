@@ -1,0 +1,26 @@
+// The encoding of one record, which transactions and pages share.
+
+must only panic explicitly
+
+import cursor { Cursor }
+import leb128
+
+// A value of none deletes the key.
+pub data Record { key: [u8], value: [u8]? }
+
+// The value's size is stored plus one, which leaves 0 for a deletion.
+pub fn put(edit out: List<u8>, key: [u8], value: [u8]?) {
+  cursor.put_length_prefixed(edit out, key)
+  if value is some(bytes) {
+    leb128.put(edit out, u64(bytes.size + 1))
+    out.extend(bytes)
+  } else {
+    out.push(0)
+  }
+}
+
+pub fn next(edit input: Cursor) -> Record fails cursor.Error {
+  key = input.length_prefixed()
+  size = input.varint_size()
+  Record { key, value: if size == 0 { none } else { input.bytes(size - 1) } }
+}

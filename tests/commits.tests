@@ -1,0 +1,69 @@
+import flushstore { Error, Store, Transaction }
+import ../device { Device }
+import ../simulated { SimulatedDisk }
+import ./helpers { put, text_at }
+
+with Device = SimulatedDisk.new()
+
+test "a transaction's changes apply in order, and survive a power cut" {
+  var store = Store.open()
+  expect put(edit store, "gone", "soon") == :committed
+
+  var transaction = Transaction()
+  transaction.put("a", "1")
+  transaction.put("a", "2")
+  transaction.put("", "")
+  transaction.delete("gone")
+  expect store.commit(transaction) == :committed
+
+  for _ in 0..3 {
+    expect text_at(store, "a") == "2" and text_at(store, "") == ""
+    expect store.get("gone") is none and store.get("never") is none
+    Device.cut_power()
+    store = Store.open()
+  }
+}
+
+test "a healthy commit costs one flush, whatever its size" {
+  var store = Store.open()
+  for size in [0, 1, 5000, 100_000, 1] {
+    flushes = Device.flushes
+    expect put(edit store, "key", "x".repeat(size)) == :committed
+    expect Device.flushes == flushes + 1
+  }
+}
+
+test "an id that was saved before a crash can be settled" {
+  var store = Store.open()
+  used = store.next_id() else panic("the store is writable")
+  expect store.settle(used) == :unknown
+  expect put(edit store, "a", "1") == :committed
+  unused = store.next_id() else panic("the store is writable")
+
+  Device.cut_power()
+  store = Store.open()
+  expect put(edit store, "b", "2") == :committed
+  expect store.settle(used) == :committed and store.settle(unused) == :failed
+}
+
+test "a store that has been opened again can't be used through its old handle" {
+  var first = Store.open(), second = Store.open()
+  expect put(edit second, "a", "1") == :committed
+  expect put(edit first, "b", "2") == :failed(:replaced)
+  expect first.get("a") fails Error.replaced
+  expect first.recover() fails Error.replaced
+
+  third = Store.open()
+  expect text_at(third, "a") == "1" and third.get("b") is none
+}
+
+test "a store doesn't write to another store's device" {
+  var store = Store.open()
+  id = store.next_id() else panic("the store is writable")
+  var other = SimulatedDisk.new()
+  with Device = edit other { expect put(edit store, "a", "1") == :failed(:replaced) }
+  expect other.file_ids().is_empty()
+
+  store.recover()
+  expect put(edit store, "b", "2") == :committed and store.settle(id) == :failed
+}
