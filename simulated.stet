@@ -32,7 +32,8 @@ type File {
   has_failed: Bool = false,
 }
 
-pub type SimulatedDisk {
+// It's shared so that a test's helpers and closures can plan its failures.
+pub shared type SimulatedDisk {
   pub loss: Loss = :drops_all,
 
   // The most bytes that the files may hold in all.
@@ -109,26 +110,26 @@ pub SimulatedDisk is Device {
     if @next_fault(:list) is some(fault) { :failed(fault) } else { :ok(@files.keys()) }
   }
 
-  fn size(edit self, id: FileId) -> Size {
+  fn size(edit self, id: FileId) -> Size fails Fault {
     if @next_fault(:read) is some(fault) { fail fault }
     file = @files.get(id) else fail Fault.missing
     file.cache.size
   }
 
-  fn read(edit self, id: FileId, at: Size, size: Size) -> List<u8> {
+  fn read(edit self, id: FileId, at: Size, size: Size) -> List<u8> fails Fault {
     if @next_fault(:read) is some(fault) { fail fault }
     file = @files.get(id) else fail Fault.missing
     copy file.cache[min(at, file.cache.size)..].first_items(size)
   }
 
-  fn create(edit self, id: FileId) {
+  fn create(edit self, id: FileId) fails Fault {
     if @files.has(id) { fail Fault.io_error }
     planned = @next_fault(:create)
     if planned is none or survives(@loss, edit @rng) { @files[id] = File {} }
     if planned is some(fault) { fail fault }
   }
 
-  fn write(edit self, id: FileId, at: Size, bytes: [u8]) {
+  fn write(edit self, id: FileId, at: Size, bytes: [u8]) fails Fault {
     var fault = @next_fault(:write), count = bytes.size
     if fault is not none { count = surviving_size(bytes.size, @loss, edit @rng) }
 
@@ -147,7 +148,7 @@ pub SimulatedDisk is Device {
     }
   }
 
-  fn flush(edit self, id: FileId) {
+  fn flush(edit self, id: FileId) fails Fault {
     @flushes += 1
     planned = @next_fault(:flush)
     edit file = @files.get(id) else fail Fault.missing
@@ -160,7 +161,7 @@ pub SimulatedDisk is Device {
     }
   }
 
-  fn flush_names(edit self) {
+  fn flush_names(edit self) fails Fault {
     @flushes += 1
     if @next_fault(:flush_names) is some(fault) {
       @resolve_names()
@@ -174,7 +175,7 @@ pub SimulatedDisk is Device {
     @unflushed_removals.clear()
   }
 
-  fn truncate(edit self, id: FileId, size: Size) {
+  fn truncate(edit self, id: FileId, size: Size) fails Fault {
     if @next_fault(:truncate) is some(fault) { fail fault }
     edit file = @files.get(id) else fail Fault.missing
     file.cache.truncate(size)

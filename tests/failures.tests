@@ -1,0 +1,147 @@
+// One test for each way that a commit can go wrong.
+
+import flushstore { Error, Store, TransactionId }
+import ../device { Device, Fault }
+import ../simulated { Failure, Loss, Operation, SimulatedDisk }
+import ./helpers { put, text_at }
+
+with Device = SimulatedDisk.new()
+
+fn store_with_a_record() -> Store {
+  var store = Store.open()
+  expect put(edit store, "old", "1") == :committed
+  store
+}
+
+// Commits while every flush fails, which they go on doing.
+fn commit_in_doubt(edit store: Store) -> TransactionId {
+  Device.plan(Failure { operation: :flush, times: 1000 })
+  :unknown(id) = put(edit store, "new", "2") else panic("nothing can be known without a flush")
+  id
+}
+
+test "a commit whose flush fails is rewritten, and survives" {
+  Device.loss = each(Loss.all)
+  var store = store_with_a_record()
+  Device.plan(Failure { operation: each(Operation.write, :flush), times: each(1, 2) })
+  expect put(edit store, "new", "2") == :committed
+  expect put(edit store, "newer", "3") == :committed
+
+  Device.cut_power()
+  store = Store.open()
+  expect ["old", "new", "newer"].map(key => text_at(store, key) else "lost") == ["1", "2", "3"]
+  expect Device.retries == 0
+}
+
+test "a failed commit never appears, though every copy of it reached the disk" {
+  Device.loss = :keeps_all
+  var store = store_with_a_record()
+  id = store.next_id() else panic("the store is writable")
+  Device.plan(Failure { operation: :flush, times: 3 })
+  expect put(edit store, "new", "2") == :failed(:disk(:io_error))
+  expect store.get("new") is none and store.read_only_cause is none
+
+  Device.cut_power()
+  store = Store.open()
+  expect store.get("new") is none and store.settle(id) == :failed
+}
+
+test "an unknown commit leaves the store read-only, until it recovers" {
+  Device.loss = each(Loss.all)
+  var store = store_with_a_record()
+  id = commit_in_doubt(edit store)
+  expect store.read_only_cause == Error.disk(:io_error) and store.next_id() is none
+  expect text_at(store, "old") == "1" and store.get("new") is none
+  expect put(edit store, "refused", "3") == :failed(:disk(:io_error))
+  expect store.recover() fails Error.disk(:io_error)
+  expect store.settle(id) == :unknown
+
+  Device.heal()
+  store.recover()
+  expect store.settle(id) == :failed and put(edit store, "later", "4") == :committed
+
+  Device.cut_power()
+  store = Store.open()
+  expect store.settle(id) == :failed and store.get("new") is none and store.get("refused") is none
+}
+
+test "a commit that's only in the cache is made durable before it's called committed" {
+  var store = store_with_a_record()
+
+  // The process dies after its flush fails, so that none of its later calls reach the disk.
+  Device.plan(Failure { operation: :create, times: 1000 })
+  id = commit_in_doubt(edit store)
+  Device.heal()
+
+  store = Store.open()
+  expect store.settle(id) == :committed and text_at(store, "new") == "2"
+
+  Device.cut_power()
+  store = Store.open()
+  expect store.settle(id) == :committed and text_at(store, "new") == "2"
+  expect Device.retries == 0
+}
+
+test "after a power cut, an unknown commit is settled by what the disk kept" {
+  was_kept = each(true, false)
+  Device.loss = if was_kept { :keeps_all } else { :drops_all }
+  var store = store_with_a_record()
+  Device.plan(Failure { operation: :create, times: 1000 })
+  id = commit_in_doubt(edit store)
+  Device.heal()
+  Device.cut_power()
+
+  store = Store.open()
+  expect store.settle(id) == if was_kept { :committed } else { :failed }
+  expect (store.get("new") is not none) == was_kept
+}
+
+test "a store that opens read-only doesn't vouch for what it found in the cache" {
+  var store = store_with_a_record()
+  Device.plan(Failure { operation: :create, times: 1000 })
+  id = commit_in_doubt(edit store)
+
+  store = Store.open()
+  expect store.read_only_cause == Error.disk(:io_error)
+  expect store.settle(id) == :unknown and text_at(store, "old") == "1"
+
+  // The store's own copy is now the only one.
+  Device.evict_cache()
+  Device.heal()
+  store.recover()
+  Device.cut_power()
+  store = Store.open()
+  expect store.settle(id) == :committed and text_at(store, "new") == "2"
+}
+
+test "a transaction that doesn't fit fails, and a smaller one commits" {
+  var store = store_with_a_record()
+  Device.capacity = 100_000
+  expect put(edit store, "large", "x".repeat(200_000)) == :failed(:disk(:no_space))
+  expect put(edit store, "small", "2") == :committed
+}
+
+test "a disk that fills up fails the commit for certain, and can still be read" {
+  var store = store_with_a_record()
+  Device.capacity = 8192
+  id = store.next_id() else panic("the store is writable")
+  expect put(edit store, "new", "x".repeat(10_000)) == :failed(:disk(:no_space))
+  expect store.read_only_cause == Error.disk(:no_space) and store.settle(id) == :failed
+
+  store = Store.open()
+  expect store.read_only_cause == Error.disk(:no_space) and text_at(store, "old") == "1"
+
+  Device.capacity = none
+  store.recover()
+  expect put(edit store, "new", "2") == :committed and store.settle(id) == :failed
+}
+
+test "a flush that's refused isn't taken to mean that nothing was written" {
+  Device.loss = :keeps_all
+  var store = store_with_a_record()
+  fault = each(Fault.no_space, :write_protected)
+  Device.plan(Failure { operation: :flush, fault })
+  Device.plan(Failure { operation: each(Operation.create, :flush_names), fault })
+  expect put(edit store, "new", "2") is :unknown(_)
+  expect store.read_only_cause == Error.disk(fault)
+}
