@@ -24,3 +24,11 @@ pub fn next(edit input: Cursor) -> Record fails cursor.Error {
   size = input.varint_size()
   Record { key, value: if size == 0 { none } else { input.bytes(size - 1) } }
 }
+
+// Counts the records at the start of a sorted list that come before a key. It's linear, since a
+// merge passes each record once anyway.
+pub fn count_before(sorted: [Record], key: [u8]) -> Size {
+  claim result <= sorted.size
+
+  sorted.find_where(record => not record.key.less(key)) else sorted.size
+}

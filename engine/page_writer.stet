@@ -1,0 +1,147 @@
+// Builds the pages that a checkpoint changes, in one new file.
+//
+// It only reads the old pages and the changes. So if the file fails, nothing has been lost, and the
+// same pages can be built again in another.
+
+must only panic explicitly
+
+import cursor
+import ../device { Device, Fault }
+import ./errors { Error }
+import ./pages { Directory, Page, page_file }
+import ./records { Record }
+
+// A page is only larger than this if it's a single record.
+const page_size = 4096
+
+// Fewer bytes than this are joined with the next page.
+const min_page_size = page_size / 4
+
+const write_size = 1 << 18
+
+// `buffer` is the bytes that follow the first `written` of the file.
+type Writer { file: Size, pages: List<Page> = [], written: Size = 0, buffer: List<u8> = [] }
+
+// Returns the directory with the changes applied, once its new pages are durable. The changes have
+// to be in key order.
+pub fn write_pages(directory: Directory, changes: [Record], file: Size) -> Directory fails Error {
+  var writer = Writer { file }, merged = List<u8>(), rest = changes
+  for index, page in directory.pages {
+    count = if directory.pages.get(index + 1) is some(next) {
+      records.count_before(rest, next.first_key)
+    } else {
+      rest.size
+    }
+
+    should_join = not merged.is_empty() and page.size <= page_size
+    if count > 0 or should_join {
+      merge_page(page, rest[..count], edit merged)
+      rest = rest[count..]
+      if merged.size >= min_page_size { writer.add_pages(edit merged) }
+    } else {
+      writer.add_pages(edit merged)
+      writer.pages.push(page)
+    }
+  }
+
+  // Changes are only left over if there were no pages.
+  put_live(rest, edit merged)
+  writer.add_pages(edit merged)
+  writer.finish() catch fault { fail Error.disk(fault) }
+
+  var file_sizes = Map<Size, Size>()
+  for page in writer.pages {
+    file_sizes[page.file] = directory.file_sizes.get(page.file) else writer.written
+  }
+
+  Directory { pages: take writer.pages, file_sizes }
+}
+
+// Appends the page's records to `out`, as the changes leave them.
+fn merge_page(page: Page, changes: [Record], edit out: List<u8>) fails Error {
+  bytes = page.read()
+  var input = cursor.new(bytes), rest = changes
+  while not input.is_at_end() {
+    stored = records.next(edit input) catch _ { fail Error.damaged(page_file(page.file)) }
+    count = records.count_before(rest, stored.key)
+    put_live(rest[..count], edit out)
+    rest = rest[count..]
+    is_changed = rest.first() is some(change) and change.key == stored.key
+    if not is_changed { records.put(edit out, stored.key, stored.value) }
+  }
+
+  put_live(rest, edit out)
+}
+
+fn put_live(changes: [Record], edit out: List<u8>) {
+  for change in changes {
+    if change.value is not none { records.put(edit out, change.key, change.value) }
+  }
+}
+
+// Moves records out of `merged`, into pages of about equal size. Filling each in turn would leave
+// a full page and a tiny one after every insertion.
+fn Writer.add_pages(edit self, edit merged: List<u8>) fails Error {
+  if merged.is_empty() { return }
+
+  target_size = merged.size.ceil_div(merged.size.ceil_div(page_size))
+  var rest = merged[..]
+  while not rest.is_empty() {
+    (first_key, bytes) = first_page(rest, target_size) catch _ {
+      panic("the records were just encoded")
+    }
+
+    @add_page(first_key, bytes) catch fault { fail Error.disk(fault) }
+    rest = rest[bytes.size..]
+  }
+
+  merged.clear()
+}
+
+// Returns the first key and the bytes of the page that some records start with.
+fn first_page(encoded: [u8], target_size: Int) -> ([u8], [u8]) fails cursor.Error {
+  claim if succeeds { result.1.size <= encoded.size }
+
+  var input = cursor.new(encoded)
+  first = records.next(edit input)
+  var size = input.position()
+  while size < target_size and not input.is_at_end() {
+    _ = records.next(edit input)
+    if input.position() > page_size { break }
+    size = input.position()
+  }
+
+  (first.key, encoded.first_items(size))
+}
+
+fn Writer.add_page(edit self, first_key: [u8], bytes: [u8]) fails Fault {
+  @pages.push(Page {
+    first_key,
+    file: @file,
+    offset: @file_size(),
+    size: bytes.size,
+    checksum: pages.checksum(bytes),
+  })
+
+  @buffer.extend(bytes)
+  if @buffer.size >= write_size { @write_buffer() }
+}
+
+fn Writer.file_size(self) -> Size {
+  Size.of(@written + @buffer.size) else panic("no disk holds a file this long")
+}
+
+fn Writer.write_buffer(edit self) fails Fault {
+  if @written == 0 { Device.create(page_file(@file)) }
+  Device.write(page_file(@file), @written, @buffer)
+  @written = @file_size()
+  @buffer.clear()
+}
+
+fn Writer.finish(edit self) fails Fault {
+  if not @buffer.is_empty() { @write_buffer() }
+  if @written > 0 {
+    Device.flush(page_file(@file))
+    Device.flush_names()
+  }
+}

@@ -1,0 +1,72 @@
+import ../simulated { Failure, Operation, SimulatedDisk }
+
+with Device = SimulatedDisk.new()
+
+fn key_of(number: Int) -> List<u8> { copy number.zero_pad(5).bytes }
+
+// Sets every `step`th key below `end` to the value.
+fn apply(directory: Directory, file: Size, end: Int, step: Int, value: [u8]?) -> Directory {
+  keys = List.filled_by(end / step, i => key_of(i * step))
+  write_pages(directory, keys.map(key => Record { key, value }), file)
+}
+
+fn thousand_records() -> Directory { apply(Directory {}, 1, 2000, 2, "x".repeat(93)) }
+
+test "records are found in their pages after a power cut" {
+  directory = thousand_records()
+  Device.cut_power()
+  for number in 0..2000 by 7 {
+    expect directory.get(key_of(number))?.size == if number % 2 == 0 { some(93) } else { none }
+  }
+
+  expect directory.get("") is none and directory.get("z") is none
+  expect directory.pages.size == 25 and directory.file_sizes[1] == 100_000
+}
+
+test "only the pages that change are written, and the old directory still works" {
+  before = thousand_records()
+  changes = [Record { key: "", value: "first" }, Record { key: "01000", value: none }]
+  after = write_pages(before, changes, 2)
+  expect after.pages.count(page => page.file == 2) == 2
+  expect after.get("")?.size == 5 and after.get("01000") is none and after.get("01002") is not none
+  expect before.get("") is none and before.get("01000") is not none
+}
+
+test "a full page splits evenly" {
+  directory = write_pages(thousand_records(), [Record { key: "00001", value: "x".repeat(192) }], 2)
+  expect directory.pages.filter(page => page.file == 2).map(page => page.size) == [2100, 2100]
+}
+
+test "pages that shrink are joined, and empty ones are dropped" {
+  shrunk = apply(thousand_records(), 2, 2000, 2, "")
+  expect shrunk.pages.size <= 7 and shrunk.file_sizes.keys() == [2]
+  expect apply(shrunk, 3, 2000, 2, none) == Directory {}
+}
+
+test "a large record gets a page of its own" {
+  large = "x".repeat(300_000)
+  directory = write_pages(thousand_records(), [Record { key: "00011", value: large }], 2)
+  expect directory.get("00011") == copy large.bytes
+  expect directory.pages.count(page => page.size > page_size) == 1
+  expect directory.pages.any(page => page.first_key == "00011" and page.size == 300_009)
+}
+
+test "no directory is returned unless every step succeeds" {
+  before = thousand_records()
+  Device.plan(Failure { operation: each(Operation.read, :create, :write, :flush, :flush_names) })
+  expect apply(before, 2, 2, 1, "new") fails Error.disk(:io_error)
+}
+
+test "a damaged page is neither returned nor copied" {
+  directory = thousand_records()
+  Device.corrupt(page_file(1), 50)
+  expect directory.get("00000") fails Error.damaged(page_file(1))
+  expect apply(directory, 2, 2, 1, "new") fails Error.damaged(page_file(1))
+}
+
+test "a directory reads back as it was written" (directory: Directory) {
+  var bytes = List<u8>()
+  directory.encode(edit bytes)
+  var input = cursor.new(bytes)
+  expect Directory.decode(edit input) == directory and input.is_at_end()
+}

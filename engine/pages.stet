@@ -1,0 +1,76 @@
+// Finds the records that a checkpoint has moved out of the log.
+//
+// A page is a run of records in key order, in a file that's written once and never changed. Its
+// checksum is in the directory and not in the page, so stale or misplaced bytes don't pass either.
+
+must only panic explicitly
+
+import cursor { Cursor }
+import leb128
+import xxh
+import ../device { Device, FileId }
+import ./errors { Error }
+import ./records
+
+// It holds the keys from `first_key` up to the next page's.
+pub data Page { first_key: List<u8>, file: Size, offset: Size, size: Size, checksum: u64 }
+
+// `file_sizes` has each file that a page is in.
+pub data Directory { pages: List<Page> = [], file_sizes: Map<Size, Size> = Map() }
+
+pub fn page_file(number: Size) -> FileId { FileId { kind: :pages, number } }
+
+pub fn checksum(bytes: [u8]) -> u64 { xxh.xxh64(bytes) }
+
+pub fn Page.read(self) -> List<u8> fails Error {
+  file = page_file(@file)
+  bytes = Device.read(file, @offset, @size) catch fault { fail Error.disk(fault) }
+  if checksum(bytes) != @checksum { fail Error.damaged(file) }
+  bytes
+}
+
+pub fn Directory.get(self, key: [u8]) -> List<u8>? fails Error {
+  page = try @pages.get(@pages.partition_point(page => not key.less(page.first_key)) - 1)
+  bytes = page.read()
+  var input = cursor.new(bytes)
+  while not input.is_at_end() {
+    record = records.next(edit input) catch _ { fail Error.damaged(page_file(page.file)) }
+    if record.key == key { return copy (try record.value) }
+  }
+
+  none
+}
+
+pub fn Directory.encode(self, edit out: List<u8>) {
+  leb128.put(edit out, u64(@file_sizes.size))
+  for file, size in @file_sizes {
+    for number in [file, size] { leb128.put(edit out, u64(number)) }
+  }
+
+  leb128.put(edit out, u64(@pages.size))
+  for page in @pages {
+    cursor.put_length_prefixed(edit out, page.first_key)
+    for number in [page.file, page.offset, page.size] { leb128.put(edit out, u64(number)) }
+    out.put_le64(page.checksum)
+  }
+}
+
+pub fn Directory.decode(edit input: Cursor) -> Directory fails cursor.Error {
+  var directory = Directory {}
+  for _ in 0..input.varint_size() {
+    file = input.varint_size()
+    directory.file_sizes[file] = input.varint_size()
+  }
+
+  for _ in 0..input.varint_size() {
+    directory.pages.push(Page {
+      first_key: copy input.length_prefixed(),
+      file: input.varint_size(),
+      offset: input.varint_size(),
+      size: input.varint_size(),
+      checksum: input.le64(),
+    })
+  }
+
+  directory
+}
