@@ -9,14 +9,21 @@ pub module
 must only panic explicitly
 
 import cursor
-import ./device { Device }
+import ./device { Device, FileId }
 import ./engine/errors
 import ./engine/events { Malformed }
+import ./engine/frames
 import ./engine/ledger { Ledger }
 import ./engine/log { Log }
-import ./engine/records
+import ./engine/page_writer
+import ./engine/pages { Directory, page_file }
+import ./engine/records { Record }
+import ./engine/remedy { remedy }
 import ./engine/replay { Entry }
 import ./engine/segment { segment_file }
+
+// Each recovery can add a segment, and opening the store reads them all.
+const max_segments = 64
 
 pub type Error = errors.Error
 pub type TransactionId = ledger.TransactionId
@@ -26,6 +33,16 @@ pub type Verdict = ledger.Verdict
 // - `failed`: it never will be, so it's safe to make it again.
 // - `unknown`: it may be on the disk. Pass the id to `settle` once the store has recovered.
 pub type Outcome = committed | failed(Error) | unknown(TransactionId)
+
+pub data Options {
+  // The commit that brings the log to this many bytes is followed by a checkpoint. Each commit
+  // takes at least a block of it. With none, the log and its copy in memory grow until you call
+  // `checkpoint`.
+  checkpoint_after: Size? = 64 << 20,
+}
+
+// How many failures this Store has worked around. Any at all suggest that the disk is failing.
+pub data Repairs { segments_rewritten: Int, page_files_rebuilt: Int }
 
 // Changes that take effect together, in order, or not at all.
 pub type Transaction { records: List<u8> }
@@ -44,28 +61,30 @@ pub unique type Store {
   // Why the store is read-only, or none if it takes commits.
   pub readonly read_only_cause: Error? = none,
 
+  options: Options,
   owner: Int,
   log: Log,
   ledger: Ledger = Ledger.new(),
   unproven: Unproven? = none,
 
-  // What the log says of each key that it mentions, where none is a deletion.
+  // The store's own copy of what has changed since the last checkpoint, where none is a deletion.
   changes: Map<List<u8>, List<u8>?> = Map(),
+  logged_bytes: Int = 0,
+
+  directory: Directory = Directory {},
+  last_page_file: Size,
+  page_files_rebuilt: Int = 0,
 }
 
 // Opens the store on the device, or makes an empty one, and recovers it. It fails if the store
 // can't be read. If it only can't be written, it opens read-only.
-pub fn Store.open() -> Store fails Error uses Device, Random {
+pub fn Store.open(options: Options = Options {}) -> Store fails Error uses Device, Random {
   owner = Random.below(Int.max_value())
   Device.acquire(owner) catch fault { fail Error.disk(fault) }
-  files = match Device.list() {
-    :ok(files) => files
-    :failed(fault) => fail Error.disk(fault)
-    :timed_out | :canceled | :malformed => fail Error.disk(:io_error)
-  }
-
+  files = list_files()
+  last_page_file = files.filter(file => file.kind is :pages).map(file => file.number).max() else 0
   found = replay.replay(files)
-  var store = Store { owner, log: take found.log }
+  var store = Store { options, owner, log: take found.log, last_page_file }
   for entry in found.durable {
     if store.load(entry) is some(id) { store.record(id) }
   }
@@ -75,8 +94,20 @@ pub fn Store.open() -> Store fails Error uses Device, Random {
     store.unproven = Unproven { entry: entry.bytes, id }
   }
 
+  for number, _ in store.directory.file_sizes {
+    if not files.has(page_file(number)) { fail Error.disk(:missing) }
+  }
+
   store.resume() catch cause { store.read_only_cause = cause }
   store
+}
+
+fn list_files() -> List<FileId> fails Error {
+  match Device.list() {
+    :ok(files) => files
+    :failed(fault) => fail Error.disk(fault)
+    :timed_out | :canceled | :malformed => fail Error.disk(:io_error)
+  }
 }
 
 // Applies an entry's changes, and returns its id if it's a transaction.
@@ -86,8 +117,13 @@ fn Store.load(edit self, entry: Entry) -> TransactionId? fails Error {
       :fence => none
       :transaction(id, encoded) => {
         if not @ledger.can_record(id) or id.epoch > entry.at.segment { fail Malformed {} }
-        apply(edit @changes, encoded)
+        @apply(encoded)
         id
+      }
+      :checkpoint(ledger, directory) => {
+        if ledger.epoch > entry.at.segment { fail Malformed {} }
+        (@ledger, @directory) = (ledger, directory)
+        none
       }
     }
   } catch _ {
@@ -95,11 +131,12 @@ fn Store.load(edit self, entry: Entry) -> TransactionId? fails Error {
   }
 }
 
-fn apply(edit changes: Map<List<u8>, List<u8>?>, encoded: [u8]) fails cursor.Error {
+fn Store.apply(edit self, encoded: [u8]) fails cursor.Error {
+  @logged_bytes += frames.frame_size(encoded.size)
   var input = cursor.new(encoded)
   while not input.is_at_end() {
     record = records.next(edit input)
-    changes[record.key] = record.value
+    @changes[record.key] = record.value
   }
 }
 
@@ -111,7 +148,7 @@ fn Store.record(edit self, id: TransactionId) {
 // Returns a key's value, or none if it has none.
 pub fn Store.get(self, key: [u8]) -> List<u8>? fails Error uses Device {
   @check_owner()
-  try @changes.get(key)
+  if @changes.get(key) is some(changed) { changed } else { @directory.get(key) }
 }
 
 // Returns the id that the next commit will have, or none if the store is read-only. A caller that
@@ -124,8 +161,23 @@ pub fn Store.next_id(self) -> TransactionId? {
 // the only ids that are unknown are those that no commit has had yet.
 pub fn Store.settle(self, id: TransactionId) -> Verdict { @ledger.verdict(id) }
 
-// Makes a transaction durable. On a healthy disk that takes one flush.
+pub fn Store.repairs(self) -> Repairs {
+  Repairs { segments_rewritten: @log.rewrites, page_files_rebuilt: @page_files_rebuilt }
+}
+
+// Makes a transaction durable. On a healthy disk that takes one flush, apart from the checkpoint
+// that follows when the log is full.
 pub fn Store.commit(edit self, transaction: Transaction) -> Outcome uses Device {
+  outcome = @log_transaction(transaction)
+  if outcome is :committed and @is_checkpoint_due() {
+    // The transaction is durable either way, and `read_only_cause` reports a failure.
+    @checkpoint() catch _ {}
+  }
+
+  outcome
+}
+
+fn Store.log_transaction(edit self, transaction: Transaction) -> Outcome {
   if @read_only_cause is some(cause) { return :failed(cause) }
   @check_owner() catch cause { return @refuse(cause) }
 
@@ -140,7 +192,7 @@ pub fn Store.commit(edit self, transaction: Transaction) -> Outcome uses Device 
   }
 
   @record(id)
-  apply(edit @changes, transaction.records) catch _ { panic("a Transaction is well formed") }
+  @apply(transaction.records) catch _ { panic("a Transaction is well formed") }
   :committed
 }
 
@@ -154,6 +206,73 @@ fn Store.refuse(edit self, cause: Error) -> Outcome {
 fn Store.leave_in_doubt(edit self, id: TransactionId, cause: Error) -> Outcome {
   @read_only_cause = cause
   :unknown(id)
+}
+
+fn Store.is_checkpoint_due(self) -> Bool {
+  limit = @options.checkpoint_after else return false
+  @logged_bytes >= limit or @log.chain.size > max_segments
+}
+
+// Moves the log's changes into pages, and frees the memory and the files that held them. If it
+// fails, no record is lost, and the store is read-only.
+pub fn Store.checkpoint(edit self) fails Error uses Device {
+  if @read_only_cause is some(cause) { fail cause }
+  @check_owner()
+
+  directory = @write_pages() catch cause {
+    @read_only_cause = cause
+    fail cause
+  }
+
+  @log.restart(events.checkpoint(@ledger, directory)) catch fault {
+    @read_only_cause = Error.disk(fault)
+    fail Error.disk(fault)
+  }
+
+  // Only now are the pages, and the entry that names them, known to be durable.
+  @directory = directory
+  @changes.clear()
+  @logged_bytes = 0
+  @remove_unused_files()
+}
+
+// Pages whose file fails are never read back. They're built again from the store's own copies.
+fn Store.write_pages(edit self) -> Directory fails Error {
+  var failures = 0
+  loop {
+    file = Size.of(@last_page_file + 1) else panic("the file numbers have run out")
+    @last_page_file = file
+    return page_writer.write_pages(@directory, @sorted_changes(), file) catch cause {
+      _ = Device.remove(page_file(file))  // If it stays, a later sweep removes it.
+      failures += 1
+      :disk(fault) = cause else fail cause
+      if remedy(:pages, fault, failures) is :turn_read_only { fail cause }
+      @page_files_rebuilt += 1
+      continue
+    }
+  }
+}
+
+fn Store.sorted_changes(self) -> List<Record> {
+  var sorted = List<Record>()
+  for key, value in @changes { sorted.push(Record { key, value }) }
+  sorted.sort_by(record => record.key)
+  sorted
+}
+
+// Call this only once a fresh segment is durable. Until then, recovery might still need any file.
+// It only saves space, so what fails is left for the next time.
+fn Store.remove_unused_files(self) {
+  files = list_files() catch _ { return }
+  chain = Set.of(@log.chain)
+  for file in files {
+    is_used = match file.kind {
+      :log => chain.has(file.number)
+      :pages => @directory.file_sizes.has(file.number)
+    }
+
+    if not is_used { _ = Device.remove(file) }
+  }
 }
 
 // Makes a read-only store take commits again, which settles every unknown transaction. If the disk
@@ -172,6 +291,7 @@ fn Store.resume(edit self) fails Error {
   // No other durable segment has had this number, so no other epoch has.
   @begin_epoch(@log.last_number)
   @read_only_cause = none
+  @remove_unused_files()
 }
 
 fn Store.begin_epoch(edit self, number: Int) {

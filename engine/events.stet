@@ -4,13 +4,16 @@ must only panic explicitly
 
 import cursor
 import leb128
-import ./ledger { TransactionId }
+import ./ledger { Ledger, TransactionId }
+import ./pages { Directory }
 
 const fence_tag: u8 = 1
 const transaction_tag: u8 = 2
+const checkpoint_tag: u8 = 3
 
 // A fence changes no record. It's the entry of a segment that's only there to cut off another.
-pub type Event = fence | transaction(TransactionId, [u8])
+// A checkpoint stands for all the entries before it.
+pub type Event = fence | transaction(TransactionId, [u8]) | checkpoint(Ledger, Directory)
 
 pub data Malformed {}
 
@@ -26,6 +29,13 @@ pub fn transaction(id: TransactionId, records: [u8]) -> List<u8> {
   entry
 }
 
+pub fn checkpoint(ledger: Ledger, directory: Directory) -> List<u8> {
+  var entry: List<u8> = [checkpoint_tag]
+  ledger.encode(edit entry)
+  directory.encode(edit entry)
+  entry
+}
+
 pub fn decode(entry: [u8]) -> Event fails Malformed | cursor.Error {
   var input = cursor.new(entry)
   match input.u8() {
@@ -34,6 +44,7 @@ pub fn decode(entry: [u8]) -> Event fails Malformed | cursor.Error {
       id = TransactionId { epoch: input.varint_size(), number: input.varint_size() }
       :transaction(id, input.rest)
     }
+    events.checkpoint_tag => :checkpoint(Ledger.decode(edit input), Directory.decode(edit input))
     else => fail Malformed {}
   }
 }

@@ -1,0 +1,110 @@
+import flushstore { Error, Options, Repairs, Store, Transaction }
+import ../device { Device, FileId }
+import ../simulated { Failure, Loss, Operation, SimulatedDisk }
+import ./helpers { put, text_at }
+
+with Device = SimulatedDisk.new()
+
+// "paged" is in a page, "logged" is in the log, and "deleted" is in a page but deleted in the log.
+fn store_with_pages() -> Store {
+  var store = Store.open()
+  expect put(edit store, "paged", "1") == :committed
+    and put(edit store, "deleted", "2") == :committed
+  store.checkpoint()
+
+  var transaction = Transaction()
+  transaction.put("logged", "3")
+  transaction.delete("deleted")
+  expect store.commit(transaction) == :committed
+  store
+}
+
+fn has_its_records(store: Store) -> Bool {
+  text_at(store, "paged") == "1"
+    and text_at(store, "logged") == "3"
+    and store.get("deleted") is none
+}
+
+test "a checkpoint keeps the records and the outcomes, and removes the old files" {
+  var store = store_with_pages()
+  id = store.next_id() else panic("the store is writable")
+  expect put(edit store, "paged", "1") == :committed and has_its_records(store)
+  store.checkpoint()
+  expect has_its_records(store) and Device.file_ids().size == 2
+
+  Device.cut_power()
+  store = Store.open()
+  expect has_its_records(store) and store.settle(id) == :committed
+  expect Device.file_ids().size == 2
+}
+
+test "pages whose write or flush fails are rebuilt" {
+  Device.loss = each(Loss.all)
+  var store = store_with_pages()
+  Device.plan(Failure { operation: each(Operation.write, :flush, :flush_names), times: 2 })
+  store.checkpoint()
+  expect store.repairs() == Repairs { segments_rewritten: 0, page_files_rebuilt: 2 }
+
+  Device.evict_cache()
+  expect has_its_records(store)
+  Device.cut_power()
+  expect has_its_records(Store.open()) and Device.retries == 0
+}
+
+test "a checkpoint that can't finish keeps its copies, and turns the store read-only" {
+  Device.loss = each(Loss.all)
+  var store = store_with_pages()
+
+  // The first flush is of the pages, and the second is of the entry that names them.
+  Device.plan(Failure { operation: :flush, after: each(0, 1), times: 3 })
+  expect store.checkpoint() fails Error.disk(:io_error)
+  Device.evict_cache()
+  expect has_its_records(store) and put(edit store, "a", "4") == :failed(:disk(:io_error))
+
+  store.recover()
+  expect put(edit store, "b", "5") == :committed
+  Device.cut_power()
+  store = Store.open()
+  expect has_its_records(store) and store.get("a") is none and text_at(store, "b") == "5"
+}
+
+test "a commit stays committed if the checkpoint after it fails" {
+  var store = Store.open(Options { checkpoint_after: 1 })
+  Device.plan(Failure { operation: :create, fault: :no_space })
+  expect put(edit store, "a", "1") == :committed
+  expect store.read_only_cause == Error.disk(:no_space)
+  Device.cut_power()
+  expect text_at(Store.open(), "a") == "1"
+}
+
+test "a full log is followed by a checkpoint, unless that's turned off" {
+  is_automatic = each(true, false)
+  var store = Store.open(Options { checkpoint_after: if is_automatic { 40_960 } else { none } })
+  flushes = Device.flushes
+  for number in 0..25 { expect put(edit store, "key", "{number}") == :committed }
+  expect Device.flushes - flushes == if is_automatic { 25 + 2 * 4 } else { 25 }
+}
+
+test "opening the store for each commit doesn't pile up files" {
+  for number in 0..80 {
+    var store = Store.open()
+    expect put(edit store, "{number}", "value") == :committed
+  }
+
+  expect Device.file_ids().size < 20 and text_at(Store.open(), "0") == "value"
+}
+
+test "a damaged page is reported, and doesn't spread" {
+  var store = store_with_pages()
+  file = FileId { kind: :pages, number: 1 }
+  Device.corrupt(file, 3)
+  expect store.get("paged") fails Error.damaged(file)
+  expect store.checkpoint() fails Error.damaged(file)
+  expect text_at(store, "logged") == "3"
+}
+
+test "a store whose pages are gone doesn't open" {
+  _ = store_with_pages()
+  expect Device.remove(FileId { kind: :pages, number: 1 }) == :done
+  expect Store.open() fails Error.disk(:missing)
+}
