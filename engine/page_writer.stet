@@ -23,8 +23,9 @@ const write_size = 1 << 18
 type Writer { file: Size, pages: List<Page> = [], written: Size = 0, buffer: List<u8> = [] }
 
 // Returns the directory with the changes applied, once its new pages are durable. The changes have
-// to be in key order.
+// to be in key order. The pages of sparse files are moved too, so that those can be removed.
 pub fn write_pages(directory: Directory, changes: [Record], file: Size) -> Directory fails Error {
+  sparse_files = directory.sparse_files()
   var writer = Writer { file }, merged = List<u8>(), rest = changes
   for index, page in directory.pages {
     count = if directory.pages.get(index + 1) is some(next) {
@@ -34,7 +35,7 @@ pub fn write_pages(directory: Directory, changes: [Record], file: Size) -> Direc
     }
 
     should_join = not merged.is_empty() and page.size <= page_size
-    if count > 0 or should_join {
+    if count > 0 or should_join or sparse_files.has(page.file) {
       merge_page(page, rest[..count], edit merged)
       rest = rest[count..]
       if merged.size >= min_page_size { writer.add_pages(edit merged) }

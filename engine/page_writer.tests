@@ -43,6 +43,15 @@ test "pages that shrink are joined, and empty ones are dropped" {
   expect apply(shrunk, 3, 2000, 2, none) == Directory {}
 }
 
+test "a file that's mostly unused is emptied by the next checkpoint" {
+  mostly_new = apply(thousand_records(), 2, 1600, 2, "y".repeat(93))
+  expect mostly_new.sparse_files() == Set.of([1])
+
+  compacted = write_pages(mostly_new, [], 3)
+  expect compacted.file_sizes.keys() == [2, 3]
+  expect compacted.get("01998") == copy "x".repeat(93).bytes
+}
+
 test "a large record gets a page of its own" {
   large = "x".repeat(300_000)
   directory = write_pages(thousand_records(), [Record { key: "00011", value: large }], 2)

@@ -41,6 +41,13 @@ pub fn Directory.get(self, key: [u8]) -> List<u8>? fails Error {
   none
 }
 
+// Returns the files in which less than half of the bytes are still in use.
+pub fn Directory.sparse_files(self) -> Set<Size> {
+  var used = Map<Size, Int>()
+  for page in @pages { used.get_or_insert(page.file, 0) += page.size }
+  Set.of(@file_sizes.filter((file, size) => (used.get(file) else 0) < size / 2).keys())
+}
+
 pub fn Directory.encode(self, edit out: List<u8>) {
   leb128.put(edit out, u64(@file_sizes.size))
   for file, size in @file_sizes {

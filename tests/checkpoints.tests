@@ -94,6 +94,17 @@ test "opening the store for each commit doesn't pile up files" {
   expect Device.file_ids().size < 20 and text_at(Store.open(), "0") == "value"
 }
 
+test "space doesn't leak when each checkpoint leaves a little of the last in use" {
+  var store = Store.open()
+  for round in 0..20 {
+    var transaction = Transaction()
+    for key in round..20 { transaction.put(key.zero_pad(2), "x".repeat(4000)) }
+    expect store.commit(transaction) == :committed
+    store.checkpoint()
+    expect Device.used_bytes() < 3 * 20 * 4000
+  }
+}
+
 test "a damaged page is reported, and doesn't spread" {
   var store = store_with_pages()
   file = FileId { kind: :pages, number: 1 }
