@@ -151,6 +151,12 @@ pub fn Store.get(self, key: [u8]) -> List<u8>? fails Error uses Device {
   if @changes.get(key) is some(changed) { changed } else { @directory.get(key) }
 }
 
+// Visits every key and its value, in the order of the keys' bytes, and stops if `visit` fails.
+pub fn Store.each<E>(self, visit: fn([u8], [u8]) fails E | Error) fails E | Error uses Device {
+  @check_owner()
+  @directory.each(@sorted_changes(), visit)
+}
+
 // Returns the id that the next commit will have, or none if the store is read-only. A caller that
 // may crash before it hears the outcome can save this first, and settle it afterward.
 pub fn Store.next_id(self) -> TransactionId? {

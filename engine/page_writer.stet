@@ -28,15 +28,10 @@ pub fn write_pages(directory: Directory, changes: [Record], file: Size) -> Direc
   sparse_files = directory.sparse_files()
   var writer = Writer { file }, merged = List<u8>(), rest = changes
   for index, page in directory.pages {
-    count = if directory.pages.get(index + 1) is some(next) {
-      records.count_before(rest, next.first_key)
-    } else {
-      rest.size
-    }
-
+    count = directory.count_within(index, rest)
     should_join = not merged.is_empty() and page.size <= page_size
     if count > 0 or should_join or sparse_files.has(page.file) {
-      merge_page(page, rest[..count], edit merged)
+      page.each(rest[..count], (key, value) => records.put(edit merged, key, value))
       rest = rest[count..]
       if merged.size >= min_page_size { writer.add_pages(edit merged) }
     } else {
@@ -46,7 +41,7 @@ pub fn write_pages(directory: Directory, changes: [Record], file: Size) -> Direc
   }
 
   // Changes are only left over if there were no pages.
-  put_live(rest, edit merged)
+  records.each_put(rest, (key, value) => records.put(edit merged, key, value))
   writer.add_pages(edit merged)
   writer.finish() catch fault { fail Error.disk(fault) }
 
@@ -56,28 +51,6 @@ pub fn write_pages(directory: Directory, changes: [Record], file: Size) -> Direc
   }
 
   Directory { pages: take writer.pages, file_sizes }
-}
-
-// Appends the page's records to `out`, as the changes leave them.
-fn merge_page(page: Page, changes: [Record], edit out: List<u8>) fails Error {
-  bytes = page.read()
-  var input = cursor.new(bytes), rest = changes
-  while not input.is_at_end() {
-    stored = records.next(edit input) catch _ { fail Error.damaged(page_file(page.file)) }
-    count = records.count_before(rest, stored.key)
-    put_live(rest[..count], edit out)
-    rest = rest[count..]
-    is_changed = rest.first() is some(change) and change.key == stored.key
-    if not is_changed { records.put(edit out, stored.key, stored.value) }
-  }
-
-  put_live(rest, edit out)
-}
-
-fn put_live(changes: [Record], edit out: List<u8>) {
-  for change in changes {
-    if change.value is not none { records.put(edit out, change.key, change.value) }
-  }
 }
 
 // Moves records out of `merged`, into pages of about equal size. Filling each in turn would leave

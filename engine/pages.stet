@@ -10,7 +10,7 @@ import leb128
 import xxh
 import ../device { Device, FileId }
 import ./errors { Error }
-import ./records
+import ./records { Record }
 
 // It holds the keys from `first_key` up to the next page's.
 pub data Page { first_key: List<u8>, file: Size, offset: Size, size: Size, checksum: u64 }
@@ -39,6 +39,44 @@ pub fn Directory.get(self, key: [u8]) -> List<u8>? fails Error {
   }
 
   none
+}
+
+// Visits the records in key order, as some changes leave them. Those have to be in key order too.
+pub fn Directory.each<E>(self, changes: [Record], visit: fn([u8], [u8]) fails E | Error)
+    fails E | Error {
+  var rest = changes
+  for index, page in @pages {
+    count = @count_within(index, rest)
+    page.each(rest[..count], visit)
+    rest = rest[count..]
+  }
+
+  records.each_put(rest, visit)
+}
+
+// Does the same for one page, given the changes that belong to it.
+pub fn Page.each<E>(self, changes: [Record], visit: fn([u8], [u8]) fails E | Error)
+    fails E | Error {
+  bytes = @read()
+  var input = cursor.new(bytes), rest = changes
+  while not input.is_at_end() {
+    stored = records.next(edit input) catch _ { fail Error.damaged(page_file(@file)) }
+    count = records.count_before(rest, stored.key)
+    records.each_put(rest[..count], visit)
+    rest = rest[count..]
+    is_changed = rest.first() is some(change) and change.key == stored.key
+    if not is_changed and stored.value is some(value) { visit(stored.key, value) }
+  }
+
+  records.each_put(rest, visit)
+}
+
+// Counts the changes at the start of a sorted list that come before the end of a page.
+pub fn Directory.count_within(self, index: Size, changes: [Record]) -> Size {
+  claim result <= changes.size
+
+  next = @pages.get(index + 1) else return changes.size
+  records.count_before(changes, next.first_key)
 }
 
 // Returns the files in which less than half of the bytes are still in use.

@@ -32,3 +32,10 @@ pub fn count_before(sorted: [Record], key: [u8]) -> Size {
 
   sorted.find_where(record => not record.key.less(key)) else sorted.size
 }
+
+// Visits the records that aren't deletions.
+pub fn each_put<E>(changes: [Record], visit: fn([u8], [u8]) fails E) fails E {
+  for change in changes {
+    if change.value is some(value) { visit(change.key, value) }
+  }
+}

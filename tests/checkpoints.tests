@@ -38,6 +38,23 @@ test "a checkpoint keeps the records and the outcomes, and removes the old files
   expect Device.file_ids().size == 2
 }
 
+test "each visits the pages and the log together, in key order" {
+  var store = store_with_pages()
+  expect put(edit store, "z", "4") == :committed and put(edit store, "a", "5") == :committed
+  for _ in 0..2 {
+    var seen = ""
+    store.each((key, value) => seen.add("{key.utf8_lossy()}={value.utf8_lossy()} "))
+    expect seen == "a=5 logged=3 paged=1 z=4 "
+    store.checkpoint()
+  }
+}
+
+data Stopped {}
+
+test "each passes on its visitor's failure" {
+  expect store_with_pages().each((_, _) => { fail Stopped {} }) fails Stopped {}
+}
+
 test "pages whose write or flush fails are rebuilt" {
   Device.loss = each(Loss.all)
   var store = store_with_pages()
