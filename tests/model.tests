@@ -1,0 +1,218 @@
+// Runs the store on a failing disk, beside a plain list of what each transaction was told.
+
+import flushstore { Options, Store, Transaction, TransactionId, Verdict }
+import random
+import ../device { Device, Fault }
+import ../simulated { Failure, Loss, Operation, SimulatedDisk }
+
+type Key = a | b | c | d
+
+// Two medium values don't fit in a page, and a large one spans blocks.
+table Value | size: Size {
+  small     | 10
+  medium    | 2500
+  large     | 9000
+}
+
+// A change with no value is a deletion.
+data Change { key: Key, value: Value? }
+
+type Action = commit(List<Change>) | checkpoint | recover | reopen | evict | cut_power
+
+// The failures and the limit on free space last for just this step. A failure that goes on long
+// enough is the same as the process being killed.
+data Step { action: Action, failures: List<Failure> = [], free_bytes: u16? = none }
+type Steps = List<Step> where it.size <= 12
+
+data Attempt { id: TransactionId?, changes: List<(Text, Text?)>, verdict: Verdict }
+
+// `store` is none after an open that failed.
+unique type World { disk: SimulatedDisk, store: Store? = none, history: List<Attempt> = [] }
+
+const options = Options { checkpoint_after: 20_000 }
+
+fn World.run(edit self, step: Step) {
+  for failure in step.failures { @disk.plan(failure) }
+  @disk.capacity = step.free_bytes.map(free => @disk.used_bytes() + free)
+  if step.action is :evict { @disk.evict_cache() }
+  if step.action is :cut_power { @disk.cut_power() }
+
+  with Device = edit @disk {
+    if step.action is :reopen | :cut_power or @store is none {
+      @store = Store.open(options) catch error {
+        expect error is :disk(_) and not step.failures.is_empty()
+        none
+      }
+    }
+
+    if edit @store is some(store) {
+      match step.action {
+        :commit(changes) => @history.push(commit(edit store, changes, @history.size))
+        :checkpoint => store.checkpoint() catch _ { expect store.read_only_cause is not none }
+        :recover => store.recover() catch _ { expect store.read_only_cause is not none }
+        :reopen | :evict | :cut_power => {}
+      }
+    }
+  }
+
+  @disk.heal()
+  @disk.capacity = none
+  @check(
+    is_recovery: step.action is :recover | :reopen | :cut_power
+      and step == Step { action: step.action }
+  )
+}
+
+// Each value holds its transaction's serial number, so that a stray one is noticed.
+fn commit(edit store: Store, changes: [Change], serial: Int) -> Attempt {
+  texts = changes.map(
+    change => (copy change.key.name, change.value.map(value => "{serial}".pad_end(value.size)))
+  )
+  var transaction = Transaction()
+  for (key, value) in texts {
+    if value is some(text) { transaction.put(key, text) } else { transaction.delete(key) }
+  }
+
+  id = store.next_id()
+  verdict: Verdict = match store.commit(transaction) {
+    :committed => :committed
+    :failed(_) => :failed
+    :unknown(unknown_id) => {
+      expect unknown_id == id and store.read_only_cause is not none
+      :unknown
+    }
+  }
+
+  if id is some(used) { expect store.settle(used) == verdict } else { expect verdict == :failed }
+  Attempt { id, changes: texts, verdict }
+}
+
+fn World.check(edit self, is_recovery: Bool) {
+  expect @disk.retries == 0
+  if is_recovery {
+    expect @store is some(store) and store.read_only_cause is none
+  }
+
+  if @store is some(store) {
+    with Device = edit @disk { check_store(store, edit @history) }
+  }
+
+  // Whatever has been said so far has to survive a power cut right now, with any luck.
+  for loss in Loss.all {
+    var disk = copy @disk, history = copy @history
+    disk.loss = loss
+    disk.cut_power()
+    with Device = edit disk {
+      store = Store.open(options)
+      expect store.read_only_cause is none
+      check_store(store, edit history)
+    }
+  }
+}
+
+// Settles what it can in the history, and compares the store with that.
+fn check_store(store: Store, edit history: List<Attempt>) {
+  for edit attempt in history {
+    verdict = store.settle(attempt.id else continue)
+    if verdict is :unknown {
+      expect store.read_only_cause is not none
+    } else {
+      expect attempt.verdict == verdict or attempt.verdict is :unknown
+      attempt.verdict = verdict
+    }
+  }
+
+  var found = Map<Text, Text>()
+  store.each((key, value) => {
+    expect found.put(key.utf8_lossy(), value.utf8_lossy()) is none
+  })
+
+  expect found.keys().is_sorted()
+  for key in Key.all {
+    expect store.get(key.name)?.utf8_lossy() == found.get(key.name)
+  }
+
+  expect found == records(history, [:committed])
+    or found == records(history, [:committed, :unknown])
+}
+
+fn records(history: [Attempt], counted: [Verdict]) -> Map<Text, Text> {
+  var all = Map<Text, Text>()
+  for attempt in history {
+    if not counted.has(attempt.verdict) { continue }
+    for (key, value) in attempt.changes {
+      if value is some(text) { all[key] = text } else { all.swap_remove(key) }
+    }
+  }
+
+  all
+}
+
+test "the store agrees with the model on any steps" (steps: Steps, seed: u8, loss: Loss) {
+  var world = World { disk: SimulatedDisk.new(seed, loss) }
+  for step in steps { world.run(step) }
+}
+
+fn pick<T: Copy>(edit rng: random.Rng, choices: [T]) -> T { choices[rng.below(choices.size)] }
+
+fn random_step(edit rng: random.Rng) -> Step {
+  changes = List.filled_by(1 + rng.below(3), _ => Change {
+    key: pick(edit rng, Key.all),
+    value: if rng.below(4) == 0 { none } else { pick(edit rng, Value.all) },
+  })
+
+  others = [Action.checkpoint, :recover, :recover, :reopen, :reopen, :evict, :cut_power]
+  action: Action = if rng.below(2) == 0 { :commit(changes) } else { pick(edit rng, others) }
+  failures = List.filled_by(rng.below(3), _ => Failure {
+    operation: pick(edit rng, [none, some(Operation.flush), some(pick(edit rng, Operation.all))]),
+    fault: pick(edit rng, [Fault.io_error, :io_error, :io_error, :no_space, :write_protected]),
+    after: rng.below(pick(edit rng, [2, 16])),
+    times: pick(edit rng, [1, 2, 3, 1000]),
+  })
+
+  Step {
+    action,
+    failures,
+    free_bytes: if rng.below(10) == 0 { u16(rng.below(20_000)) } else { none },
+  }
+}
+
+// Generated steps are few, and their failures seldom fall on a call. These are long and unlucky.
+test "the store agrees with the model through long runs of failures" {
+  set_time_limit(120s)
+  seed = each(0..30)
+  var rng = random.new(seed), world = World { disk: SimulatedDisk.new(seed, Loss.all[seed % 3]) }
+  for _ in 0..60 { world.run(random_step(edit rng)) }
+}
+
+fn put(key: Key, value: Value) -> Action { :commit([Change { key, value }]) }
+
+// The commit that's tried fills the log, so with its checkpoint it makes 15 calls.
+test "a failure at any call of a commit and its checkpoint is survived" {
+  set_time_limit(120s)
+  var world = World { disk: SimulatedDisk.new(loss: each(Loss.all)) }
+  for action in [put(:a, :medium), :checkpoint, put(:b, :large)] { world.run(Step { action }) }
+
+  failure = Failure { after: each(0..=16), times: each(1, 3, 1000) }
+  world.run(Step { action: put(:a, :large), failures: [failure] })
+  world.run(Step { action: each(Action.recover, :reopen) })
+}
+
+test "a failure at any call of recovery is survived, with a commit left in the cache" {
+  set_time_limit(120s)
+  var world = World { disk: SimulatedDisk.new(loss: each(Loss.all)) }
+  world.run(Step { action: put(:a, :small) })
+  world.run(Step {
+    action: put(:b, :large),
+    failures: [Failure { operation: :flush }, Failure { operation: :create, times: 1000 }],
+  })
+
+  expect world.history[1].verdict == :unknown
+  world.run(Step {
+    action: :reopen,
+    failures: [Failure { after: each(0..=9), times: each(1, 1000) }],
+  })
+
+  world.run(Step { action: :evict })
+  world.run(Step { action: each(Action.recover, :reopen) })
+}
