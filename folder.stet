@@ -1,0 +1,155 @@
+// Keeps a store in a folder of real files: 00000001.log, 00000001.pages and so on, and a lock.
+// Other files in the folder are left alone.
+
+pub module
+
+must only panic explicitly
+
+import grants
+import io
+import system { Disk, FsError, OpenMode }
+import ./device { Device, Fault, FileId, FileKind }
+
+const lock_name = "lock"
+
+// Keeps a store with many page files from using up the process's file handles.
+const max_open_files = 128
+
+// A folder that can't be written can only have a shared lock.
+unique type Lock { file: io.File, is_exclusive: Bool }
+
+unique type Writing { id: FileId, file: io.File }
+
+pub unique type Folder {
+  place: grants.Writable,
+  lock: Lock? = none,
+  owner: Int? = none,
+  writing: Writing? = none,
+  reading: Map<FileId, io.File> = Map(),
+}
+
+// Makes the folder if it's missing. It's locked from when a store is opened on it until it's
+// dropped.
+pub fn Folder.open(take place: grants.Writable) -> Folder fails io.Error uses files {
+  // The lock is only made once the folder's name is durable, so an old store needs no writes here.
+  if not place.readable.exists(lock_name) { place.make_folders(".") }
+  Folder { place }
+}
+
+pub Folder is Device {
+  fn acquire(edit self, owner: Int) fails Fault uses files {
+    if not (@lock?.is_exclusive else false) {
+      (@lock, @owner) = (none, none)
+      @reading.clear()
+      @lock = @take_lock(is_exclusive: true) catch :write_protected { @take_lock(false) }
+    }
+
+    @owner = owner
+  }
+
+  fn is_owned_by(self, owner: Int) -> Bool { @owner == owner }
+
+  fn list(self) -> Device.list uses files.read {
+    names = @place.readable.list_names(".") catch e { return :failed(fault_of(e.reason)) }
+    :ok(names.filter_map(name => id_of(name)))
+  }
+
+  fn size(edit self, id: FileId) -> Size fails Fault uses files.read, files {
+    @open_to_read(id)
+    @reading[id].size() catch e { fail fault_of(e.reason) }
+  }
+
+  fn read(edit self, id: FileId, at: Size, size: Size) -> List<u8> fails Fault
+      uses files.read, files {
+    @open_to_read(id)
+    var bytes = List.filled(size, u8(0))
+    match Disk.read_at(@reading[id].handle, at, edit bytes) {
+      :ok(count) => bytes.truncate(count)
+      :failed(reason) => fail fault_of(reason)
+    }
+
+    bytes
+  }
+
+  fn create(edit self, id: FileId) fails Fault uses files {
+    if not (@lock?.is_exclusive else false) { fail Fault.write_protected }
+    @writing = none
+    @writing = Writing { id, file: @open_file(name_of(id), :create_new) }
+  }
+
+  fn write(self, id: FileId, at: Size, bytes: [u8]) fails Fault uses files {
+    file = @file_to_write(id)
+    file.write_at(at, bytes) catch e { fail fault_of(e.reason) }
+  }
+
+  fn flush(self, id: FileId) fails Fault uses files {
+    if Disk.sync(@file_to_write(id).handle, whole: false) is :failed(reason) {
+      fail fault_of(reason)
+    }
+  }
+
+  fn flush_names(edit self) fails Fault uses files {
+    folder = @open_file(".", :read)
+    if Disk.sync(folder.handle, whole: true) is :failed(reason) { fail fault_of(reason) }
+  }
+
+  // It takes a new handle, since one whose flush has failed refuses every change.
+  fn truncate(edit self, id: FileId, size: Size) fails Fault uses files {
+    file = @open_file(name_of(id), :write)
+    file.resize(size) catch e { fail fault_of(e.reason) }
+  }
+
+  fn remove(edit self, id: FileId) -> Device.remove uses files {
+    // A file keeps its space for as long as it's open.
+    _ = @reading.swap_remove(id)
+    if @writing?.id == id { @writing = none }
+
+    @place.remove(name_of(id), durable: false) catch e { return :failed(fault_of(e.reason)) }
+    :done
+  }
+}
+
+fn Folder.take_lock(edit self, is_exclusive: Bool) -> Lock fails Fault {
+  file = @open_file(lock_name, if is_exclusive { :open_or_create } else { :read })
+  match Disk.lock(file.handle, 0, 1, if is_exclusive { :exclusive } else { :shared }) {
+    :done => Lock { file, is_exclusive }
+    :failed(:busy) => fail Fault.in_use
+    :failed(reason) => fail fault_of(reason)
+  }
+}
+
+fn Folder.open_file(edit self, name: Str, mode: OpenMode) -> io.File fails Fault {
+  @place.open(name, mode, none) catch e { fail fault_of(e.reason) }
+}
+
+fn Folder.open_to_read(edit self, id: FileId) fails Fault {
+  claim if succeeds { @reading.has(id) }
+
+  if @reading.has(id) { return }
+  if @reading.size >= max_open_files { _ = @reading.swap_remove(copy @reading.key_at(0)) }
+  file = @open_file(name_of(id), :read)
+  @reading[id] = file
+}
+
+fn Folder.file_to_write(self, id: FileId) -> read io.File fails Fault {
+  if @writing is some(writing) and writing.id == id { writing.file } else { fail Fault.missing }
+}
+
+fn name_of(id: FileId) -> Text { "{id.number.zero_pad(8)}.{id.kind.name}" }
+
+fn id_of(name: Str) -> FileId? {
+  (digits, extension) = name.cut('.')
+  id = FileId {
+    kind: try FileKind.from_name(try extension),
+    number: try Size.of(try digits.to_u64()),
+  }
+
+  if name_of(id) == name { id } else { none }
+}
+
+table fault_of(reason: FsError) -> Fault {
+  :full or :too_large   => :no_space
+  :read_only or :denied => :write_protected
+  :missing              => :missing
+  else                  => :io_error
+}

@@ -1,0 +1,117 @@
+// These run on std's fake disk, which is a second opinion on how a failed flush behaves.
+
+import system { FakeDisk }
+import ./flushstore { Error, Options, Outcome, Store, Transaction }
+
+with Fs, Disk, FileInfo, FileControl = FakeDisk.new()
+
+fn folder() -> Folder { Folder.open(grants.fake_folder()) }
+
+fn put(edit store: Store, key: Str) -> Outcome {
+  var transaction = Transaction()
+  transaction.put(key, key.repeat(3000))
+  store.commit(transaction)
+}
+
+test id_of {
+  "00000012.log"   => FileId { kind: :log, number: 12 }
+  "00000003.pages" => FileId { kind: :pages, number: 3 }
+  "12.log"         => none
+  "00000012.txt"   => none
+  "lock"           => none
+}
+
+test "records survive a power cut, and other files are left alone" {
+  Fs.files["notes.log"] = []
+  with Device = folder() {
+    var store = Store.open()
+    expect put(edit store, "a") == :committed
+    store.checkpoint()
+    expect put(edit store, "b") == :committed
+  }
+
+  expect Fs.files.keys().sorted() == ["00000001.pages", "00000002.log", "lock", "notes.log"]
+  Disk.restart(0)
+  with Device = folder() {
+    store = Store.open()
+    expect store.get("a")?.size == 3000 and store.get("b")?.size == 3000
+  }
+}
+
+test "a folder is locked until it's dropped" {
+  with Device = folder() {
+    _ = Store.open()
+    with Device = folder() { expect Store.open() fails Error.disk(:in_use) }
+  }
+
+  with Device = folder() { expect Store.open() succeeds }
+}
+
+test "a store on a read-only file system can be read" {
+  with Device = folder() {
+    var store = Store.open()
+    expect put(edit store, "a") == :committed
+  }
+
+  Disk.open.answer_next(:failed(:read_only))
+  with Device = folder() {
+    store = Store.open()
+    expect store.read_only_cause == Error.disk(:write_protected) and store.get("a")?.size == 3000
+    expect Store.open().read_only_cause is none
+  }
+}
+
+test "a full disk fails a large commit, and gets its space back" {
+  with Device = folder() {
+    var store = Store.open()
+    Disk.free_bytes = 100_000
+    expect put(edit store, "x".repeat(100)) == :failed(:disk(:no_space))
+    expect put(edit store, "a") == :committed
+  }
+}
+
+test "a store can have more page files than are kept open" {
+  with Device = folder() {
+    var store = Store.open()
+    for number in 0..max_open_files + 10 {
+      expect put(edit store, number.zero_pad(3)) == :committed
+      store.checkpoint()
+    }
+
+    var count = 0
+    store.each((_, _) => { count += 1 })
+    expect count == max_open_files + 10 and Disk.open_count() <= max_open_files + 2
+  }
+}
+
+test "every outcome is true after failed flushes, a restart and a power cut" {
+  Disk.garbles_torn_writes = true
+  var told = List<(Text, Outcome)>()
+  with Device = folder() {
+    var store = Store.open(Options { checkpoint_after: 8192 })
+    Disk.syncs_before_failure = each(0..12)
+    heals_after = each(0..4)
+    for index, key in ["a", "b", "c", "d"] {
+      told.push((key, put(edit store, key)))
+      if index == heals_after { Disk.syncs_before_failure = none }
+    }
+  }
+
+  Disk.syncs_before_failure = none
+  if each(true, false) { Disk.drop_cache() }
+  var committed = List<Text>()
+  with Device = folder() {
+    store = Store.open()
+    for (key, outcome) in told {
+      if outcome is :committed or (outcome is :unknown(id) and store.settle(id) is :committed) {
+        committed.push(key)
+      }
+    }
+  }
+
+  Disk.restart(each(0, 1))
+  with Device = folder() {
+    store = Store.open()
+    for (key, _) in told { expect (store.get(key) is not none) == committed.has(key) }
+  }
+}
