@@ -69,12 +69,16 @@ pub unique type Store {
 
   // The store's own copy of what has changed since the last checkpoint, where none is a deletion.
   changes: Map<List<u8>, List<u8>?> = Map(),
-  logged_bytes: Int = 0,
+  logged_bytes: Size = 0,
 
   directory: Directory = Directory {},
   last_page_file: Size,
   page_files_rebuilt: Int = 0,
 }
+  // A store that takes commits has a segment that has never failed, and nothing left to prove.
+  claim if @read_only_cause is none {
+    @log.can_append() and @unproven is none and @ledger.epoch <= @log.last_number
+  }
 
 // Opens the store on the device, or makes an empty one, and recovers it. It fails if the store
 // can't be read. If it only can't be written, it opens read-only.
@@ -84,7 +88,10 @@ pub fn Store.open(options: Options = Options {}) -> Store fails Error uses Devic
   files = list_files()
   last_page_file = files.filter(file => file.kind is :pages).map(file => file.number).max() else 0
   found = replay.replay(files)
-  var store = Store { options, owner, log: take found.log, last_page_file }
+
+  // It's read-only until `resume` succeeds, or gives the real cause.
+  read_only_cause = Error.disk(:write_protected)
+  var store = Store { read_only_cause, options, owner, log: take found.log, last_page_file }
   for entry in found.durable {
     if store.load(entry) is some(id) { store.record(id) }
   }
@@ -112,6 +119,8 @@ fn list_files() -> List<FileId> fails Error {
 
 // Applies an entry's changes, and returns its id if it's a transaction.
 fn Store.load(edit self, entry: Entry) -> TransactionId? fails Error {
+  proved require @read_only_cause is not none
+
   {
     match events.decode(entry.bytes) {
       :fence => none
@@ -132,7 +141,8 @@ fn Store.load(edit self, entry: Entry) -> TransactionId? fails Error {
 }
 
 fn Store.apply(edit self, encoded: [u8]) fails cursor.Error {
-  @logged_bytes += frames.frame_size(encoded.size)
+  logged_bytes = @logged_bytes + frames.frame_size(encoded.size)
+  @logged_bytes = Size.of(logged_bytes) else panic("no disk holds a log this long")
   var input = cursor.new(encoded)
   while not input.is_at_end() {
     record = records.next(edit input)
@@ -141,6 +151,8 @@ fn Store.apply(edit self, encoded: [u8]) fails cursor.Error {
 }
 
 fn Store.record(edit self, id: TransactionId) {
+  proved require @read_only_cause is not none or id.epoch == @ledger.epoch
+
   if not @ledger.can_record(id) { panic("the transaction is out of order") }
   @ledger.record(id)
 }
@@ -185,15 +197,23 @@ pub fn Store.commit(edit self, transaction: Transaction) -> Outcome uses Device 
 
 fn Store.log_transaction(edit self, transaction: Transaction) -> Outcome {
   if @read_only_cause is some(cause) { return :failed(cause) }
-  @check_owner() catch cause { return @refuse(cause) }
+  @check_owner() catch cause {
+    @read_only_cause = cause
+    @fail_next_id()
+    return :failed(cause)
+  }
 
   id = @ledger.next_id()
   @log.append(events.transaction(id, transaction.records)) catch failure {
     cause = Error.disk(failure.fault)
-    outcome = if failure.may_be_on_disk { @leave_in_doubt(id, cause) } else { @refuse(cause) }
+    @read_only_cause = cause
+    if not failure.may_be_on_disk { @fail_next_id() }
 
     // A fence is small, and may get through where the transaction didn't. That settles it.
-    @resume() catch _ { return outcome }
+    @resume() catch _ {
+      if failure.may_be_on_disk { return :unknown(id) }
+    }
+
     return :failed(cause)
   }
 
@@ -202,16 +222,11 @@ fn Store.log_transaction(edit self, transaction: Transaction) -> Outcome {
   :committed
 }
 
-// Turns read-only over a transaction that the disk was never given. Its id is used up.
-fn Store.refuse(edit self, cause: Error) -> Outcome {
-  @read_only_cause = cause
-  @begin_epoch(@ledger.epoch + 1)
-  :failed(cause)
-}
+// Settles a transaction that the disk was never given, so that its id isn't used again.
+fn Store.fail_next_id(edit self) {
+  proved require @read_only_cause is not none
 
-fn Store.leave_in_doubt(edit self, id: TransactionId, cause: Error) -> Outcome {
-  @read_only_cause = cause
-  :unknown(id)
+  @begin_epoch(@ledger.epoch + 1)
 }
 
 fn Store.is_checkpoint_due(self) -> Bool {
@@ -291,6 +306,8 @@ pub fn Store.recover(edit self) fails Error uses Device {
 // Starts a fresh segment that holds just what the store has in memory. Once that's durable, no
 // later recovery can come to a different view.
 fn Store.resume(edit self) fails Error {
+  proved require @read_only_cause is not none
+
   @log.resume(@unproven?.entry else events.fence()) catch fault { fail Error.disk(fault) }
   if @unproven.take() is some(proven) and proven.id is some(id) { @record(id) }
 
@@ -301,6 +318,8 @@ fn Store.resume(edit self) fails Error {
 }
 
 fn Store.begin_epoch(edit self, number: Int) {
+  proved require @read_only_cause is not none
+
   epoch = Size.of(number) else panic("the epochs have run out")
   if epoch < @ledger.epoch { panic("an epoch is never later than the next segment") }
   @ledger.begin_epoch(epoch)

@@ -74,6 +74,8 @@ pub fn Log.restart(edit self, entry: [u8]) fails Fault { @start_segment(none, en
 
 fn Log.start_segment(edit self, link: Position?, entry: [u8], earlier_failures: Int = 0)
     fails Fault {
+  claim @can_append() == succeeds and @last_number > old @last_number
+
   // Even an attempt that fails may leave a newer segment, which would hide later appends to this
   // one.
   @segment = none
@@ -81,6 +83,8 @@ fn Log.start_segment(edit self, link: Position?, entry: [u8], earlier_failures: 
   payload = with_link(link, entry)
   var failures = earlier_failures
   loop {
+    invariant @segment is none and @last_number >= old @last_number
+
     @last_number = Size.of(@last_number + 1) else panic("the segment numbers have run out")
     created = Segment.create(@last_number, payload) catch fault {
       failures += 1

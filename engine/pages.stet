@@ -81,8 +81,12 @@ pub fn Directory.count_within(self, index: Size, changes: [Record]) -> Size {
 
 // Returns the files in which less than half of the bytes are still in use.
 pub fn Directory.sparse_files(self) -> Set<Size> {
-  var used = Map<Size, Int>()
-  for page in @pages { used.get_or_insert(page.file, 0) += page.size }
+  var used = Map<Size, Size>()
+  for page in @pages {
+    edit total = used.get_or_insert(page.file, 0)
+    total = Size.of(total + page.size) else panic("no disk holds a file this long")
+  }
+
   Set.of(@file_sizes.filter((file, size) => (used.get(file) else 0) < size / 2).keys())
 }
 
