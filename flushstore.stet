@@ -80,6 +80,13 @@ pub unique type Store {
     @log.can_append() and @unproven is none and @ledger.epoch <= @log.last_number
   }
 
+  // An answer of committed or failed is never taken back.
+  claim every pub method {
+    every id: TransactionId {
+      (old self).settle(id) is :unknown or @settle(id) == (old self).settle(id)
+    }
+  }
+
 // Opens the store on the device, or makes an empty one, and recovers it. It fails if the store
 // can't be read. If it only can't be written, it opens read-only.
 pub fn Store.open(options: Options = Options {}) -> Store fails Error uses Device, Random {
@@ -186,6 +193,19 @@ pub fn Store.repairs(self) -> Repairs {
 // Makes a transaction durable. On a healthy disk that takes one flush, apart from the checkpoint
 // that follows when the log is full.
 pub fn Store.commit(edit self, transaction: Transaction) -> Outcome uses Device {
+  // The outcome is what `settle` says from then on.
+  claim if (old self).next_id() is some(id) {
+    match result {
+      :committed => @settle(id) is :committed
+      :failed(_) => @settle(id) is :failed
+      :unknown(unknown_id) => unknown_id == id and @read_only_cause is not none
+    }
+  }
+
+  claim if old @read_only_cause is some(cause) {
+    result == :failed(cause) and Device.write never called
+  }
+
   outcome = @log_transaction(transaction)
   if outcome is :committed and @is_checkpoint_due() {
     // The transaction is durable either way, and `read_only_cause` reports a failure.
@@ -196,6 +216,20 @@ pub fn Store.commit(edit self, transaction: Transaction) -> Outcome uses Device 
 }
 
 fn Store.log_transaction(edit self, transaction: Transaction) -> Outcome {
+  // Unless something is wrong, it commits with one flush.
+  claim old @read_only_cause is not none
+    or Device.is_owned_by returned false
+    or Device.write failed _
+    or Device.flush failed _
+    or (result is :committed and Device.flush.calls.size == 1 and Device.flush_names never called)
+
+  claim if result is :committed { Log.append returned _ } else { identical(@changes, old @changes) }
+
+  // It only says failed if the disk was never given the transaction, or a fence is durable.
+  claim if result is :failed(_) {
+    Log.resume returned _ or every Log.append failed failure { not failure.may_be_on_disk }
+  }
+
   if @read_only_cause is some(cause) { return :failed(cause) }
   @check_owner() catch cause {
     @read_only_cause = cause
@@ -237,6 +271,15 @@ fn Store.is_checkpoint_due(self) -> Bool {
 // Moves the log's changes into pages, and frees the memory and the files that held them. If it
 // fails, no record is lost, and the store is read-only.
 pub fn Store.checkpoint(edit self) fails Error uses Device {
+  // The store's copies are only dropped once the pages and the entry that names them are durable.
+  claim if fails {
+    identical(@changes, old @changes) and @directory == old @directory
+  }
+
+  claim if succeeds {
+    page_writer.write_pages returned _ and Log.restart returned _
+  }
+
   if @read_only_cause is some(cause) { fail cause }
   @check_owner()
 
@@ -299,6 +342,8 @@ fn Store.remove_unused_files(self) {
 // Makes a read-only store take commits again, which settles every unknown transaction. If the disk
 // still can't be written, it fails and the store stays read-only.
 pub fn Store.recover(edit self) fails Error uses Device {
+  claim if succeeds { @read_only_cause is none }
+
   @check_owner()
   if @read_only_cause is not none { @resume() }
 }

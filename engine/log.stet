@@ -8,7 +8,7 @@ must only panic explicitly
 
 import cursor { Cursor }
 import leb128
-import ../device { Device, Fault }
+import ../device { Device, Fault, FileId }
 import ./frames { Position }
 import ./remedy { remedy }
 import ./segment { Segment }
@@ -28,10 +28,15 @@ pub unique type Log {
 
   segment: Segment? = none,
 }
+  claim if @segment is some(current) { current.end.segment <= @last_number }
 
 // An entry wasn't stored. If `may_be_on_disk`, recovery could still find it, until a later segment
 // is durable.
 pub data NotStored { fault: Fault, may_be_on_disk: Bool }
+
+spec fn has_not_failed(file: FileId) -> Bool {
+  Device.write(file) never failed and Device.flush(file) never failed
+}
 
 // Returns a log that has to start a segment before it can append. It never writes to the files that
 // it inherits, since it can't know what failures they've seen.
@@ -44,6 +49,15 @@ pub fn Log.can_append(self) -> Bool { @segment is not none }
 // Makes an entry durable. If the disk fails, the entry is written again in a fresh segment.
 pub fn Log.append(edit self, entry: [u8]) fails NotStored {
   require @can_append()
+
+  // A file that has failed is never flushed again, so no flush can vouch for it.
+  claim before Device.flush(file) { has_not_failed(file) }
+  claim if succeeds { last Device.flush(file) returned _ and has_not_failed(file) }
+
+  // It only rules the entry out if the disk was never given it.
+  claim if fails NotStored { may_be_on_disk: false, .. } {
+    Segment.append never called and Segment.create never called
+  }
 
   current = @segment.take() else panic("the log has no segment")
   reserved = current.reserve(entry.size) catch fault {
@@ -84,6 +98,8 @@ fn Log.start_segment(edit self, link: Position?, entry: [u8], earlier_failures: 
   var failures = earlier_failures
   loop {
     invariant @segment is none and @last_number >= old @last_number
+    invariant every Device.write(file) failed _ { file.number <= @last_number }
+    invariant every Device.flush(file) failed _ { file.number <= @last_number }
 
     @last_number = Size.of(@last_number + 1) else panic("the segment numbers have run out")
     created = Segment.create(@last_number, payload) catch fault {
