@@ -92,7 +92,7 @@ pub unique type Store {
 pub fn Store.open(options: Options = Options {}) -> Store fails Error uses Device, Random {
   owner = Random.below(Int.max_value())
   Device.acquire(owner) catch fault { fail Error.disk(fault) }
-  files = list_files()
+  files = list_files(owner)
   last_page_file = files.filter(file => file.kind is :pages).map(file => file.number).max() else 0
   found = replay.replay(files)
 
@@ -116,8 +116,10 @@ pub fn Store.open(options: Options = Options {}) -> Store fails Error uses Devic
   store
 }
 
-fn list_files() -> List<FileId> fails Error {
-  match Device.list() {
+fn list_files(owner: Int) -> List<FileId> fails Error {
+  listed = Device.list()
+  check_owner(owner)
+  match listed {
     :ok(files) => files
     :failed(fault) => fail Error.disk(fault)
     :timed_out | :canceled | :malformed => fail Error.disk(:io_error)
@@ -166,13 +168,13 @@ fn Store.record(edit self, id: TransactionId) {
 
 // Returns a key's value, or none if it has none.
 pub fn Store.get(self, key: [u8]) -> List<u8>? fails Error uses Device {
-  @check_owner()
+  check_owner(@owner)
   if @changes.get(key) is some(changed) { changed } else { @directory.get(key) }
 }
 
 // Visits every key and its value, in the order of the keys' bytes, and stops if `visit` fails.
 pub fn Store.each<E>(self, visit: fn([u8], [u8]) fails E | Error) fails E | Error uses Device {
-  @check_owner()
+  check_owner(@owner)
   @directory.each(@sorted_changes(), visit)
 }
 
@@ -231,7 +233,7 @@ fn Store.log_transaction(edit self, transaction: Transaction) -> Outcome {
   }
 
   if @read_only_cause is some(cause) { return :failed(cause) }
-  @check_owner() catch cause {
+  check_owner(@owner) catch cause {
     @read_only_cause = cause
     @fail_next_id()
     return :failed(cause)
@@ -281,7 +283,7 @@ pub fn Store.checkpoint(edit self) fails Error uses Device {
   }
 
   if @read_only_cause is some(cause) { fail cause }
-  @check_owner()
+  check_owner(@owner)
 
   directory = @write_pages() catch cause {
     @read_only_cause = cause
@@ -308,6 +310,7 @@ fn Store.write_pages(edit self) -> Directory fails Error {
     @last_page_file = file
     return page_writer.write_pages(@directory, @sorted_changes(), file) catch cause {
       _ = Device.remove(page_file(file))  // If it stays, a later sweep removes it.
+      check_owner(@owner)
       failures += 1
       :disk(fault) = cause else fail cause
       if remedy(:pages, fault, failures) is :turn_read_only { fail cause }
@@ -327,7 +330,7 @@ fn Store.sorted_changes(self) -> List<Record> {
 // Call this only once a fresh segment is durable. Until then, recovery might still need any file.
 // It only saves space, so what fails is left for the next time.
 fn Store.remove_unused_files(self) {
-  files = list_files() catch _ { return }
+  files = list_files(@owner) catch _ { return }
   chain = Set.of(@log.chain)
   for file in files {
     is_used = match file.kind {
@@ -335,7 +338,7 @@ fn Store.remove_unused_files(self) {
       :pages => @directory.file_sizes.has(file.number)
     }
 
-    if not is_used { _ = Device.remove(file) }
+    if not is_used and Device.is_owned_by(@owner) { _ = Device.remove(file) }
   }
 }
 
@@ -344,7 +347,7 @@ fn Store.remove_unused_files(self) {
 pub fn Store.recover(edit self) fails Error uses Device {
   claim if succeeds { @read_only_cause is none }
 
-  @check_owner()
+  check_owner(@owner)
   if @read_only_cause is not none { @resume() }
 }
 
@@ -370,7 +373,8 @@ fn Store.begin_epoch(edit self, number: Int) {
   @ledger.begin_epoch(epoch)
 }
 
-// Two stores that wrote to one log would each cut off the other's commits.
-fn Store.check_owner(self) fails Error {
-  if not Device.is_owned_by(@owner) { fail Error.replaced }
+// Two stores that wrote to one log would each cut off the other's commits. Another task can open the
+// store whenever this one waits, so check again after listing or removing files.
+fn check_owner(owner: Int) fails Error {
+  if not Device.is_owned_by(owner) { fail Error.replaced }
 }
