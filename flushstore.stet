@@ -18,7 +18,7 @@ import ./engine/log { Log }
 import ./engine/page_writer
 import ./engine/pages { Directory, page_file }
 import ./engine/records { Record }
-import ./engine/remedy { remedy }
+import ./engine/remedy { max_failures, remedy }
 import ./engine/replay { Entry }
 import ./engine/segment { segment_file }
 
@@ -72,7 +72,6 @@ pub unique type Store {
   logged_bytes: Size = 0,
 
   directory: Directory = Directory {},
-  last_page_file: Size,
   page_files_rebuilt: Int = 0,
 }
   // A store that takes commits has a segment that has never failed, and nothing left to prove.
@@ -93,12 +92,11 @@ pub fn Store.open(options: Options = Options {}) -> Store fails Error uses Devic
   owner = Random.below(Int.max_value())
   Device.acquire(owner) catch fault { fail Error.disk(fault) }
   files = list_files(owner)
-  last_page_file = files.filter(file => file.kind is :pages).map(file => file.number).max() else 0
   found = replay.replay(files)
 
   // It's read-only until `resume` succeeds, or gives the real cause.
   read_only_cause = Error.disk(:write_protected)
-  var store = Store { read_only_cause, options, owner, log: take found.log, last_page_file }
+  var store = Store { read_only_cause, options, owner, log: take found.log }
   for entry in found.durable {
     if store.load(entry) is some(id) { store.record(id) }
   }
@@ -306,8 +304,12 @@ pub fn Store.checkpoint(edit self) fails Error uses Device {
 fn Store.write_pages(edit self) -> Directory fails Error {
   var failures = 0
   loop {
-    file = Size.of(@last_page_file + 1) else panic("the file numbers have run out")
-    @last_page_file = file
+    invariant 0 <= failures < max_failures
+
+    // A segment sees at most one checkpoint, so no store ever uses this number again. That matters
+    // if a removal is slow, or is undone by a power cut.
+    number = @log.last_number * max_failures + failures
+    file = Size.of(number) else panic("the file numbers have run out")
     return page_writer.write_pages(@directory, @sorted_changes(), file) catch cause {
       _ = Device.remove(page_file(file))  // If it stays, a later sweep removes it.
       check_owner(@owner)
@@ -373,8 +375,8 @@ fn Store.begin_epoch(edit self, number: Int) {
   @ledger.begin_epoch(epoch)
 }
 
-// Two stores that wrote to one log would each cut off the other's commits. Another task can open the
-// store whenever this one waits, so check again after listing or removing files.
+// Two stores that wrote to one log would each cut off the other's commits. Another task can open
+// the store whenever this one waits, so check again after listing or removing files.
 fn check_owner(owner: Int) fails Error {
   if not Device.is_owned_by(owner) { fail Error.replaced }
 }

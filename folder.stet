@@ -1,4 +1,4 @@
-// Keeps a store in a folder of real files: 00000001.log, 00000001.pages and so on, and a lock.
+// Keeps a store in a folder of real files: 00000002.log, 00000003.pages and so on, and a lock.
 // Other files in the folder are left alone.
 
 pub module

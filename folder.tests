@@ -30,7 +30,7 @@ test "records survive a power cut, and other files are left alone" {
     expect put(edit store, "b") == :committed
   }
 
-  expect Fs.files.keys().sorted() == ["00000001.pages", "00000002.log", "lock", "notes.log"]
+  expect Fs.files.keys().sorted() == ["00000002.log", "00000003.pages", "lock", "notes.log"]
   Disk.restart(0)
   with Device = folder() {
     store = Store.open()

@@ -124,7 +124,7 @@ test "space doesn't leak when each checkpoint leaves a little of the last in use
 
 test "a damaged page is reported, and doesn't spread" {
   var store = store_with_pages()
-  file = FileId { kind: :pages, number: 1 }
+  file = FileId { kind: :pages, number: 3 }
   Device.corrupt(file, 3)
   expect store.get("paged") fails Error.damaged(file)
   expect store.checkpoint() fails Error.damaged(file)
@@ -133,6 +133,6 @@ test "a damaged page is reported, and doesn't spread" {
 
 test "a store whose pages are gone doesn't open" {
   _ = store_with_pages()
-  expect Device.remove(FileId { kind: :pages, number: 1 }) == :done
+  expect Device.remove(FileId { kind: :pages, number: 3 }) == :done
   expect Store.open() fails Error.disk(:missing)
 }
