@@ -1,0 +1,1 @@
+deleted2paged1
