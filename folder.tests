@@ -7,9 +7,9 @@ with Fs, Disk, FileInfo, FileControl = FakeDisk.new()
 
 fn folder() -> Folder { Folder.open(grants.fake_folder()) }
 
-fn put(edit store: Store, key: Str) -> Outcome {
+fn put(edit store: Store, key: Str, size: Size = 3000) -> Outcome {
   var transaction = Transaction()
-  transaction.put(key, key.repeat(3000))
+  transaction.put(key, "x".repeat(size))
   store.commit(transaction)
 }
 
@@ -65,7 +65,7 @@ test "a full disk fails a large commit, and gets its space back" {
   with Device = folder() {
     var store = Store.open()
     Disk.free_bytes = 100_000
-    expect put(edit store, "x".repeat(100)) == :failed(:disk(:no_space))
+    expect put(edit store, "large", 300_000) == :failed(:disk(:no_space))
     expect put(edit store, "a") == :committed
   }
 }

@@ -66,6 +66,12 @@ test "no directory is returned unless every step succeeds" {
   expect apply(before, 2, 2, 1, "new") fails Error.disk(:io_error)
 }
 
+test "a failure partway through a long file is reported" {
+  Device.plan(Failure { operation: :write, after: each(0..3) })
+  expect apply(Directory {}, 1, 200, 1, "x".repeat(3000)) fails Error.disk(:io_error)
+  expect Device.flushes == 0
+}
+
 test "a damaged page is neither returned nor copied" {
   directory = thousand_records()
   Device.corrupt(page_file(1), 50)
