@@ -11,3 +11,13 @@
 4. After recovery I can learn whether an unknown transaction committed. The answer matches the records, and never changes.
 5. A commit on a healthy disk costs me one flush.
 6. When the store can't write, it turns read-only and says why, and I can still read my records.
+
+## Other rules
+- A read-only store stays so until `recover` or a new open. `recover` settles an unknown transaction as failed. A new open settles it by what it finds, so it may be either.
+- A store that opens read-only can't vouch for the last transaction in its log. Reads show it, and `settle` says unknown until recovery, even if it was once reported as committed or failed.
+- Opening a store again takes over its device, and the old `Store` gets `:replaced` from then on. A second `Folder` on the same folder gets `:in_use`.
+- A `Folder` whose lock file couldn't be opened for writing stays read-only until the store is opened again.
+- Opening writes a segment, and a checkpoint needs room for the pages that it replaces. So on a full disk, deleting records frees nothing until some other space is freed.
+- With automatic checkpoints, one also follows a commit once the log has more than 64 segments.
+- Durable bytes that later go bad are reported as `:damaged`, and aren't repaired. A checkpoint that needs a damaged page fails. Damage to the log's very last entry looks like a torn write, so that entry is dropped.
+- A commit blocks its core while it flushes. Only listing and removing files let other tasks run.
