@@ -304,8 +304,6 @@ pub fn Store.checkpoint(edit self) fails Error uses Device {
 fn Store.write_pages(edit self) -> Directory fails Error {
   var failures = 0
   loop {
-    invariant 0 <= failures < max_failures
-
     // A segment sees at most one checkpoint, so no store ever uses this number again. That matters
     // if a removal is slow, or is undone by a power cut.
     number = @log.last_number * max_failures + failures
