@@ -20,4 +20,5 @@
 - Opening writes a segment, and a checkpoint needs room for the pages that it replaces. So on a full disk, deleting records frees nothing until some other space is freed.
 - With automatic checkpoints, one also follows a commit once the log has more than 64 segments.
 - Durable bytes that later go bad are reported as `:damaged`, and aren't repaired. A checkpoint that needs a damaged page fails. Damage to the log's very last entry looks like a torn write, so that entry is dropped.
+- The store's own folder is outside rule 3: if `Folder.open` fails while it makes the folder, remove the empty folder before trying again, since the package isn't allowed to.
 - A commit blocks its core while it flushes. Only listing and removing files let other tasks run.

@@ -193,6 +193,8 @@ pub fn Store.repairs(self) -> Repairs {
 // Makes a transaction durable. On a healthy disk that takes one flush, apart from the checkpoint
 // that follows when the log is full.
 pub fn Store.commit(edit self, transaction: Transaction) -> Outcome uses Device {
+  claim last Store.log_transaction returned outcome and outcome == result
+
   // The outcome is what `settle` says from then on.
   claim if (old self).next_id() is some(id) {
     match result {
@@ -227,7 +229,8 @@ fn Store.log_transaction(edit self, transaction: Transaction) -> Outcome {
 
   // It only says failed if the disk was never given the transaction, or a fence is durable.
   claim if result is :failed(_) {
-    Log.resume returned _ or every Log.append failed failure { not failure.may_be_on_disk }
+    Log.append never returned _
+      and after Log.append failed failure { not failure.may_be_on_disk or Log.resume returned _ }
   }
 
   if @read_only_cause is some(cause) { return :failed(cause) }

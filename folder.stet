@@ -29,7 +29,8 @@ pub unique type Folder {
 }
 
 // Makes the folder if it's missing. It's locked from when a store is opened on it until it's
-// dropped.
+// dropped. If making it fails, remove it before you try again: its name may have been lost, and a
+// later flush wouldn't say so.
 pub fn Folder.open(take place: grants.Writable) -> Folder fails io.Error uses files {
   // The lock is only made once the folder's name is durable, so an old store needs no writes here.
   if not place.readable.exists(lock_name) { place.make_folders(".") }

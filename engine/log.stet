@@ -81,7 +81,12 @@ fn Log.rewrite(edit self, entry: [u8], failure: NotStored) fails NotStored {
 }
 
 // Makes an entry durable in a fresh segment, which cuts off any entry that wasn't stored.
-pub fn Log.resume(edit self, entry: [u8]) fails Fault { @start_segment(@end, entry) }
+pub fn Log.resume(edit self, entry: [u8]) fails Fault {
+  claim if succeeds { last Device.flush(file) returned _ and has_not_failed(file) }
+  claim if succeeds { last Device.flush_names returned _ }
+
+  @start_segment(@end, entry)
+}
 
 // Makes an entry durable in place of all the earlier ones.
 pub fn Log.restart(edit self, entry: [u8]) fails Fault { @start_segment(none, entry) }
