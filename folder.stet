@@ -51,17 +51,32 @@ pub Folder is Device {
   fn is_owned_by(self, owner: Int) -> Bool { @owner == owner }
 
   fn list(self) -> Device.list uses files.read {
+    // A list that left a segment out would pass for a shorter log, or for a new store.
+    claim if result is :ok(ids) {
+      last grants.Readable.list_names(_, ".") returned names
+        and ids == names.filter_map(name => id_of(name))
+    }
+
     names = @place.readable.list_names(".") catch e { return :failed(fault_of(e.reason)) }
     :ok(names.filter_map(name => id_of(name)))
   }
 
   fn size(edit self, id: FileId) -> Size fails Fault uses files.read, files {
+    claim if succeeds { last io.File.size returned found and result == found }
+
     @open_to_read(id)
     @reading[id].size() catch e { fail fault_of(e.reason) }
   }
 
   fn read(edit self, id: FileId, at: Size, size: Size) -> List<u8> fails Fault
       uses files.read, files {
+    // Fewer bytes would pass for the end of the log, so only the system may cut a read short.
+    claim if succeeds {
+      any Disk.read_at(_, from, into) returned :ok(count) {
+        from == at and into.size == size and count <= size and result == into[..count]
+      }
+    }
+
     @open_to_read(id)
     var bytes = List.filled(size, u8(0))
     match Disk.read_at(@reading[id].handle, at, edit bytes) {
@@ -73,23 +88,35 @@ pub Folder is Device {
   }
 
   fn create(edit self, id: FileId) fails Fault uses files {
+    // A file that's already there may have seen a failure.
+    claim if succeeds { grants.Writable.open(_, name_of(id), :create_new) returned _ }
+
     if not (@lock?.is_exclusive else false) { fail Fault.write_protected }
     @writing = none
     @writing = Writing { id, file: @open_file(name_of(id), :create_new) }
   }
 
   fn write(self, id: FileId, at: Size, bytes: [u8]) fails Fault uses files {
+    claim if succeeds { io.File.write_at(_, at, bytes) returned _ }
+    claim io.File.write_at.calls.size <= 1
+
     file = @file_to_write(id)
     file.write_at(at, bytes) catch e { fail fault_of(e.reason) }
   }
 
   fn flush(self, id: FileId) fails Fault uses files {
+    claim succeeds == Disk.sync returned :done
+    claim Disk.sync.calls.size <= 1
+
     if Disk.sync(@file_to_write(id).handle, whole: false) is :failed(reason) {
       fail fault_of(reason)
     }
   }
 
   fn flush_names(edit self) fails Fault uses files {
+    claim succeeds == Disk.sync returned :done
+    claim Disk.sync.calls.size <= 1
+
     folder = @open_file(".", :read)
     if Disk.sync(folder.handle, whole: true) is :failed(reason) { fail fault_of(reason) }
   }

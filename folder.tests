@@ -2,6 +2,7 @@
 
 import system { FakeDisk }
 import ./flushstore { Error, Options, Outcome, Store, Transaction }
+import ./simulated { Operation }
 
 with Fs, Disk, FileInfo, FileControl = FakeDisk.new()
 
@@ -19,6 +20,73 @@ test id_of {
   "12.log"         => none
   "00000012.txt"   => none
   "lock"           => none
+}
+
+const first_log = FileId { kind: :log, number: 1 }
+
+// Every error that the system has. Those that aren't named here are I/O errors.
+fn each_error() -> (FsError, Fault) {
+  reason = each(FsError.all)
+  fault: Fault = match reason {
+    :full | :too_large => :no_space
+    :read_only | :denied => :write_protected
+    :missing => :missing
+    else => :io_error
+  }
+
+  (reason, fault)
+}
+
+fn create_first_log() {
+  Device.acquire(1)
+  Device.create(first_log)
+  Device.write(first_log, 0, "abc")
+}
+
+test "a write or a flush that fails is reported" with Device = folder() {
+  (reason, fault) = each_error()
+  create_first_log()
+  match each(Operation.write, :flush, :flush_names, :truncate) {
+    :write => {
+      Disk.write_at.answer_next(:failed(reason))
+      expect Device.write(first_log, 3, "d") fails e and e == fault
+    }
+    :flush => {
+      Disk.sync.answer_next(:failed(reason))
+      expect Device.flush(first_log) fails e and e == fault
+    }
+    :flush_names => {
+      Disk.sync.answer_next(:failed(reason))
+      expect Device.flush_names() fails e and e == fault
+    }
+    else => {
+      Disk.resize.answer_next(:failed(reason))
+      expect Device.truncate(first_log, 0) fails e and e == fault
+    }
+  }
+}
+
+test "a read or a listing that fails isn't taken for an empty one" with Device = folder() {
+  (reason, fault) = each_error()
+  create_first_log()
+  Disk.read_at.answer_next(:failed(reason))
+  expect Device.read(first_log, 0, 3) fails e and e == fault
+  Disk.size.answer_next(:failed(reason))
+  expect Device.size(first_log) fails e and e == fault
+  Fs.list.answer_next(:failed(reason))
+  expect Device.list() == :failed(fault)
+
+  expect Device.read(first_log, 1, 9) == "bc" and Device.size(first_log) == 3
+  expect Device.list() == :ok([first_log])
+}
+
+test "only a file that was just made is written or flushed" with Device = folder() {
+  create_first_log()
+  Device.create(FileId { kind: :log, number: 2 })
+  expect Device.write(first_log, 0, "x") fails :missing
+  expect Device.flush(first_log) fails :missing
+  expect Device.create(first_log) fails :io_error
+  expect Device.read(first_log, 0, 9) == "abc"
 }
 
 test "records survive a power cut, and other files are left alone" {
@@ -113,5 +181,38 @@ test "every outcome is true after failed flushes, a restart and a power cut" {
   with Device = folder() {
     store = Store.open()
     for (key, _) in told { expect (store.get(key) is not none) == committed.has(key) }
+  }
+}
+
+// Unlike the test above, this fails calls of every kind, and lets the later ones succeed.
+test "every outcome is true, whichever call to the system fails" {
+  with Device = folder() {
+    var store = Store.open()
+    expect put(edit store, "paged") == :committed
+    store.checkpoint()
+    expect put(edit store, "logged") == :committed
+  }
+
+  calls_before_failure = each(0..60)
+  Disk.failing_calls = [calls_before_failure]
+  var committed: List<Text> = ["logged", "paged"]
+  {
+    with Device = folder() {
+      var store = Store.open(Options { checkpoint_after: 12_288 })
+      for key in ["x", "y", "z"] {
+        if put(edit store, key) is :committed { committed.push(key) }
+      }
+    }
+  } catch _ {}  // A failed read stops the store from opening.
+
+  // The range above goes past the last call.
+  expect Disk.failing_calls.is_empty() or committed.size == 5
+  expect calls_before_failure < 59 or not Disk.failing_calls.is_empty()
+  Disk.failing_calls = []
+  Disk.restart(0)
+  with Device = folder() {
+    var found = List<Text>()
+    Store.open().each((key, _) => found.push(key.utf8_lossy()))
+    expect found == committed
   }
 }
