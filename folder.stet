@@ -96,19 +96,25 @@ pub Folder is Device {
     @writing = Writing { id, file: @open_file(name_of(id), :create_new) }
   }
 
-  fn write(self, id: FileId, at: Size, bytes: [u8]) fails Fault uses files {
+  fn write(edit self, id: FileId, at: Size, bytes: [u8]) fails Fault uses files {
     claim if succeeds { io.File.write_at(_, at, bytes) returned _ }
     claim io.File.write_at.calls.size <= 1
+    claim if io.File.write_at failed _ { @writing is none }
 
     file = @file_to_write(id)
-    file.write_at(at, bytes) catch e { fail fault_of(e.reason) }
+    file.write_at(at, bytes) catch e {
+      @give_up_writing()
+      fail fault_of(e.reason)
+    }
   }
 
-  fn flush(self, id: FileId) fails Fault uses files {
+  fn flush(edit self, id: FileId) fails Fault uses files {
     claim succeeds == Disk.sync returned :done
     claim Disk.sync.calls.size <= 1
+    claim if Disk.sync returned :failed(_) { @writing is none }
 
     if Disk.sync(@file_to_write(id).handle, whole: false) is :failed(reason) {
+      @give_up_writing()
       fail fault_of(reason)
     }
   }
@@ -118,10 +124,13 @@ pub Folder is Device {
     claim Disk.sync.calls.size <= 1
 
     folder = @open_file(".", :read)
-    if Disk.sync(folder.handle, whole: true) is :failed(reason) { fail fault_of(reason) }
+    if Disk.sync(folder.handle, whole: true) is :failed(reason) {
+      close_failed(folder)
+      fail fault_of(reason)
+    }
   }
 
-  // It takes a new handle, since one whose flush has failed refuses every change.
+  // It takes a new handle, since the one that failed has been closed.
   fn truncate(edit self, id: FileId, size: Size) fails Fault uses files {
     file = @open_file(name_of(id), :write)
     file.resize(size) catch e { fail fault_of(e.reason) }
@@ -161,6 +170,17 @@ fn Folder.open_to_read(edit self, id: FileId) fails Fault {
 
 fn Folder.file_to_write(self, id: FileId) -> read io.File fails Fault {
   if @writing is some(writing) and writing.id == id { writing.file } else { fail Fault.missing }
+}
+
+// After this, the file can't be written or flushed again.
+fn Folder.give_up_writing(edit self) {
+  if @writing.take() is some(writing) { close_failed(take writing.file) }
+}
+
+// Closing repeats an error that the store has been given already. If the file were just dropped,
+// the program would print that its writes may be lost, even once they've been made again.
+fn close_failed(take file: io.File) {
+  file.close() catch _ {}
 }
 
 fn name_of(id: FileId) -> Text { "{id.number.zero_pad(8)}.{id.kind.name}" }

@@ -89,6 +89,21 @@ test "only a file that was just made is written or flushed" with Device = folder
   expect Device.read(first_log, 0, 9) == "abc"
 }
 
+test "a file that has failed is closed, and can't be tried again" with Device = folder() {
+  create_first_log()
+  if each(true, false) {
+    Disk.sync.answer_next(:failed(:other))
+    expect Device.flush(first_log) fails :io_error
+  } else {
+    Disk.write_at.answer_next(:failed(:other))
+    expect Device.write(first_log, 3, "d") fails :io_error
+  }
+
+  expect Disk.close.calls.size == 1
+  expect Device.write(first_log, 0, "abc") fails :missing
+  expect Device.flush(first_log) fails :missing
+}
+
 test "records survive a power cut, and other files are left alone" {
   Fs.files["notes.log"] = []
   with Device = folder() {
