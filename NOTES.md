@@ -1,6 +1,7 @@
 # Notes
 
 ## Open questions
+- Is it all right that a read-only open can leave more than one transaction unknown? A commit that failed on a full disk leaves no trace there, and a fence that reads back may be only in the cache, so "only the last one" can't be kept. The first lines of "Other rules" say which ones. Settling a few more would take a new kind of log entry.
 - Does "healthy commits still cost one flush" cover housekeeping? It's taken to mean the commit itself. The commit that fills the log is followed by a checkpoint, with flushes of its own, unless the caller turns that off and chooses the moment.
 - The spec doesn't say what a record is. Here it's a key and a value, both of any bytes and any size, and a transaction is a list of puts and deletes.
 
@@ -14,7 +15,8 @@
 
 ## Other rules
 - A read-only store stays so until `recover` or a new open. `recover` settles an unknown transaction as failed. A new open settles it by what it finds, so it may be either.
-- A store that opens read-only can't vouch for the last transaction in its log. Reads show it, and `settle` says unknown until recovery, even if it was once reported as committed or failed.
+- A store that opens read-only can't vouch for the last transaction in its log. Reads show it, and `settle` says unknown until recovery, even if it was once reported as committed. Once a fence or a checkpoint follows it, it's settled.
+- Such a store may also say unknown of the failed transactions since the last one that committed, though reads never show them. Each is settled once two fences or a checkpoint follow it, counting its own fence, but not one that's written on opening. Everything older is settled.
 - Opening a store again takes over its device, and the old `Store` gets `:replaced` from then on. A second `Folder` on the same folder gets `:in_use`.
 - A `Folder` whose lock file couldn't be opened for writing stays read-only until the store is opened again.
 - Opening writes a segment, and a checkpoint needs room for the pages that it replaces. So on a full disk, deleting records frees nothing until some other space is freed.

@@ -98,11 +98,11 @@ pub fn Store.open(options: Options = Options {}) -> Store fails Error uses Devic
   read_only_cause = Error.disk(:write_protected)
   var store = Store { read_only_cause, options, owner, log: take found.log }
   for entry in found.durable {
-    if store.load(entry) is some(id) { store.record(id) }
+    if store.load(entry, is_durable: true) is some(id) { store.record(id) }
   }
 
   if found.unproven is some(entry) {
-    id = store.load(entry)
+    id = store.load(entry, is_durable: false)
     store.unproven = Unproven { entry: entry.bytes, id }
   }
 
@@ -124,15 +124,20 @@ fn list_files(owner: Int) -> List<FileId> fails Error {
   }
 }
 
-// Applies an entry's changes, and returns its id if it's a transaction.
-fn Store.load(edit self, entry: Entry) -> TransactionId? fails Error {
+// Applies an entry's changes, and returns its id if it's a transaction. It ends each epoch that the
+// entry shows to be over, so that their failures are settled even if the store opens read-only.
+fn Store.load(edit self, entry: Entry, is_durable: Bool) -> TransactionId? fails Error {
   proved require @read_only_cause is not none
 
   {
     match events.decode(entry.bytes) {
-      :fence => none
+      :fence => {
+        if is_durable { @begin_epoch(entry.at.segment) }
+        none
+      }
       :transaction(id, encoded) => {
         if not @ledger.can_record(id) or id.epoch > entry.at.segment { fail Malformed {} }
+        @begin_epoch(id.epoch)
         @apply(encoded)
         id
       }

@@ -1,5 +1,5 @@
 import flushstore { Error, Options, Repairs, Store, Transaction }
-import ../device { Device, FileId }
+import ../device { Device, Fault, FileId }
 import ../simulated { Failure, Loss, Operation, SimulatedDisk }
 import ./helpers { put, text_at }
 
@@ -83,6 +83,27 @@ test "a checkpoint that can't finish keeps its copies, and turns the store read-
   Device.cut_power()
   store = Store.open()
   expect has_its_records(store) and store.get("a") is none and text_at(store, "b") == "5"
+}
+
+test "a store that can't write says why, and is read while the disk goes on failing" {
+  Device.loss = each(Loss.all)
+  var store = store_with_pages()
+  fault = each(Fault.io_error, :no_space, :write_protected)
+  Device.plan(Failure { operation: each(Operation.write, :flush), fault, times: 1000 })
+  if each(true, false) {
+    expect put(edit store, "new", "4") is not :committed
+  } else {
+    expect store.checkpoint() fails _
+  }
+
+  Device.evict_cache()
+  expect store.read_only_cause == Error.disk(fault) and has_its_records(store)
+  expect store.recover() fails _
+  expect store.read_only_cause == Error.disk(fault) and has_its_records(store)
+
+  Device.cut_power()
+  store = Store.open()
+  expect store.read_only_cause == Error.disk(fault) and has_its_records(store)
 }
 
 test "a commit stays committed if the checkpoint after it fails" {

@@ -114,6 +114,43 @@ test "a store that opens read-only doesn't vouch for what it found in the cache"
   expect store.settle(id) == :committed and text_at(store, "new") == "2"
 }
 
+// Commits while the flushes fail for long enough that only the fence gets through.
+fn commit_and_fail(edit store: Store) -> TransactionId {
+  id = store.next_id() else panic("the store is writable")
+  Device.plan(Failure { operation: :flush, times: 3 })
+  expect put(edit store, "new", "2") is :failed(_)
+  id
+}
+
+fn open_read_only() -> Store {
+  Device.plan(Failure { operation: :create, times: 1000 })
+  Store.open()
+}
+
+test "a store that opens read-only still knows of an older failure" {
+  var store = store_with_a_record()
+  id = commit_and_fail(edit store)
+  if each(true, false) {
+    _ = commit_and_fail(edit store)
+  } else {
+    expect put(edit store, "later", "3") == :committed
+  }
+
+  expect open_read_only().settle(id) == :failed
+}
+
+test "a store that opens read-only doesn't vouch for a fence that may be only in the cache" {
+  Device.loss = :keeps_all
+  var store = store_with_a_record()
+  id = store.next_id() else panic("the store is writable")
+
+  // Both the transaction and the fence after it read back, but neither is known to be durable.
+  Device.plan(Failure { operation: :flush, fault: :write_protected })
+  Device.plan(Failure { operation: :flush_names, fault: :write_protected })
+  expect put(edit store, "new", "2") == :unknown(id)
+  expect open_read_only().settle(id) == :unknown
+}
+
 test "a transaction that doesn't fit fails, and a smaller one commits" {
   var store = store_with_a_record()
   Device.capacity = 100_000

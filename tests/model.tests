@@ -26,8 +26,18 @@ type Steps = List<Step> where it.size <= 12
 
 data Attempt { id: TransactionId?, changes: List<(Text, Text?)>, verdict: Verdict }
 
-// `store` is none after an open that failed.
-unique type World { disk: SimulatedDisk, store: Store? = none, history: List<Attempt> = [] }
+unique type World {
+  disk: SimulatedDisk,
+  store: Store? = none,  // It's none after an open that failed.
+  history: List<Attempt> = [],
+
+  // The store was read-only when it opened, and hasn't recovered.
+  is_unrecovered: Bool = false,
+
+  // How many attempts came before the latest fence or checkpoint, and the latest one before that.
+  fenced: Size = 0,
+  fenced_twice: Size = 0,
+}
 
 const options = Options { checkpoint_after: 20_000 }
 
@@ -43,24 +53,61 @@ fn World.run(edit self, step: Step) {
         expect error is :disk(_) and not step.failures.is_empty()
         none
       }
-    }
 
-    if edit @store is some(store) {
-      match step.action {
-        :commit(changes) => @history.push(commit(edit store, changes, @history.size))
-        :checkpoint => store.checkpoint() catch _ { expect store.read_only_cause is not none }
-        :recover => store.recover() catch _ { expect store.read_only_cause is not none }
-        :reopen | :evict | :cut_power => {}
-      }
+      @is_unrecovered = @store is some(store) and store.read_only_cause is not none
     }
   }
 
+  @act(step.action)
+
+  // Nothing can be written from here on, which mustn't get in the way of reading.
   @disk.heal()
-  @disk.capacity = none
+  refuse_writes(edit @disk)
   @check(
     is_recovery: step.action is :recover | :reopen | :cut_power
       and step == Step { action: step.action }
   )
+
+  @disk.heal()
+  @disk.capacity = none
+}
+
+fn refuse_writes(edit disk: SimulatedDisk) {
+  for operation in [Operation.create, :write, :flush, :flush_names, :truncate, :remove] {
+    disk.plan(Failure { operation, times: 1000 })
+  }
+}
+
+fn World.act(edit self, action: Action) {
+  edit store = @store else return
+  was_read_only = store.read_only_cause is not none
+  var has_fenced = false
+  with Device = edit @disk {
+    match action {
+      :commit(changes) => {
+        attempt = commit(edit store, changes, @history.size)
+        has_fenced = attempt.verdict is :failed
+        @history.push(attempt)
+      }
+      :checkpoint => {
+        store.checkpoint() catch _ { expect store.read_only_cause is not none }
+        if store.read_only_cause is none { @fenced = @history.size }
+        has_fenced = true
+      }
+      :recover => {
+        store.recover() catch _ { expect store.read_only_cause is not none }
+
+        // After a read-only open, it copies the last entry in place of writing a fence.
+        has_fenced = was_read_only and not @is_unrecovered
+      }
+      :reopen | :evict | :cut_power => {}
+    }
+  }
+
+  if store.read_only_cause is none {
+    @is_unrecovered = false
+    if has_fenced { (@fenced_twice, @fenced) = (@fenced, @history.size) }
+  }
 }
 
 // Each value holds its transaction's serial number, so that a stray one is noticed.
@@ -94,28 +141,52 @@ fn World.check(edit self, is_recovery: Bool) {
   }
 
   if @store is some(store) {
-    with Device = edit @disk { check_store(store, edit @history) }
+    doubted = if @is_unrecovered { @doubted_by_read_only_open() } else { [] }
+    with Device = edit @disk { check_store(store, edit @history, doubted) }
+  }
+
+  // A restart onto a disk that still can't be written leaves the records there to be read.
+  var failing = copy @disk, told = copy @history
+  if @history.size % 2 == 0 { failing.cut_power() }
+  with Device = edit failing {
+    store = Store.open(options)
+    expect store.read_only_cause is not none
+    check_store(store, edit told, @doubted_by_read_only_open())
   }
 
   // Whatever has been said so far has to survive a power cut right now, with any luck.
   for loss in Loss.all {
     var disk = copy @disk, history = copy @history
+    disk.heal()
+    disk.capacity = none
     disk.loss = loss
     disk.cut_power()
     with Device = edit disk {
       store = Store.open(options)
       expect store.read_only_cause is none
-      check_store(store, edit history)
+      check_store(store, edit history, [])
     }
   }
 }
 
-// Settles what it can in the history, and compares the store with that.
-fn check_store(store: Store, edit history: List<Attempt>) {
-  for edit attempt in history {
+// Returns the settled attempts that a store which opens read-only may call unknown: the last one
+// that committed, unless a fence has followed it, and the failed ones since, unless two have.
+fn World.doubted_by_read_only_open(self) -> List<Size> {
+  last_commit = @history.find_last_where(attempt => attempt.verdict is :committed) else 0
+  List.filled_by(@history.size, index => Size(index)).filter(index => {
+    index >= last_commit
+      and index >= if @history[index].verdict is :committed { @fenced } else { @fenced_twice }
+  })
+}
+
+// Settles what it can in the history, and compares the store with that. An attempt that has been
+// settled may only be unknown again if its index is in `doubted`.
+fn check_store(store: Store, edit history: List<Attempt>, doubted: [Size]) {
+  for index, edit attempt in history {
     verdict = store.settle(attempt.id else continue)
     if verdict is :unknown {
       expect store.read_only_cause is not none
+      expect attempt.verdict is :unknown or doubted.has(index)
     } else {
       expect attempt.verdict == verdict or attempt.verdict is :unknown
       attempt.verdict = verdict
