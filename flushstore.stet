@@ -213,6 +213,16 @@ pub fn Store.commit(edit self, transaction: Transaction) -> Outcome uses Device 
     result == :failed(cause) and Device.write never called
   }
 
+  // A healthy commit makes one flush in all, unless it fills the log or finds over 64 segments.
+  spec has_room = old @options.checkpoint_after is not some(limit)
+    or (old @logged_bytes + frames.frame_size(transaction.records.size) < limit
+      and old @log.chain.size <= 64)
+
+  claim old @read_only_cause is not none
+    or not has_room
+    or has_met_trouble()
+    or (result is :committed and has_flushed_once())
+
   outcome = @log_transaction(transaction)
   if outcome is :committed and @is_checkpoint_due() {
     // The transaction is durable either way, and `read_only_cause` reports a failure.
@@ -222,13 +232,19 @@ pub fn Store.commit(edit self, transaction: Transaction) -> Outcome uses Device 
   outcome
 }
 
+spec fn has_met_trouble() -> Bool {
+  Device.is_owned_by returned false or Device.write failed _ or Device.flush failed _
+}
+
+spec fn has_flushed_once() -> Bool {
+  Device.flush.calls.size == 1 and Device.flush_names never called
+}
+
 fn Store.log_transaction(edit self, transaction: Transaction) -> Outcome {
   // Unless something is wrong, it commits with one flush.
   claim old @read_only_cause is not none
-    or Device.is_owned_by returned false
-    or Device.write failed _
-    or Device.flush failed _
-    or (result is :committed and Device.flush.calls.size == 1 and Device.flush_names never called)
+    or has_met_trouble()
+    or (result is :committed and has_flushed_once())
 
   claim if result is :committed { Log.append returned _ } else { identical(@changes, old @changes) }
 

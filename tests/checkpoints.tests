@@ -123,6 +123,22 @@ test "a full log is followed by a checkpoint, unless that's turned off" {
   expect Device.flushes - flushes == if is_automatic { 25 + 2 * 4 } else { 25 }
 }
 
+test "a commit is followed by a checkpoint once the log has more than 64 segments" {
+  is_automatic = each(true, false)
+  options = if is_automatic { Options {} } else { Options { checkpoint_after: none } }
+
+  // Each opening adds a segment.
+  for segments in 1..=65 {
+    var store = Store.open(options)
+    expect Device.file_ids().size == segments
+    flushes = Device.flushes
+    expect put(edit store, "key", "value") == :committed
+    expect Device.flushes - flushes == if is_automatic and segments == 65 { 1 + 4 } else { 1 }
+  }
+}
+
+test "by default the log is full at 64 MiB" { expect Options {}.checkpoint_after == 67_108_864 }
+
 test "opening the store for each commit doesn't pile up files" {
   for number in 0..80 {
     var store = Store.open()
