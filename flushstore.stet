@@ -10,6 +10,7 @@ must only panic explicitly
 
 import cursor
 import ./device { Device, FileId }
+import ./engine/durable { has_not_failed, has_only_failed_below, is_sound }
 import ./engine/errors
 import ./engine/events { Malformed }
 import ./engine/frames
@@ -86,9 +87,27 @@ pub unique type Store {
     }
   }
 
+  // A file that has failed is never written or flushed again, in that call or in a later one.
+  claim every pub method {
+    before Device.write(file) { is_sound(file, old @log.current_file()) }
+  }
+
+  claim every pub method {
+    before Device.flush(file) { is_sound(file, old @log.current_file()) }
+  }
+
+  claim every pub method {
+    if @log.current_file() is some(file) { is_sound(file, old @log.current_file()) }
+  }
+
 // Opens the store on the device, or makes an empty one, and recovers it. It fails if the store
 // can't be read. If it only can't be written, it opens read-only.
 pub fn Store.open(options: Options = Options {}) -> Store fails Error uses Device, Random {
+  // It never writes or flushes a file from before, since it can't know which of those have failed.
+  claim before Device.write(file) { is_sound(file, none) }
+  claim before Device.flush(file) { is_sound(file, none) }
+  claim if succeeds and result.log.current_file() is some(file) { is_sound(file, none) }
+
   owner = Random.below(Int.max_value())
   Device.acquire(owner) catch fault { fail Error.disk(fault) }
   files = list_files(owner)
@@ -248,6 +267,11 @@ fn Store.log_transaction(edit self, transaction: Transaction) -> Outcome {
 
   claim if result is :committed { Log.append returned _ } else { identical(@changes, old @changes) }
 
+  claim before Device.write(file) { is_sound(file, old @log.current_file()) }
+  claim before Device.flush(file) { is_sound(file, old @log.current_file()) }
+  claim if @log.current_file() is some(file) { is_sound(file, old @log.current_file()) }
+  claim has_only_failed_below(:log, @log.last_number + 1)
+
   // It only says failed if the disk was never given the transaction, or a fence is durable.
   claim if result is :failed(_) {
     Log.append never returned _
@@ -304,6 +328,13 @@ pub fn Store.checkpoint(edit self) fails Error uses Device {
     page_writer.write_pages returned _ and Log.restart returned _
   }
 
+  // It keeps clear of any segment that failed in the commit before it.
+  claim before Device.write(file) { is_new(file, old @log.last_number) }
+  claim before Device.flush(file) { is_new(file, old @log.last_number) }
+  claim if @log.current_file() is some(file) {
+    is_new(file, old @log.last_number) or (file == old @log.current_file() and has_not_failed(file))
+  }
+
   if @read_only_cause is some(cause) { fail cause }
   check_owner(@owner)
 
@@ -324,10 +355,20 @@ pub fn Store.checkpoint(edit self) fails Error uses Device {
   @remove_unused_files()
 }
 
+spec fn is_new(file: FileId, last_segment: Size) -> Bool {
+  is_sound(file, none) and (file.kind is :pages or file.number > last_segment)
+}
+
 // Pages whose file fails are never read back. They're built again from the store's own copies.
 fn Store.write_pages(edit self) -> Directory fails Error {
+  claim before Device.write(file) { is_sound(file, none) and file.kind is :pages }
+  claim before Device.flush(file) { is_sound(file, none) and file.kind is :pages }
+  claim has_only_failed_below(:pages, (@log.last_number + 1) * max_failures)
+
   var failures = 0
   loop {
+    invariant has_only_failed_below(:pages, @log.last_number * max_failures + failures)
+
     // A segment sees at most one checkpoint, so no store ever uses this number again. That matters
     // if a removal is slow, or is undone by a power cut.
     number = @log.last_number * max_failures + failures
@@ -379,6 +420,12 @@ pub fn Store.recover(edit self) fails Error uses Device {
 // later recovery can come to a different view.
 fn Store.resume(edit self) fails Error {
   proved require @read_only_cause is not none
+
+  claim before Device.write(file) { is_new(file, old @log.last_number) }
+  claim before Device.flush(file) { is_new(file, old @log.last_number) }
+  claim if @log.current_file() is some(file) { is_new(file, old @log.last_number) }
+  claim has_only_failed_below(:log, @log.last_number + 1)
+    and @log.last_number > old @log.last_number
 
   @log.resume(@unproven?.entry else events.fence()) catch fault { fail Error.disk(fault) }
   if @unproven.take() is some(proven) and proven.id is some(id) { @record(id) }

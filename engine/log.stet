@@ -9,9 +9,10 @@ must only panic explicitly
 import cursor { Cursor }
 import leb128
 import ../device { Device, Fault, FileId }
+import ./durable { has_not_failed, has_only_failed_below, is_flushed, is_named, is_sound }
 import ./frames { Position }
 import ./remedy { remedy }
-import ./segment { Segment }
+import ./segment { Segment, segment_file }
 
 pub unique type Log {
   // The end of the entries that are known to be durable, or none if there are none.
@@ -34,10 +35,6 @@ pub unique type Log {
 // is durable.
 pub data NotStored { fault: Fault, may_be_on_disk: Bool }
 
-spec fn has_not_failed(file: FileId) -> Bool {
-  Device.write(file) never failed and Device.flush(file) never failed
-}
-
 // Returns a log that has to start a segment before it can append. It never writes to the files that
 // it inherits, since it can't know what failures they've seen.
 pub fn Log.inherit(end: Position?, take chain: List<Size>, last_number: Size) -> Log {
@@ -46,13 +43,34 @@ pub fn Log.inherit(end: Position?, take chain: List<Size>, last_number: Size) ->
 
 pub fn Log.can_append(self) -> Bool { @segment is not none }
 
+// The file that the next entry would be appended to.
+pub spec fn Log.current_file(self) -> FileId? {
+  if @segment is some(current) { segment_file(current.end.segment) } else { none }
+}
+
+// The log ends in a segment that has just been made, and that's durable, name and all.
+pub spec fn Log.has_fresh_segment(self) -> Bool {
+  @current_file() is some(file) and is_flushed(file) and is_named(file)
+}
+
+spec fn is_segment_after(number: Size, file: FileId) -> Bool {
+  is_sound(file, none) and file.kind is :log and file.number > number
+}
+
 // Makes an entry durable. If the disk fails, the entry is written again in a fresh segment.
 pub fn Log.append(edit self, entry: [u8]) fails NotStored {
   require @can_append()
 
   // A file that has failed is never flushed again, so no flush can vouch for it.
-  claim before Device.flush(file) { has_not_failed(file) }
+  claim before Device.write(file) { is_sound(file, old @current_file()) }
+  claim before Device.flush(file) { is_sound(file, old @current_file()) }
+  claim has_only_failed_below(:log, @last_number + 1)
+  claim @can_append() == succeeds
   claim if succeeds { last Device.flush(file) returned _ and has_not_failed(file) }
+  claim if succeeds {
+    @has_fresh_segment()
+      or (@current_file() is some(file) and file == old @current_file() and is_flushed(file))
+  }
 
   // It only rules the entry out if the disk was never given it.
   claim if fails NotStored { may_be_on_disk: false, .. } {
@@ -83,17 +101,28 @@ fn Log.rewrite(edit self, entry: [u8], failure: NotStored) fails NotStored {
 // Makes an entry durable in a fresh segment, which cuts off any entry that wasn't stored.
 pub fn Log.resume(edit self, entry: [u8]) fails Fault {
   claim if succeeds { last Device.flush(file) returned _ and has_not_failed(file) }
-  claim if succeeds { last Device.flush_names returned _ }
+  claim if succeeds { last Device.flush_names returned _ and @has_fresh_segment() }
 
   @start_segment(@end, entry)
 }
 
 // Makes an entry durable in place of all the earlier ones.
-pub fn Log.restart(edit self, entry: [u8]) fails Fault { @start_segment(none, entry) }
+pub fn Log.restart(edit self, entry: [u8]) fails Fault {
+  claim if succeeds { @has_fresh_segment() }
+
+  @start_segment(none, entry)
+}
 
 fn Log.start_segment(edit self, link: Position?, entry: [u8], earlier_failures: Int = 0)
     fails Fault {
   claim @can_append() == succeeds and @last_number > old @last_number
+  claim if succeeds {
+    @has_fresh_segment() and @current_file() == segment_file(@last_number)
+  }
+
+  claim before Device.write(file) { is_segment_after(old @last_number, file) }
+  claim before Device.flush(file) { is_segment_after(old @last_number, file) }
+  claim has_only_failed_below(:log, @last_number + 1)
 
   // Even an attempt that fails may leave a newer segment, which would hide later appends to this
   // one.
@@ -103,8 +132,8 @@ fn Log.start_segment(edit self, link: Position?, entry: [u8], earlier_failures: 
   var failures = earlier_failures
   loop {
     invariant @segment is none and @last_number >= old @last_number
-    invariant every Device.write(file) failed _ { file.number <= @last_number }
-    invariant every Device.flush(file) failed _ { file.number <= @last_number }
+    invariant every Device.create(file) returned _ { file.number <= @last_number }
+    invariant has_only_failed_below(:log, @last_number + 1)
 
     @last_number = Size.of(@last_number + 1) else panic("the segment numbers have run out")
     created = Segment.create(@last_number, payload) catch fault {

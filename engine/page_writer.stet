@@ -7,6 +7,7 @@ must only panic explicitly
 
 import cursor
 import ../device { Device, Fault }
+import ./durable { has_not_failed, is_flushed, is_named }
 import ./errors { Error }
 import ./pages { Directory, Page, page_file }
 import ./records { Record }
@@ -22,12 +23,43 @@ const write_size = 1 << 18
 // `buffer` is the bytes that follow the first `written` of the file.
 type Writer { file: Size, pages: List<Page> = [], written: Size = 0, buffer: List<u8> = [] }
 
+// Each page is one of `earlier`, or lies within what the writer has been given.
+spec fn Writer.adds_to(self, earlier: [Page]) -> Bool {
+  every page in @pages {
+    earlier.has(page)
+      or (page.file == @file and page.offset < page.offset + page.size <= @written + @buffer.size)
+  }
+}
+
 // Returns the directory with the changes applied, once its new pages are durable. The changes have
 // to be in key order. The pages of sparse files are moved too, so that those can be removed.
 pub fn write_pages(directory: Directory, changes: [Record], file: Size) -> Directory fails Error {
+  // It only touches a file that it has just made, and stops at the first failure.
+  claim before Device.write(to) {
+    to == page_file(file) and Device.create(to) returned _ and has_not_failed(to)
+  }
+
+  claim before Device.flush(to) {
+    to == page_file(file) and Device.create(to) returned _ and has_not_failed(to)
+  }
+
+  claim Device.flush_names.calls.size <= 1
+
+  // Each page is an old one, or is in the new file, which is then durable.
+  claim if succeeds {
+    every page in result.pages {
+      directory.pages.has(page)
+        or (page.file == file and is_flushed(page_file(file)) and is_named(page_file(file)))
+    }
+  }
+
   sparse_files = directory.sparse_files()
   var writer = Writer { file }, merged = List<u8>(), rest = changes
   for index, page in directory.pages {
+    invariant writer.file == file and writer.adds_to(directory.pages)
+    invariant writer.written == 0 or Device.create(page_file(file)) returned _
+    invariant has_not_failed(page_file(file)) and Device.flush_names never called
+
     count = directory.count_within(index, rest)
     should_join = not merged.is_empty() and page.size <= page_size
     if count > 0 or should_join or sparse_files.has(page.file) {
@@ -56,11 +88,19 @@ pub fn write_pages(directory: Directory, changes: [Record], file: Size) -> Direc
 // Moves records out of `merged`, into pages of about equal size. Filling each in turn would leave
 // a full page and a tiny one after every insertion.
 fn Writer.add_pages(edit self, edit merged: List<u8>) fails Error {
+  claim @adds_to(old @pages) and @written + @buffer.size >= old @written + old @buffer.size
+  claim if succeeds { Device.write never failed }
+  claim old @written > 0 or @written == 0 or Device.create(page_file(@file)) returned _
+
   if merged.is_empty() { return }
 
   target_size = merged.size.ceil_div(merged.size.ceil_div(page_size))
   var rest = merged[..]
   while not rest.is_empty() {
+    invariant @adds_to(old @pages) and @written + @buffer.size >= old @written + old @buffer.size
+    invariant Device.write never failed
+    invariant old @written > 0 or @written == 0 or Device.create(page_file(@file)) returned _
+
     (first_key, bytes) = first_page(rest, target_size) catch _ {
       panic("the records were just encoded")
     }
@@ -74,7 +114,7 @@ fn Writer.add_pages(edit self, edit merged: List<u8>) fails Error {
 
 // Returns the first key and the bytes of the page that some records start with.
 fn first_page(encoded: [u8], target_size: Int) -> ([u8], [u8]) fails cursor.Error {
-  claim if succeeds { result.1.size <= encoded.size }
+  claim if succeeds { 0 < result.1.size <= encoded.size }
 
   var input = cursor.new(encoded)
   first = records.next(edit input)

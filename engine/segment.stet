@@ -6,6 +6,7 @@
 must only panic explicitly
 
 import ../device { Device, Fault, FileId }
+import ./durable { is_flushed, is_named }
 import ./frames { Position }
 
 // A flush is about twice as fast when it doesn't have to grow the file, so a segment is filled with
@@ -23,6 +24,11 @@ pub fn Segment.create(number: Size, payload: [u8]) -> Segment fails Fault {
     result.end.segment == number and Device.flush_names returned _
   }
 
+  claim if succeeds {
+    is_flushed(segment_file(number)) and is_named(segment_file(number))
+  }
+
+  claim Device.flush_names.calls.size <= 1
   claim before Device.flush_names() { Device.flush(segment_file(number)) returned _ }
 
   file = segment_file(number)
