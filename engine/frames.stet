@@ -28,18 +28,46 @@ pub fn frame_size(payload_size: Size) -> Int {
   (header_size + payload_size).ceil_div(bytes_per_block) * block_size
 }
 
+// Where a frame keeps a byte of its payload: after the header, and a tag for each block so far.
+spec fn place_of(index: Int) -> Int {
+  header_size + index + 1 + (header_size + index) / bytes_per_block
+}
+
+spec fn carries(bytes: [u8], payload: [u8]) -> Bool {
+  every i in 0..payload.size {
+    place_of(i) < bytes.size and bytes[place_of(i)] == payload[i]
+  }
+}
+
+// The bytes start with a whole frame that holds this payload, and that was made for this position.
+pub spec fn starts_with_frame(bytes: [u8], payload: [u8], at: Position) -> Bool {
+  bytes.size >= block_size
+    and bytes.size >= (header_size + payload.size).ceil_div(bytes_per_block) * block_size
+    and bytes[0] == first_tag
+    and bytes.load_le64(1) == payload.size
+    and bytes.load_le64(9) == xxh.xxh64_spec(payload, seed_for(at))
+    and carries(bytes, payload)
+}
+
 pub fn encode(payload: [u8], at: Position) -> List<u8> {
+  claim result.size == frame_size(payload.size) and starts_with_frame(result, payload, at)
+
   var frame = List<u8>()
   frame.reserve(frame_size(payload.size))
   frame.push(first_tag)
   frame.put_le64(u64(payload.size))
   frame.put_le64(checksum(payload, at))
+  spec header = frame
 
-  head = payload.first_items(bytes_per_block - header_size)
-  frame.extend(head)
-  for piece in payload[head.size..].chunks(bytes_per_block) {
+  frame.extend(payload.first_items(bytes_per_block - header_size))
+  for block in 1..frame_size(payload.size) / block_size {
+    spec done = min(block * bytes_per_block - header_size, payload.size)
+
+    invariant frame.size == header_size + done + block and frame[..header.size] == header
+    invariant carries(frame, payload[..done])
+
     frame.push(later_tag)
-    frame.extend(piece)
+    frame.extend(payload[block * bytes_per_block - header_size..].first_items(bytes_per_block))
   }
 
   frame.grow_to(frame_size(payload.size), 0)
@@ -48,6 +76,18 @@ pub fn encode(payload: [u8], at: Position) -> List<u8> {
 
 // Returns the frame that starts at a position in a segment's bytes, if all of it is there.
 pub fn decode(segment: [u8], at: Position) -> Frame? {
+  claim if result is some(found) {
+    at.offset <= segment.size
+      and starts_with_frame(segment[at.offset..], found.payload, at)
+      and found.end == at.offset + frame_size(found.payload.size)
+  }
+
+  claim every written: List<u8> {
+    if at.offset <= segment.size and starts_with_frame(segment[at.offset..], written, at) {
+      result is some(found) and found.payload == written
+    }
+  }
+
   rest = try segment.slice(at.offset, segment.size)
   if rest.size < block_size or rest[0] != first_tag { return none }
 
@@ -56,15 +96,32 @@ pub fn decode(segment: [u8], at: Position) -> Frame? {
   var payload = List<u8>()
   payload.reserve(size)
   payload.extend(rest[1 + header_size..block_size].first_items(size))
-  for start in block_size..frame.size by block_size {
-    payload.extend(frame[start + 1..].first_items(min(bytes_per_block, size - payload.size)))
+  for block in 1..frame.size / block_size {
+    invariant payload.size == min(block * bytes_per_block - header_size, size)
+    invariant carries(rest, payload)
+
+    piece = frame[block * block_size + 1..]
+    payload.extend(piece.first_items(min(bytes_per_block, size - payload.size)))
+  }
+
+  prove every written: List<u8> {
+    if written.size == size and carries(rest, written) { written == payload }
   }
 
   if checksum(payload, at) != rest.load_le64(9) { return none }
   Frame { payload, end: at.offset + frame.size }
 }
 
-// It depends on the position, so that a stale block from another file doesn't pass.
-fn checksum(payload: [u8], at: Position) -> u64 {
-  xxh.xxh64(payload, seed: u64(at.segment).rotate_left(40) ^ u64(at.offset))
+fn checksum(payload: [u8], at: Position) -> u64 { xxh.xxh64(payload, seed_for(at)) }
+
+// A checksum depends on the position, so that a stale block from another file doesn't pass.
+fn seed_for(at: Position) -> u64 { u64(at.segment).rotate_left(40) ^ u64(at.offset) }
+
+// A frame reads back as it was written, whatever is before it and after it.
+pub proof fn reads_back(segment: [u8], payload: List<u8>, at: Position) {
+  require at.offset <= segment.size and segment[at.offset..].starts_with(encode(payload, at))
+
+  claim decode(segment, at) is some(found)
+    and found.payload == payload
+    and found.end == at.offset + encode(payload, at).size
 }
