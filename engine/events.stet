@@ -19,7 +19,13 @@ pub data Malformed {}
 
 pub fn fence() -> List<u8> { [fence_tag] }
 
+pub spec fn transaction_bytes(id: TransactionId, records: [u8]) -> List<u8> {
+  [transaction_tag] + leb128.encoding(id.epoch) + leb128.encoding(id.number) + records
+}
+
 pub fn transaction(id: TransactionId, records: [u8]) -> List<u8> {
+  claim result == transaction_bytes(id, records)
+
   var entry = List<u8>()
   entry.reserve(1 + 2 * leb128.max_size + records.size)
   entry.push(transaction_tag)
@@ -30,6 +36,8 @@ pub fn transaction(id: TransactionId, records: [u8]) -> List<u8> {
 }
 
 pub fn checkpoint(ledger: Ledger, directory: Directory) -> List<u8> {
+  claim result == [checkpoint_tag] + ledger.encoding() + directory.encoding()
+
   var entry: List<u8> = [checkpoint_tag]
   ledger.encode(edit entry)
   directory.encode(edit entry)
@@ -47,4 +55,20 @@ pub fn decode(entry: [u8]) -> Event fails Malformed | cursor.Error {
     events.checkpoint_tag => :checkpoint(Ledger.decode(edit input), Directory.decode(edit input))
     else => fail Malformed {}
   }
+}
+
+// Each kind of entry reads back as it was written.
+pub proof fn reads_back(
+  id: TransactionId,
+  records: List<u8>,
+  ledger: Ledger,
+  directory: Directory,
+) {
+  claim decode(fence()) is :fence
+  claim decode(transaction(id, records)) is :transaction(found_id, found_records)
+    and found_id == id
+    and found_records == records
+  claim decode(checkpoint(ledger, directory)) is :checkpoint(found_ledger, found_directory)
+    and identical(found_ledger, ledger)
+    and identical(found_directory, directory)
 }

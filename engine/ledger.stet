@@ -7,6 +7,7 @@ must only panic explicitly
 
 import cursor { Cursor }
 import leb128
+import ./sizes
 
 // Names a transaction for good. Both fields are plain numbers, so a caller can save one.
 pub data TransactionId { epoch: Size, number: Size }
@@ -78,21 +79,21 @@ pub fn Ledger.begin_epoch(edit self, epoch: Size) {
   @epoch = epoch
 }
 
+pub spec fn Ledger.encoding(self) -> List<u8> { leb128.encoding(@epoch) + sizes.encoding(@counts) }
+
 pub fn Ledger.encode(self, edit out: List<u8>) {
+  claim out == old out + @encoding()
+
   leb128.put(edit out, u64(@epoch))
-  leb128.put(edit out, u64(@counts.size))
-  for epoch, count in @counts {
-    leb128.put(edit out, u64(epoch))
-    leb128.put(edit out, u64(count))
-  }
+  sizes.put(edit out, @counts)
 }
 
 pub fn Ledger.decode(edit input: Cursor) -> Ledger fails cursor.Error {
-  var ledger = Ledger { counts: Map(), epoch: input.varint_size() }
-  for _ in 0..input.varint_size() {
-    epoch = input.varint_size()
-    ledger.counts[epoch] = input.varint_size()
+  claim every written: Ledger {
+    if (old input.rest).starts_with(written.encoding()) {
+      succeeds and identical(result, written) and old input.rest == written.encoding() + input.rest
+    }
   }
 
-  ledger
+  Ledger { epoch: input.varint_size(), counts: sizes.next(edit input) }
 }

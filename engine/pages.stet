@@ -11,6 +11,7 @@ import xxh
 import ../device { Device, FileId }
 import ./errors { Error }
 import ./records { Record }
+import ./sizes
 
 // It holds the keys from `first_key` up to the next page's.
 pub data Page { first_key: List<u8>, file: Size, offset: Size, size: Size, checksum: u64 }
@@ -90,36 +91,98 @@ pub fn Directory.sparse_files(self) -> Set<Size> {
   Set.of(@file_sizes.filter((file, size) => (used.get(file) else 0) < size / 2).keys())
 }
 
-pub fn Directory.encode(self, edit out: List<u8>) {
-  leb128.put(edit out, u64(@file_sizes.size))
-  for file, size in @file_sizes {
-    for number in [file, size] { leb128.put(edit out, u64(number)) }
-  }
+pub spec fn Directory.encoding(self) -> List<u8> {
+  sizes.encoding(@file_sizes) + pages_bytes(@pages)
+}
 
-  leb128.put(edit out, u64(@pages.size))
-  for page in @pages {
-    cursor.put_length_prefixed(edit out, page.first_key)
-    for number in [page.file, page.offset, page.size] { leb128.put(edit out, u64(number)) }
-    out.put_le64(page.checksum)
-  }
+pub fn Directory.encode(self, edit out: List<u8>) {
+  claim out == old out + @encoding()
+
+  sizes.put(edit out, @file_sizes)
+  put_pages(edit out, @pages)
 }
 
 pub fn Directory.decode(edit input: Cursor) -> Directory fails cursor.Error {
-  var directory = Directory {}
-  for _ in 0..input.varint_size() {
-    file = input.varint_size()
-    directory.file_sizes[file] = input.varint_size()
+  claim every written: Directory {
+    if (old input.rest).starts_with(written.encoding()) {
+      succeeds and identical(result, written) and old input.rest == written.encoding() + input.rest
+    }
   }
 
-  for _ in 0..input.varint_size() {
-    directory.pages.push(Page {
-      first_key: copy input.length_prefixed(),
-      file: input.varint_size(),
-      offset: input.varint_size(),
-      size: input.varint_size(),
-      checksum: input.le64(),
-    })
+  Directory { file_sizes: sizes.next(edit input), pages: next_pages(edit input) }
+}
+
+spec fn pages_bytes(pages: [Page]) -> List<u8> {
+  leb128.encoding(pages.size) + pages.flat_map(page_bytes)
+}
+
+fn put_pages(edit out: List<u8>, pages: [Page]) {
+  claim out == old out + pages_bytes(pages)
+
+  leb128.put(edit out, u64(pages.size))
+  for index, page in pages {
+    invariant out == old out + leb128.encoding(pages.size) + pages[..index].flat_map(page_bytes)
+
+    put_page(edit out, page)
+  }
+}
+
+fn next_pages(edit input: Cursor) -> List<Page> fails cursor.Error {
+  claim every written: List<Page> {
+    if (old input.rest).starts_with(pages_bytes(written)) {
+      succeeds and result == written and old input.rest == pages_bytes(written) + input.rest
+    }
   }
 
-  directory
+  count = input.varint_size()
+  var pages = List<Page>()
+  for index in 0..count {
+    invariant every written: List<Page> {
+      if (old input.rest).starts_with(pages_bytes(written)) {
+        count == written.size
+          and pages == written[..index]
+          and old input.rest
+            == leb128.encoding(count) + written[..index].flat_map(page_bytes) + input.rest
+      }
+    }
+
+    pages.push(next_page(edit input))
+  }
+
+  pages
+}
+
+spec fn page_bytes(page: Page) -> List<u8> {
+  leb128.encoding(page.first_key.size)
+    + page.first_key
+    + leb128.encoding(page.file)
+    + leb128.encoding(page.offset)
+    + leb128.encoding(page.size)
+    + page.checksum.le_bytes()
+}
+
+fn put_page(edit out: List<u8>, page: Page) {
+  claim out == old out + page_bytes(page)
+
+  cursor.put_length_prefixed(edit out, page.first_key)
+  leb128.put(edit out, u64(page.file))
+  leb128.put(edit out, u64(page.offset))
+  leb128.put(edit out, u64(page.size))
+  out.put_le64(page.checksum)
+}
+
+fn next_page(edit input: Cursor) -> Page fails cursor.Error {
+  claim every written: Page {
+    if (old input.rest).starts_with(page_bytes(written)) {
+      succeeds and result == written and old input.rest == page_bytes(written) + input.rest
+    }
+  }
+
+  Page {
+    first_key: copy input.length_prefixed(),
+    file: input.varint_size(),
+    offset: input.varint_size(),
+    size: input.varint_size(),
+    checksum: input.le64(),
+  }
 }
