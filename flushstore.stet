@@ -18,7 +18,7 @@ import ./engine/ledger { Ledger }
 import ./engine/log { Log }
 import ./engine/page_writer
 import ./engine/pages { Directory, page_file }
-import ./engine/records { Record }
+import ./engine/records { Change, Record }
 import ./engine/remedy { max_failures, remedy }
 import ./engine/replay { Entry }
 import ./engine/segment { segment_file }
@@ -46,17 +46,34 @@ pub data Options {
 pub data Repairs { segments_rewritten: Int, page_files_rebuilt: Int }
 
 // Changes that take effect together, in order, or not at all.
-pub type Transaction { records: List<u8> }
+pub type Transaction { records: List<u8>, changes: ProofOnly<List<Change>> = proof_only([]) }
+  claim @records == @changes.flat_map(records.encoding) and @changes.size <= @records.size
 
-pub fn Transaction.new() -> Transaction { Transaction { records: [] } }
+pub fn Transaction.new() -> Transaction {
+  claim result.changes.is_empty()
 
-pub fn Transaction.put(edit self, key: [u8], value: [u8]) { records.put(edit @records, key, value) }
+  Transaction { records: [] }
+}
 
-pub fn Transaction.delete(edit self, key: [u8]) { records.put(edit @records, key, none) }
+pub fn Transaction.put(edit self, key: [u8], value: [u8]) {
+  claim @changes == old @changes + [Change { key, value }]
+
+  records.put(edit @records, key, value)
+  @changes = proof_only(@changes + [Change { key, value }])
+}
+
+pub fn Transaction.delete(edit self, key: [u8]) {
+  claim @changes == old @changes + [Change { key, value: none }]
+
+  records.put(edit @records, key, none)
+  @changes = proof_only(@changes + [Change { key, value: none }])
+}
 
 // The last entry that was found in the log. It may be only in the disk's cache, so the store keeps
 // this copy until it has made it durable itself.
 type Unproven { entry: List<u8>, id: TransactionId? }
+
+type Changes = Map<List<u8>, List<u8>?>
 
 pub unique type Store {
   // Why the store is read-only, or none if it takes commits.
@@ -69,7 +86,7 @@ pub unique type Store {
   unproven: Unproven? = none,
 
   // The store's own copy of what has changed since the last checkpoint, where none is a deletion.
-  changes: Map<List<u8>, List<u8>?> = Map(),
+  changes: Changes = Map(),
   logged_bytes: Size = 0,
 
   directory: Directory = Directory {},
@@ -171,11 +188,40 @@ fn Store.load(edit self, entry: Entry, is_durable: Bool) -> TransactionId? fails
   }
 }
 
+// Each key has its last change in `made`, or if there's none, what it had before.
+spec fn has_applied(made: [Change], was: Changes, now: Changes) -> Bool {
+  opaque
+
+  every key: List<u8> {
+    if made.last_where(change => change.key == key) is some(last) {
+      now.get(key) is some(value) and value == last.value
+    } else {
+      now.get(key) == was.get(key)
+    }
+  }
+}
+
 fn Store.apply(edit self, encoded: [u8]) fails cursor.Error {
+  claim every made: List<Change> {
+    if encoded == made.flat_map(records.encoding) {
+      succeeds and has_applied(made, old @changes, @changes)
+    }
+  }
+
   logged_bytes = @logged_bytes + frames.frame_size(encoded.size)
   @logged_bytes = Size.of(logged_bytes) else panic("no disk holds a log this long")
   var input = cursor.new(encoded)
+  spec var count = 0
   while not input.is_at_end() {
+    invariant every made: List<Change> {
+      if encoded == made.flat_map(records.encoding) {
+        0 <= count <= made.size
+          and input.rest == made[count..].flat_map(records.encoding)
+          and has_applied(made[..count], old @changes, @changes)
+      }
+    }
+
+    spec count += 1
     record = records.next(edit input)
     @changes[record.key] = record.value
   }
@@ -266,6 +312,13 @@ fn Store.log_transaction(edit self, transaction: Transaction) -> Outcome {
     or (result is :committed and has_flushed_once())
 
   claim if result is :committed { Log.append returned _ } else { identical(@changes, old @changes) }
+
+  // The log is given the whole transaction, under its id, and all of it takes effect.
+  claim before Log.append(_, entry) {
+    entry == events.transaction_bytes((old self).ledger.next_id(), transaction.records)
+  }
+
+  claim if result is :committed { has_applied(transaction.changes, old @changes, @changes) }
 
   claim before Device.write(file) { is_sound(file, old @log.current_file()) }
   claim before Device.flush(file) { is_sound(file, old @log.current_file()) }

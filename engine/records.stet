@@ -8,8 +8,23 @@ import leb128
 // A value of none deletes the key.
 pub data Record { key: [u8], value: [u8]? }
 
+// What claims use for a record, since it owns its bytes.
+pub data Change { key: List<u8>, value: List<u8>? }
+
 // The value's size is stored plus one, which leaves 0 for a deletion.
+pub spec fn encoding(change: Change) -> List<u8> {
+  value_bytes = if change.value is some(bytes) {
+    leb128.encoding(bytes.size + 1) + bytes
+  } else {
+    [0]
+  }
+
+  leb128.encoding(change.key.size) + change.key + value_bytes
+}
+
 pub fn put(edit out: List<u8>, key: [u8], value: [u8]?) {
+  claim out == old out + encoding(Change { key, value })
+
   cursor.put_length_prefixed(edit out, key)
   if value is some(bytes) {
     leb128.put(edit out, u64(bytes.size + 1))
@@ -20,6 +35,15 @@ pub fn put(edit out: List<u8>, key: [u8], value: [u8]?) {
 }
 
 pub fn next(edit input: Cursor) -> Record fails cursor.Error {
+  claim every written: Change {
+    if (old input.rest).starts_with(encoding(written)) {
+      succeeds
+        and result.key == written.key
+        and result.value == written.value
+        and old input.rest == encoding(written) + input.rest
+    }
+  }
+
   key = input.length_prefixed()
   size = input.varint_size()
   Record { key, value: if size == 0 { none } else { input.bytes(size - 1) } }
