@@ -1,6 +1,7 @@
 // What claims mean by durable, in terms of the calls that the device has been given and answered.
 
 import ../device { Device, FileId, FileKind }
+import ./frames { Position }
 
 pub spec fn has_not_failed(file: FileId) -> Bool {
   Device.write(file) never failed and Device.flush(file) never failed
@@ -29,4 +30,12 @@ pub spec fn is_named(file: FileId) -> Bool {
     and after Device.create(created) returned _ {
       created != file or (Device.flush_names returned _ and Device.flush_names never failed)
     }
+}
+
+// The latest write put a frame with this payload at this position in the log.
+pub spec fn has_just_written(payload: [u8], at: Position) -> Bool {
+  last Device.write(file, offset, bytes) returned _
+    and file == FileId { kind: :log, number: at.segment }
+    and offset == at.offset
+    and frames.starts_with_frame(bytes, payload, at)
 }

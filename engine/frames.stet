@@ -39,10 +39,14 @@ spec fn carries(bytes: [u8], payload: [u8]) -> Bool {
   }
 }
 
+pub spec fn span_of(payload: [u8]) -> Int {
+  (header_size + payload.size).ceil_div(bytes_per_block) * block_size
+}
+
 // The bytes start with a whole frame that holds this payload, and that was made for this position.
 pub spec fn starts_with_frame(bytes: [u8], payload: [u8], at: Position) -> Bool {
   bytes.size >= block_size
-    and bytes.size >= (header_size + payload.size).ceil_div(bytes_per_block) * block_size
+    and bytes.size >= span_of(payload)
     and bytes[0] == first_tag
     and bytes.load_le64(1) == payload.size
     and bytes.load_le64(9) == xxh.xxh64_spec(payload, seed_for(at))

@@ -6,10 +6,12 @@
 
 must only panic explicitly
 
-import cursor { Cursor }
+import cursor
 import leb128
 import ../device { Device, Fault, FileId }
-import ./durable { has_not_failed, has_only_failed_below, is_flushed, is_named, is_sound }
+import ./durable {
+  has_just_written, has_not_failed, has_only_failed_below, is_flushed, is_named, is_sound,
+}
 import ./frames { Position }
 import ./remedy { remedy }
 import ./segment { Segment, segment_file }
@@ -29,7 +31,7 @@ pub unique type Log {
 
   segment: Segment? = none,
 }
-  claim if @segment is some(current) { current.end.segment <= @last_number }
+  claim if @segment is some(current) { current.end.segment <= @last_number and @end == current.end }
 
 // An entry wasn't stored. If `may_be_on_disk`, recovery could still find it, until a later segment
 // is durable.
@@ -53,6 +55,19 @@ pub spec fn Log.has_fresh_segment(self) -> Bool {
   @current_file() is some(file) and is_flushed(file) and is_named(file)
 }
 
+// The latest write put this entry at the start of the last segment, after this link, and the log
+// ends just past it.
+spec fn Log.has_started_with(self, link: Position?, entry: [u8]) -> Bool {
+  @ends_with(link_bytes(link) + entry, Position { segment: @last_number, offset: 0 })
+}
+
+spec fn Log.ends_with(self, payload: [u8], at: Position) -> Bool {
+  has_just_written(payload, at)
+    and @end is some(end)
+    and end.segment == at.segment
+    and end.offset == at.offset + frames.span_of(payload)
+}
+
 spec fn is_segment_after(number: Size, file: FileId) -> Bool {
   is_sound(file, none) and file.kind is :log and file.number > number
 }
@@ -67,10 +82,15 @@ pub fn Log.append(edit self, entry: [u8]) fails NotStored {
   claim has_only_failed_below(:log, @last_number + 1)
   claim @can_append() == succeeds
   claim if succeeds { last Device.flush(file) returned _ and has_not_failed(file) }
+
+  // The entry is durable, either where the log ended or in a fresh segment that links to there.
   claim if succeeds {
-    @has_fresh_segment()
-      or (@current_file() is some(file) and file == old @current_file() and is_flushed(file))
+    (@has_fresh_segment() and @has_started_with(old @end, entry))
+      or (old @end is some(at) and @ends_with(entry, at) and is_flushed(segment_file(at.segment)))
   }
+
+  // So the next segment's link cuts off an entry that wasn't stored.
+  claim if fails { @end == old @end }
 
   // It only rules the entry out if the disk was never given it.
   claim if fails NotStored { may_be_on_disk: false, .. } {
@@ -102,13 +122,18 @@ fn Log.rewrite(edit self, entry: [u8], failure: NotStored) fails NotStored {
 pub fn Log.resume(edit self, entry: [u8]) fails Fault {
   claim if succeeds { last Device.flush(file) returned _ and has_not_failed(file) }
   claim if succeeds { last Device.flush_names returned _ and @has_fresh_segment() }
+  claim if succeeds { @has_started_with(old @end, entry) } else { @end == old @end }
 
   @start_segment(@end, entry)
 }
 
 // Makes an entry durable in place of all the earlier ones.
 pub fn Log.restart(edit self, entry: [u8]) fails Fault {
-  claim if succeeds { @has_fresh_segment() }
+  claim if succeeds {
+    @has_fresh_segment() and @has_started_with(none, entry)
+  } else {
+    @end == old @end
+  }
 
   @start_segment(none, entry)
 }
@@ -120,6 +145,7 @@ fn Log.start_segment(edit self, link: Position?, entry: [u8], earlier_failures: 
     @has_fresh_segment() and @current_file() == segment_file(@last_number)
   }
 
+  claim if succeeds { @has_started_with(link, entry) } else { @end == old @end }
   claim before Device.write(file) { is_segment_after(old @last_number, file) }
   claim before Device.flush(file) { is_segment_after(old @last_number, file) }
   claim has_only_failed_below(:log, @last_number + 1)
@@ -151,8 +177,17 @@ fn Log.start_segment(edit self, link: Position?, entry: [u8], earlier_failures: 
   }
 }
 
+// What a segment's first frame holds.
+pub data Linked { link: Position?, entry: List<u8> }
+
 // Segments are numbered from 1, so 0 stands for no link.
+spec fn link_bytes(link: Position?) -> List<u8> {
+  leb128.encoding(link?.segment else 0) + leb128.encoding(link?.offset else 0)
+}
+
 fn with_link(link: Position?, entry: [u8]) -> List<u8> {
+  claim result == link_bytes(link) + entry
+
   var payload = List<u8>()
   leb128.put(edit payload, u64(link?.segment else 0))
   leb128.put(edit payload, u64(link?.offset else 0))
@@ -160,7 +195,18 @@ fn with_link(link: Position?, entry: [u8]) -> List<u8> {
   payload
 }
 
-pub fn read_link(edit payload: Cursor) -> Position? fails cursor.Error {
-  link = Position { segment: payload.varint_size(), offset: payload.varint_size() }
-  if link.segment == 0 { none } else { link }
+pub fn split_link(payload: [u8]) -> Linked? {
+  var input = cursor.new(payload)
+  link = Position { segment: input.varint_size(), offset: input.varint_size() } catch _ {
+    return none
+  }
+
+  Linked { link: if link.segment == 0 { none } else { link }, entry: copy input.rest }
+}
+
+// A link and the entry after it read back as they were written.
+pub proof fn link_reads_back(link: Position?, entry: List<u8>) {
+  require link?.segment != 0
+
+  claim split_link(with_link(link, entry)) == Linked { link, entry }
 }

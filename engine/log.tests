@@ -32,9 +32,8 @@ test "after an I/O error, the entry goes to a fresh segment that links to the du
   Device.cut_power()
   bytes = Device.read(segment.segment_file(2), 0, 4096)
   frame = frames.decode(bytes, Position { segment: 2, offset: 0 }) else panic("no frame")
-  var payload = cursor.new(frame.payload)
-  expect read_link(edit payload) == Position { segment: 1, offset: 4096 }
-  expect payload.rest == "second"
+  first = split_link(frame.payload) else panic("no link")
+  expect first.link == Position { segment: 1, offset: 4096 } and first.entry == "second"
 }
 
 test "a fresh segment that fails is left behind too" {

@@ -6,11 +6,10 @@
 
 must only panic explicitly
 
-import cursor
 import ../device { Device, FileId, block_size }
 import ./errors { Error }
 import ./frames { Position }
-import ./log { Log, read_link }
+import ./log { Log, split_link }
 import ./segment { segment_file }
 
 pub data Entry { bytes: List<u8>, at: Position }
@@ -91,12 +90,14 @@ fn parse(number: Size, bytes: [u8]) -> Contents fails Error {
   loop {
     at = Position { segment: number, offset: contents.end }
     frame = frames.decode(bytes, at) else return contents
-    var payload = cursor.new(frame.payload)
     if at.offset == 0 {
-      contents.link = read_link(edit payload) catch _ { fail Error.damaged(segment_file(number)) }
+      first = split_link(frame.payload) else fail Error.damaged(segment_file(number))
+      contents.link = first.link
+      contents.entries.push(Entry { bytes: take first.entry, at })
+    } else {
+      contents.entries.push(Entry { bytes: take frame.payload, at })
     }
 
-    contents.entries.push(Entry { bytes: copy payload.rest, at })
     contents.end = frame.end
   }
 }

@@ -6,7 +6,7 @@
 must only panic explicitly
 
 import ../device { Device, Fault, FileId }
-import ./durable { is_flushed, is_named }
+import ./durable { has_just_written, is_flushed, is_named }
 import ./frames { Position }
 
 // A flush is about twice as fast when it doesn't have to grow the file, so a segment is filled with
@@ -15,6 +15,7 @@ const max_spare_bytes = 1 << 20
 
 // Everything before `end` is durable, and there are zeros from there to `reserved`.
 pub unique type Segment { pub readonly end: Position, reserved: Size }
+  claim @end.offset <= @reserved
 
 pub fn segment_file(number: Size) -> FileId { FileId { kind: :log, number } }
 
@@ -26,6 +27,11 @@ pub fn Segment.create(number: Size, payload: [u8]) -> Segment fails Fault {
 
   claim if succeeds {
     is_flushed(segment_file(number)) and is_named(segment_file(number))
+  }
+
+  claim if succeeds {
+    has_just_written(payload, Position { segment: number, offset: 0 })
+      and result.end.offset == frames.frame_size(payload.size)
   }
 
   claim Device.flush_names.calls.size <= 1
@@ -43,6 +49,11 @@ pub fn Segment.create(number: Size, payload: [u8]) -> Segment fails Fault {
 // given the payload yet, so a failure here leaves no doubt about it.
 pub fn Segment.reserve(take self, payload_size: Size) -> Segment fails Fault {
   claim Device.flush never called and Device.flush_names never called
+  claim if succeeds { result.end == @end }
+
+  // No durable frame is written over or cut off.
+  claim before Device.write(_, at) { at >= @end.offset }
+  claim before Device.truncate(_, size) { size >= @end.offset }
 
   needed = file_offset(@end.offset + frames.frame_size(payload_size))
   if needed <= @reserved { return self }
@@ -62,6 +73,15 @@ pub fn Segment.append(take self, payload: [u8]) -> Segment fails Fault {
   claim if succeeds {
     Device.flush.calls.size == 1 and Device.flush_names never called
   }
+
+  claim if succeeds {
+    has_just_written(payload, @end)
+      and result.end.segment == @end.segment
+      and result.end.offset == @end.offset + frames.frame_size(payload.size)
+  }
+
+  claim before Device.write(_, at) { at == @end.offset }
+  claim before Device.truncate(_, size) { size >= @end.offset }
 
   frame = frames.encode(payload, @end)
   write_and_flush(segment_file(@end.segment), @end.offset, frame)
