@@ -9,21 +9,102 @@ must only panic explicitly
 import ../device { Device, FileId, block_size }
 import ./errors { Error }
 import ./frames { Position }
-import ./log { Log, split_link }
+import ./log { Linked, Log, split_link }
 import ./segment { segment_file }
 
 pub data Entry { bytes: List<u8>, at: Position }
 
 // `log` ends after the durable entries, so `unproven` is lost unless it's written again.
-pub unique type Replay { pub log: Log, pub durable: List<Entry>, pub unproven: Entry? }
+pub unique type Replay {
+  pub log: Log,
+  pub durable: List<Entry>,
+  pub unproven: Entry?,
+
+  // What was read of each segment in the log, newest first.
+  parts: ProofOnly<List<Contents>> = proof_only([]),
+}
 
 // What a segment holds, up to `end`, where its valid frames stop.
-data Contents { link: Position?, entries: List<Entry>, end: Size }
+data Contents { number: Size, link: Position?, entries: List<Entry>, end: Size }
+
+spec fn Contents.offset_of(self, index: Int) -> Int { @entries.get(index)?.at.offset else @end }
+
+// The entries are the frames from the start of these bytes to `end`, with none left out.
+spec fn Contents.is_in(self, bytes: [u8]) -> Bool {
+  opaque
+
+  @offset_of(0) == 0 and every index, entry in @entries {
+    entry.at.segment == @number
+      and frames.decode(bytes, entry.at) is some(frame)
+      and frame.end == @offset_of(index + 1)
+      and if index == 0 {
+        split_link(frame.payload) == Linked { link: @link, entry: entry.bytes }
+      } else {
+        frame.payload == entry.bytes
+      }
+  }
+}
+
+// They're all the frames at the start of what the device gave for this segment.
+spec fn Contents.was_read(self) -> Bool {
+  any Device.read(file, from, _) returned bytes {
+    file == segment_file(@number)
+      and from == 0
+      and @is_in(bytes)
+      and frames.decode(bytes, Position { segment: @number, offset: @end }) is none
+  }
+}
+
+// Each segment after the first is the one that the link before it names, and stops just there.
+spec fn is_chain(newest_first: [Contents]) -> Bool {
+  every index in 1..newest_first.size {
+    part = newest_first[index]
+    newest_first[index - 1].link == Position { segment: part.number, offset: part.end }
+      and part.number < newest_first[index - 1].number
+  }
+}
+
+spec fn entries_in(newest_first: [Contents]) -> List<Entry> {
+  oldest = newest_first.last() else return []
+  oldest.entries + entries_in(newest_first[..newest_first.size - 1])
+}
+
+// It has the entries of a whole chain of segments, in order, and only the last is unproven. The log
+// ends just before that one.
+spec fn Replay.has_chain_from(self, newest: Contents) -> Bool {
+  @parts.first() == newest
+    and is_chain(@parts)
+    and @parts.last() is some(oldest)
+    and oldest.link is none
+    and @unproven is some(unproven)
+    and @durable + [unproven] == entries_in(@parts)
+    and @log.end == if unproven.at.offset == 0 { newest.link } else { some(unproven.at) }
+}
 
 pub fn replay(files: [FileId]) -> Replay fails Error {
+  claim if succeeds { Device.read never failed and Device.size never failed }
+  claim if succeeds and result.unproven is not none {
+    (last read_newest returned some(newest) and result.has_chain_from(newest))
+      and every part in result.parts { part.was_read() }
+  }
+
+  // A segment is only passed over if it has no first frame, and its number isn't used again.
+  claim if succeeds {
+    every file in files {
+      if file.kind is :log {
+        file.number <= result.log.last_number
+          and ((result.unproven is some(entry) and file.number <= entry.at.segment)
+            or read_newest(file.number) returned none)
+      }
+    }
+  }
+
   numbers = files.filter(file => file.kind is :log).map(file => file.number).sorted()
   last_number = numbers.last() else 0
-  for number in reverse numbers {
+  for index, number in reverse numbers {
+    invariant Device.read never failed and Device.size never failed
+    invariant every later in numbers[index..] { read_newest(later) returned none }
+
     if read_newest(number) is some(newest) { return follow_links(newest, last_number) }
   }
 
@@ -34,6 +115,25 @@ pub fn replay(files: [FileId]) -> Replay fails Error {
 
 // Returns none for a segment whose first frame never arrived.
 fn read_newest(number: Size) -> Contents? fails Error {
+  claim if succeeds and result is some(found) {
+    found.number == number
+      and found.was_read()
+      and not found.entries.is_empty()
+      and every index, entry in found.entries {
+        entry.at.segment == number and (entry.at.offset == 0) == (index == 0)
+      }
+  }
+
+  claim if succeeds and result is none {
+    Contents { number, link: none, entries: [], end: 0 }.was_read()
+  }
+
+  // The whole file is read.
+  claim if succeeds { Device.read never failed and Device.size never failed }
+  claim before Device.read(file, _, size) {
+    last Device.size(file) returned whole and size == whole
+  }
+
   file = segment_file(number)
   bytes = Device.read(file, 0, Device.size(file)) catch fault { fail Error.disk(fault) }
   contents = parse(number, bytes)
@@ -50,6 +150,20 @@ fn read_newest(number: Size) -> Contents? fails Error {
 }
 
 fn follow_links(take newest: Contents, last_number: Size) -> Replay fails Error {
+  proved require every index, entry in newest.entries {
+    entry.at.segment == newest.number and (entry.at.offset == 0) == (index == 0)
+  }
+
+  claim if succeeds {
+    result.has_chain_from(old newest)
+      and result.log.last_number == last_number
+      and result.unproven?.at.segment == old newest.number
+      and every part in result.parts[1..] { part.was_read() }
+  }
+
+  claim if succeeds { Device.read never failed }
+
+  spec var parts: List<Contents> = [newest]
   var entries = take newest.entries
   unproven = entries.pop() else panic("the newest segment has an entry")
   end = if entries.is_empty() { newest.link } else { some(unproven.at) }
@@ -58,9 +172,15 @@ fn follow_links(take newest: Contents, last_number: Size) -> Replay fails Error 
   newest_first.push(entries)
   while link is some(position) {
     decreases number
+    invariant Device.read never failed
+    invariant parts.first() == old newest and is_chain(parts)
+    invariant parts.last() is some(oldest) and oldest.link == link and oldest.number == number
+    invariant every part in parts[1..] { part.was_read() }
+    invariant newest_first.reversed().flat_map(part => part) + [unproven] == entries_in(parts)
 
     if position.segment >= number { fail Error.damaged(segment_file(number)) }
     earlier = read_linked(position)
+    spec parts = parts + [earlier]
     newest_first.push(take earlier.entries)
     number = position.segment
     link = earlier.link
@@ -68,16 +188,28 @@ fn follow_links(take newest: Contents, last_number: Size) -> Replay fails Error 
 
   newest_first.reverse()
   var durable = List<Entry>(), chain = List<Size>()
-  for part in take newest_first {
+  spec oldest_first = newest_first
+  for index, part in take newest_first {
+    invariant durable == oldest_first[..index].flat_map(each => each)
+
     if part.first() is some(first) { chain.push(first.at.segment) }
     durable.append(part)
   }
 
-  Replay { log: Log.inherit(end, chain, last_number), durable, unproven }
+  Replay { log: Log.inherit(end, chain, last_number), durable, unproven, parts: proof_only(parts) }
 }
 
 // A link only ever names bytes that were durable, so all of them have to be there.
 fn read_linked(end: Position) -> Contents fails Error {
+  claim if succeeds {
+    result.number == end.segment and result.end == end.offset and result.was_read()
+  }
+
+  // Whatever is beyond the link has been cut off.
+  claim if succeeds {
+    every entry in result.entries { entry.at.offset < end.offset }
+  }
+
   file = segment_file(end.segment)
   bytes = Device.read(file, 0, end.offset) catch fault { fail Error.disk(fault) }
   contents = parse(end.segment, bytes)
@@ -86,8 +218,27 @@ fn read_linked(end: Position) -> Contents fails Error {
 }
 
 fn parse(number: Size, bytes: [u8]) -> Contents fails Error {
-  var contents = Contents { link: none, entries: [], end: 0 }
+  claim if succeeds {
+    result.number == number
+      and result.is_in(bytes)
+      and frames.decode(bytes, Position { segment: number, offset: result.end }) is none
+      and (result.link is none or not result.entries.is_empty())
+  }
+
+  claim if succeeds {
+    every index, entry in result.entries {
+      entry.at.offset < result.end and (entry.at.offset == 0) == (index == 0)
+    }
+  }
+
+  var contents = Contents { number, link: none, entries: [], end: 0 }
   loop {
+    invariant contents.number == number and contents.is_in(bytes)
+    invariant contents.link is none or not contents.entries.is_empty()
+    invariant every index, entry in contents.entries {
+      entry.at.offset < contents.end and (entry.at.offset == 0) == (index == 0)
+    }
+
     at = Position { segment: number, offset: contents.end }
     frame = frames.decode(bytes, at) else return contents
     if at.offset == 0 {
