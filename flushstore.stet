@@ -72,6 +72,9 @@ pub fn Transaction.delete(edit self, key: [u8]) {
 // The last entry that was found in the log. It may be only in the disk's cache, so the store keeps
 // this copy until it has made it durable itself.
 type Unproven { entry: List<u8>, id: TransactionId? }
+  claim every id: TransactionId {
+    if events.is_transaction(@entry, id) { @id == id }
+  }
 
 type Changes = Map<List<u8>, List<u8>?>
 
@@ -95,6 +98,12 @@ pub unique type Store {
   // A store that takes commits has a segment that has never failed, and nothing left to prove.
   claim if @read_only_cause is none {
     @log.can_append() and @unproven is none and @ledger.epoch <= @log.last_number
+  }
+
+  // The last transaction that was found is unknown until its entry has been made durable again.
+  claim if @unproven?.id is some(id) { @settle(id) is :unknown }
+  claim every pub method {
+    if old @unproven is some(found) { @unproven == found or Log.resume(_, found.entry) returned _ }
   }
 
   // An answer of committed or failed is never taken back.
@@ -124,6 +133,24 @@ pub fn Store.open(options: Options = Options {}) -> Store fails Error uses Devic
   claim before Device.write(file) { is_sound(file, none) }
   claim before Device.flush(file) { is_sound(file, none) }
   claim if succeeds and result.log.current_file() is some(file) { is_sound(file, none) }
+
+  // The log's last entry is either made durable again, or is kept as unproven.
+  claim if succeeds {
+    any replay.replay returned found {
+      found.unproven is not some(entry)
+        or result.unproven?.entry == entry.bytes
+        or Log.resume(_, entry.bytes) returned _
+    }
+  }
+
+  // If it opens writable, each epoch that a listed segment could have begun is settled.
+  claim if succeeds and result.read_only_cause is none {
+    any replay.replay returned found {
+      every id: TransactionId {
+        id.epoch > found.log.last_number or result.settle(id) is not :unknown
+      }
+    }
+  }
 
   owner = Random.below(Int.max_value())
   Device.acquire(owner) catch fault { fail Error.disk(fault) }
@@ -163,7 +190,12 @@ fn list_files(owner: Int) -> List<FileId> fails Error {
 // Applies an entry's changes, and returns its id if it's a transaction. It ends each epoch that the
 // entry shows to be over, so that their failures are settled even if the store opens read-only.
 fn Store.load(edit self, entry: Entry, is_durable: Bool) -> TransactionId? fails Error {
-  proved require @read_only_cause is not none
+  proved require @read_only_cause is not none and @unproven is none
+
+  claim if succeeds and result is some(id) { @settle(id) is :unknown }
+  claim every id: TransactionId {
+    if succeeds and events.is_transaction(entry.bytes, id) { result == id }
+  }
 
   {
     match events.decode(entry.bytes) {
@@ -229,6 +261,7 @@ fn Store.apply(edit self, encoded: [u8]) fails cursor.Error {
 
 fn Store.record(edit self, id: TransactionId) {
   proved require @read_only_cause is not none or id.epoch == @ledger.epoch
+  proved require @unproven is none
 
   if not @ledger.can_record(id) { panic("the transaction is out of order") }
   @ledger.record(id)
@@ -359,7 +392,7 @@ fn Store.log_transaction(edit self, transaction: Transaction) -> Outcome {
 
 // Settles a transaction that the disk was never given, so that its id isn't used again.
 fn Store.fail_next_id(edit self) {
-  proved require @read_only_cause is not none
+  proved require @read_only_cause is not none and @unproven is none
 
   @begin_epoch(@ledger.epoch + 1)
 }
@@ -480,6 +513,20 @@ fn Store.resume(edit self) fails Error {
   claim has_only_failed_below(:log, @log.last_number + 1)
     and @log.last_number > old @log.last_number
 
+  // Nothing is settled until the fresh segment is durable. Then all that came before it is.
+  claim if fails {
+    identical(@ledger, old @ledger) and @unproven == old @unproven
+  }
+
+  claim if succeeds {
+    Log.resume(_, old @unproven?.entry else events.fence()) returned _
+  }
+
+  claim if succeeds and old @unproven?.id is some(id) { @settle(id) is :committed }
+  claim every id: TransactionId {
+    if succeeds and id.epoch <= old @log.last_number { @settle(id) is not :unknown }
+  }
+
   @log.resume(@unproven?.entry else events.fence()) catch fault { fail Error.disk(fault) }
   if @unproven.take() is some(proven) and proven.id is some(id) { @record(id) }
 
@@ -490,7 +537,7 @@ fn Store.resume(edit self) fails Error {
 }
 
 fn Store.begin_epoch(edit self, number: Int) {
-  proved require @read_only_cause is not none
+  proved require @read_only_cause is not none and @unproven is none
 
   epoch = Size.of(number) else panic("the epochs have run out")
   if epoch < @ledger.epoch { panic("an epoch is never later than the next segment") }

@@ -23,6 +23,10 @@ pub spec fn transaction_bytes(id: TransactionId, records: [u8]) -> List<u8> {
   [transaction_tag] + leb128.encoding(id.epoch) + leb128.encoding(id.number) + records
 }
 
+pub spec fn is_transaction(entry: [u8], id: TransactionId) -> Bool {
+  entry.starts_with(transaction_bytes(id, []))
+}
+
 pub fn transaction(id: TransactionId, records: [u8]) -> List<u8> {
   claim result == transaction_bytes(id, records)
 
@@ -45,6 +49,12 @@ pub fn checkpoint(ledger: Ledger, directory: Directory) -> List<u8> {
 }
 
 pub fn decode(entry: [u8]) -> Event fails Malformed | cursor.Error {
+  claim every id: TransactionId {
+    if is_transaction(entry, id) {
+      succeeds and result is :transaction(found, _) and found == id
+    }
+  }
+
   var input = cursor.new(entry)
   match input.u8() {
     events.fence_tag => :fence
