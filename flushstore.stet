@@ -269,6 +269,9 @@ fn Store.record(edit self, id: TransactionId) {
 
 // Returns a key's value, or none if it has none.
 pub fn Store.get(self, key: [u8]) -> List<u8>? fails Error uses Device {
+  // It needs nothing of a disk but reads, so it works on one that can't be written.
+  claim never uses Device except [Device.read, Device.is_owned_by]
+
   check_owner(@owner)
   if @changes.get(key) is some(changed) { changed } else { @directory.get(key) }
 }
@@ -342,7 +345,12 @@ fn Store.log_transaction(edit self, transaction: Transaction) -> Outcome {
   // Unless something is wrong, it commits with one flush.
   claim old @read_only_cause is not none
     or has_met_trouble()
-    or (result is :committed and has_flushed_once())
+    or (result is :committed and has_flushed_once() and @log.chain == old @log.chain)
+
+  claim @options == old @options
+  claim if result is :committed {
+    @logged_bytes == old @logged_bytes + frames.frame_size(transaction.records.size)
+  }
 
   claim if result is :committed { Log.append returned _ } else { identical(@changes, old @changes) }
 
@@ -403,7 +411,7 @@ fn Store.is_checkpoint_due(self) -> Bool {
 }
 
 // Moves the log's changes into pages, and frees the memory and the files that held them. If it
-// fails, no record is lost, and the store is read-only.
+// fails, no record is lost, and the store is read-only or has been replaced.
 pub fn Store.checkpoint(edit self) fails Error uses Device {
   // The store's copies are only dropped once the pages and the entry that names them are durable.
   claim if fails {
@@ -413,6 +421,19 @@ pub fn Store.checkpoint(edit self) fails Error uses Device {
   claim if succeeds {
     page_writer.write_pages returned _ and Log.restart returned _
   }
+
+  claim before Log.restart(_, entry) {
+    last page_writer.write_pages returned written
+      and entry == events.checkpoint_bytes(old @ledger, written)
+  }
+
+  claim before Store.remove_unused_files(store) {
+    Log.restart returned _
+      and last page_writer.write_pages returned written
+      and identical(store.directory, written)
+  }
+
+  claim if fails cause { @read_only_cause == cause or cause is :replaced }
 
   // It keeps clear of any segment that failed in the commit before it.
   claim before Device.write(file) { is_new(file, old @log.last_number) }
@@ -451,6 +472,10 @@ fn Store.write_pages(edit self) -> Directory fails Error {
   claim before Device.flush(file) { is_sound(file, none) and file.kind is :pages }
   claim has_only_failed_below(:pages, (@log.last_number + 1) * max_failures)
 
+  claim if succeeds {
+    last page_writer.write_pages returned written and identical(result, written)
+  }
+
   var failures = 0
   loop {
     invariant has_only_failed_below(:pages, @log.last_number * max_failures + failures)
@@ -481,6 +506,14 @@ fn Store.sorted_changes(self) -> List<Record> {
 // Call this only once a fresh segment is durable. Until then, recovery might still need any file.
 // It only saves space, so what fails is left for the next time.
 fn Store.remove_unused_files(self) {
+  claim before Device.remove(file) {
+    if file.kind is :log {
+      not @log.chain.has(file.number)
+    } else {
+      not @directory.file_sizes.has(file.number)
+    }
+  }
+
   files = list_files(@owner) catch _ { return }
   chain = Set.of(@log.chain)
   for file in files {
@@ -512,6 +545,14 @@ fn Store.resume(edit self) fails Error {
   claim if @log.current_file() is some(file) { is_new(file, old @log.last_number) }
   claim has_only_failed_below(:log, @log.last_number + 1)
     and @log.last_number > old @log.last_number
+
+  claim if succeeds {
+    @read_only_cause is none and @ledger.epoch == @log.last_number
+  } else {
+    @read_only_cause == old @read_only_cause
+  }
+
+  claim before Device.remove(_) { Log.resume returned _ }
 
   // Nothing is settled until the fresh segment is durable. Then all that came before it is.
   claim if fails {

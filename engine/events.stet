@@ -39,8 +39,12 @@ pub fn transaction(id: TransactionId, records: [u8]) -> List<u8> {
   entry
 }
 
+pub spec fn checkpoint_bytes(ledger: Ledger, directory: Directory) -> List<u8> {
+  [checkpoint_tag] + ledger.encoding() + directory.encoding()
+}
+
 pub fn checkpoint(ledger: Ledger, directory: Directory) -> List<u8> {
-  claim result == [checkpoint_tag] + ledger.encoding() + directory.encoding()
+  claim result == checkpoint_bytes(ledger, directory)
 
   var entry: List<u8> = [checkpoint_tag]
   ledger.encode(edit entry)
@@ -79,6 +83,6 @@ pub proof fn reads_back(
     and found_id == id
     and found_records == records
   claim decode(checkpoint(ledger, directory)) is :checkpoint(found_ledger, found_directory)
-    and identical(found_ledger, ledger)
-    and identical(found_directory, directory)
+    and found_ledger == ledger
+    and found_directory == directory
 }

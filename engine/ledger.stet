@@ -91,7 +91,7 @@ pub fn Ledger.encode(self, edit out: List<u8>) {
 pub fn Ledger.decode(edit input: Cursor) -> Ledger fails cursor.Error {
   claim every written: Ledger {
     if (old input.rest).starts_with(written.encoding()) {
-      succeeds and identical(result, written) and old input.rest == written.encoding() + input.rest
+      succeeds and result == written and old input.rest == written.encoding() + input.rest
     }
   }
 

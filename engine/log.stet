@@ -80,7 +80,7 @@ pub fn Log.append(edit self, entry: [u8]) fails NotStored {
   claim before Device.write(file) { is_sound(file, old @current_file()) }
   claim before Device.flush(file) { is_sound(file, old @current_file()) }
   claim has_only_failed_below(:log, @last_number + 1)
-  claim @can_append() == succeeds
+  claim @can_append() == succeeds and @last_number >= old @last_number
   claim if succeeds { last Device.flush(file) returned _ and has_not_failed(file) }
 
   // The entry is durable, either where the log ended or in a fresh segment that links to there.
@@ -146,6 +146,8 @@ fn Log.start_segment(edit self, link: Position?, entry: [u8], earlier_failures: 
   }
 
   claim if succeeds { @has_started_with(link, entry) } else { @end == old @end }
+  claim if succeeds and link is none { @chain == [@last_number] }
+  claim if succeeds and link is not none { @chain == old @chain + [@last_number] }
   claim before Device.write(file) { is_segment_after(old @last_number, file) }
   claim before Device.flush(file) { is_segment_after(old @last_number, file) }
   claim has_only_failed_below(:log, @last_number + 1)

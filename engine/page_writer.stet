@@ -43,6 +43,8 @@ pub fn write_pages(directory: Directory, changes: [Record], file: Size) -> Direc
     to == page_file(file) and Device.create(to) returned _ and has_not_failed(to)
   }
 
+  claim every Device.write(to) failed _ { to == page_file(file) }
+  claim every Device.flush(to) failed _ { to == page_file(file) }
   claim Device.flush_names.calls.size <= 1
 
   // Each page is an old one, or is in the new file, which is then durable.
@@ -51,6 +53,11 @@ pub fn write_pages(directory: Directory, changes: [Record], file: Size) -> Direc
       directory.pages.has(page)
         or (page.file == file and is_flushed(page_file(file)) and is_named(page_file(file)))
     }
+  }
+
+  // A file that isn't listed here gets removed.
+  claim if succeeds {
+    every page in result.pages { result.file_sizes.has(page.file) }
   }
 
   sparse_files = directory.sparse_files()

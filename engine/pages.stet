@@ -105,7 +105,7 @@ pub fn Directory.encode(self, edit out: List<u8>) {
 pub fn Directory.decode(edit input: Cursor) -> Directory fails cursor.Error {
   claim every written: Directory {
     if (old input.rest).starts_with(written.encoding()) {
-      succeeds and identical(result, written) and old input.rest == written.encoding() + input.rest
+      succeeds and result == written and old input.rest == written.encoding() + input.rest
     }
   }
 

@@ -29,11 +29,10 @@ pub fn put(edit out: List<u8>, map: Map<Size, Size>) {
 pub fn next(edit input: Cursor) -> Map<Size, Size> fails cursor.Error {
   claim every written: Map<Size, Size> {
     if (old input.rest).starts_with(encoding(written)) {
-      succeeds and identical(result, written) and old input.rest == encoding(written) + input.rest
+      succeeds and result == written and old input.rest == encoding(written) + input.rest
     }
   }
 
-  proof maps_go_by_entries()
   count = input.varint_size()
   var map = Map<Size, Size>()
   for index in 0..count {
