@@ -123,6 +123,8 @@ pub fn Log.resume(edit self, entry: [u8]) fails Fault {
   claim if succeeds { last Device.flush(file) returned _ and has_not_failed(file) }
   claim if succeeds { last Device.flush_names returned _ and @has_fresh_segment() }
   claim if succeeds { @has_started_with(old @end, entry) } else { @end == old @end }
+  claim @can_append() == succeeds and @last_number > old @last_number
+  claim if succeeds { @current_file() == segment_file(@last_number) }
 
   @start_segment(@end, entry)
 }
