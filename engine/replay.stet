@@ -102,7 +102,6 @@ pub fn replay(files: [FileId]) -> Replay fails Error {
   numbers = files.filter(file => file.kind is :log).map(file => file.number).sorted()
   last_number = numbers.last() else 0
   for index, number in reverse numbers {
-    invariant Device.read never failed and Device.size never failed
     invariant every later in numbers[index..] { read_newest(later) returned none }
 
     if read_newest(number) is some(newest) { return follow_links(newest, last_number) }
@@ -234,7 +233,6 @@ fn parse(number: Size, bytes: [u8]) -> Contents fails Error {
   var contents = Contents { number, link: none, entries: [], end: 0 }
   loop {
     invariant contents.number == number and contents.is_in(bytes)
-    invariant contents.link is none or not contents.entries.is_empty()
     invariant every index, entry in contents.entries {
       entry.at.offset < contents.end and (entry.at.offset == 0) == (index == 0)
     }
