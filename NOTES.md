@@ -1,7 +1,7 @@
 # Notes
 
 ## Open questions
-- Is it all right that a read-only open can leave more than one transaction unknown? A commit that failed on a full disk leaves no trace there, and a fence that reads back may be only in the cache, so "only the last one" can't be kept. The first lines of "Other rules" say which ones. Settling a few more would take a new kind of log entry.
+- Is it all right that a read-only open can leave more than one transaction unknown? A commit that failed on a full disk leaves no trace there, and a fence that reads back may be only in the cache, so "only the last one" can't be kept. "Other rules" says which ones. Settling a few more would take a new kind of log entry.
 - Does "healthy commits still cost one flush" cover housekeeping? It's taken to mean the commit itself. The commit that fills the log is followed by a checkpoint, with flushes of its own, unless the caller turns that off and chooses the moment.
 - The spec doesn't say what a record is. Here it's a key and a value, both of any bytes and any size, and a transaction is a list of puts and deletes.
 
@@ -20,7 +20,7 @@
 - Opening a store again takes over its device, and the old `Store` gets `:replaced` from then on. A second `Folder` on the same folder gets `:in_use`.
 - A `Folder` whose lock file couldn't be opened for writing stays read-only until the store is opened again.
 - Opening writes a segment, and a checkpoint needs room for the pages that it replaces. So on a full disk, deleting records frees nothing until some other space is freed.
-- With automatic checkpoints, one also follows a commit once the log has more than 64 segments.
+- With automatic checkpoints, one also follows a commit once the log has more than 64 segments. Each opening, fence or rewrite can add one.
 - Durable bytes that later go bad are reported as `:damaged`, and aren't repaired. A checkpoint that needs a damaged page fails. Damage to the log's very last entry looks like a torn write, so that entry is dropped.
 - The store's own folder is outside rule 3: if `Folder.open` fails while it makes the folder, remove the empty folder before trying again, since the package isn't allowed to.
 - A commit blocks its core while it flushes. Only listing and removing files let other tasks run.
