@@ -113,6 +113,11 @@ pub unique type Store {
     }
   }
 
+  // Until a fresh segment is durable, recovery might still need any file.
+  claim every pub method {
+    before Store.remove_unused_files(_) { Log.resume returned _ or Log.restart returned _ }
+  }
+
   // A file that has failed is never written or flushed again, in that call or in a later one.
   claim every pub method {
     before Device.write(file) { is_sound(file, old @log.current_file()) }
@@ -133,6 +138,8 @@ pub fn Store.open(options: Options = Options {}) -> Store fails Error uses Devic
   claim before Device.write(file) { is_sound(file, none) }
   claim before Device.flush(file) { is_sound(file, none) }
   claim if succeeds and result.log.current_file() is some(file) { is_sound(file, none) }
+
+  claim before Device.remove(_) { Log.resume returned _ }
 
   // The log's last entry is either made durable again, or is kept as unproven.
   claim if succeeds {
@@ -365,6 +372,9 @@ fn Store.log_transaction(edit self, transaction: Transaction) -> Outcome {
   claim before Device.flush(file) { is_sound(file, old @log.current_file()) }
   claim if @log.current_file() is some(file) { is_sound(file, old @log.current_file()) }
   claim has_only_failed_below(:log, @log.last_number + 1)
+
+  // A fence links to where the log ended before the transaction.
+  claim before Log.resume(log, entry) { entry == events.fence() and log.end == old @log.end }
 
   // It only says failed if the disk was never given the transaction, or a fence is durable.
   claim if result is :failed(_) {
