@@ -270,6 +270,8 @@ fn Store.record(edit self, id: TransactionId) {
   proved require @read_only_cause is not none or id.epoch == @ledger.epoch
   proved require @unproven is none
 
+  claim @ledger.epoch == id.epoch
+
   if not @ledger.can_record(id) { panic("the transaction is out of order") }
   @ledger.record(id)
 }
@@ -404,6 +406,9 @@ fn Store.log_transaction(edit self, transaction: Transaction) -> Outcome {
   }
 
   @record(id)
+
+  // Without this step, the store's claim takes a long search.
+  prove @ledger.epoch == old @ledger.epoch and @log.last_number >= old @log.last_number
   @apply(transaction.records) catch _ { panic("a Transaction is well formed") }
   :committed
 }
