@@ -182,3 +182,29 @@ test "a flush that's refused isn't taken to mean that nothing was written" {
   expect put(edit store, "new", "2") is :unknown(_)
   expect store.read_only_cause == Error.disk(fault)
 }
+
+test "trying to recover while flushes fail doesn't fill the disk" {
+  Device.capacity = 1_000_000
+  var store = store_with_a_record()
+  id = commit_in_doubt(edit store)
+  is_restarted = each(true, false)
+  for _ in 0..100 {
+    if is_restarted { store = Store.open() } else { expect store.recover() fails _ }
+  }
+
+  Device.heal()
+  store.recover()
+  expect store.settle(id) != :unknown and put(edit store, "later", "3") == :committed
+}
+
+test "making a failed commit again doesn't fill the disk" {
+  Device.capacity = 1_000_000
+  var store = store_with_a_record()
+  large = "x".repeat(100_000)
+  for _ in 0..20 {
+    Device.plan(Failure { operation: :flush, times: 3 })
+    expect put(edit store, "large", large) == :failed(:disk(:io_error))
+  }
+
+  expect put(edit store, "large", large) == :committed
+}
