@@ -19,6 +19,11 @@ pub unique type Segment { pub readonly end: Position, reserved: Size }
 
 pub fn segment_file(number: Size) -> FileId { FileId { kind: :log, number } }
 
+// The disk was asked to free all that follows a segment's durable bytes, and nothing else.
+spec fn has_cut_back_to(end: Position) -> Bool {
+  Device.truncate(segment_file(end.segment), end.offset) called and Device.truncate.calls.size == 1
+}
+
 // Makes a segment whose first frame is durable, name and all.
 pub fn Segment.create(number: Size, payload: [u8]) -> Segment fails Fault {
   claim if succeeds {
@@ -33,6 +38,13 @@ pub fn Segment.create(number: Size, payload: [u8]) -> Segment fails Fault {
     has_just_written(payload, Position { segment: number, offset: 0 })
       and result.end.offset == frames.frame_size(payload.size)
   }
+
+  // One that fails is emptied, unless the file was someone else's.
+  claim if fails {
+    after Device.create(_) returned _ { has_cut_back_to(Position { segment: number, offset: 0 }) }
+  }
+
+  claim if succeeds or Device.create failed _ { Device.truncate never called }
 
   claim Device.flush_names.calls.size <= 1
   claim before Device.flush_names() { Device.flush(segment_file(number)) returned _ }
@@ -50,6 +62,7 @@ pub fn Segment.create(number: Size, payload: [u8]) -> Segment fails Fault {
 pub fn Segment.reserve(take self, payload_size: Size) -> Segment fails Fault {
   claim Device.flush never called and Device.flush_names never called
   claim if succeeds { result.end == @end }
+  claim if fails { has_cut_back_to(@end) } else { Device.truncate never called }
 
   // No durable frame is written over or cut off.
   claim before Device.write(_, at) { at >= @end.offset }
@@ -80,6 +93,7 @@ pub fn Segment.append(take self, payload: [u8]) -> Segment fails Fault {
       and result.end.offset == @end.offset + frames.frame_size(payload.size)
   }
 
+  claim if fails { has_cut_back_to(@end) } else { Device.truncate never called }
   claim before Device.write(_, at) { at == @end.offset }
   claim before Device.truncate(_, size) { size >= @end.offset }
 

@@ -2,7 +2,7 @@
 
 import flushstore { Options, Store, Transaction, TransactionId, Verdict }
 import random
-import ../device { Device, Fault }
+import ../device { Device, Fault, block_size }
 import ../simulated { Failure, Loss, Operation, SimulatedDisk }
 
 type Key = a | b | c | d
@@ -47,6 +47,7 @@ fn World.run(edit self, step: Step) {
   if step.action is :evict { @disk.evict_cache() }
   if step.action is :cut_power { @disk.cut_power() }
 
+  (used_bytes, was_open) = (@disk.used_bytes(), @store is not none)
   with Device = edit @disk {
     if step.action is :reopen | :cut_power or @store is none {
       @store = Store.open(options) catch error {
@@ -59,6 +60,9 @@ fn World.run(edit self, step: Step) {
   }
 
   @act(step.action)
+  if was_open and step.failures.all(failure => failure.operation is not (none | some(:truncate))) {
+    @check_space(step.action, growth: @disk.used_bytes() - used_bytes)
+  }
 
   // Nothing can be written from here on, which mustn't get in the way of reading.
   @disk.heal()
@@ -132,6 +136,15 @@ fn commit(edit store: Store, changes: [Change], serial: Int) -> Attempt {
 
   if id is some(used) { expect store.settle(used) == verdict } else { expect verdict == :failed }
   Attempt { id, changes: texts, verdict }
+}
+
+// What fails has to give its space back, all but a fence, or trying it again would fill the disk.
+fn World.check_space(self, action: Action, growth: Int) {
+  match action {
+    :commit(_) => expect @history.last()?.verdict == :committed or growth <= block_size
+    :recover | :reopen | :cut_power => expect @store?.next_id() is not none or growth <= 0
+    :checkpoint | :evict => {}
+  }
 }
 
 fn World.check(edit self, is_recovery: Bool) {
