@@ -173,6 +173,10 @@ test "every outcome is true after failed flushes, a restart and a power cut" {
   with Device = folder() {
     var store = Store.open(Options { checkpoint_after: 8192 })
     Disk.syncs_before_failure = each(0..12)
+    if each(true, false) {
+      for _ in 0..20 { Disk.resize.answer_next(:failed(:other)) }  // What fails stays in the cache.
+    }
+
     heals_after = each(0..4)
     for index, key in ["a", "b", "c", "d"] {
       told.push((key, put(edit store, key)))

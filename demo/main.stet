@@ -37,8 +37,9 @@ fn main() {
   disk.plan(Failure { operation: :flush, times: 3 })
   _ = pay(edit disk, edit store, "Cy")
 
-  Console.print("A flush fails and no fresh segment can be made, so the store turns read-only.")
+  Console.print("A flush fails and no file can be cut or made, so the store turns read-only.")
   disk.plan(Failure { operation: :flush })
+  disk.plan(Failure { operation: :truncate, times: 1000 })
   disk.plan(Failure { operation: :create, times: 1000 })
   :unknown(id) = pay(edit disk, edit store, "Di") else panic("nothing has been made durable")
   _ = pay(edit disk, edit store, "Ed")

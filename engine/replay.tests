@@ -1,4 +1,5 @@
 import ../simulated { Failure, Loss, SimulatedDisk }
+import ../tests/helpers { no_truncation }
 
 with Device = SimulatedDisk.new()
 
@@ -26,6 +27,7 @@ test "the last entry is unproven, and the log ends before it" {
 }
 
 test "a rewritten entry is found once, whatever became of the first copy" {
+  if each(true, false) { Device.plan(no_truncation) }
   Device.loss = each(Loss.all)
   var log = log_of(["a", "b"])
   Device.plan(Failure { operation: :flush, times: 2 })
@@ -37,6 +39,7 @@ test "a rewritten entry is found once, whatever became of the first copy" {
 }
 
 test "a fresh segment cuts off an entry that reached the disk after all" {
+  Device.plan(no_truncation)
   Device.loss = :keeps_all
   var log = log_of(["a"])
   Device.plan(Failure { operation: :flush, times: 3 })
@@ -48,6 +51,7 @@ test "a fresh segment cuts off an entry that reached the disk after all" {
 }
 
 test "a segment whose first frame was lost is passed over, and its number isn't reused" {
+  if each(true, false) { Device.plan(no_truncation) }
   var log = log_of(["a", "b"])
   Device.plan(Failure { operation: :flush, times: 3 })
   expect log.append("c") fails _

@@ -53,7 +53,11 @@ pub fn Segment.create(number: Size, payload: [u8]) -> Segment fails Fault {
   frame = frames.encode(payload, Position { segment: number, offset: 0 })
   Device.create(file)
   write_and_flush(file, 0, frame)
-  Device.flush_names()
+  Device.flush_names() catch fault {
+    free_space(file, 0)
+    fail fault
+  }
+
   Segment { end: Position { segment: number, offset: frame.size }, reserved: frame.size }
 }
 
@@ -74,7 +78,7 @@ pub fn Segment.reserve(take self, payload_size: Size) -> Segment fails Fault {
   file = segment_file(@end.segment)
   reserved = file_offset(needed + min(@end.offset, max_spare_bytes))
   Device.write(file, @reserved, List.filled(reserved - @reserved, u8(0))) catch fault {
-    free_space(file, @end.offset, fault)
+    free_space(file, @end.offset)
     fail fault
   }
 
@@ -111,16 +115,16 @@ fn write_and_flush(file: FileId, at: Size, frame: [u8]) fails Fault {
     Device.write(file, at, frame)
     Device.flush(file)
   } catch fault {
-    free_space(file, at, fault)
+    free_space(file, at)
     fail fault
   }
 }
 
-// On a full disk, gives back what a failed write took, so that a smaller one can succeed.
-fn free_space(file: FileId, durable_size: Size, fault: Fault) {
-  if fault is :no_space {
-    Device.truncate(file, durable_size) catch _ {}  // Nothing depends on the bytes being gone.
-  }
+// Gives back what a failed write took. Files are only swept once a write has succeeded, so retries
+// would otherwise fill the disk and leave no room for that write. The file itself stays, which
+// keeps its number from being used again.
+fn free_space(file: FileId, durable_size: Size) {
+  Device.truncate(file, durable_size) catch _ {}  // Nothing depends on the bytes being gone.
 }
 
 fn file_offset(offset: Int) -> Size { Size.of(offset) else panic("no disk holds a file this long") }

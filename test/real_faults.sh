@@ -15,7 +15,7 @@ cd tmp/real_faults
 ./workload seed old >seed.told
 
 fail() {
-  echo "with $fault: $1"
+  echo "with $fault $also: $1"
   cat told errors
   exit 1
 }
@@ -28,10 +28,13 @@ has_retried() {
 }
 
 # Runs on a copy of the seed with the calls in $fault failing, and checks it after a restart.
+# $also may hold more options for strace.
+also=
 run() {
   rm -rf store
   cp -R seed store
-  strace -y -s 0 -o trace -e "inject=$fault" ./workload store new >told 2>errors || fail "it failed"
+  strace -y -s 0 -o trace -e "inject=$fault" $also ./workload store new >told 2>errors ||
+    fail "it failed"
   if [ -s errors ]; then fail "it wrote to standard error"; fi
   if has_retried; then fail "a file that had failed was tried again"; fi
   cat seed.told told | ./workload store check 2>errors || fail "it was told something false"
@@ -64,10 +67,13 @@ for call in pwrite64 fdatasync fsync; do
   for error in EIO ENOSPC EROFS; do fail_each $call $error +; done
 done
 
-# A flush that goes on failing has to reach all three outcomes.
-fail_each fdatasync EIO +
-for outcome in committed failed unknown; do
-  grep -q $outcome all.told || fail "no commit was $outcome"
+# A flush that goes on failing has to reach all three outcomes, whether or not its bytes can be cut
+# from the file.
+for also in "-e inject=ftruncate:error=EIO" ""; do
+  fail_each fdatasync EIO +
+  for outcome in committed failed unknown; do
+    grep -q $outcome all.told || fail "no commit was $outcome"
+  done
 done
 
 for call in openat2 pread64 getdents64 unlinkat; do fail_each $call EIO; done

@@ -1,7 +1,7 @@
 import flushstore { Error, Options, Repairs, Store, Transaction }
 import ../device { Device, Fault, FileId }
 import ../simulated { Failure, Loss, Operation, SimulatedDisk }
-import ./helpers { put, text_at }
+import ./helpers { no_truncation, put, text_at }
 
 with Device = SimulatedDisk.new()
 
@@ -69,6 +69,7 @@ test "pages whose write or flush fails are rebuilt" {
 }
 
 test "a checkpoint that can't finish keeps its copies, and turns the store read-only" {
+  if each(true, false) { Device.plan(no_truncation) }
   Device.loss = each(Loss.all)
   var store = store_with_pages()
 
@@ -86,6 +87,7 @@ test "a checkpoint that can't finish keeps its copies, and turns the store read-
 }
 
 test "a store that can't write says why, and is read while the disk goes on failing" {
+  if each(true, false) { Device.plan(no_truncation) }
   Device.loss = each(Loss.all)
   var store = store_with_pages()
   fault = each(Fault.io_error, :no_space, :write_protected)

@@ -3,7 +3,7 @@
 import flushstore { Error, Store, TransactionId }
 import ../device { Device, Fault }
 import ../simulated { Failure, Loss, Operation, SimulatedDisk }
-import ./helpers { put, text_at }
+import ./helpers { no_truncation, put, text_at }
 
 with Device = SimulatedDisk.new()
 
@@ -21,6 +21,7 @@ fn commit_in_doubt(edit store: Store) -> TransactionId {
 }
 
 test "a commit whose flush fails is rewritten, and survives" {
+  if each(true, false) { Device.plan(no_truncation) }
   Device.loss = each(Loss.all)
   var store = store_with_a_record()
   Device.plan(Failure { operation: each(Operation.write, :flush), times: each(1, 2) })
@@ -34,6 +35,7 @@ test "a commit whose flush fails is rewritten, and survives" {
 }
 
 test "a failed commit never appears, though every copy of it reached the disk" {
+  Device.plan(no_truncation)
   Device.loss = :keeps_all
   var store = store_with_a_record()
   id = store.next_id() else panic("the store is writable")
@@ -47,6 +49,7 @@ test "a failed commit never appears, though every copy of it reached the disk" {
 }
 
 test "an unknown commit leaves the store read-only, until it recovers" {
+  if each(true, false) { Device.plan(no_truncation) }
   Device.loss = each(Loss.all)
   var store = store_with_a_record()
   id = commit_in_doubt(edit store)
@@ -66,6 +69,7 @@ test "an unknown commit leaves the store read-only, until it recovers" {
 }
 
 test "a commit that's only in the cache is made durable before it's called committed" {
+  Device.plan(no_truncation)
   var store = store_with_a_record()
 
   // The process dies after its flush fails, so that none of its later calls reach the disk.
@@ -83,6 +87,7 @@ test "a commit that's only in the cache is made durable before it's called commi
 }
 
 test "after a power cut, an unknown commit is settled by what the disk kept" {
+  Device.plan(no_truncation)
   was_kept = each(true, false)
   Device.loss = if was_kept { :keeps_all } else { :drops_all }
   var store = store_with_a_record()
@@ -97,6 +102,7 @@ test "after a power cut, an unknown commit is settled by what the disk kept" {
 }
 
 test "a store that opens read-only doesn't vouch for what it found in the cache" {
+  Device.plan(no_truncation)
   var store = store_with_a_record()
   Device.plan(Failure { operation: :create, times: 1000 })
   id = commit_in_doubt(edit store)
@@ -128,6 +134,7 @@ fn open_read_only() -> Store {
 }
 
 test "a store that opens read-only still knows of an older failure" {
+  if each(true, false) { Device.plan(no_truncation) }
   var store = store_with_a_record()
   id = commit_and_fail(edit store)
   if each(true, false) {
@@ -140,6 +147,7 @@ test "a store that opens read-only still knows of an older failure" {
 }
 
 test "a store that opens read-only doesn't vouch for a fence that may be only in the cache" {
+  Device.plan(no_truncation)
   Device.loss = :keeps_all
   var store = store_with_a_record()
   id = store.next_id() else panic("the store is writable")

@@ -1,4 +1,8 @@
 import flushstore { Outcome, Store, Transaction }
+import ../simulated { Failure }
+
+// With this planned, whatever a failed write or flush left in a file stays there.
+pub const no_truncation = Failure { operation: :truncate, times: 1000 }
 
 pub fn put(edit store: Store, key: Str, value: Str) -> Outcome {
   var transaction = Transaction()

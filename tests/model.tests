@@ -4,6 +4,7 @@ import flushstore { Options, Store, Transaction, TransactionId, Verdict }
 import random
 import ../device { Device, Fault, block_size }
 import ../simulated { Failure, Loss, Operation, SimulatedDisk }
+import ./helpers { no_truncation }
 
 type Key = a | b | c | d
 
@@ -28,6 +29,7 @@ data Attempt { id: TransactionId?, changes: List<(Text, Text?)>, verdict: Verdic
 
 unique type World {
   disk: SimulatedDisk,
+  can_truncate: Bool = true,
   store: Store? = none,  // It's none after an open that failed.
   history: List<Attempt> = [],
 
@@ -42,7 +44,8 @@ unique type World {
 const options = Options { checkpoint_after: 20_000 }
 
 fn World.run(edit self, step: Step) {
-  for failure in step.failures { @disk.plan(failure) }
+  failures = if @can_truncate { step.failures } else { step.failures + [no_truncation] }
+  for failure in failures { @disk.plan(failure) }
   @disk.capacity = step.free_bytes.map(free => @disk.used_bytes() + free)
   if step.action is :evict { @disk.evict_cache() }
   if step.action is :cut_power { @disk.cut_power() }
@@ -60,7 +63,7 @@ fn World.run(edit self, step: Step) {
   }
 
   @act(step.action)
-  if was_open and step.failures.all(failure => failure.operation is not (none | some(:truncate))) {
+  if was_open and failures.all(failure => failure.operation is not (none | some(:truncate))) {
     @check_space(step.action, growth: @disk.used_bytes() - used_bytes)
   }
 
@@ -233,7 +236,7 @@ fn records(history: [Attempt], counted: [Verdict]) -> Map<Text, Text> {
 }
 
 test "the store agrees with the model on any steps" (steps: Steps, seed: u8, loss: Loss) {
-  var world = World { disk: SimulatedDisk.new(seed, loss) }
+  var world = World { disk: SimulatedDisk.new(seed, loss), can_truncate: each(true, false) }
   for step in steps { world.run(step) }
 }
 
@@ -251,7 +254,7 @@ fn random_step(edit rng: random.Rng) -> Step {
     operation: pick(edit rng, [none, some(Operation.flush), some(pick(edit rng, Operation.all))]),
     fault: pick(edit rng, [Fault.io_error, :io_error, :io_error, :no_space, :write_protected]),
     after: rng.below(pick(edit rng, [2, 16])),
-    times: pick(edit rng, [1, 2, 3, 1000]),
+    times: pick(edit rng, [1, 2, 3, 4, 1000]),
   })
 
   Step {
@@ -265,7 +268,8 @@ fn random_step(edit rng: random.Rng) -> Step {
 test "the store agrees with the model through long runs of failures" {
   set_time_limit(120s)
   seed = each(0..30)
-  var rng = random.new(seed), world = World { disk: SimulatedDisk.new(seed, Loss.all[seed % 3]) }
+  disk = SimulatedDisk.new(seed, Loss.all[seed % 3])
+  var rng = random.new(seed), world = World { disk, can_truncate: each(true, false) }
   for _ in 0..60 { world.run(random_step(edit rng)) }
 }
 
@@ -277,7 +281,8 @@ test "a failure at any call of a commit and its checkpoint is survived" {
   var world = World { disk: SimulatedDisk.new(loss: each(Loss.all)) }
   for action in [put(:a, :medium), :checkpoint, put(:b, :large)] { world.run(Step { action }) }
 
-  failure = Failure { after: each(0..=16), times: each(1, 3, 1000) }
+  // A failed write is followed by a truncation, so it takes four failures to spoil three segments.
+  failure = Failure { after: each(0..=16), times: each(1, 3, 4, 1000) }
   world.run(Step { action: put(:a, :large), failures: [failure] })
   world.run(Step { action: each(Action.recover, :reopen) })
 }
@@ -288,7 +293,11 @@ test "a failure at any call of recovery is survived, with a commit left in the c
   world.run(Step { action: put(:a, :small) })
   world.run(Step {
     action: put(:b, :large),
-    failures: [Failure { operation: :flush }, Failure { operation: :create, times: 1000 }],
+    failures: [
+      Failure { operation: :flush },
+      no_truncation,
+      Failure { operation: :create, times: 1000 },
+    ],
   })
 
   expect world.history[1].verdict == :unknown
