@@ -309,6 +309,7 @@ pub fn Store.repairs(self) -> Repairs {
 // that follows when the log is full.
 pub fn Store.commit(edit self, transaction: Transaction) -> Outcome uses Device {
   claim last Store.log_transaction returned outcome and outcome == result
+  claim before Store.log_transaction(_, logged) { identical(logged, transaction) }
 
   // The outcome is what `settle` says from then on.
   claim if (old self).next_id() is some(id) {
