@@ -1,6 +1,11 @@
 # Notes
 
 ## Open questions
+- May the store assume that its folder is its own? It goes by names alone, so it deletes someone else's `20270105.log`, and calls its next segment `20270106.log`. It can't tell such a file from a garbled segment. The cure is more distinctive names, which is a new file format. And if `lock` is removed while it's open, a second process gets in, and the first one's later commits are reported as committed and then lost.
+- Should the store keep space in reserve? It only frees files after it has written a segment, so it can be stuck read-only until someone frees other space. With 1 MB of disk, that happens on opening after a 600 KB commit, or on the second opening after a 400 KB one. It also happens if a checkpoint's pages take the last block, or if a commit that's too large is retried until its fences fill the disk.
+- Does damage to the end of the log have to be noticed? Today it isn't, and that breaks rules 1, 2 and 4 without a warning, as "Other rules" says. Noticing it would take a second record of where the log ends.
+- Should overwriting or deleting the records in a damaged page mend it? Today that page still fails each checkpoint, so once the log is full the store turns read-only after every commit.
+- Should a copy of a store that has no `lock` file open on a read-only disk? Today it fails with `:missing`. The alternative is to read it without a lock.
 - Is it all right that a read-only open can leave more than one transaction unknown? A commit that failed on a full disk leaves no trace there, and a fence that reads back may be only in the cache, so "only the last one" can't be kept. "Other rules" says which ones. Settling a few more would take a new kind of log entry.
 - Does "healthy commits still cost one flush" cover housekeeping? It's taken to mean the commit itself. The commit that fills the log is followed by a checkpoint, with flushes of its own, unless the caller turns that off and chooses the moment.
 - The spec doesn't say what a record is. Here it's a key and a value, both of any bytes and any size, and a transaction is a list of puts and deletes.
@@ -19,8 +24,10 @@
 - Such a store may also say unknown of the failed transactions since the last one that committed, though reads never show them. Each is settled once two fences or a checkpoint follow it, counting its own fence, but not one that's written on opening. Everything older is settled.
 - Opening a store again takes over its device, and the old `Store` gets `:replaced` from then on. A second `Folder` on the same folder gets `:in_use`.
 - A `Folder` whose lock file couldn't be opened for writing stays read-only until the store is opened again.
-- Opening writes a segment, and a checkpoint needs room for the pages that it replaces. So on a full disk, deleting records frees nothing until some other space is freed.
+- Opening writes a segment as large as the log's last entry, and a checkpoint needs room for the pages that it replaces. So on a full disk, deleting records frees nothing until some other space is freed.
+- If the disk lets files be truncated, a failed commit takes one block, for its fence, until the next checkpoint. A recovery or an opening that can't write leaves up to three empty files, until one succeeds.
 - With automatic checkpoints, one also follows a commit once the log has more than 64 segments. Each opening, fence or rewrite can add one.
-- Durable bytes that later go bad are reported as `:damaged`, and aren't repaired. A checkpoint that needs a damaged page fails. Damage to the log's very last entry looks like a torn write, so that entry is dropped.
+- Durable bytes that later go bad are reported as `:damaged`, and aren't repaired. A checkpoint that needs a damaged page fails.
+- The exception is damage with no good entry after it, which looks like a torn write. Those entries are dropped without a warning, however many there are, as they are if the newest segment is cut short or removed. A commit that's dropped is settled as failed, and a fence that's dropped can bring back the transaction that it cut off.
 - The store's own folder is outside rule 3: if `Folder.open` fails while it makes the folder, remove the empty folder before trying again, since the package isn't allowed to.
 - A commit blocks its core while it flushes. Only listing and removing files let other tasks run.

@@ -1,5 +1,6 @@
 // Keeps a store in a folder of real files: 00000002.log, 00000003.pages and so on, and a lock.
-// Other files in the folder are left alone.
+// Any file whose name is eight or more digits and one of those endings is taken for the store's,
+// and may be removed. Other files in the folder are left alone.
 
 pub module
 
