@@ -1,11 +1,10 @@
 # Notes
 
 ## Open questions
-- May the store assume that its folder is its own? It goes by names alone, so it deletes someone else's `20270105.log`, and calls its next segment `20270106.log`. It can't tell such a file from a garbled segment. The cure is more distinctive names, which is a new file format. And if `lock` is removed while it's open, a second process gets in, and the first one's later commits are reported as committed and then lost.
+- May the store assume that its folder is its own? It goes by names alone, so it deletes someone else's `20270105.log`, and calls its next segment `20270106.log`. It can't tell such a file from a garbled segment. The cure is more distinctive names, which is a new file format.
 - Should the store keep space in reserve? It only frees files after it has written a segment, so it can be stuck read-only until someone frees other space. With 1 MB of disk, that happens on opening after a 600 KB commit, or on the second opening after a 400 KB one. It also happens if a checkpoint's pages take the last block, or if a commit that's too large is retried until its fences fill the disk.
 - Does damage to the end of the log have to be noticed? Today it isn't, and that breaks rules 1, 2 and 4 without a warning, as "Other rules" says. Noticing it would take a second record of where the log ends.
 - Should overwriting or deleting the records in a damaged page mend it? Today that page still fails each checkpoint, so once the log is full the store turns read-only after every commit.
-- Should a copy of a store that has no `lock` file open on a read-only disk? Today it fails with `:missing`. The alternative is to read it without a lock.
 - Is it all right that a read-only open can leave more than one transaction unknown? A commit that failed on a full disk leaves no trace there, and a fence that reads back may be only in the cache, so "only the last one" can't be kept. "Other rules" says which ones. Settling a few more would take a new kind of log entry.
 - Does "healthy commits still cost one flush" cover housekeeping? It's taken to mean the commit itself. The commit that fills the log is followed by a checkpoint, with flushes of its own, unless the caller turns that off and chooses the moment.
 - The spec doesn't say what a record is. Here it's a key and a value, both of any bytes and any size, and a transaction is a list of puts and deletes.
@@ -22,8 +21,7 @@
 - A read-only store stays so until `recover` or a new open. `recover` settles an unknown transaction as failed. A new open settles it by what it finds, so it may be either.
 - A store that opens read-only can't vouch for the last transaction in its log. Reads show it, and `settle` says unknown until recovery, even if it was once reported as committed. Once a fence or a checkpoint follows it, it's settled.
 - Such a store may also say unknown of the failed transactions since the last one that committed, though reads never show them. Each is settled once two fences or a checkpoint follow it, counting its own fence, but not one that's written on opening. Everything older is settled.
-- Opening a store again takes over its device, and the old `Store` gets `:replaced` from then on. A second `Folder` on the same folder gets `:in_use`.
-- A `Folder` whose lock file couldn't be opened for writing stays read-only until the store is opened again.
+- Opening a store again takes over its device, and the old `Store` gets `:replaced` from then on. A second `Folder` on the same folder gets `:in_use`, even if both could only read. If two try at the same moment, both may get it.
 - Opening writes a segment as large as the log's last entry, and a checkpoint needs room for the pages that it replaces. So on a full disk, deleting records frees nothing until some other space is freed.
 - If the disk lets files be truncated, a failed commit takes one block, for its fence, until the next checkpoint. A recovery or an opening that can't write leaves up to three empty files, until one succeeds.
 - With automatic checkpoints, one also follows a commit once the log has more than 64 segments. Each opening, fence or rewrite can add one.

@@ -1,4 +1,4 @@
-// Keeps a store in a folder of real files: 00000002.log, 00000003.pages and so on, and a lock.
+// Keeps a store in a folder of real files: 00000002.log, 00000003.pages and so on.
 // Any file whose name is eight or more digits and one of those endings is taken for the store's,
 // and may be removed. Other files in the folder are left alone.
 
@@ -11,19 +11,18 @@ import io
 import system { Disk, FsError, OpenMode }
 import ./device { Device, Fault, FileId, FileKind }
 
-const lock_name = "lock"
+// The first version locked this file, and not the folder.
+const old_lock_name = "lock"
 
 // Keeps a store with many page files from using up the process's file handles.
 const max_open_files = 128
-
-// A folder that can't be written can only have a shared lock.
-unique type Lock { file: io.File, is_exclusive: Bool }
 
 unique type Writing { id: FileId, file: io.File }
 
 pub unique type Folder {
   place: grants.Writable,
-  lock: Lock? = none,
+  lock: io.File? = none,
+  old_lock: io.File? = none,
   owner: Int? = none,
   writing: Writing? = none,
   reading: Map<FileId, io.File> = Map(),
@@ -33,19 +32,16 @@ pub unique type Folder {
 // dropped. If making it fails, remove it before you try again: its name may have been lost, and a
 // later flush wouldn't say so.
 pub fn Folder.open(take place: grants.Writable) -> Folder fails io.Error uses files {
-  // The lock is only made once the folder's name is durable, so an old store needs no writes here.
-  if not place.readable.exists(lock_name) { place.make_folders(".") }
+  // A store is only made once the folder's name is durable, so one that's there needs no writes.
+  has_store = place.readable.list_names(".").any(name => id_of(name) is not none) catch _ { false }
+  if not has_store { place.make_folders(".") }
   Folder { place }
 }
 
 pub Folder is Device {
   fn acquire(edit self, owner: Int) fails Fault uses files {
-    if not (@lock?.is_exclusive else false) {
-      (@lock, @owner) = (none, none)
-      @reading.clear()
-      @lock = @take_lock(is_exclusive: true) catch :write_protected { @take_lock(false) }
-    }
-
+    if @lock is none { @lock = @take_lock() }
+    @take_old_lock()
     @owner = owner
   }
 
@@ -92,7 +88,7 @@ pub Folder is Device {
     // A file that's already there may have seen a failure.
     claim if succeeds { grants.Writable.open(_, name_of(id), :create_new) returned _ }
 
-    if not (@lock?.is_exclusive else false) { fail Fault.write_protected }
+    if @owner is none { fail Fault.write_protected }
     @writing = none
     @writing = Writing { id, file: @open_file(name_of(id), :create_new) }
   }
@@ -147,10 +143,30 @@ pub Folder is Device {
   }
 }
 
-fn Folder.take_lock(edit self, is_exclusive: Bool) -> Lock fails Fault {
-  file = @open_file(lock_name, if is_exclusive { :open_or_create } else { :read })
-  match Disk.lock(file.handle, 0, 1, if is_exclusive { :exclusive } else { :shared }) {
-    :done => Lock { file, is_exclusive }
+// The lock is on the folder itself, since any file in it could be removed or left out of a copy.
+// A package can only take a shared lock on a folder, so it takes one and then looks for another.
+// Of two that do so at the same moment, at least one sees the other.
+fn Folder.take_lock(edit self) -> io.File fails Fault {
+  claim before Disk.is_locked(_) { Disk.lock returned :done }
+  claim if succeeds { Disk.is_locked returned :unlocked }
+
+  folder = @open_with_shared_lock(".")
+  match Disk.is_locked(folder.handle, 0, 1) {
+    :unlocked => folder
+    :locked => fail Fault.in_use
+    :failed(reason) => fail fault_of(reason)
+  }
+}
+
+// Keeps this process and one of the first version from having the store at the same time.
+fn Folder.take_old_lock(edit self) fails Fault {
+  @old_lock = @open_with_shared_lock(old_lock_name) catch :missing { return }
+}
+
+fn Folder.open_with_shared_lock(edit self, name: Str) -> io.File fails Fault {
+  file = @open_file(name, :read)
+  match Disk.lock(file.handle, 0, 1, :shared) {
+    :done => file
     :failed(:busy) => fail Fault.in_use
     :failed(reason) => fail fault_of(reason)
   }

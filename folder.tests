@@ -113,7 +113,7 @@ test "records survive a power cut, and other files are left alone" {
     expect put(edit store, "b") == :committed
   }
 
-  expect Fs.files.keys().sorted() == ["00000002.log", "00000003.pages", "lock", "notes.log"]
+  expect Fs.files.keys().sorted() == ["00000002.log", "00000003.pages", "notes.log"]
   Disk.restart(0)
   with Device = folder() {
     store = Store.open()
@@ -136,7 +136,7 @@ test "a store on a read-only file system can be read" {
     expect put(edit store, "a") == :committed
   }
 
-  Disk.open.answer_next(:failed(:read_only))
+  Disk.write_at.answer_next(:failed(:read_only))
   with Device = folder() {
     store = Store.open()
     expect store.read_only_cause == Error.disk(:write_protected) and store.get("a")?.size == 3000
