@@ -1,0 +1,50 @@
+// The store shares its folder with other people's files.
+
+import flushstore { Store }
+import grants
+import system { FakeDisk }
+import ../device { Device }
+import ../folder { Folder }
+import ./helpers { put, text_at }
+
+with Fs, Disk, FileInfo, FileControl = FakeDisk.new()
+
+data OtherFile { name: Text, bytes: List<u8> }
+
+fn folder() -> Folder { Folder.open(grants.fake_folder()) }
+
+fn share_the_folder(earlier: [OtherFile], later: [OtherFile]) {
+  for file in earlier { Fs.write_file(file.name, file.bytes) }
+  with Device = folder() {
+    var store = Store.open()
+    expect store.next_id()?.epoch == 1 and put(edit store, "a", "1") == :committed
+  }
+
+  for file in later { Fs.write_file(file.name, file.bytes) }
+  with Device = folder() {
+    var store = Store.open()
+    expect store.next_id()?.epoch == 2 and put(edit store, "b", "2") == :committed
+    store.checkpoint()
+  }
+
+  with Device = folder() {
+    store = Store.open()
+    expect store.read_only_cause is none
+    expect text_at(store, "a") == "1" and text_at(store, "b") == "2"
+  }
+
+  for name, bytes in Map.of(earlier + later, file => (file.name, file.bytes)) {
+    expect Fs.files.get(name) == bytes
+  }
+}
+
+fn text_file(name: Str, text: Str = "a line of text\n") -> OtherFile {
+  OtherFile { name, bytes: text.bytes }
+}
+
+test "an application's logs are left alone, whether they came before the store or after" {
+  share_the_folder(
+    [text_file("20270105.log"), text_file("20270106.log", "")],
+    [text_file("20270107.log"), text_file("00000003.pages")],
+  )
+}
