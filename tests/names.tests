@@ -48,3 +48,22 @@ test "an application's logs are left alone, whether they came before the store o
     [text_file("20270107.log"), text_file("00000003.pages")],
   )
 }
+
+// Small numbers are the ones that the store itself is using.
+data Drawn { number: u8, is_dated: Bool, ending: Ending, bytes: List<u8>, is_long: Bool }
+type Ending = log | pages | txt | lock
+
+fn Drawn.file(self) -> OtherFile {
+  number = if @is_dated { 20_270_101 + Int(@number) } else { Int(@number) % 8 }
+  OtherFile {
+    name: if @ending is :lock { "lock" } else { "{number.zero_pad(8)}.{@ending.name}" },
+    bytes: if @is_long { @bytes + List.filled(8192, u8('x')) } else { @bytes },
+  }
+}
+
+test "no ordinary file is changed, or changes the store" (
+  earlier: List<Drawn>,
+  later: List<Drawn>,
+) {
+  share_the_folder(earlier.map(drawn => drawn.file()), later.map(drawn => drawn.file()))
+}
