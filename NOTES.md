@@ -1,7 +1,6 @@
 # Notes
 
 ## Open questions
-- May the store assume that its folder is its own? It goes by names alone, so it deletes someone else's `20270105.log`, and calls its next segment `20270106.log`. It can't tell such a file from a garbled segment. The cure is more distinctive names, which is a new file format.
 - Should the store keep space in reserve? It only frees files after it has written a segment, so it can be stuck read-only until someone frees other space. With 1 MB of disk, that happens on opening after a 600 KB commit, or on the second opening after a 400 KB one. It also happens if a checkpoint's pages take the last block, or if a commit that's too large is retried until its fences fill the disk.
 - Does damage to the end of the log have to be noticed? Today it isn't, and that breaks rules 1, 2 and 4 without a warning, as "Other rules" says. Noticing it would take a second record of where the log ends.
 - Should overwriting or deleting the records in a damaged page mend it? Today that page still fails each checkpoint, so once the log is full the store turns read-only after every commit.
@@ -16,6 +15,7 @@
 4. After recovery I can learn whether an unknown transaction committed. The answer matches the records, and never changes.
 5. A commit on a healthy disk costs me one flush.
 6. When the store can't write, it turns read-only and says why, and I can still read my records.
+7. The store never changes or removes a file of mine. README.md gives the exception, for a store that the first version made.
 
 ## Other rules
 - A read-only store stays so until `recover` or a new open. `recover` settles an unknown transaction as failed. A new open settles it by what it finds, so it may be either.

@@ -1,6 +1,6 @@
-// Keeps a store in a folder of real files: 00000002.log, 00000003.pages and so on.
-// Any file whose name is eight or more digits and one of those endings is taken for the store's,
-// and may be removed. Other files in the folder are left alone.
+// Keeps a store in a folder of real files: 00000002.log.flushstore, 00000003.pages.flushstore and
+// so on. Files whose names don't end in .flushstore are left alone. The exception is a store that
+// the first version made, which goes on taking names like 00000002.log for its own.
 
 pub module
 
@@ -9,7 +9,8 @@ must only panic explicitly
 import grants
 import io
 import system { Disk, FsError, OpenMode }
-import ./device { Device, Fault, FileId, FileKind }
+import ./device { Device, Fault, FileId }
+import ./engine/names { Naming, find_store }
 
 // The first version locked this file, and not the folder.
 const old_lock_name = "lock"
@@ -21,6 +22,7 @@ unique type Writing { id: FileId, file: io.File }
 
 pub unique type Folder {
   place: grants.Writable,
+  naming: Naming = :current,
   lock: io.File? = none,
   old_lock: io.File? = none,
   owner: Int? = none,
@@ -33,29 +35,35 @@ pub unique type Folder {
 // later flush wouldn't say so.
 pub fn Folder.open(take place: grants.Writable) -> Folder fails io.Error uses files {
   // A store is only made once the folder's name is durable, so one that's there needs no writes.
-  has_store = place.readable.list_names(".").any(name => id_of(name) is not none) catch _ { false }
-  if not has_store { place.make_folders(".") }
+  found = find_store(place.readable, place.readable.list_names(".")) catch _ { none }
+  if found is none { place.make_folders(".") }
   Folder { place }
 }
 
 pub Folder is Device {
   fn acquire(edit self, owner: Int) fails Fault uses files {
     if @lock is none { @lock = @take_lock() }
-    @take_old_lock()
     @owner = owner
   }
 
   fn is_owned_by(self, owner: Int) -> Bool { @owner == owner }
 
-  fn list(self) -> Device.list uses files.read {
+  // A store lists its files before it touches any, so this is where their naming is found.
+  fn list(edit self) -> Device.list uses files.read, files {
     // A list that left a segment out would pass for a shorter log, or for a new store.
     claim if result is :ok(ids) {
-      last grants.Readable.list_names(_, ".") returned names
-        and ids == names.filter_map(name => id_of(name))
+      last grants.Readable.list_names(_, ".") returned listed
+        and ids == listed.filter_map(name => @naming.id_of(name))
     }
 
-    names = @place.readable.list_names(".") catch e { return :failed(fault_of(e.reason)) }
-    :ok(names.filter_map(name => id_of(name)))
+    listed = @place.readable.list_names(".") catch e { return :failed(fault_of(e.reason)) }
+    found = find_store(@place.readable, listed) catch e { return :failed(fault_of(e.reason)) }
+    if found is some(naming) { @naming = naming }
+    if @naming is :first_version {
+      @take_old_lock() catch fault { return :failed(fault) }
+    }
+
+    :ok(listed.filter_map(name => @naming.id_of(name)))
   }
 
   fn size(edit self, id: FileId) -> Size fails Fault uses files.read, files {
@@ -86,11 +94,13 @@ pub Folder is Device {
 
   fn create(edit self, id: FileId) fails Fault uses files {
     // A file that's already there may have seen a failure.
-    claim if succeeds { grants.Writable.open(_, name_of(id), :create_new) returned _ }
+    claim if succeeds {
+      grants.Writable.open(_, @naming.name_of(id), :create_new) returned _
+    }
 
     if @owner is none { fail Fault.write_protected }
     @writing = none
-    @writing = Writing { id, file: @open_file(name_of(id), :create_new) }
+    @writing = Writing { id, file: @open_file(@naming.name_of(id), :create_new) }
   }
 
   fn write(edit self, id: FileId, at: Size, bytes: [u8]) fails Fault uses files {
@@ -129,7 +139,7 @@ pub Folder is Device {
 
   // It takes a new handle, since the one that failed has been closed.
   fn truncate(edit self, id: FileId, size: Size) fails Fault uses files {
-    file = @open_file(name_of(id), :write)
+    file = @open_file(@naming.name_of(id), :write)
     file.resize(size) catch e { fail fault_of(e.reason) }
   }
 
@@ -138,7 +148,10 @@ pub Folder is Device {
     _ = @reading.swap_remove(id)
     if @writing?.id == id { @writing = none }
 
-    @place.remove(name_of(id), durable: false) catch e { return :failed(fault_of(e.reason)) }
+    @place.remove(@naming.name_of(id), durable: false) catch e {
+      return :failed(fault_of(e.reason))
+    }
+
     :done
   }
 }
@@ -181,7 +194,7 @@ fn Folder.open_to_read(edit self, id: FileId) fails Fault {
 
   if @reading.has(id) { return }
   if @reading.size >= max_open_files { _ = @reading.swap_remove(copy @reading.key_at(0)) }
-  file = @open_file(name_of(id), :read)
+  file = @open_file(@naming.name_of(id), :read)
   @reading[id] = file
 }
 
@@ -198,18 +211,6 @@ fn Folder.give_up_writing(edit self) {
 // the program would print that its writes may be lost, even once they've been made again.
 fn close_failed(take file: io.File) {
   file.close() catch _ {}
-}
-
-fn name_of(id: FileId) -> Text { "{id.number.zero_pad(8)}.{id.kind.name}" }
-
-fn id_of(name: Str) -> FileId? {
-  (digits, extension) = name.cut('.')
-  id = FileId {
-    kind: try FileKind.from_name(try extension),
-    number: try Size.of(try digits.to_u64()),
-  }
-
-  if name_of(id) == name { id } else { none }
 }
 
 table fault_of(reason: FsError) -> Fault {

@@ -14,14 +14,6 @@ fn put(edit store: Store, key: Str, size: Size = 3000) -> Outcome {
   store.commit(transaction)
 }
 
-test id_of {
-  "00000012.log"   => FileId { kind: :log, number: 12 }
-  "00000003.pages" => FileId { kind: :pages, number: 3 }
-  "12.log"         => none
-  "00000012.txt"   => none
-  "lock"           => none
-}
-
 const first_log = FileId { kind: :log, number: 1 }
 
 // Every error that the system has. Those that aren't named here are I/O errors.
@@ -113,7 +105,8 @@ test "records survive a power cut, and other files are left alone" {
     expect put(edit store, "b") == :committed
   }
 
-  expect Fs.files.keys().sorted() == ["00000002.log", "00000003.pages", "notes.log"]
+  expect Fs.files.keys().sorted()
+    == ["00000002.log.flushstore", "00000003.pages.flushstore", "notes.log"]
   Disk.restart(0)
   with Device = folder() {
     store = Store.open()

@@ -116,6 +116,11 @@ pub fn decode(segment: [u8], at: Position) -> Frame? {
   Frame { payload, end: at.offset + frame.size }
 }
 
+// Says whether a block starts as the first of a frame does, and that frame would fit in `room`.
+pub fn has_header(block: [u8], room: Int) -> Bool {
+  block.get(0) == first_tag and block.le64(1) is some(size) and size < room
+}
+
 fn checksum(payload: [u8], at: Position) -> u64 { xxh.xxh64(payload, seed_for(at)) }
 
 // A checksum depends on the position, so that a stale block from another file doesn't pass.

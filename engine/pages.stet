@@ -23,6 +23,18 @@ pub fn page_file(number: Size) -> FileId { FileId { kind: :pages, number } }
 
 pub fn checksum(bytes: [u8]) -> u64 { xxh.xxh64(bytes) }
 
+// Says whether a checkpoint could have written these bytes: whole records, in key order.
+pub fn is_page_file(bytes: [u8]) -> Bool {
+  var input = cursor.new(bytes), last_key: [u8]? = none
+  while not input.is_at_end() {
+    record = records.next(edit input) catch _ { return false }
+    if record.value is none or (last_key is some(key) and not key.less(record.key)) { return false }
+    last_key = record.key
+  }
+
+  last_key is not none
+}
+
 pub fn Page.read(self) -> List<u8> fails Error {
   file = page_file(@file)
   bytes = Device.read(file, @offset, @size) catch fault { fail Error.disk(fault) }

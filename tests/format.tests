@@ -1,11 +1,11 @@
 import flushstore { Error, Store, TransactionId }
 import grants
-import system { FakeDisk }
+import system { Disk, FakeDisk }
 import ../device { Device }
 import ../engine/log { Log }
 import ../folder { Folder }
 import ../simulated { SimulatedDisk }
-import ./helpers { text_at }
+import ./helpers { put, text_at }
 
 // A store as the first version wrote it: a checkpoint, a link, and an entry that spans two blocks.
 const saved = embed "saved/"
@@ -21,6 +21,61 @@ test "a store from the first version still opens"
     expect store.settle(TransactionId { epoch: 1, number: 3 }) == :failed
     expect store.settle(TransactionId { epoch: 3, number: 0 }) == :committed
   }
+}
+
+test "a store from the first version goes on taking commits"
+    with Fs, Disk, FileInfo, FileControl = FakeDisk.new() {
+  for (name, bytes) in saved { Fs.files[name] = bytes }
+  if each(true, false) { Fs.files["lock"] = [] }
+  with Device = Folder.open(grants.fake_folder()) {
+    var store = Store.open()
+    expect put(edit store, "c", "3") == :committed
+    store.checkpoint()
+  }
+
+  with Device = Folder.open(grants.fake_folder()) {
+    store = Store.open()
+    expect store.read_only_cause is none and text_at(store, "c") == "3"
+    expect text_at(store, "paged") == "1" and text_at(store, "logged") == "x".repeat(5000)
+    expect store.settle(TransactionId { epoch: 1, number: 2 }) == :committed
+    expect store.settle(TransactionId { epoch: 3, number: 0 }) == :committed
+  }
+}
+
+test "a damaged store from the first version isn't taken for an empty one"
+    with Fs, Disk, FileInfo, FileControl = FakeDisk.new() {
+  // Either just the pages are left, or just the segments, each with a bad first frame.
+  ending = each(".pages", ".log")
+  for (name, bytes) in saved {
+    if not name.ends_with(ending) { continue }
+    Fs.files[name] = bytes
+    if ending == ".log" { Fs.files[name][0] = 0 }
+  }
+
+  before = copy Fs.files
+  with Device = Folder.open(grants.fake_folder()) { expect Store.open() fails Error.damaged(_) }
+  expect Fs.files == before
+}
+
+test "a store from the first version isn't taken for an empty one, whichever call fails"
+    with Fs, Disk, FileInfo, FileControl = FakeDisk.new() {
+  for (name, bytes) in saved { Fs.files[name] = bytes }
+  Disk.failing_calls = [each(0..60)]
+  with Device = Folder.open(grants.fake_folder()) {
+    store = Store.open() catch Error.disk(_) { Store.open() }
+    Disk.failing_calls = []
+    expect text_at(store, "paged") == "1"
+  }
+}
+
+test "a store that the first version has open is in use"
+    with Fs, Disk, FileInfo, FileControl = FakeDisk.new() {
+  for (name, bytes) in saved { Fs.files[name] = bytes }
+  var place = grants.fake_folder()
+  lock = place.open("lock", :open_or_create, none)
+  expect Disk.lock(lock.handle, 0, 1, :exclusive) == :done
+  with Device = Folder.open(grants.fake_folder()) { expect Store.open() fails Error.disk(:in_use) }
+  lock.close()
 }
 
 test "an entry that makes no sense is reported, and not cut off" with Device = SimulatedDisk.new() {

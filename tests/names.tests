@@ -4,6 +4,7 @@ import flushstore { Store }
 import grants
 import system { FakeDisk }
 import ../device { Device }
+import ../engine/pages
 import ../folder { Folder }
 import ./helpers { put, text_at }
 
@@ -49,6 +50,11 @@ test "an application's logs are left alone, whether they came before the store o
   )
 }
 
+test "a folder, a lock or some text that's named as an old store's file isn't taken for one" {
+  Fs.write_file("00000001.log/notes", "text")
+  share_the_folder([text_file("00000003.pages"), text_file("lock", "")], [])
+}
+
 // Small numbers are the ones that the store itself is using.
 data Drawn { number: u8, is_dated: Bool, ending: Ending, bytes: List<u8>, is_long: Bool }
 type Ending = log | pages | txt | lock
@@ -65,5 +71,10 @@ test "no ordinary file is changed, or changes the store" (
   earlier: List<Drawn>,
   later: List<Drawn>,
 ) {
-  share_the_folder(earlier.map(drawn => drawn.file()), later.map(drawn => drawn.file()))
+  // A file with both the name and the bytes of an old store's pages is taken for them, and refused.
+  ordinary = earlier.filter(drawn => {
+    drawn.ending is not :pages or not pages.is_page_file(drawn.file().bytes)
+  })
+
+  share_the_folder(ordinary.map(drawn => drawn.file()), later.map(drawn => drawn.file()))
 }
