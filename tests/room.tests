@@ -104,3 +104,120 @@ test "a checkpoint leaves room to recover, whatever the disk's size" {
   store.recover()
   expect (restart().get("a") is not none) == has_committed
 }
+
+// Passes on this many calls that change the disk, and then none, as if the process had stopped.
+type Mortal { calls_left: Int }
+
+fn Mortal.spend(edit self) fails Fault {
+  @calls_left -= 1
+  if @calls_left < 0 { fail Fault.write_protected }
+}
+
+Mortal is Device {
+  forward acquire, is_owned_by, list, size, read
+
+  fn create(edit self, file: FileId) fails Fault {
+    @spend()
+    Device.create(file)
+  }
+
+  fn write(edit self, file: FileId, at: Size, bytes: [u8]) fails Fault {
+    @spend()
+    Device.write(file, at, bytes)
+  }
+
+  fn flush(edit self, file: FileId) fails Fault {
+    @spend()
+    Device.flush(file)
+  }
+
+  fn flush_names(edit self) fails Fault {
+    @spend()
+    Device.flush_names()
+  }
+
+  fn truncate(edit self, file: FileId, size: Size) fails Fault {
+    @spend()
+    Device.truncate(file, size)
+  }
+
+  fn remove(edit self, file: FileId) -> Device.remove {
+    @spend() catch fault { return :failed(fault) }
+    Device.remove(file)
+  }
+}
+
+data Attempt { id: TransactionId, key: Text, size: Size, outcome: Outcome }
+
+// Opens the store, and commits and checkpoints at random until it's done or has been stopped.
+fn run_process(
+  options: Options,
+  capacity: Size,
+  edit rng: random.Rng,
+  edit history: List<Attempt>,
+) {
+  var mortal = Mortal { calls_left: rng.below([12, 40, 400][rng.below(3)]) }
+  var store = with Device = edit mortal { Store.open(options) }
+  for _ in 0..rng.below(12) {
+    if mortal.calls_left < 0 { return }
+    check(store, edit history)
+    if rng.below(4) == 0 {
+      with Device = edit mortal {
+        store.checkpoint() catch _ {}
+      }
+
+      continue
+    }
+
+    // A long key makes a checkpoint's entry large too.
+    key = "{rng.below(4)}".pad_end(if rng.below(8) == 0 { capacity / 12 } else { 1 })
+    size = rng.below([100, 9000, capacity / 4, capacity][rng.below(4)])
+    (id, free) = (next_id(store), capacity - Device.used_bytes())
+    outcome = with Device = edit mortal { put(edit store, key, "x".repeat(size)) }
+    history.push(Attempt { id, key, size, outcome })
+    expect mortal.calls_left < 0
+      or outcome == :committed
+      or (outcome == no_space and free < 3 * (key.size + size) + 65_536)
+  }
+
+  if mortal.calls_left >= 0 { check(store, edit history) }
+}
+
+// The store takes commits, and agrees with all that it has said.
+fn check(store: Store, edit history: List<Attempt>) {
+  expect store.read_only_cause is none
+  var sizes = Map<Text, Int>()
+  for edit attempt in history {
+    verdict = store.settle(attempt.id)
+    if attempt.outcome is :unknown(_) {
+      attempt.outcome = if verdict == :committed { :committed } else { no_space }
+    }
+
+    expect verdict == if attempt.outcome == :committed { :committed } else { :failed }
+    if verdict == :committed { sizes[attempt.key] = attempt.size }
+  }
+
+  expect sizes_in(store) == sizes
+}
+
+test "a store that has opened writable always does, wherever its processes are stopped" {
+  set_time_limit(120s)
+  seed = each(0..150)
+  var rng = random.new(seed), history = List<Attempt>()
+  capacity = 4000 + rng.below([100_000, 500_000][seed % 2])
+  options = if seed % 5 == 0 { Options { checkpoint_after: 20_000 } } else { manual }
+  Device.loss = Loss.all[seed % 3]
+  Device.capacity = capacity
+  if Store.open(options).read_only_cause is not none {
+    expect capacity < 65_536
+    return
+  }
+
+  for _ in 0..60 {
+    run_process(options, capacity, edit rng, edit history)
+    if rng.below(3) > 0 { Device.cut_power() }
+  }
+
+  check(restart(), edit history)
+  expect Device.retries == 0
+}
