@@ -376,8 +376,11 @@ fn Store.log_transaction(edit self, transaction: Transaction) -> Outcome {
   claim if @log.current_file() is some(file) { is_sound(file, old @log.current_file()) }
   claim has_only_failed_below(:log, @log.last_number + 1)
 
-  // A fence links to where the log ended before the transaction.
-  claim before Log.resume(log, entry) { entry == events.fence() and log.end == old @log.end }
+  // A fence links to where the log ended before the transaction, or replaces a fence there.
+  claim before Log.resume(log, entry) {
+    entry == events.fence()
+      and (log.end == old @log.end or log.end == old @log.end_before_lone_fence())
+  }
 
   // It only says failed if the disk was never given the transaction, or a fence is durable.
   claim if result is :failed(_) {
@@ -583,6 +586,9 @@ fn Store.resume(edit self) fails Error {
   claim every id: TransactionId {
     if succeeds and id.epoch <= old @log.last_number { @settle(id) is not :unknown }
   }
+
+  // However often a commit fails for space, its fences only take one block.
+  if @read_only_cause == Error.disk(:no_space) { @log.drop_lone_fence() }
 
   @log.resume(@unproven?.entry else events.fence()) catch fault { fail Error.disk(fault) }
   if @unproven.take() is some(proven) and proven.id is some(id) { @record(id) }

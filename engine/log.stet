@@ -12,6 +12,7 @@ import ../device { Device, Fault, FileId }
 import ./durable {
   has_just_written, has_not_failed, has_only_failed_below, is_flushed, is_named, is_sound,
 }
+import ./events
 import ./frames { Position }
 import ./remedy { remedy }
 import ./segment { Segment, segment_file }
@@ -29,9 +30,14 @@ pub unique type Log {
   // How many times an entry has been written again after a failure.
   pub readonly rewrites: Int = 0,
 
+  // It's there if the last segment holds nothing but a fence.
+  lone_fence: LoneFence? = none,
+
   segment: Segment? = none,
 }
   claim if @segment is some(current) { current.end.segment <= @last_number and @end == current.end }
+
+data LoneFence { link: Position? }
 
 // An entry wasn't stored. If `may_be_on_disk`, recovery could still find it, until a later segment
 // is durable.
@@ -107,6 +113,7 @@ pub fn Log.append(edit self, entry: [u8]) fails NotStored {
   }
 
   @end = appended.end
+  @lone_fence = none
   @segment = appended
 }
 
@@ -127,6 +134,20 @@ pub fn Log.resume(edit self, entry: [u8]) fails Fault {
   claim if succeeds { @current_file() == segment_file(@last_number) }
 
   @start_segment(@end, entry)
+}
+
+pub spec fn Log.end_before_lone_fence(self) -> Position? {
+  if @lone_fence is some(fence) { fence.link } else { @end }
+}
+
+// Lets the next fence take the place of a segment that holds nothing but the last one.
+pub fn Log.drop_lone_fence(edit self) {
+  claim @end == (old self).end_before_lone_fence()
+
+  fence = @lone_fence.take() else return
+  @segment = none
+  @end = fence.link
+  _ = @chain.pop()
 }
 
 // Makes an entry durable in place of all the earlier ones.
@@ -176,6 +197,7 @@ fn Log.start_segment(edit self, link: Position?, entry: [u8], earlier_failures: 
     if link is none { @chain.clear() }
     @chain.push(created.end.segment)
     @end = created.end
+    @lone_fence = if entry == events.fence() { LoneFence { link } } else { none }
     @segment = created
     return
   }

@@ -11,7 +11,10 @@ import ./frames { Position }
 
 // A flush is about twice as fast when it doesn't have to grow the file, so a segment is filled with
 // zeros ahead of its frames. It grows by its own size, up to this much at a time.
-const max_spare_bytes = 1 << 20
+const max_growth = 1 << 20
+
+// A commit fails if its zeros don't fit, so it grows by at most this and twice its own size.
+const small_growth = 60 << 10
 
 // Everything before `end` is durable, and there are zeros from there to `reserved`.
 pub unique type Segment { pub readonly end: Position, reserved: Size }
@@ -72,11 +75,16 @@ pub fn Segment.reserve(take self, payload_size: Size) -> Segment fails Fault {
   claim before Device.write(_, at) { at >= @end.offset }
   claim before Device.truncate(_, size) { size >= @end.offset }
 
+  // It asks for less than three times the payload and 64 KiB, even if the payload includes an id.
+  claim Device.write.calls.size <= 1
+  claim before Device.write(_, _, zeros) { zeros.size <= 3 * payload_size + 65_000 }
+
   needed = file_offset(@end.offset + frames.frame_size(payload_size))
   if needed <= @reserved { return self }
 
   file = segment_file(@end.segment)
-  reserved = file_offset(needed + min(@end.offset, max_spare_bytes))
+  growth = min(min(@end.offset, max_growth), small_growth + 2 * payload_size)
+  reserved = file_offset(max(needed, @reserved + growth))
   Device.write(file, @reserved, List.filled(reserved - @reserved, u8(0))) catch fault {
     free_space(file, @end.offset)
     fail fault

@@ -1,6 +1,6 @@
 // Runs the store on a failing disk, beside a plain list of what each transaction was told.
 
-import flushstore { Options, Store, Transaction, TransactionId, Verdict }
+import flushstore { Error, Options, Store, Transaction, TransactionId, Verdict }
 import random
 import ../device { Device, Fault, block_size }
 import ../simulated { Failure, Loss, Operation, SimulatedDisk }
@@ -25,7 +25,12 @@ type Action = commit(List<Change>) | checkpoint | recover | reopen | evict | cut
 data Step { action: Action, failures: List<Failure> = [], free_bytes: u16? = none }
 type Steps = List<Step> where it.size <= 12
 
-data Attempt { id: TransactionId?, changes: List<(Text, Text?)>, verdict: Verdict }
+data Attempt {
+  id: TransactionId?,
+  changes: List<(Text, Text?)>,
+  verdict: Verdict,
+  lacked_space: Bool,
+}
 
 unique type World {
   disk: SimulatedDisk,
@@ -88,12 +93,13 @@ fn refuse_writes(edit disk: SimulatedDisk) {
 fn World.act(edit self, action: Action) {
   edit store = @store else return
   was_read_only = store.read_only_cause is not none
-  var has_fenced = false
+  var has_fenced = false, lacked_space = false
   with Device = edit @disk {
     match action {
       :commit(changes) => {
         attempt = commit(edit store, changes, @history.size)
         has_fenced = attempt.verdict is :failed
+        lacked_space = attempt.lacked_space
         @history.push(attempt)
       }
       :checkpoint => {
@@ -102,6 +108,7 @@ fn World.act(edit self, action: Action) {
         has_fenced = true
       }
       :recover => {
+        lacked_space = store.read_only_cause == Error.disk(:no_space)
         store.recover() catch _ { expect store.read_only_cause is not none }
 
         // After a read-only open, it copies the last entry in place of writing a fence.
@@ -113,7 +120,10 @@ fn World.act(edit self, action: Action) {
 
   if store.read_only_cause is none {
     @is_unrecovered = false
-    if has_fenced { (@fenced_twice, @fenced) = (@fenced, @history.size) }
+
+    // A fence that's written for lack of space may replace the one before it.
+    if has_fenced and not lacked_space { @fenced_twice = @fenced }
+    if has_fenced { @fenced = @history.size }
   }
 }
 
@@ -128,7 +138,8 @@ fn commit(edit store: Store, changes: [Change], serial: Int) -> Attempt {
   }
 
   id = store.next_id()
-  verdict: Verdict = match store.commit(transaction) {
+  outcome = store.commit(transaction)
+  verdict: Verdict = match outcome {
     :committed => :committed
     :failed(_) => :failed
     :unknown(unknown_id) => {
@@ -138,7 +149,7 @@ fn commit(edit store: Store, changes: [Change], serial: Int) -> Attempt {
   }
 
   if id is some(used) { expect store.settle(used) == verdict } else { expect verdict == :failed }
-  Attempt { id, changes: texts, verdict }
+  Attempt { id, changes: texts, verdict, lacked_space: outcome == :failed(:disk(:no_space)) }
 }
 
 // What fails has to give its space back, all but a fence, or trying it again would fill the disk.
