@@ -15,7 +15,8 @@ import ./engine/errors
 import ./engine/events { Malformed }
 import ./engine/frames
 import ./engine/ledger { Ledger }
-import ./engine/log { Log }
+import ./engine/leftovers
+import ./engine/log { Log, Origin }
 import ./engine/page_writer
 import ./engine/pages { Directory, page_file }
 import ./engine/records { Change, Record }
@@ -71,7 +72,7 @@ pub fn Transaction.delete(edit self, key: [u8]) {
 
 // The last entry that was found in the log. It may be only in the disk's cache, so the store keeps
 // this copy until it has made it durable itself.
-type Unproven { entry: List<u8>, id: TransactionId? }
+type Unproven { entry: List<u8>, id: TransactionId?, source: Size }
   claim every id: TransactionId {
     if events.is_transaction(@entry, id) { @id == id }
   }
@@ -173,7 +174,7 @@ pub fn Store.open(options: Options = Options {}) -> Store fails Error uses Devic
 
   if found.unproven is some(entry) {
     id = store.load(entry, is_durable: false)
-    store.unproven = Unproven { entry: entry.bytes, id }
+    store.unproven = Unproven { entry: entry.bytes, id, source: found.source }
   }
 
   for number, _ in store.directory.file_sizes {
@@ -590,13 +591,55 @@ fn Store.resume(edit self) fails Error {
   // However often a commit fails for space, its fences only take one block.
   if @read_only_cause == Error.disk(:no_space) { @log.drop_lone_fence() }
 
-  @log.resume(@unproven?.entry else events.fence()) catch fault { fail Error.disk(fault) }
+  entry = @unproven?.entry else events.fence()
+  origin: Origin = if @unproven is some(found) { :copied(found.source) } else { :new }
+  @log.resume(entry, origin) catch fault {
+    has_freed = fault is :no_space and (@free_leftovers() catch _ { false })
+    if not has_freed { fail Error.disk(fault) }
+    @log.resume(entry, origin) catch again { fail Error.disk(again) }
+  }
+
   if @unproven.take() is some(proven) and proven.id is some(id) { @record(id) }
 
   // No other durable segment has had this number, so no other epoch has.
   @begin_epoch(@log.last_number)
   @read_only_cause = none
   @remove_unused_files()
+}
+
+// Gives back the room that was kept for recovery, and says whether there was any.
+fn Store.free_leftovers(self) -> Bool fails Error {
+  claim never uses Device except [
+    Device.list,
+    Device.is_owned_by,
+    Device.size,
+    Device.read,
+    Device.truncate,
+  ]
+  claim before Device.truncate(file, size) { size > 0 or not @is_using(file) }
+
+  cuts = leftovers.find(list_files(@owner))
+  if cuts.first_where(cut => cut.size == 0 and @is_using(cut.file)) is some(cut) {
+    fail Error.damaged(cut.file)
+  }
+
+  var has_freed = false
+  for cut in cuts {
+    size = Device.size(cut.file) catch fault { fail Error.disk(fault) }
+    if size <= cut.size { continue }
+    Device.truncate(cut.file, cut.size) catch fault { fail Error.disk(fault) }
+    has_freed = true
+  }
+
+  has_freed
+}
+
+fn Store.is_using(self, file: FileId) -> Bool {
+  if file.kind is :log {
+    @log.chain.has(file.number)
+  } else {
+    @directory.file_sizes.has(file.number)
+  }
 }
 
 fn Store.begin_epoch(edit self, number: Int) {

@@ -39,3 +39,12 @@ pub spec fn has_just_written(payload: [u8], at: Position) -> Bool {
     and offset == at.offset
     and frames.starts_with_frame(bytes, payload, at)
 }
+
+// Some write did.
+pub spec fn has_written(payload: [u8], at: Position) -> Bool {
+  any Device.write(file, offset, bytes) returned _ {
+    file == FileId { kind: :log, number: at.segment }
+      and offset == at.offset
+      and frames.starts_with_frame(bytes, payload, at)
+  }
+}

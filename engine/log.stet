@@ -3,6 +3,10 @@
 // A segment's first frame begins with a link, which is the position in an earlier segment that it
 // continues from. Recovery starts at the newest segment and follows the links back. So once a fresh
 // segment is durable, whatever a failure left beyond its link is cut off for good.
+//
+// Opening the store starts a segment with a copy of the last entry. That segment is then sealed
+// with a fence, before anything relies on it or its original is freed. So a later process that
+// finds both the original and the copy can tell which of them it may free.
 
 must only panic explicitly
 
@@ -10,12 +14,13 @@ import cursor
 import leb128
 import ../device { Device, Fault, FileId }
 import ./durable {
-  has_just_written, has_not_failed, has_only_failed_below, is_flushed, is_named, is_sound,
+  has_just_written, has_not_failed, has_only_failed_below, has_written, is_flushed, is_named,
+  is_sound,
 }
 import ./events
 import ./frames { Position }
 import ./remedy { remedy }
-import ./segment { Segment, segment_file }
+import ./segment { Segment, free_space, recovery_margin, room_to_recover, segment_file }
 
 pub unique type Log {
   // The end of the entries that are known to be durable, or none if there are none.
@@ -29,6 +34,12 @@ pub unique type Log {
 
   // How many times an entry has been written again after a failure.
   pub readonly rewrites: Int = 0,
+
+  // The disk has shown that it has room to recover. A new log or one of the first version's hasn't.
+  has_room: Bool,
+
+  // The links that this log inherited, until what's beyond them has been freed.
+  untrimmed: List<Position>,
 
   // It's there if the last segment holds nothing but a fence.
   lone_fence: LoneFence? = none,
@@ -45,8 +56,14 @@ pub data NotStored { fault: Fault, may_be_on_disk: Bool }
 
 // Returns a log that has to start a segment before it can append. It never writes to the files that
 // it inherits, since it can't know what failures they've seen.
-pub fn Log.inherit(end: Position?, take chain: List<Size>, last_number: Size) -> Log {
-  Log { end, chain, last_number }
+pub fn Log.inherit(
+  end: Position?,
+  take chain: List<Size>,
+  last_number: Size,
+  has_room: Bool = false,
+  take links: List<Position> = [],
+) -> Log {
+  Log { end, chain, last_number, has_room, untrimmed: links }
 }
 
 pub fn Log.can_append(self) -> Bool { @segment is not none }
@@ -61,10 +78,18 @@ pub spec fn Log.has_fresh_segment(self) -> Bool {
   @current_file() is some(file) and is_flushed(file) and is_named(file)
 }
 
-// The latest write put this entry at the start of the last segment, after this link, and the log
-// ends just past it.
-spec fn Log.has_started_with(self, link: Position?, entry: [u8]) -> Bool {
-  @ends_with(link_bytes(link) + entry, Position { segment: @last_number, offset: 0 })
+// The last segment starts with this entry, after this link, and the log ends just past it or past
+// its seal.
+spec fn Log.has_started_with(self, link: Position?, origin: Origin, entry: [u8]) -> Bool {
+  payload = link_bytes(link) + origin_bytes(origin) + entry
+  start = Position { segment: @last_number, offset: 0 }
+  if origin is :copied(_) {
+    has_written(payload, start)
+      and @end is some(end)
+      and end.offset == frames.span_of(payload) + frames.span_of(events.fence())
+  } else {
+    @ends_with(payload, start)
+  }
 }
 
 spec fn Log.ends_with(self, payload: [u8], at: Position) -> Bool {
@@ -91,7 +116,7 @@ pub fn Log.append(edit self, entry: [u8]) fails NotStored {
 
   // The entry is durable, either where the log ended or in a fresh segment that links to there.
   claim if succeeds {
-    (@has_fresh_segment() and @has_started_with(old @end, entry))
+    (@has_fresh_segment() and @has_started_with(old @end, :new, entry))
       or (old @end is some(at) and @ends_with(entry, at) and is_flushed(segment_file(at.segment)))
   }
 
@@ -120,20 +145,25 @@ pub fn Log.append(edit self, entry: [u8]) fails NotStored {
 fn Log.rewrite(edit self, entry: [u8], failure: NotStored) fails NotStored {
   if remedy(:log, failure.fault, 1) is :turn_read_only { fail failure }
   @rewrites += 1
-  @start_segment(@end, entry, earlier_failures: 1) catch fault {
+  @start_segment(@end, :new, entry, room_to_recover(entry.size), earlier_failures: 1) catch fault {
     fail NotStored { fault, may_be_on_disk: true }
   }
 }
 
-// Makes an entry durable in a fresh segment, which cuts off any entry that wasn't stored.
-pub fn Log.resume(edit self, entry: [u8]) fails Fault {
+// Makes an entry durable in a fresh segment, which cuts off any entry that wasn't stored. It uses
+// the room that was kept for it.
+pub fn Log.resume(edit self, entry: [u8], origin: Origin = :new) fails Fault {
   claim if succeeds { last Device.flush(file) returned _ and has_not_failed(file) }
   claim if succeeds { last Device.flush_names returned _ and @has_fresh_segment() }
-  claim if succeeds { @has_started_with(old @end, entry) } else { @end == old @end }
+  claim if succeeds { @has_started_with(old @end, origin, entry) } else { @end == old @end }
   claim @can_append() == succeeds and @last_number > old @last_number
   claim if succeeds { @current_file() == segment_file(@last_number) }
 
-  @start_segment(@end, entry)
+  link = copy @end
+  @start_segment(link, origin, entry, if @has_room { 0 } else { recovery_margin })
+  if link is some(position) { @untrimmed.push(position) }
+  for position in @untrimmed { free_space(segment_file(position.segment), position.offset) }
+  @untrimmed.clear()
 }
 
 pub spec fn Log.end_before_lone_fence(self) -> Position? {
@@ -153,22 +183,28 @@ pub fn Log.drop_lone_fence(edit self) {
 // Makes an entry durable in place of all the earlier ones.
 pub fn Log.restart(edit self, entry: [u8]) fails Fault {
   claim if succeeds {
-    @has_fresh_segment() and @has_started_with(none, entry)
+    @has_fresh_segment() and @has_started_with(none, :new, entry)
   } else {
     @end == old @end
   }
 
-  @start_segment(none, entry)
+  @start_segment(none, :new, entry, room_to_recover(entry.size))
 }
 
-fn Log.start_segment(edit self, link: Position?, entry: [u8], earlier_failures: Int = 0)
-    fails Fault {
+fn Log.start_segment(
+  edit self,
+  link: Position?,
+  origin: Origin,
+  entry: [u8],
+  room: Size,
+  earlier_failures: Int = 0,
+) fails Fault {
   claim @can_append() == succeeds and @last_number > old @last_number
   claim if succeeds {
     @has_fresh_segment() and @current_file() == segment_file(@last_number)
   }
 
-  claim if succeeds { @has_started_with(link, entry) } else { @end == old @end }
+  claim if succeeds { @has_started_with(link, origin, entry) } else { @end == old @end }
   claim if succeeds and link is none { @chain == [@last_number] }
   claim if succeeds and link is not none { @chain == old @chain + [@last_number] }
   claim before Device.write(file) { is_segment_after(old @last_number, file) }
@@ -179,7 +215,7 @@ fn Log.start_segment(edit self, link: Position?, entry: [u8], earlier_failures: 
   // one.
   @segment = none
 
-  payload = with_link(link, entry)
+  payload = with_link(link, origin, entry)
   var failures = earlier_failures
   loop {
     invariant @segment is none and @last_number >= old @last_number
@@ -187,7 +223,7 @@ fn Log.start_segment(edit self, link: Position?, entry: [u8], earlier_failures: 
     invariant has_only_failed_below(:log, @last_number + 1)
 
     @last_number = Size.of(@last_number + 1) else panic("the segment numbers have run out")
-    created = Segment.create(@last_number, payload) catch fault {
+    created = create_segment(@last_number, payload, origin, room) catch fault {
       failures += 1
       if remedy(:log, fault, failures) is :turn_read_only { fail fault }
       @rewrites += 1
@@ -197,26 +233,56 @@ fn Log.start_segment(edit self, link: Position?, entry: [u8], earlier_failures: 
     if link is none { @chain.clear() }
     @chain.push(created.end.segment)
     @end = created.end
+    @has_room = true
     @lone_fence = if entry == events.fence() { LoneFence { link } } else { none }
     @segment = created
     return
   }
 }
 
+fn create_segment(number: Size, payload: [u8], origin: Origin, room: Size) -> Segment fails Fault {
+  created = Segment.create(number, payload, room)
+  if origin is :copied(_) { created.seal(events.fence()) } else { created }
+}
+
+// Where a segment's first entry came from. A copy names the segment that the entry was first
+// written in, however often it has been copied since. The first version didn't say.
+pub type Origin = new | copied(Size) | first_version
+
 // What a segment's first frame holds.
-pub data Linked { link: Position?, entry: List<u8> }
+pub data Linked { link: Position?, origin: Origin, entry: List<u8> }
+
+// No entry starts with this, so the first version refuses a segment that has it.
+const origin_tag: u8 = 0
 
 // Segments are numbered from 1, so 0 stands for no link.
 spec fn link_bytes(link: Position?) -> List<u8> {
   leb128.encoding(link?.segment else 0) + leb128.encoding(link?.offset else 0)
 }
 
-fn with_link(link: Position?, entry: [u8]) -> List<u8> {
-  claim result == link_bytes(link) + entry
+spec fn origin_bytes(origin: Origin) -> List<u8> {
+  match origin {
+    :new => [origin_tag, 0]
+    :copied(number) => [origin_tag, 1] + leb128.encoding(number)
+    :first_version => []
+  }
+}
+
+fn with_link(link: Position?, origin: Origin, entry: [u8]) -> List<u8> {
+  claim result == link_bytes(link) + origin_bytes(origin) + entry
 
   var payload = List<u8>()
   leb128.put(edit payload, u64(link?.segment else 0))
   leb128.put(edit payload, u64(link?.offset else 0))
+  match origin {
+    :new => payload.extend([origin_tag, 0])
+    :copied(number) => {
+      payload.extend([origin_tag, 1])
+      leb128.put(edit payload, u64(number))
+    }
+    :first_version => {}
+  }
+
   payload.extend(entry)
   payload
 }
@@ -227,12 +293,20 @@ pub fn split_link(payload: [u8]) -> Linked? {
     return none
   }
 
-  Linked { link: if link.segment == 0 { none } else { link }, entry: copy input.rest }
+  origin = next_origin(edit input) catch _ { return none }
+  Linked { link: if link.segment == 0 { none } else { link }, origin, entry: copy input.rest }
+}
+
+fn next_origin(edit input: cursor.Cursor) -> Origin fails cursor.Error {
+  if input.rest.first() != origin_tag { return :first_version }
+  _ = input.u8()
+  if input.u8() == 0 { :new } else { :copied(input.varint_size()) }
 }
 
 // A link and the entry after it read back as they were written.
-pub proof fn link_reads_back(link: Position?, entry: List<u8>) {
+pub proof fn link_reads_back(link: Position?, origin: Origin, entry: List<u8>) {
   require link?.segment != 0
+  require origin is not :first_version or entry.first() != origin_tag
 
-  claim split_link(with_link(link, entry)) == Linked { link, entry }
+  claim split_link(with_link(link, origin, entry)) == Linked { link, origin, entry }
 }

@@ -9,7 +9,7 @@ must only panic explicitly
 import ../device { Device, FileId, block_size }
 import ./errors { Error }
 import ./frames { Position }
-import ./log { Linked, Log, split_link }
+import ./log { Linked, Log, Origin, split_link }
 import ./segment { segment_file }
 
 pub data Entry { bytes: List<u8>, at: Position }
@@ -20,12 +20,43 @@ pub unique type Replay {
   pub durable: List<Entry>,
   pub unproven: Entry?,
 
+  // The segment that `unproven` was first written in.
+  pub source: Size = 0,
+
   // What was read of each segment in the log, newest first.
   parts: ProofOnly<List<Contents>> = proof_only([]),
 }
 
 // What a segment holds, up to `end`, where its valid frames stop.
-data Contents { number: Size, link: Position?, entries: List<Entry>, end: Size }
+pub data Contents {
+  number: Size,
+  link: Position?,
+  origin: Origin = :new,
+  entries: List<Entry>,
+  end: Size,
+}
+
+// A seal that ends the log may be only in the cache, so it's left out, and settles nothing.
+fn Contents.without_last_seal(take self) -> Contents {
+  if @origin is :copied(_) and @entries.size == 2 {
+    @end = @entries[1].at.offset
+    @entries.truncate(1)
+  }
+
+  self
+}
+
+// The segment that the last entry, seals apart, was first written in.
+fn Contents.source(self) -> Size {
+  if @origin is :copied(source) and @entries.size <= 2 { source } else { @number }
+}
+
+// Nothing has relied on such a copy, and the log reads the same without it.
+pub fn Contents.is_unsealed_copy_of(self, earlier: Contents) -> Bool {
+  @origin == :copied(earlier.source())
+    and @entries is [only]
+    and earlier.without_last_seal().entries.last()?.bytes == only.bytes
+}
 
 spec fn Contents.offset_of(self, index: Int) -> Int { @entries.get(index)?.at.offset else @end }
 
@@ -38,7 +69,7 @@ spec fn Contents.is_in(self, bytes: [u8]) -> Bool {
       and frames.decode(bytes, entry.at) is some(frame)
       and frame.end == @offset_of(index + 1)
       and if index == 0 {
-        split_link(frame.payload) == Linked { link: @link, entry: entry.bytes }
+        split_link(frame.payload) == Linked { link: @link, origin: @origin, entry: entry.bytes }
       } else {
         frame.payload == entry.bytes
       }
@@ -84,8 +115,10 @@ spec fn Replay.has_chain_from(self, newest: Contents) -> Bool {
 pub fn replay(files: [FileId]) -> Replay fails Error {
   claim if succeeds { Device.read never failed and Device.size never failed }
   claim if succeeds and result.unproven is not none {
-    (last read_newest returned some(newest) and result.has_chain_from(newest))
-      and every part in result.parts { part.was_read() }
+    (last read_segment returned some(newest)
+        and newest.was_read()
+        and result.has_chain_from(newest.without_last_seal()))
+      and every part in result.parts[1..] { part.was_read() }
   }
 
   // A segment is only passed over if it has no first frame, and its number isn't used again.
@@ -94,17 +127,19 @@ pub fn replay(files: [FileId]) -> Replay fails Error {
       if file.kind is :log {
         file.number <= result.log.last_number
           and ((result.unproven is some(entry) and file.number <= entry.at.segment)
-            or read_newest(file.number) returned none)
+            or read_segment(file.number) returned none)
       }
     }
   }
 
-  numbers = files.filter(file => file.kind is :log).map(file => file.number).sorted()
+  numbers = segment_numbers(files)
   last_number = numbers.last() else 0
   for index, number in reverse numbers {
-    invariant every later in numbers[index..] { read_newest(later) returned none }
+    invariant every later in numbers[index..] { read_segment(later) returned none }
 
-    if read_newest(number) is some(newest) { return follow_links(newest, last_number) }
+    if read_segment(number) is some(newest) {
+      return follow_links(newest.without_last_seal(), last_number)
+    }
   }
 
   // Pages are only written once there's a durable segment, so this isn't a new store.
@@ -112,8 +147,12 @@ pub fn replay(files: [FileId]) -> Replay fails Error {
   Replay { log: Log.inherit(none, [], last_number), durable: [], unproven: none }
 }
 
+pub fn segment_numbers(files: [FileId]) -> List<Size> {
+  files.filter(file => file.kind is :log).map(file => file.number).sorted()
+}
+
 // Returns none for a segment whose first frame never arrived.
-fn read_newest(number: Size) -> Contents? fails Error {
+pub fn read_segment(number: Size) -> Contents? fails Error {
   claim if succeeds and result is some(found) {
     found.number == number
       and found.was_read()
@@ -163,11 +202,13 @@ fn follow_links(take newest: Contents, last_number: Size) -> Replay fails Error 
   claim if succeeds { Device.read never failed }
 
   spec var parts: List<Contents> = [newest]
+  source = newest.source()
   var entries = take newest.entries
   unproven = entries.pop() else panic("the newest segment has an entry")
   end = if entries.is_empty() { newest.link } else { some(unproven.at) }
 
   var newest_first = List<List<Entry>>(), link = newest.link, number = unproven.at.segment
+  var links = List<Position>()
   newest_first.push(entries)
   while link is some(position) {
     decreases number
@@ -181,6 +222,7 @@ fn follow_links(take newest: Contents, last_number: Size) -> Replay fails Error 
     earlier = read_linked(position)
     spec parts = parts + [earlier]
     newest_first.push(take earlier.entries)
+    links.push(position)
     number = position.segment
     link = earlier.link
   }
@@ -195,7 +237,14 @@ fn follow_links(take newest: Contents, last_number: Size) -> Replay fails Error 
     durable.append(part)
   }
 
-  Replay { log: Log.inherit(end, chain, last_number), durable, unproven, parts: proof_only(parts) }
+  log = Log.inherit(
+    end,
+    chain,
+    last_number,
+    has_room: newest.origin is not :first_version,
+    links: links,
+  )
+  Replay { log, durable, unproven, source, parts: proof_only(parts) }
 }
 
 // A link only ever names bytes that were durable, so all of them have to be there.
@@ -242,6 +291,7 @@ fn parse(number: Size, bytes: [u8]) -> Contents fails Error {
     if at.offset == 0 {
       first = split_link(frame.payload) else fail Error.damaged(segment_file(number))
       contents.link = first.link
+      contents.origin = first.origin
       contents.entries.push(Entry { bytes: take first.entry, at })
     } else {
       contents.entries.push(Entry { bytes: take frame.payload, at })
