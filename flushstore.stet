@@ -93,6 +93,9 @@ pub unique type Store {
   changes: Changes = Map(),
   logged_bytes: Size = 0,
 
+  // What `logged_bytes` was when the last checkpoint failed for space, if it did.
+  postponed_at: Size? = none,
+
   directory: Directory = Directory {},
   page_files_rebuilt: Int = 0,
 }
@@ -427,11 +430,13 @@ fn Store.fail_next_id(edit self) {
 
 fn Store.is_checkpoint_due(self) -> Bool {
   limit = @options.checkpoint_after else return false
+  if @postponed_at is some(size) { return @logged_bytes - size >= limit }
   @logged_bytes >= limit or @log.chain.size > max_segments
 }
 
 // Moves the log's changes into pages, and frees the memory and the files that held them. If it
-// fails, no record is lost, and the store is read-only or has been replaced.
+// fails, no record is lost. The store is then read-only or has been replaced, unless the disk was
+// only too small, which needn't stop a commit.
 pub fn Store.checkpoint(edit self) fails Error uses Device {
   // The store's copies are only dropped once the pages and the entry that names them are durable.
   claim if fails {
@@ -453,17 +458,53 @@ pub fn Store.checkpoint(edit self) fails Error uses Device {
       and identical(store.directory, written)
   }
 
-  claim if fails cause { @read_only_cause == cause or cause is :replaced }
+  claim if fails cause {
+    @read_only_cause == cause
+      or cause is :replaced
+      or (cause == Error.disk(:no_space) and Store.resume returned _)
+  }
 
   // It keeps clear of any segment that failed in the commit before it.
-  claim before Device.write(file) { is_new(file, old @log.last_number) }
-  claim before Device.flush(file) { is_new(file, old @log.last_number) }
-  claim if @log.current_file() is some(file) {
-    is_new(file, old @log.last_number) or (file == old @log.current_file() and has_not_failed(file))
-  }
+  claim before Device.write(file) { is_current_or_new(file, old @log) }
+  claim before Device.flush(file) { is_current_or_new(file, old @log) }
+  claim if @log.current_file() is some(file) { is_current_or_new(file, old @log) }
 
   if @read_only_cause is some(cause) { fail cause }
   check_owner(@owner)
+
+  directory = @write_checkpoint() catch cause {
+    if cause == Error.disk(:no_space) {
+      @postponed_at = @logged_bytes
+      @resume() catch _ {}
+    }
+
+    fail cause
+  }
+
+  // Only now are the pages, and the entry that names them, known to be durable.
+  @directory = directory
+  @changes.clear()
+  (@logged_bytes, @postponed_at) = (0, none)
+  @remove_unused_files()
+}
+
+// Makes the pages and the entry that names them durable, or else turns the store read-only.
+fn Store.write_checkpoint(edit self) -> Directory fails Error {
+  proved require @read_only_cause is none
+
+  claim if fails cause { @read_only_cause == cause }
+  claim before Device.write(file) { is_current_or_new(file, old @log) }
+  claim before Device.flush(file) { is_current_or_new(file, old @log) }
+  claim if @log.current_file() is some(file) { is_current_or_new(file, old @log) }
+
+  // An append keeps the room to recover, so that the pages can't take it. It also shows a later
+  // process that the segment is durable.
+  if not @log.has_appended() {
+    @log.append(events.fence()) catch failure {
+      @read_only_cause = Error.disk(failure.fault)
+      fail Error.disk(failure.fault)
+    }
+  }
 
   directory = @write_pages() catch cause {
     @read_only_cause = cause
@@ -475,11 +516,11 @@ pub fn Store.checkpoint(edit self) fails Error uses Device {
     fail Error.disk(fault)
   }
 
-  // Only now are the pages, and the entry that names them, known to be durable.
-  @directory = directory
-  @changes.clear()
-  @logged_bytes = 0
-  @remove_unused_files()
+  directory
+}
+
+spec fn is_current_or_new(file: FileId, log: Log) -> Bool {
+  is_new(file, log.last_number) or (file == log.current_file() and has_not_failed(file))
 }
 
 spec fn is_new(file: FileId, last_segment: Size) -> Bool {

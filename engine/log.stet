@@ -41,14 +41,13 @@ pub unique type Log {
   // The links that this log inherited, until what's beyond them has been freed.
   untrimmed: List<Position>,
 
-  // It's there if the last segment holds nothing but a fence.
-  lone_fence: LoneFence? = none,
-
+  tail: Tail = :first_entry,
   segment: Segment? = none,
 }
   claim if @segment is some(current) { current.end.segment <= @last_number and @end == current.end }
 
-data LoneFence { link: Position? }
+// What the last segment holds: just a fence with this link, just another entry, or more.
+type Tail = lone_fence(Position?) | first_entry | appended
 
 // An entry wasn't stored. If `may_be_on_disk`, recovery could still find it, until a later segment
 // is durable.
@@ -67,6 +66,8 @@ pub fn Log.inherit(
 }
 
 pub fn Log.can_append(self) -> Bool { @segment is not none }
+
+pub fn Log.has_appended(self) -> Bool { @tail is :appended }
 
 // The file that the next entry would be appended to.
 pub spec fn Log.current_file(self) -> FileId? {
@@ -138,7 +139,7 @@ pub fn Log.append(edit self, entry: [u8]) fails NotStored {
   }
 
   @end = appended.end
-  @lone_fence = none
+  @tail = :appended
   @segment = appended
 }
 
@@ -167,16 +168,17 @@ pub fn Log.resume(edit self, entry: [u8], origin: Origin = :new) fails Fault {
 }
 
 pub spec fn Log.end_before_lone_fence(self) -> Position? {
-  if @lone_fence is some(fence) { fence.link } else { @end }
+  if @tail is :lone_fence(link) { link } else { @end }
 }
 
 // Lets the next fence take the place of a segment that holds nothing but the last one.
 pub fn Log.drop_lone_fence(edit self) {
   claim @end == (old self).end_before_lone_fence()
 
-  fence = @lone_fence.take() else return
+  :lone_fence(link) = @tail else return
   @segment = none
-  @end = fence.link
+  @end = link
+  @tail = :first_entry
   _ = @chain.pop()
 }
 
@@ -234,7 +236,7 @@ fn Log.start_segment(
     @chain.push(created.end.segment)
     @end = created.end
     @has_room = true
-    @lone_fence = if entry == events.fence() { LoneFence { link } } else { none }
+    @tail = if entry == events.fence() { :lone_fence(link) } else { :first_entry }
     @segment = created
     return
   }

@@ -110,7 +110,7 @@ test "a store that can't write says why, and is read while the disk goes on fail
 
 test "a commit stays committed if the checkpoint after it fails" {
   var store = Store.open(Options { checkpoint_after: 1 })
-  Device.plan(Failure { operation: :create, fault: :no_space })
+  Device.plan(Failure { operation: :create, fault: :no_space, times: 1000 })
   expect put(edit store, "a", "1") == :committed
   expect store.read_only_cause == Error.disk(:no_space)
   Device.cut_power()

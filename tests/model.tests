@@ -103,8 +103,12 @@ fn World.act(edit self, action: Action) {
         @history.push(attempt)
       }
       :checkpoint => {
-        store.checkpoint() catch _ { expect store.read_only_cause is not none }
-        if store.read_only_cause is none { @fenced = @history.size }
+        store.checkpoint() catch cause {
+          lacked_space = cause == Error.disk(:no_space)
+          expect store.read_only_cause is not none or lacked_space
+        }
+
+        if store.read_only_cause is none and not lacked_space { @fenced = @history.size }
         has_fenced = true
       }
       :recover => {

@@ -105,6 +105,18 @@ test "a checkpoint leaves room to recover, whatever the disk's size" {
   expect (restart().get("a") is not none) == has_committed
 }
 
+test "a checkpoint that doesn't fit stops no commit, and isn't tried again after each" {
+  var store = new_store(1_000_000, Options { checkpoint_after: 600_000 })
+  for number in 0..12 { expect fits(edit store, "{number}", 50_000) }
+  expect Device.file_ids().all(file => file.kind is :log)
+
+  flushes = Device.flushes
+  expect fits(edit store, "small", 10) and Device.flushes == flushes + 1
+
+  Device.capacity = none
+  expect fits(edit store, "large", 600_000) and Device.file_ids().any(file => file.kind is :pages)
+}
+
 // Passes on this many calls that change the disk, and then none, as if the process had stopped.
 type Mortal { calls_left: Int }
 
