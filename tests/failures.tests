@@ -181,6 +181,29 @@ test "a disk that fills up fails the commit for certain, and can still be read" 
   expect put(edit store, "new", "2") == :committed and store.settle(id) == :failed
 }
 
+test "making room to open doesn't free a durable copy in favor of one that's only in the cache" {
+  var store = store_with_a_record()
+  Device.plan(no_truncation)
+  if each(true, false) {
+    Device.plan(Failure { operation: :flush })
+    expect put(edit store, "new", "2") == :committed
+  } else {
+    Device.plan(Failure { operation: :create, times: 1000 })
+    id = commit_in_doubt(edit store)
+    Device.heal()
+    Device.plan(no_truncation)
+    expect Store.open().settle(id) == :committed
+  }
+
+  Device.heal()
+  Device.loss = :keeps_all
+  Device.capacity = 0
+  expect Store.open().read_only_cause == Error.disk(:no_space)
+  Device.cut_power()
+  Device.capacity = none
+  expect text_at(Store.open(), "new") == "2"
+}
+
 test "a flush that's refused isn't taken to mean that nothing was written" {
   Device.loss = :keeps_all
   var store = store_with_a_record()

@@ -233,3 +233,20 @@ test "a store that has opened writable always does, wherever its processes are s
   check(restart(), edit history)
   expect Device.retries == 0
 }
+
+// The sizes are around the one at which a copy of the entry takes a block more than it did.
+test "a commit that only just fits leaves room, wherever later processes are stopped" {
+  set_time_limit(120s)
+  size = 20 * 4095 - each(20..32)
+  var store = new_store(1_000_000), rng = random.new(size)
+  var history: List<Attempt> = [Attempt { id: next_id(store), key: "a", size, outcome: :committed }]
+  expect fits(edit store, "a", size)
+  capacity = Size(Device.used_bytes())
+  Device.capacity = capacity
+  for _ in 0..40 {
+    run_process(manual, capacity, edit rng, edit history)
+    if rng.below(3) > 0 { Device.cut_power() }
+  }
+
+  check(restart(), edit history)
+}
