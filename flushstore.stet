@@ -10,13 +10,13 @@ must only panic explicitly
 
 import cursor
 import ./device { Device, FileId }
-import ./engine/durable { has_not_failed, has_only_failed_below, is_sound }
+import ./engine/durable { has_not_failed, has_not_failed_after, has_only_failed_below, is_sound }
 import ./engine/errors
 import ./engine/events { Malformed }
 import ./engine/frames
 import ./engine/ledger { Ledger }
 import ./engine/leftovers
-import ./engine/log { Log, Origin }
+import ./engine/log { Log, Origin, is_segment_after }
 import ./engine/page_writer
 import ./engine/pages { Directory, page_file }
 import ./engine/records { Change, Record }
@@ -453,9 +453,11 @@ pub fn Store.checkpoint(edit self) fails Error uses Device {
   }
 
   claim before Store.remove_unused_files(store) {
-    Log.restart returned _
-      and last page_writer.write_pages returned written
-      and identical(store.directory, written)
+    if Log.restart returned _ {
+      last page_writer.write_pages returned written and identical(store.directory, written)
+    } else {
+      Log.resume returned _ and store.directory == old @directory
+    }
   }
 
   claim if fails cause {
@@ -490,9 +492,15 @@ pub fn Store.checkpoint(edit self) fails Error uses Device {
 
 // Makes the pages and the entry that names them durable, or else turns the store read-only.
 fn Store.write_checkpoint(edit self) -> Directory fails Error {
-  proved require @read_only_cause is none
+  proved require @read_only_cause is none and @log.can_append()
 
-  claim if fails cause { @read_only_cause == cause }
+  claim if fails cause { @read_only_cause == cause } else { @read_only_cause is none }
+  claim succeeds == Log.restart returned _
+  claim if succeeds {
+    last page_writer.write_pages returned written and identical(result, written)
+  }
+
+  claim has_not_failed_after(@log.last_number) and @log.last_number >= old @log.last_number
   claim before Device.write(file) { is_current_or_new(file, old @log) }
   claim before Device.flush(file) { is_current_or_new(file, old @log) }
   claim if @log.current_file() is some(file) { is_current_or_new(file, old @log) }
@@ -520,11 +528,8 @@ fn Store.write_checkpoint(edit self) -> Directory fails Error {
 }
 
 spec fn is_current_or_new(file: FileId, log: Log) -> Bool {
-  is_new(file, log.last_number) or (file == log.current_file() and has_not_failed(file))
-}
-
-spec fn is_new(file: FileId, last_segment: Size) -> Bool {
-  is_sound(file, none) and (file.kind is :pages or file.number > last_segment)
+  is_sound(file, log.current_file())
+    and (file == log.current_file() or file.kind is :pages or file.number > log.last_number)
 }
 
 // Pages whose file fails are never read back. They're built again from the store's own copies.
@@ -601,9 +606,9 @@ pub fn Store.recover(edit self) fails Error uses Device {
 fn Store.resume(edit self) fails Error {
   proved require @read_only_cause is not none
 
-  claim before Device.write(file) { is_new(file, old @log.last_number) }
-  claim before Device.flush(file) { is_new(file, old @log.last_number) }
-  claim if @log.current_file() is some(file) { is_new(file, old @log.last_number) }
+  claim before Device.write(file) { is_segment_after(old @log.last_number, file) }
+  claim before Device.flush(file) { is_segment_after(old @log.last_number, file) }
+  claim if @log.current_file() is some(file) { is_segment_after(old @log.last_number, file) }
   claim has_only_failed_below(:log, @log.last_number + 1)
     and @log.last_number > old @log.last_number
 
@@ -685,6 +690,8 @@ fn Store.is_using(self, file: FileId) -> Bool {
 
 fn Store.begin_epoch(edit self, number: Int) {
   proved require @read_only_cause is not none and @unproven is none
+
+  claim @ledger.epoch == number
 
   epoch = Size.of(number) else panic("the epochs have run out")
   if epoch < @ledger.epoch { panic("an epoch is never later than the next segment") }

@@ -18,6 +18,12 @@ pub spec fn has_only_failed_below(kind: FileKind, end: Int) -> Bool {
     and every Device.flush(file) failed _ { file.kind == kind and file.number < end }
 }
 
+// No segment after this one has failed, though pages may have.
+pub spec fn has_not_failed_after(segment: Size) -> Bool {
+  (every Device.write(file) failed _ { file.kind is :pages or file.number <= segment })
+    and every Device.flush(file) failed _ { file.kind is :pages or file.number <= segment }
+}
+
 // Each write to the file was followed by a flush of it, and none of those calls failed.
 pub spec fn is_flushed(file: FileId) -> Bool {
   has_not_failed(file)

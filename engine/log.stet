@@ -100,7 +100,7 @@ spec fn Log.ends_with(self, payload: [u8], at: Position) -> Bool {
     and end.offset == at.offset + frames.span_of(payload)
 }
 
-spec fn is_segment_after(number: Size, file: FileId) -> Bool {
+pub spec fn is_segment_after(number: Size, file: FileId) -> Bool {
   is_sound(file, none) and file.kind is :log and file.number > number
 }
 
@@ -115,14 +115,22 @@ pub fn Log.append(edit self, entry: [u8]) fails NotStored {
   claim @can_append() == succeeds and @last_number >= old @last_number
   claim if succeeds { last Device.flush(file) returned _ and has_not_failed(file) }
 
+  claim if @current_file() is some(file) {
+    has_not_failed(file)
+      and (file == old @current_file() or is_segment_after(old @last_number, file))
+  }
+
   // The entry is durable, either where the log ended or in a fresh segment that links to there.
   claim if succeeds {
     (@has_fresh_segment() and @has_started_with(old @end, :new, entry))
       or (old @end is some(at) and @ends_with(entry, at) and is_flushed(segment_file(at.segment)))
   }
 
+  // A segment with any other entry is never taken for a lone fence, and replaced.
+  claim if succeeds and @tail is :lone_fence(_) { entry == events.fence() }
+
   // So the next segment's link cuts off an entry that wasn't stored.
-  claim if fails { @end == old @end }
+  claim if fails { @end == old @end and @tail == old @tail }
 
   // It only rules the entry out if the disk was never given it.
   claim if fails NotStored { may_be_on_disk: false, .. } {
@@ -190,6 +198,8 @@ pub fn Log.restart(edit self, entry: [u8]) fails Fault {
     @end == old @end
   }
 
+  claim @last_number > old @last_number
+
   @start_segment(none, :new, entry, room_to_recover(entry.size))
 }
 
@@ -207,6 +217,12 @@ fn Log.start_segment(
   }
 
   claim if succeeds { @has_started_with(link, origin, entry) } else { @end == old @end }
+  claim if fails { @tail == old @tail }
+  claim if succeeds and @tail is :lone_fence(kept) { entry == events.fence() and kept == link }
+  claim if succeeds {
+    last Device.flush(file) returned _ and file == segment_file(@last_number)
+  }
+
   claim if succeeds and link is none { @chain == [@last_number] }
   claim if succeeds and link is not none { @chain == old @chain + [@last_number] }
   claim before Device.write(file) { is_segment_after(old @last_number, file) }

@@ -13,7 +13,7 @@ import ./frames { Position }
 // zeros ahead of its frames. It grows by its own size, up to this much at a time.
 const max_growth = 1 << 20
 
-// A commit fails if its zeros don't fit, so it grows by at most this and twice its own size.
+// A commit fails if its zeros don't fit, so it grows by at most this and three times its size.
 const small_growth = 60 << 10
 
 // What recovery needs besides a copy of the last entry. That copy's link and its seal take two
@@ -102,7 +102,7 @@ pub fn Segment.reserve(take self, payload_size: Size) -> Segment fails Fault {
     file_offset(@end.offset + frames.frame_size(payload_size) + room_to_recover(payload_size))
   if needed <= @reserved { return self }
 
-  growth = min(min(@end.offset, max_growth), small_growth + 2 * payload_size)
+  growth = min(min(@end.offset, max_growth), small_growth + 3 * payload_size)
   reserved = file_offset(max(needed, @reserved + growth))
   write_zeros(segment_file(@end.segment), @reserved, reserved - @reserved, @end.offset)
   Segment { end: @end, reserved }
