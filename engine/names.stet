@@ -47,7 +47,7 @@ fn has_store_contents(place: grants.Readable, name: Str, id: FileId) -> Bool fai
 
   // Someone else's log may be huge, so it's only read whole if it seems to have a frame.
   size = Size.of(stat.size) else panic("no disk holds a file this long")
-  for offset in 0..size by block_size {
+  for offset in 0..=size - block_size by block_size {
     if frames.has_header(place.read_bytes_at(name, offset, block_size), size - offset) {
       return has_frame(place.read(name), id.number)
     }

@@ -1,5 +1,6 @@
 // The store shares its folder with other people's files.
 
+import file_details
 import flushstore { Store }
 import grants
 import system { FakeDisk }
@@ -53,6 +54,12 @@ test "an application's logs are left alone, whether they came before the store o
 test "a folder, a lock or some text that's named as an old store's file isn't taken for one" {
   Fs.write_file("00000001.log/notes", "text")
   share_the_folder([text_file("00000003.pages"), text_file("lock", "")], [])
+}
+
+test "a log that can't be read doesn't stop a new store, if it's too short to be an old one's" {
+  Fs.write_file("20270105.log", "a line of text\n")
+  file_details.chmod("20270105.log", 0)
+  share_the_folder([], [])
 }
 
 // Small numbers are the ones that the store itself is using.
