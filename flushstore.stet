@@ -340,7 +340,7 @@ pub fn Store.commit(edit self, transaction: Transaction) -> Outcome uses Device 
 
   outcome = @log_transaction(transaction)
   if outcome is :committed and @is_checkpoint_due() {
-    // The transaction is durable either way, and `read_only_cause` reports a failure.
+    // The transaction is durable either way, and `read_only_cause` reports a failure that lasts.
     @checkpoint() catch _ {}
   }
 

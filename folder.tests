@@ -146,6 +146,22 @@ test "a full disk fails a large commit, and gets its space back" {
   }
 }
 
+test "a commit that nearly fills half the disk leaves room to open again" {
+  Disk.free_bytes = 300_000
+  with Device = folder() {
+    var store = Store.open()
+    expect put(edit store, "large", 120_000) == :committed
+  }
+
+  for seed in 0..6 {
+    Disk.restart(seed)
+    with Device = folder() {
+      store = Store.open()
+      expect store.read_only_cause is none and store.get("large")?.size == 120_000
+    }
+  }
+}
+
 test "a store can have more page files than are kept open" {
   with Device = folder() {
     var store = Store.open()

@@ -290,14 +290,14 @@ test "the store agrees with the model through long runs of failures" {
 
 fn put(key: Key, value: Value) -> Action { :commit([Change { key, value }]) }
 
-// The commit that's tried fills the log, so with its checkpoint it makes 15 calls.
+// The commit that's tried fills the log, so with its checkpoint it makes 16 calls.
 test "a failure at any call of a commit and its checkpoint is survived" {
   set_time_limit(120s)
   var world = World { disk: SimulatedDisk.new(loss: each(Loss.all)) }
   for action in [put(:a, :medium), :checkpoint, put(:b, :large)] { world.run(Step { action }) }
 
   // A failed write is followed by a truncation, so it takes four failures to spoil three segments.
-  failure = Failure { after: each(0..=16), times: each(1, 3, 4, 1000) }
+  failure = Failure { after: each(0..=17), times: each(1, 3, 4, 1000) }
   world.run(Step { action: put(:a, :large), failures: [failure] })
   world.run(Step { action: each(Action.recover, :reopen) })
 }
@@ -318,7 +318,7 @@ test "a failure at any call of recovery is survived, with a commit left in the c
   expect world.history[1].verdict == :unknown
   world.run(Step {
     action: :reopen,
-    failures: [Failure { after: each(0..=9), times: each(1, 1000) }],
+    failures: [Failure { after: each(0..=13), times: each(1, 1000) }],
   })
 
   world.run(Step { action: :evict })
