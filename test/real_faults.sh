@@ -48,7 +48,7 @@ fail_each() {
   while :; do
     fault="$1:error=$2:when=$nth${3-}"
     run
-    grep -q INJECTED trace || break
+    grep -q "^$1(.*INJECTED" trace || break
     cat told >>all.told
     nth=$((nth + 1))
   done
@@ -76,7 +76,7 @@ for also in "-e inject=ftruncate:error=EIO" ""; do
   done
 done
 
-for call in openat2 pread64 getdents64 unlinkat; do fail_each $call EIO; done
+for call in openat2 pread64 getdents64 ftruncate unlinkat; do fail_each $call EIO; done
 
 cd ..
 rm -rf real_faults
