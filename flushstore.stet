@@ -185,6 +185,12 @@ pub fn Store.open(options: Options = Options {}) -> Store fails Error uses Devic
   }
 
   store.resume() catch cause { store.read_only_cause = cause }
+
+  // Otherwise a power cut after each opening could bring back every copy that was ever swept.
+  if store.read_only_cause is none {
+    Device.flush_names() catch _ {}
+  }
+
   store
 }
 

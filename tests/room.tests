@@ -52,6 +52,9 @@ test "a large commit is there after any number of restarts" {
     store = restart()
     expect store.get("a")?.size == 400_000 and store.settle(id) == :committed
   }
+
+  Device.cut_power()
+  expect Device.file_ids().size == 2
 }
 
 test "a commit of over half the disk leaves room to restart" {
