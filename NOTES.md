@@ -1,19 +1,26 @@
 # Notes
 
 ## Open questions
-- Should a checkpoint that fails for space leave the store writable? It's taken that it should, since a commit mustn't fail for space while there's plenty. But then nothing tells the caller that automatic checkpoints are failing, and the log and its copy in memory grow until the disk is full.
-- May a new store refuse a folder where it can't rule out an old one? It does if a file with an old name can't be read, or if a `.pages` file happens to be well-formed records. Nothing is changed then. The other way round, an old store with no good entry and no well-formed page file left can't be recognized, so a new one is made beside its files.
+- Should a key read as absent if it was deleted after a bad page was written, but from the page that follows? When a checkpoint drops a page's first keys, the page before takes over their range without being rewritten, and nothing records the deletion. If that page is then salvaged, they read as lost, which is the safe side.
+- May a store that opens read-only show an acceptance of the losses whose outcome is unknown? It does, as it shows any last transaction. So lost keys read as absent there, and are lost again if the transaction is settled as failed.
 
 ## What must always hold
 1. A transaction that I was told is committed is there after every restart, whole.
 2. A transaction that I was told has failed never appears, not even in part.
 3. A flush that succeeds is never taken as proof of an earlier one that failed, even by the next process to open the store.
 4. After recovery I can learn whether an unknown transaction committed. The answer matches the records. Committed and failed never turn into each other, and unknown comes back only in a read-only open, of the last commit and the failed ones since.
-5. A commit on a healthy disk costs me one flush. That means the commit itself: a checkpoint, an opening or a recovery may take more.
+5. A commit on a healthy disk costs me one flush, even one that accepts the losses. That means the commit itself: a checkpoint, an opening or a recovery may take more.
 6. When the store can't write, it turns read-only and says why, and I can still read my records.
 7. The store never changes or removes a file of mine. README.md gives the exception, for a store that the first version made.
 8. The store never uses up the room that it needs to recover. Once it has opened writable, every later open and `recover` ends writable, on a disk whose only fault is its size and where nothing else takes the space.
 9. No commit fails for space while three times its size plus 64 KiB is free.
+10. A checkpoint that fails for space leaves the store writable, on a disk whose only fault is its size. I can ask an open store whether its last checkpoint failed that way.
+11. No new store is made where an old one can't be ruled out: where a file with an old name can't be read, or a `.pages` file is well-formed records. Nothing is changed then. An old store with no good entry and no well-formed page file left can't be recognized, so a new one is made beside its files.
+12. A move only reads the old device, and leaves a device that holds a store unchanged, even a damaged store. If it fails, the old store is as it was.
+13. Once a move succeeds, the new device opens writable, with just the records that reads showed. Every rule holds there, and during the move.
+14. A move never turns committed and failed into each other. An unknown id becomes committed if reads showed its transaction, and otherwise failed. No id is given out again.
+15. A move that's cut short never passes for a whole store.
+16. Until I accept the losses, a lost record is never reported as absent, or with an older value.
 
 ## Other rules
 - A record is a key and a value, both of any bytes and any size. A transaction is a list of puts and deletes.
@@ -23,9 +30,12 @@
 - Opening a store again takes over its device, and the old `Store` gets `:replaced` from then on. A second `Folder` on the same folder gets `:in_use`, even if both could only read. If two try at the same moment, both may get it.
 - On a full disk, deleting records frees nothing until some other space is freed.
 - If the disk lets files be truncated, a failed commit takes one block, for its fence, until the next checkpoint. Any number in a row that fail for space take one in all. A recovery or an opening that can't write leaves a few empty files, until one succeeds.
-- After a checkpoint fails for space, the next automatic one waits until the log has grown by `checkpoint_after` again, or the store is opened again.
+- After a checkpoint fails for space, the next automatic one waits until the log has grown by `checkpoint_after` again, or the store is opened again. A store that's just been opened has had no checkpoint, and one that a read-only store refuses doesn't count as its last.
 - With automatic checkpoints, one also follows a commit once the log has more than 64 segments. Each opening, fence or rewrite can add one.
-- Durable bytes that later go bad are reported as `:damaged`, and aren't repaired. A checkpoint that needs a damaged page fails, and overwriting or deleting its records doesn't mend it.
-- The exception is damage with no good entry after it, which can't be told from a torn write, and is treated as one. That's a limit on rules 1, 2 and 4. Those entries are dropped without a warning, however many there are, as they are if the newest segment is cut short or removed. A commit that's dropped is settled as failed, and a fence that's dropped can bring back the transaction that it cut off.
+- Durable bytes that later go bad are reported as `:damaged`, and aren't repaired. A checkpoint that needs a damaged page fails, and overwriting or deleting its records doesn't mend it. A move with salvage leaves it behind.
+- The exception is damage with no good entry after it, which can't be told from a torn write, and is treated as one. That's a limit on rules 1, 2 and 4, and on 16 if no page is left either. Those entries are dropped without a warning, however many there are, as they are if the newest segment is cut short or removed. A commit that's dropped is settled as failed, and a fence that's dropped can bring back the transaction that it cut off.
 - The store's own folder is outside rule 3: if `Folder.open` fails while it makes the folder, remove the empty folder before trying again, since the package isn't allowed to.
 - A commit blocks its core while it flushes. Only listing and removing files let other tasks run.
+- A move works around I/O errors on the new device as a checkpoint does, in fresh files, and gives up at the third in a row. One that fails frees what it wrote if it can, and leaves an empty file that marks the store as unfinished.
+- An id that `next_id` gave before a move, and that no commit had, is failed in the new store.
+- Any fault counts toward a page's three failed reads, even a missing file. A page that reads back damaged isn't read again.
