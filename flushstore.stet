@@ -83,6 +83,10 @@ pub unique type Store {
   // Why the store is read-only, or none if it takes commits.
   pub readonly read_only_cause: Error? = none,
 
+  // The last checkpoint that this Store tried, automatic or not, failed for space. Until one
+  // succeeds, the log and its copy in memory go on growing.
+  pub readonly checkpoint_lacked_space: Bool = false,
+
   options: Options,
   owner: Int,
   log: Log,
@@ -93,7 +97,7 @@ pub unique type Store {
   changes: Changes = Map(),
   logged_bytes: Size = 0,
 
-  // What `logged_bytes` was when the last checkpoint failed for space, if it did.
+  // What `logged_bytes` was when a checkpoint last failed for space, if none has succeeded since.
   postponed_at: Size? = none,
 
   directory: Directory = Directory {},
@@ -472,6 +476,8 @@ pub fn Store.checkpoint(edit self) fails Error uses Device {
       or (cause == Error.disk(:no_space) and Store.resume returned _)
   }
 
+  claim if Store.write_checkpoint called { @checkpoint_lacked_space == fails Error.disk(:no_space) }
+
   // It keeps clear of any segment that failed in the commit before it.
   claim before Device.write(file) { is_current_or_new(file, old @log) }
   claim before Device.flush(file) { is_current_or_new(file, old @log) }
@@ -481,7 +487,8 @@ pub fn Store.checkpoint(edit self) fails Error uses Device {
   check_owner(@owner)
 
   directory = @write_checkpoint() catch cause {
-    if cause == Error.disk(:no_space) {
+    @checkpoint_lacked_space = cause == Error.disk(:no_space)
+    if @checkpoint_lacked_space {
       @postponed_at = @logged_bytes
       @resume() catch _ {}
     }
@@ -492,7 +499,7 @@ pub fn Store.checkpoint(edit self) fails Error uses Device {
   // Only now are the pages, and the entry that names them, known to be durable.
   @directory = directory
   @changes.clear()
-  (@logged_bytes, @postponed_at) = (0, none)
+  (@logged_bytes, @postponed_at, @checkpoint_lacked_space) = (0, none, false)
   @remove_unused_files()
 }
 

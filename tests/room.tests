@@ -3,7 +3,7 @@
 import flushstore { Options, Outcome, Store, Transaction, TransactionId }
 import random
 import ../device { Device, Fault, FileId }
-import ../simulated { Loss, SimulatedDisk }
+import ../simulated { Failure, Loss, SimulatedDisk }
 import ./helpers { put }
 
 with Device = SimulatedDisk.new()
@@ -118,6 +118,28 @@ test "a checkpoint that doesn't fit stops no commit, and isn't tried again after
 
   Device.capacity = none
   expect fits(edit store, "large", 600_000) and Device.file_ids().any(file => file.kind is :pages)
+}
+
+test "a store says that its last checkpoint failed for space, until one succeeds" {
+  var store = new_store(1_000_000, Options { checkpoint_after: 900_000 })
+  expect not store.checkpoint_lacked_space
+  for number in 0..225 { expect fits(edit store, "{number}", 4000) }
+  expect store.read_only_cause is none and store.checkpoint_lacked_space
+
+  Device.capacity = none
+  store.checkpoint()
+  expect not store.checkpoint_lacked_space
+}
+
+test "a checkpoint that fails in another way didn't lack space" {
+  var store = new_store(300_000)
+  expect fits(edit store, "a", 100_000)
+  expect store.checkpoint() fails :disk(:no_space)
+  expect store.checkpoint_lacked_space
+
+  Device.plan(Failure { operation: :create, times: 3 })
+  expect store.checkpoint() fails :disk(:io_error)
+  expect not store.checkpoint_lacked_space
 }
 
 // Passes on this many calls that change the disk, and then none, as if the process had stopped.
