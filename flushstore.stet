@@ -23,6 +23,7 @@ import ./engine/records { Change, Record }
 import ./engine/remedy { max_failures, remedy }
 import ./engine/replay { Entry }
 import ./engine/segment { segment_file }
+import ./engine/owners
 
 // Each recovery can add a segment, and opening the store reads them all.
 const max_segments = 64
@@ -169,7 +170,7 @@ pub fn Store.open(options: Options = Options {}) -> Store fails Error uses Devic
 
   owner = Random.below(Int.max_value())
   Device.acquire(owner) catch fault { fail Error.disk(fault) }
-  files = list_files(owner)
+  files = owners.list_files(owner)
   found = replay.replay(files)
 
   // It's read-only until `resume` succeeds, or gives the real cause.
@@ -196,16 +197,6 @@ pub fn Store.open(options: Options = Options {}) -> Store fails Error uses Devic
   }
 
   store
-}
-
-fn list_files(owner: Int) -> List<FileId> fails Error {
-  listed = Device.list()
-  check_owner(owner)
-  match listed {
-    :ok(files) => files
-    :failed(fault) => fail Error.disk(fault)
-    :timed_out | :canceled | :malformed => fail Error.disk(:io_error)
-  }
 }
 
 // Applies an entry's changes, and returns its id if it's a transaction. It ends each epoch that the
@@ -295,13 +286,13 @@ pub fn Store.get(self, key: [u8]) -> List<u8>? fails Error uses Device {
   // It needs nothing of a disk but reads, so it works on one that can't be written.
   claim never uses Device except [Device.read, Device.is_owned_by]
 
-  check_owner(@owner)
+  owners.check_owner(@owner)
   if @changes.get(key) is some(changed) { changed } else { @directory.get(key) }
 }
 
 // Visits every key and its value, in the order of the keys' bytes, and stops if `visit` fails.
 pub fn Store.each<E>(self, visit: fn([u8], [u8]) fails E | Error) fails E | Error uses Device {
-  check_owner(@owner)
+  owners.check_owner(@owner)
   @directory.each(@sorted_changes(), visit)
 }
 
@@ -403,7 +394,7 @@ fn Store.log_transaction(edit self, transaction: Transaction) -> Outcome {
   }
 
   if @read_only_cause is some(cause) { return :failed(cause) }
-  check_owner(@owner) catch cause {
+  owners.check_owner(@owner) catch cause {
     @read_only_cause = cause
     @fail_next_id()
     return :failed(cause)
@@ -484,7 +475,7 @@ pub fn Store.checkpoint(edit self) fails Error uses Device {
   claim if @log.current_file() is some(file) { is_current_or_new(file, old @log) }
 
   if @read_only_cause is some(cause) { fail cause }
-  check_owner(@owner)
+  owners.check_owner(@owner)
 
   directory = @write_checkpoint() catch cause {
     @checkpoint_lacked_space = cause == Error.disk(:no_space)
@@ -565,7 +556,7 @@ fn Store.write_pages(edit self) -> Directory fails Error {
     file = Size.of(number) else panic("the file numbers have run out")
     return page_writer.write_pages(@directory, @sorted_changes(), file) catch cause {
       _ = Device.remove(page_file(file))  // If it stays, a later sweep removes it.
-      check_owner(@owner)
+      owners.check_owner(@owner)
       failures += 1
       :disk(fault) = cause else fail cause
       if remedy(:pages, fault, failures) is :turn_read_only { fail cause }
@@ -593,7 +584,7 @@ fn Store.remove_unused_files(self) {
     }
   }
 
-  files = list_files(@owner) catch _ { return }
+  files = owners.list_files(@owner) catch _ { return }
   chain = Set.of(@log.chain)
   for file in files {
     is_used = match file.kind {
@@ -610,7 +601,7 @@ fn Store.remove_unused_files(self) {
 pub fn Store.recover(edit self) fails Error uses Device {
   claim if succeeds { @read_only_cause is none }
 
-  check_owner(@owner)
+  owners.check_owner(@owner)
   if @read_only_cause is not none { @resume() }
 }
 
@@ -677,7 +668,7 @@ fn Store.free_leftovers(self) -> Bool fails Error {
   ]
   claim before Device.truncate(file, size) { size > 0 or not @is_using(file) }
 
-  cuts = leftovers.find(list_files(@owner))
+  cuts = leftovers.find(owners.list_files(@owner))
   if cuts.first_where(cut => cut.size == 0 and @is_using(cut.file)) is some(cut) {
     fail Error.damaged(cut.file)
   }
@@ -709,10 +700,4 @@ fn Store.begin_epoch(edit self, number: Int) {
   epoch = Size.of(number) else panic("the epochs have run out")
   if epoch < @ledger.epoch { panic("an epoch is never later than the next segment") }
   @ledger.begin_epoch(epoch)
-}
-
-// Two stores that wrote to one log would each cut off the other's commits. Another task can open
-// the store whenever this one waits, so check again after listing or removing files.
-fn check_owner(owner: Int) fails Error {
-  if not Device.is_owned_by(owner) { fail Error.replaced }
 }
