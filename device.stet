@@ -15,7 +15,8 @@ pub module
 // The unit that a disk may lose or garble.
 pub const block_size = 4096
 
-pub type FileKind = log | pages
+// A `move` file is empty. It marks a store that's still being moved onto the device.
+pub type FileKind = log | pages | move
 pub data FileId { kind: FileKind, number: Size }
 
 // Why a call failed. `io_error` covers anything that has no case of its own, and `in_use` means

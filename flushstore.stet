@@ -17,6 +17,7 @@ import ./engine/frames
 import ./engine/ledger { Ledger }
 import ./engine/leftovers
 import ./engine/log { Log, Origin, is_segment_after }
+import ./engine/moves
 import ./engine/page_writer
 import ./engine/pages { Directory, page_file }
 import ./engine/records { Change, Record }
@@ -171,6 +172,7 @@ pub fn Store.open(options: Options = Options {}) -> Store fails Error uses Devic
   owner = Random.below(Int.max_value())
   Device.acquire(owner) catch fault { fail Error.disk(fault) }
   files = owners.list_files(owner)
+  if moves.is_unfinished(files) { fail Error.unfinished }
   found = replay.replay(files)
 
   // It's read-only until `resume` succeeds, or gives the real cause.
@@ -580,7 +582,7 @@ fn Store.remove_unused_files(self) {
     if file.kind is :log {
       not @log.chain.has(file.number)
     } else {
-      not @directory.file_sizes.has(file.number)
+      file.kind is :move or not @directory.file_sizes.has(file.number)
     }
   }
 
@@ -590,6 +592,7 @@ fn Store.remove_unused_files(self) {
     is_used = match file.kind {
       :log => chain.has(file.number)
       :pages => @directory.file_sizes.has(file.number)
+      :move => false
     }
 
     if not is_used and Device.is_owned_by(@owner) { _ = Device.remove(file) }

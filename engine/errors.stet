@@ -2,7 +2,8 @@ import ../device { Fault, FileId }
 
 // - `damaged`: bytes that were durable no longer read back.
 // - `replaced`: the store has been opened again since, or this isn't the device that it's on.
-pub type Error = disk(Fault) | damaged(FileId) | replaced
+// - `unfinished`: the device has only what a move left when it failed or was cut short.
+pub type Error = disk(Fault) | damaged(FileId) | replaced | unfinished
 
 Error is Shown {
   fn text(self) -> Text {
@@ -10,6 +11,7 @@ Error is Shown {
       :disk(fault) => "{fault}"
       :damaged(file) => "{file.kind.name} file {file.number} is damaged"
       :replaced => "this store no longer owns the device"
+      :unfinished => "a move onto this device didn't finish"
     }
   }
 }

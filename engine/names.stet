@@ -25,6 +25,8 @@ pub fn Naming.id_of(self, name: Str) -> FileId? {
     number: try Size.of(try digits.to_u64()),
   }
 
+  // A move never gives the old names, so such a file is someone else's.
+  if self is :first_version and id.kind is :move { return none }
   if @name_of(id) == name { id } else { none }
 }
 

@@ -17,7 +17,7 @@ pub fn remedy(target: FileKind, fault: Fault, failures: Int) -> Remedy {
 // An I/O error may be about a few blocks, so other blocks are worth a try. The other faults would
 // meet a fresh file just as they met this one.
 table classify(target: FileKind, fault: Fault) -> Remedy {
-  :log   | :io_error => :rewrite_segment
-  :pages | :io_error => :rebuild_pages
-  _      | :no_space or :write_protected or :missing or :in_use => :turn_read_only
+  :log or :move | :io_error => :rewrite_segment
+  :pages        | :io_error => :rebuild_pages
+  _             | :no_space or :write_protected or :missing or :in_use => :turn_read_only
 }
