@@ -61,3 +61,22 @@ pub port Device {
   truncate(file: FileId, size: Size) keeps fails Fault
   remove(file: FileId) keeps within forever -> done | failed(Fault)
 }
+
+// The device that a store is moving off, while Device is the one that it's moving onto. A move can
+// ask nothing else of it.
+pub port OldDevice {
+  is_owned_by(owner: Int) readonly -> Bool
+  read(file: FileId, at: Size, size: Size) -> List<u8> fails Fault
+}
+
+// Stands for the Device that surrounds its `with`. So it comes before the new one, as in
+// `with OldDevice = ThisDevice {}, Device = new_folder { store.move() }`.
+pub data ThisDevice {}
+
+pub ThisDevice is OldDevice {
+  fn is_owned_by(self, owner: Int) -> Bool uses Device { Device.is_owned_by(owner) }
+
+  fn read(self, file: FileId, at: Size, size: Size) -> List<u8> fails Fault uses Device {
+    Device.read(file, at, size)
+  }
+}

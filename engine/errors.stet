@@ -15,3 +15,15 @@ Error is Shown {
     }
   }
 }
+
+// Why a move failed, and which device was at fault.
+pub type MoveError = old_device(Error) | new_device(Error)
+
+MoveError is Shown {
+  fn text(self) -> Text {
+    match self {
+      :old_device(cause) => "on the old device, {cause}"
+      :new_device(cause) => "on the new device, {cause}"
+    }
+  }
+}

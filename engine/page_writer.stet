@@ -1,4 +1,4 @@
-// Builds the pages that a checkpoint changes, in one new file.
+// Builds the pages that a checkpoint changes or a move copies, in one new file.
 //
 // It only reads the old pages and the changes. So if the file fails, nothing has been lost, and the
 // same pages can be built again in another.
@@ -8,7 +8,7 @@ must only panic explicitly
 import cursor
 import ../device { Device, Fault }
 import ./durable { has_not_failed, is_flushed, is_named }
-import ./errors { Error }
+import ./errors { Error, MoveError }
 import ./pages { Directory, Page, page_file }
 import ./records { Record }
 
@@ -70,7 +70,7 @@ pub fn write_pages(directory: Directory, changes: [Record], file: Size) -> Direc
     count = directory.count_within(index, rest)
     should_join = not merged.is_empty() and page.size <= page_size
     if count > 0 or should_join or sparse_files.has(page.file) {
-      page.each(rest[..count], (key, value) => records.put(edit merged, key, value))
+      page.each(page.read(), rest[..count], (key, value) => records.put(edit merged, key, value))
       rest = rest[count..]
       if merged.size >= min_page_size { writer.add_pages(edit merged) }
     } else {
@@ -89,6 +89,35 @@ pub fn write_pages(directory: Directory, changes: [Record], file: Size) -> Direc
     file_sizes[page.file] = directory.file_sizes.get(page.file) else writer.written
   }
 
+  Directory { pages: take writer.pages, file_sizes }
+}
+
+// Returns a directory of all the old device's records with the changes applied, once its pages are
+// durable on the new one. It holds one old page at a time.
+pub fn copy_pages(directory: Directory, changes: [Record], file: Size) -> Directory
+    fails MoveError {
+  var writer = Writer { file }, merged = List<u8>(), rest = changes
+  for index, page in directory.pages {
+    count = directory.count_within(index, rest)
+    {
+      bytes = page.read_from_old_device()
+      page.each(bytes, rest[..count], (key, value) => records.put(edit merged, key, value))
+    } catch cause {
+      fail MoveError.old_device(cause)
+    }
+
+    rest = rest[count..]
+    if merged.size >= min_page_size {
+      writer.add_pages(edit merged) catch cause { fail MoveError.new_device(cause) }
+    }
+  }
+
+  records.each_put(rest, (key, value) => records.put(edit merged, key, value))
+  writer.add_pages(edit merged) catch cause { fail MoveError.new_device(cause) }
+  writer.finish() catch fault { fail MoveError.new_device(:disk(fault)) }
+
+  var file_sizes = Map<Size, Size>()
+  if not writer.pages.is_empty() { file_sizes[file] = writer.written }
   Directory { pages: take writer.pages, file_sizes }
 }
 

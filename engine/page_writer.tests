@@ -1,3 +1,4 @@
+import ../device { OldDevice, ThisDevice }
 import ../simulated { Failure, Operation, SimulatedDisk }
 
 with Device = SimulatedDisk.new()
@@ -77,6 +78,25 @@ test "a damaged page is neither returned nor copied" {
   Device.corrupt(page_file(1), 50)
   expect directory.get("00000") fails Error.damaged(page_file(1))
   expect apply(directory, 2, 2, 1, "new") fails Error.damaged(page_file(1))
+}
+
+test "pages are copied to another device with their changes, though two reads in a row fail" {
+  directory = thousand_records()
+  Device.plan(Failure { operation: :read, after: each(0, 24), times: 2 })
+  changes = [Record { key: "", value: "first" }, Record { key: "01000", value: none }]
+  with OldDevice = ThisDevice {}, Device = SimulatedDisk.new() {
+    copied = copy_pages(directory, changes, 2)
+    expect copied.file_sizes.keys() == [2] and copied.get("")?.size == 5
+    expect copied.get("01000") is none and copied.get("01998")?.size == 93
+  }
+}
+
+test "a third failed read in a row fails the copy" {
+  directory = thousand_records()
+  Device.plan(Failure { operation: :read, after: each(0, 24), times: 3 })
+  with OldDevice = ThisDevice {}, Device = SimulatedDisk.new() {
+    expect copy_pages(directory, [], 2) fails MoveError.old_device(:disk(:io_error))
+  }
 }
 
 test "a directory reads back as it was written" (directory: Directory) {

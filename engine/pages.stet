@@ -8,10 +8,13 @@ must only panic explicitly
 import cursor { Cursor }
 import leb128
 import xxh
-import ../device { Device, FileId }
+import ../device { Device, FileId, OldDevice }
 import ./errors { Error }
 import ./records { Record }
 import ./sizes
+
+// A move gives up on a page once this many reads of it in a row have failed.
+const max_reads = 3
 
 // It holds the keys from `first_key` up to the next page's.
 pub data Page { first_key: List<u8>, file: Size, offset: Size, size: Size, checksum: u64 }
@@ -36,10 +39,28 @@ pub fn is_page_file(bytes: [u8]) -> Bool {
 }
 
 pub fn Page.read(self) -> List<u8> fails Error {
-  file = page_file(@file)
-  bytes = Device.read(file, @offset, @size) catch fault { fail Error.disk(fault) }
-  if checksum(bytes) != @checksum { fail Error.damaged(file) }
+  bytes = Device.read(page_file(@file), @offset, @size) catch fault { fail Error.disk(fault) }
+  @check(bytes)
   bytes
+}
+
+// Reads a page for a move. If this fails, the page is bad.
+pub fn Page.read_from_old_device(self) -> List<u8> fails Error {
+  var failures = 0
+  loop {
+    bytes = OldDevice.read(page_file(@file), @offset, @size) catch fault {
+      failures += 1
+      if failures >= max_reads { fail Error.disk(fault) }
+      continue
+    }
+
+    @check(bytes)
+    return bytes
+  }
+}
+
+fn Page.check(self, bytes: [u8]) fails Error {
+  if checksum(bytes) != @checksum { fail Error.damaged(page_file(@file)) }
 }
 
 pub fn Directory.get(self, key: [u8]) -> List<u8>? fails Error {
@@ -60,17 +81,16 @@ pub fn Directory.each<E>(self, changes: [Record], visit: fn([u8], [u8]) fails E 
   var rest = changes
   for index, page in @pages {
     count = @count_within(index, rest)
-    page.each(rest[..count], visit)
+    page.each(page.read(), rest[..count], visit)
     rest = rest[count..]
   }
 
   records.each_put(rest, visit)
 }
 
-// Does the same for one page, given the changes that belong to it.
-pub fn Page.each<E>(self, changes: [Record], visit: fn([u8], [u8]) fails E | Error)
+// Does the same for one page, given its bytes and the changes that belong to it.
+pub fn Page.each<E>(self, bytes: [u8], changes: [Record], visit: fn([u8], [u8]) fails E | Error)
     fails E | Error {
-  bytes = @read()
   var input = cursor.new(bytes), rest = changes
   while not input.is_at_end() {
     stored = records.next(edit input) catch _ { fail Error.damaged(page_file(@file)) }
