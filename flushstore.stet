@@ -9,7 +9,7 @@ pub module
 must only panic explicitly
 
 import cursor
-import ./device { Device, FileId }
+import ./device { Device, FileId, OldDevice }
 import ./engine/durable { has_not_failed, has_not_failed_after, has_only_failed_below, is_sound }
 import ./engine/errors
 import ./engine/events { Malformed }
@@ -30,6 +30,7 @@ import ./engine/owners
 const max_segments = 64
 
 pub type Error = errors.Error
+pub type MoveError = errors.MoveError
 pub type TransactionId = ledger.TransactionId
 pub type Verdict = ledger.Verdict
 
@@ -90,7 +91,7 @@ pub unique type Store {
   pub readonly checkpoint_lacked_space: Bool = false,
 
   options: Options,
-  owner: Int,
+  owner: Int?,
   log: Log,
   ledger: Ledger = Ledger.new(),
   unproven: Unproven? = none,
@@ -108,6 +109,12 @@ pub unique type Store {
   // A store that takes commits has a segment that has never failed, and nothing left to prove.
   claim if @read_only_cause is none {
     @log.can_append() and @unproven is none and @ledger.epoch <= @log.last_number
+  }
+
+  // A store that has moved never takes commits again.
+  claim if @owner is none { @read_only_cause == Error.replaced }
+  claim every pub method {
+    if old @owner is none { @owner is none }
   }
 
   // The last transaction that was found is unknown until its entry has been made durable again.
@@ -169,8 +176,7 @@ pub fn Store.open(options: Options = Options {}) -> Store fails Error uses Devic
     }
   }
 
-  owner = Random.below(Int.max_value())
-  Device.acquire(owner) catch fault { fail Error.disk(fault) }
+  owner = owners.acquire()
   files = owners.list_files(owner)
   if moves.is_unfinished(files) { fail Error.unfinished }
   found = replay.replay(files)
@@ -595,7 +601,7 @@ fn Store.remove_unused_files(self) {
       :move => false
     }
 
-    if not is_used and Device.is_owned_by(@owner) { _ = Device.remove(file) }
+    if not is_used and owners.is_owner(@owner) { _ = Device.remove(file) }
   }
 }
 
@@ -703,4 +709,32 @@ fn Store.begin_epoch(edit self, number: Int) {
   epoch = Size.of(number) else panic("the epochs have run out")
   if epoch < @ledger.epoch { panic("an epoch is never later than the next segment") }
   @ledger.begin_epoch(epoch)
+}
+
+// Moves the store from OldDevice, which it was opened on, to Device, where it can then be opened.
+// After that this Store acts as one that's been replaced. If the move fails, it's as it was.
+pub fn Store.move(edit self) fails MoveError uses Device, OldDevice, Random {
+  owner = @owner else fail MoveError.old_device(:replaced)
+  changes = @sorted_changes()
+  moves.write_store(moves.Source {
+    owner,
+    ledger: @settled_ledger(),
+    directory: @directory,
+    changes,
+  })
+
+  (@owner, @read_only_cause) = (none, Error.replaced)
+}
+
+// Settles each id that may have been given out, by whether reads show its transaction.
+fn Store.settled_ledger(self) -> Ledger {
+  var ledger = @ledger
+  if @unproven?.id is some(id) {
+    if not ledger.can_record(id) { panic("the transaction is out of order") }
+    ledger.record(id)
+  }
+
+  epoch = Size.of(max(ledger.epoch, @log.last_number) + 1) else panic("the epochs have run out")
+  ledger.begin_epoch(epoch)
+  ledger
 }

@@ -7,8 +7,20 @@
 
 must only panic explicitly
 
-import ../device { FileId }
-import ./remedy { max_failures }
+import ../device { Device, FileId, FileKind, OldDevice }
+import ./errors { Error, MoveError }
+import ./events
+import ./ledger { Ledger }
+import ./log { Log }
+import ./owners { check_owner, list_files }
+import ./page_writer
+import ./pages { Directory, page_file }
+import ./records { Record }
+import ./remedy { max_failures, remedy }
+import ./segment { segment_file }
+
+// What a move takes from the old store. Its log isn't needed, since `changes` is a copy of that.
+pub data Source { owner: Int, ledger: Ledger, directory: read Directory, changes: [Record] }
 
 pub fn is_unfinished(files: [FileId]) -> Bool { not files.is_empty() and not holds_store(files) }
 
@@ -25,3 +37,115 @@ fn is_own(marker: Size, file: FileId) -> Bool {
     :log => marker < file.number <= marker + max_failures
   }
 }
+
+// Makes a whole store durable on the device.
+pub fn write_store(source: Source) fails MoveError {
+  check_old_owner(source)
+  (owner, marker) = begin(source.ledger.epoch) catch cause { fail MoveError.new_device(cause) }
+  used = write_files(source, owner, marker) catch cause {
+    _ = clear(owner) catch _ {}  // This only saves space.
+    fail cause
+  }
+
+  // The store is whole either way, and opening it removes whatever is left.
+  remove_all_but(used, owner) catch _ {}
+}
+
+// If the old store has been opened again, this one's records are stale and its pages may be gone.
+fn check_old_owner(source: Source) fails MoveError {
+  if not OldDevice.is_owned_by(source.owner) { fail MoveError.old_device(:replaced) }
+}
+
+// Takes the device, and returns its owner and the number of a durable marker.
+fn begin(epoch: Size) -> (Int, Size) fails Error {
+  // Acquiring the device first would replace a store that's open on it.
+  if holds_store(owners.files_in(Device.list())) { fail Error.holds_store }
+  owner = owners.acquire()
+
+  // No epoch may be later than its segment. And a power cut may bring back an earlier move's files,
+  // so their numbers aren't used again.
+  var first = Int(epoch)
+  for marker in clear(owner) { first = max(first, marker.number + max_failures) }
+  (owner, create_empty(:move, first))
+}
+
+// Removes all of an unfinished store but its markers, and returns those.
+fn clear(owner: Int) -> List<FileId> fails Error {
+  files = list_files(owner)
+  if holds_store(files) { fail Error.holds_store }
+  for file in files {
+    if file.kind is not :move { remove(file, owner) }
+  }
+
+  files.filter(file => file.kind is :move)
+}
+
+// Returns the files of the finished store.
+fn write_files(source: Source, owner: Int, marker: Size) -> List<FileId> fails MoveError {
+  directory = copy_pages(source, owner, marker)
+  var log = Log.inherit(none, [], marker)
+  log.restart(events.checkpoint(source.ledger, directory)) catch fault {
+    fail MoveError.new_device(:disk(fault))
+  }
+
+  // It's empty so that it takes none of the room that the log has just kept for opening.
+  last = create_empty(:log, marker + max_failures + 1) catch cause {
+    fail MoveError.new_device(cause)
+  }
+
+  directory.file_sizes.keys().map(page_file) + [segment_file(log.last_number), segment_file(last)]
+}
+
+fn copy_pages(source: Source, owner: Int, marker: Size) -> Directory fails MoveError {
+  var failures = 0
+  loop {
+    check_old_owner(source)
+    file = file_number(marker * max_failures + failures)
+    return page_writer.copy_pages(source.directory, source.changes, file) catch cause {
+      failures += 1
+      :new_device(:disk(fault)) = cause else fail cause
+      if remedy(:pages, fault, failures) is :turn_read_only { fail cause }
+
+      _ = Device.remove(page_file(file))  // If it stays, it's removed at the end.
+      check_owner(owner) catch error { fail MoveError.new_device(error) }
+      continue
+    }
+  }
+}
+
+// Makes an empty file durable, and returns its number, which is `first` unless that one failed.
+fn create_empty(kind: FileKind, first: Int) -> Size fails Error {
+  var failures = 0
+  loop {
+    file = FileId { kind, number: file_number(first + failures) }
+    {
+      Device.create(file)
+      Device.flush(file)
+      Device.flush_names()
+    } catch fault {
+      failures += 1
+      if remedy(kind, fault, failures) is :turn_read_only { fail Error.disk(fault) }
+      continue
+    }
+
+    return file.number
+  }
+}
+
+fn remove_all_but(used: [FileId], owner: Int) fails Error {
+  for file in list_files(owner) {
+    if not used.has(file) { remove(file, owner) }
+  }
+
+  Device.flush_names() catch fault { fail Error.disk(fault) }
+}
+
+fn remove(file: FileId, owner: Int) fails Error {
+  match Device.remove(file) {
+    :done => check_owner(owner)
+    :failed(fault) => fail Error.disk(fault)
+    :timed_out | :canceled | :malformed => fail Error.disk(:io_error)
+  }
+}
+
+fn file_number(number: Int) -> Size { Size.of(number) else panic("the file numbers have run out") }

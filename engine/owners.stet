@@ -1,13 +1,24 @@
-// Makes sure that a store still has the device that it acquired.
+// Makes sure that a store still has the device that it acquired. One that has moved has no owner.
 
 must only panic explicitly
 
 import ../device { Device, FileId }
 import ./errors { Error }
 
-pub fn list_files(owner: Int) -> List<FileId> fails Error {
+// Returns the device's new owner.
+pub fn acquire() -> Int fails Error {
+  owner = Random.below(Int.max_value())
+  Device.acquire(owner) catch fault { fail Error.disk(fault) }
+  owner
+}
+
+pub fn list_files(owner: Int?) -> List<FileId> fails Error {
   listed = Device.list()
   check_owner(owner)
+  files_in(listed)
+}
+
+pub fn files_in(take listed: Device.list) -> List<FileId> fails Error {
   match listed {
     :ok(files) => files
     :failed(fault) => fail Error.disk(fault)
@@ -15,8 +26,10 @@ pub fn list_files(owner: Int) -> List<FileId> fails Error {
   }
 }
 
+pub fn is_owner(owner: Int?) -> Bool { owner is some(number) and Device.is_owned_by(number) }
+
 // Two stores that wrote to one log would each cut off the other's commits. Another task can open
 // the store whenever this one waits, so check again after listing or removing files.
-pub fn check_owner(owner: Int) fails Error {
-  if not Device.is_owned_by(owner) { fail Error.replaced }
+pub fn check_owner(owner: Int?) fails Error {
+  if not is_owner(owner) { fail Error.replaced }
 }

@@ -1,5 +1,8 @@
-import flushstore { Outcome, Store, Transaction }
-import ../simulated { Failure }
+import flushstore { Options, Outcome, Store, Transaction, TransactionId }
+import ../device { Device, OldDevice, ThisDevice }
+import ../simulated { Failure, SimulatedDisk }
+
+pub const manual = Options { checkpoint_after: none }
 
 // With this planned, whatever a failed write or flush left in a file stays there.
 pub const no_truncation = Failure { operation: :truncate, times: 1000 }
@@ -11,3 +14,37 @@ pub fn put(edit store: Store, key: Str, value: Str) -> Outcome {
 }
 
 pub fn text_at(store: Store, key: Str) -> Text? { (try store.get(key)).utf8_lossy() }
+
+pub fn next_id(store: Store) -> TransactionId {
+  store.next_id() else panic("the store is read-only")
+}
+
+pub fn move_to(edit store: Store, edit disk: SimulatedDisk) {
+  with OldDevice = ThisDevice {}, Device = edit disk { store.move() }
+}
+
+pub fn restart_on(edit disk: SimulatedDisk) -> Store {
+  disk.cut_power()
+  store = with Device = edit disk { Store.open(manual) }
+  expect store.read_only_cause is none
+  store
+}
+
+pub fn thousand_records() -> Map<Text, Text> {
+  Map.of(List.filled_by(1000, number => "k{number.zero_pad(3)}"), key => (key, key.pad_end(100)))
+}
+
+// A new store with those records in its pages.
+pub fn thousand() -> Store {
+  var store = Store.open(manual), transaction = Transaction()
+  for key, value in thousand_records() { transaction.put(key, value) }
+  expect store.commit(transaction) == :committed
+  store.checkpoint()
+  store
+}
+
+pub fn records_in(store: Store) -> Map<Text, Text> {
+  var found = Map<Text, Text>()
+  store.each((key, value) => { found[key.utf8_lossy()] = value.utf8_lossy() })
+  found
+}

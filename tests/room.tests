@@ -4,11 +4,10 @@ import flushstore { Options, Outcome, Store, Transaction, TransactionId }
 import random
 import ../device { Device, Fault, FileId }
 import ../simulated { Failure, Loss, SimulatedDisk }
-import ./helpers { put }
+import ./helpers { manual, next_id, put }
 
 with Device = SimulatedDisk.new()
 
-const manual = Options { checkpoint_after: none }
 const no_space: Outcome = :failed(:disk(:no_space))
 
 fn new_store(capacity: Size, options: Options = manual) -> Store {
@@ -27,8 +26,6 @@ fn restart() -> Store {
   Device.cut_power()
   open_writable(manual)
 }
-
-fn next_id(store: Store) -> TransactionId { store.next_id() else panic("the store is read-only") }
 
 // Says whether a value of this size committed. If it didn't, it has to have failed for space.
 fn fits(edit store: Store, key: Str, size: Size) -> Bool {
