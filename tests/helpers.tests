@@ -1,5 +1,5 @@
 import flushstore { Options, Outcome, Store, Transaction, TransactionId }
-import ../device { Device, OldDevice, ThisDevice }
+import ../device { Device, FileId, OldDevice, ThisDevice }
 import ../simulated { Failure, SimulatedDisk }
 
 pub const manual = Options { checkpoint_after: none }
@@ -33,6 +33,8 @@ pub fn restart_on(edit disk: SimulatedDisk) -> Store {
 pub fn thousand_records() -> Map<Text, Text> {
   Map.of(List.filled_by(1000, number => "k{number.zero_pad(3)}"), key => (key, key.pad_end(100)))
 }
+
+pub const thousand_pages = FileId { kind: :pages, number: 3 }
 
 // A new store with those records in its pages.
 pub fn thousand() -> Store {

@@ -1,10 +1,10 @@
 // Moves a store from one simulated disk to another.
 
-import flushstore { Error, MoveError, Store }
-import ../device { Device, FileId }
-import ../simulated { Failure, Loss, SimulatedDisk }
+import flushstore { Error, MoveError, Store, Transaction }
+import ../device { Device, FileId, OldDevice, ThisDevice }
+import ../simulated { Failure, Loss, Operation, SimulatedDisk }
 import ./helpers {
-  manual, move_to, next_id, put, records_in, restart_on, thousand, thousand_records,
+  manual, move_to, next_id, put, records_in, restart_on, thousand, thousand_pages, thousand_records,
 }
 
 with Device = SimulatedDisk.new()
@@ -79,4 +79,144 @@ test "a store that has moved acts as one that's been replaced" {
 
   // The old device doesn't know of the move.
   expect records_in(Store.open()) == thousand_records()
+}
+
+test "damage to an open store's log loses nothing" {
+  var disk = new_disk(), store = Store.open(manual)
+  for key in ["a", "b", "c"] { expect put(edit store, key, "1") == :committed }
+  Device.corrupt(FileId { kind: :log, number: 1 }, 4096 + 20)
+  move_to(edit store, edit disk)
+  expect Store.open() fails Error.damaged(_)
+
+  moved = restart_on(edit disk)
+  with Device = edit disk { expect records_in(moved).keys() == ["a", "b", "c"] }
+}
+
+test "a damaged page fails a move, and the old device is blamed" {
+  var disk = new_disk(), store = thousand()
+  Device.corrupt(thousand_pages, 50_000)
+  expect move_to(edit store, edit disk) fails MoveError.old_device(:damaged(thousand_pages))
+  expect put(edit store, "a", "1") == :committed
+  with Device = edit disk { expect Store.open() fails Error.unfinished }
+}
+
+// Says whether a move succeeded. If it didn't, the new device has to be at fault.
+fn try_move(edit store: Store, edit disk: SimulatedDisk) -> Bool {
+  move_to(edit store, edit disk) catch cause {
+    expect cause == :new_device(:disk(:io_error)) and store.read_only_cause is none
+    return false
+  }
+
+  true
+}
+
+// Says whether the disk has the thousand. If it doesn't, it has to be empty or unfinished.
+fn has_thousand(edit disk: SimulatedDisk) -> Bool {
+  if disk.file_ids().is_empty() { return false }
+  with Device = edit disk {
+    store = Store.open(manual) catch Error.unfinished { return false }
+    expect store.read_only_cause is none and records_in(store) == thousand_records()
+  }
+
+  true
+}
+
+// A move of the thousand makes 20 calls that can fail.
+test "a move that fails at any call leaves the whole store, an unfinished one or nothing" {
+  set_time_limit(120s)
+  var disk = new_disk(), store = thousand()
+  failure = Failure { after: each(0..=20), times: 1000 }
+  disk.plan(failure)
+  has_moved = try_move(edit store, edit disk)
+  expect has_moved == (failure.after >= 17)
+
+  disk.heal()
+  if each(true, false) { disk.cut_power() }
+  if not has_thousand(edit disk) {
+    expect not has_moved and try_move(edit store, edit disk)
+    disk.cut_power()
+    expect has_thousand(edit disk)
+  }
+
+  expect disk.retries == 0 and disk.file_ids().size == 2
+}
+
+test "a move works around two I/O errors in a row" {
+  var disk = new_disk(), store = thousand()
+  operation = each(Operation.create, :write, :flush, :flush_names)
+  disk.plan(Failure { operation, after: each(0..4), times: 2 })
+  move_to(edit store, edit disk)
+  disk.cut_power()
+  expect has_thousand(edit disk) and disk.retries == 0
+}
+
+test "a marker that can't be removed doesn't hide the store or its later commits" {
+  var disk = new_disk(), store = Store.open(manual)
+  disk.plan(Failure { operation: :remove, times: 1000 })
+  move_to(edit store, edit disk)
+  store = restart_on(edit disk)
+  with Device = edit disk { expect put(edit store, "a", "1") == :committed }
+  store = restart_on(edit disk)
+  with Device = edit disk { expect records_in(store).keys() == ["a"] }
+  expect disk.file_ids().any(file => file.kind is :move)
+}
+
+test "a move onto a small disk fails for space, and gives that back" {
+  var disk = new_disk(), store = thousand()
+  disk.capacity = 100_000
+  expect move_to(edit store, edit disk) fails MoveError.new_device(:disk(:no_space))
+  expect disk.used_bytes() == 0 and put(edit store, "a", "1") == :committed
+}
+
+// Long keys make the list of pages large, and opening has to copy that.
+test "a move that only just fits leaves room to open the store" {
+  var disk = new_disk(), store = Store.open(manual), transaction = Transaction()
+  key_size = each(1, 1000, 20_000, 20_450, 20_470)
+  for key in ["a", "b", "c", "d"] { transaction.put(key.pad_end(key_size), "1") }
+  expect store.commit(transaction) == :committed
+
+  // A power cut could bring back the segment whose name this fails to flush.
+  if each(true, false) { disk.plan(Failure { operation: :flush_names, after: 2 }) }
+  move_to(edit store, edit disk)
+  disk.capacity = Size(disk.used_bytes())
+  for _ in 0..10 { store = restart_on(edit disk) }
+  with Device = edit disk { expect records_in(store).size == 4 }
+}
+
+fn contents(edit disk: SimulatedDisk) -> Map<FileId, List<u8>> {
+  files = disk.file_ids()
+  with Device = edit disk {
+    Map.of(files, file => (file, Device.read(file, 0, Device.size(file))))
+  }
+}
+
+test "a disk with another store is refused and unchanged, even if it only has its pages" {
+  var disk = new_disk(), other = thousand()
+  if each(true, false) {
+    move_to(edit other, edit disk)
+  } else {
+    with Device = edit disk { _ = thousand() }
+  }
+
+  if each(true, false) {
+    for file in disk.file_ids().filter(file => file.kind is :log) {
+      with Device = edit disk { expect Device.remove(file) == :done }
+    }
+  }
+
+  var store = Store.open(manual)
+  before = (contents(edit disk), copy disk.flushes)
+  expect move_to(edit store, edit disk) fails MoveError.new_device(:holds_store)
+  expect (contents(edit disk), disk.flushes) == before
+  expect put(edit store, "a", "1") == :committed
+}
+
+test "a refused move doesn't replace the store that's open there" {
+  var disk = new_disk(), store = Store.open(manual)
+  var other = restart_on(edit disk)
+  expect move_to(edit store, edit disk) fails MoveError.new_device(:holds_store)
+  with Device = edit disk { expect put(edit other, "a", "1") == :committed }
+
+  with OldDevice = ThisDevice {} { expect store.move() fails MoveError.new_device(:holds_store) }
+  expect put(edit store, "a", "1") == :committed
 }
