@@ -1,0 +1,60 @@
+// The ranges of keys whose pages a salvage left behind.
+
+must only panic explicitly
+
+import cursor { Cursor }
+import leb128
+import ./records
+
+// The keys from `start` up to `end`, which isn't included. With none, it has no end.
+pub data LostRange { start: List<u8>, end: List<u8>? }
+
+pub fn LostRange.has(self, key: [u8]) -> Bool {
+  not key.less(@start) and (@end is not some(end) or key.less(end))
+}
+
+// The ranges have to be as `joined` leaves them.
+pub fn covers(ranges: [LostRange], key: [u8]) -> Bool {
+  index = ranges.partition_point(range => not key.less(range.start)) - 1
+  ranges.get(index) is some(range) and range.has(key)
+}
+
+// Puts ranges in key order, and joins those that touch or overlap.
+pub fn joined(take ranges: List<LostRange>) -> List<LostRange> {
+  ranges.sort_by(range => range.start[..])
+  var apart = List<LostRange>()
+  for range in ranges {
+    if apart.last() is not some(last) or (last.end is some(end) and end.less(range.start)) {
+      apart.push(range)
+    } else {
+      edit previous = apart[apart.size - 1]
+      previous.end = later_end(previous.end, range.end)
+    }
+  }
+
+  apart
+}
+
+fn later_end(a: List<u8>?, b: List<u8>?) -> List<u8>? {
+  if (try a).less(try b) { b } else { a }
+}
+
+pub fn put(edit out: List<u8>, ranges: [LostRange]) {
+  leb128.put(edit out, u64(ranges.size))
+  for range in ranges { put_range(edit out, range) }
+}
+
+pub fn next(edit input: Cursor) -> List<LostRange> fails cursor.Error {
+  count = input.varint_size()
+  var ranges = List<LostRange>()
+  for _ in 0..count { ranges.push(next_range(edit input)) }
+  ranges
+}
+
+// A range is written as a record whose key is its start, and whose value is its end.
+fn put_range(edit out: List<u8>, range: LostRange) { records.put(edit out, range.start, range.end) }
+
+fn next_range(edit input: Cursor) -> LostRange fails cursor.Error {
+  record = records.next(edit input)
+  LostRange { start: record.key, end: record.value }
+}
