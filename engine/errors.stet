@@ -2,9 +2,10 @@ import ../device { Fault, FileId }
 
 // - `damaged`: bytes that were durable no longer read back.
 // - `replaced`: the store has been opened again since, or this isn't the device that it's on.
+// - `lost`: the key, or some key of the visit, is in a range that a salvage left behind.
 // - `unfinished`: the device has only what a move left when it failed or was cut short.
 // - `holds_store`: a move was refused, since the device has a store already.
-pub type Error = disk(Fault) | damaged(FileId) | replaced | unfinished | holds_store
+pub type Error = disk(Fault) | damaged(FileId) | replaced | lost | unfinished | holds_store
 
 Error is Shown {
   fn text(self) -> Text {
@@ -12,6 +13,7 @@ Error is Shown {
       :disk(fault) => "{fault}"
       :damaged(file) => "{file.kind.name} file {file.number} is damaged"
       :replaced => "this store no longer owns the device"
+      :lost => "records were lost with a bad page"
       :unfinished => "a move onto this device didn't finish"
       :holds_store => "there's a store already"
     }

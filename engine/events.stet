@@ -11,6 +11,9 @@ const fence_tag: u8 = 1
 const transaction_tag: u8 = 2
 const checkpoint_tag: u8 = 3
 
+// Earlier versions refuse this, and so can't take a lost record for an absent one.
+const checkpoint_with_losses_tag: u8 = 4
+
 // A fence changes no record. It's the entry of a segment that's only there to cut off another.
 // A checkpoint stands for all the entries before it.
 pub type Event = fence | transaction(TransactionId, [u8]) | checkpoint(Ledger, Directory)
@@ -39,14 +42,18 @@ pub fn transaction(id: TransactionId, records: [u8]) -> List<u8> {
   entry
 }
 
+fn tag_for(directory: Directory) -> u8 {
+  if directory.lost.is_empty() { checkpoint_tag } else { checkpoint_with_losses_tag }
+}
+
 pub spec fn checkpoint_bytes(ledger: Ledger, directory: Directory) -> List<u8> {
-  [checkpoint_tag] + ledger.encoding() + directory.encoding()
+  [tag_for(directory)] + ledger.encoding() + directory.encoding()
 }
 
 pub fn checkpoint(ledger: Ledger, directory: Directory) -> List<u8> {
   claim result == checkpoint_bytes(ledger, directory)
 
-  var entry: List<u8> = [checkpoint_tag]
+  var entry: List<u8> = [tag_for(directory)]
   ledger.encode(edit entry)
   directory.encode(edit entry)
   entry
@@ -60,13 +67,17 @@ pub fn decode(entry: [u8]) -> Event fails Malformed | cursor.Error {
   }
 
   var input = cursor.new(entry)
-  match input.u8() {
+  tag = input.u8()
+  match tag {
     events.fence_tag => :fence
     events.transaction_tag => {
       id = TransactionId { epoch: input.varint_size(), number: input.varint_size() }
       :transaction(id, input.rest)
     }
-    events.checkpoint_tag => :checkpoint(Ledger.decode(edit input), Directory.decode(edit input))
+    events.checkpoint_tag | events.checkpoint_with_losses_tag => {
+      has_losses = tag == checkpoint_with_losses_tag
+      :checkpoint(Ledger.decode(edit input), Directory.decode(edit input, has_losses))
+    }
     else => fail Malformed {}
   }
 }

@@ -39,6 +39,10 @@ fn later_end(a: List<u8>?, b: List<u8>?) -> List<u8>? {
   if (try a).less(try b) { b } else { a }
 }
 
+pub spec fn encoding(ranges: [LostRange]) -> List<u8> {
+  leb128.encoding(ranges.size) + ranges.flat_map(range_bytes)
+}
+
 pub fn put(edit out: List<u8>, ranges: [LostRange]) {
   leb128.put(edit out, u64(ranges.size))
   for range in ranges { put_range(edit out, range) }
@@ -52,6 +56,10 @@ pub fn next(edit input: Cursor) -> List<LostRange> fails cursor.Error {
 }
 
 // A range is written as a record whose key is its start, and whose value is its end.
+spec fn range_bytes(range: LostRange) -> List<u8> {
+  records.encoding(records.Change { key: range.start, value: range.end })
+}
+
 fn put_range(edit out: List<u8>, range: LostRange) { records.put(edit out, range.start, range.end) }
 
 fn next_range(edit input: Cursor) -> LostRange fails cursor.Error {

@@ -9,6 +9,7 @@ import cursor
 import ../device { Device, Fault }
 import ./durable { has_not_failed, is_flushed, is_named }
 import ./errors { Error, MoveError }
+import ./losses { LostRange }
 import ./pages { Directory, Page, page_file }
 import ./records { Record }
 
@@ -70,7 +71,7 @@ pub fn write_pages(directory: Directory, changes: [Record], file: Size) -> Direc
     count = directory.count_within(index, rest)
     should_join = not merged.is_empty() and page.size <= page_size
     if count > 0 or should_join or sparse_files.has(page.file) {
-      page.each(page.read(), rest[..count], (key, value) => records.put(edit merged, key, value))
+      page.each(page.read(), rest[..count], record => keep(edit merged, record, directory.lost))
       rest = rest[count..]
       if merged.size >= min_page_size { writer.add_pages(edit merged) }
     } else {
@@ -80,7 +81,7 @@ pub fn write_pages(directory: Directory, changes: [Record], file: Size) -> Direc
   }
 
   // Changes are only left over if there were no pages.
-  records.each_put(rest, (key, value) => records.put(edit merged, key, value))
+  for change in rest { keep(edit merged, change, directory.lost) }
   writer.add_pages(edit merged)
   writer.finish() catch fault { fail Error.disk(fault) }
 
@@ -89,21 +90,39 @@ pub fn write_pages(directory: Directory, changes: [Record], file: Size) -> Direc
     file_sizes[page.file] = directory.file_sizes.get(page.file) else writer.written
   }
 
-  Directory { pages: take writer.pages, file_sizes }
+  Directory { pages: take writer.pages, file_sizes, lost: directory.lost }
 }
 
 // Returns a directory of all the old device's records with the changes applied, once its pages are
-// durable on the new one. It holds one old page at a time.
-pub fn copy_pages(directory: Directory, changes: [Record], file: Size) -> Directory
-    fails MoveError {
+// durable on the new one. It holds one old page at a time. With `salvage`, a bad page's range is
+// lost, apart from the changes in it.
+pub fn copy_pages(
+  directory: Directory,
+  changes: [Record],
+  file: Size,
+  salvage: Bool = false,
+) -> Directory fails MoveError {
   var writer = Writer { file }, merged = List<u8>(), rest = changes
+  var lost = directory.lost
   for index, page in directory.pages {
     count = directory.count_within(index, rest)
-    {
-      bytes = page.read_from_old_device()
-      page.each(bytes, rest[..count], (key, value) => records.put(edit merged, key, value))
-    } catch cause {
-      fail MoveError.old_device(cause)
+    found: List<u8>? = page.read_from_old_device() catch cause {
+      if not salvage { fail MoveError.old_device(cause) }
+      none
+    }
+
+    if found is some(bytes) {
+      page.each(
+        bytes,
+        rest[..count],
+        record => keep(edit merged, record, directory.lost),
+      ) catch cause {
+        fail MoveError.old_device(cause)
+      }
+    } else {
+      range = LostRange { start: page.first_key, end: directory.pages.get(index + 1)?.first_key }
+      for change in rest[..count] { records.put(edit merged, change.key, change.value) }
+      lost.push(range)
     }
 
     rest = rest[count..]
@@ -112,13 +131,20 @@ pub fn copy_pages(directory: Directory, changes: [Record], file: Size) -> Direct
     }
   }
 
-  records.each_put(rest, (key, value) => records.put(edit merged, key, value))
+  for change in rest { keep(edit merged, change, directory.lost) }
   writer.add_pages(edit merged) catch cause { fail MoveError.new_device(cause) }
   writer.finish() catch fault { fail MoveError.new_device(:disk(fault)) }
 
   var file_sizes = Map<Size, Size>()
   if not writer.pages.is_empty() { file_sizes[file] = writer.written }
-  Directory { pages: take writer.pages, file_sizes }
+  Directory { pages: take writer.pages, file_sizes, lost: losses.joined(lost) }
+}
+
+// Adds a record to those for a page. A deletion is only needed where its key would read as lost.
+fn keep(edit merged: List<u8>, record: Record, lost: [LostRange]) {
+  if record.value is not none or losses.covers(lost, record.key) {
+    records.put(edit merged, record.key, record.value)
+  }
 }
 
 // Moves records out of `merged`, into pages of about equal size. Filling each in turn would leave

@@ -99,9 +99,22 @@ test "a third failed read in a row fails the copy" {
   }
 }
 
+test "a salvage loses a page that can't be read, and later pages keep the deletions there" {
+  directory = thousand_records()
+  Device.plan(Failure { operation: :read, after: 1, times: 3 })
+  with OldDevice = ThisDevice {}, Device = SimulatedDisk.new() {
+    copied = copy_pages(directory, [Record { key: "00082", value: none }], 2, salvage: true)
+    later = write_pages(copied, [Record { key: "00084", value: none }], 3)
+    expect later.lost == [LostRange { start: key_of(80), end: key_of(160) }]
+    expect later.get("00082") is none and later.get("00084") is none
+    expect later.get("00086") fails Error.lost
+  }
+}
+
 test "a directory reads back as it was written" (directory: Directory) {
   var bytes = List<u8>()
   directory.encode(edit bytes)
   var input = cursor.new(bytes)
-  expect Directory.decode(edit input) == directory and input.is_at_end()
+  expect Directory.decode(edit input, not directory.lost.is_empty()) == directory
+    and input.is_at_end()
 }

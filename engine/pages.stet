@@ -2,6 +2,8 @@
 //
 // A page is a run of records in key order, in a file that's written once and never changed. Its
 // checksum is in the directory and not in the page, so stale or misplaced bytes don't pass either.
+//
+// In a lost range, a key that no page has is lost. So there, a page keeps deletions too.
 
 must only panic explicitly
 
@@ -10,6 +12,7 @@ import leb128
 import xxh
 import ../device { Device, FileId, OldDevice }
 import ./errors { Error }
+import ./losses { LostRange }
 import ./records { Record }
 import ./sizes
 
@@ -20,13 +23,17 @@ const max_reads = 3
 pub data Page { first_key: List<u8>, file: Size, offset: Size, size: Size, checksum: u64 }
 
 // `file_sizes` has each file that a page is in.
-pub data Directory { pages: List<Page> = [], file_sizes: Map<Size, Size> = Map() }
+pub data Directory {
+  pages: List<Page> = [],
+  file_sizes: Map<Size, Size> = Map(),
+  lost: List<LostRange> = [],
+}
 
 pub fn page_file(number: Size) -> FileId { FileId { kind: :pages, number } }
 
 pub fn checksum(bytes: [u8]) -> u64 { xxh.xxh64(bytes) }
 
-// Says whether a checkpoint could have written these bytes: whole records, in key order.
+// Says whether the first version could have written these bytes: whole records, in key order.
 pub fn is_page_file(bytes: [u8]) -> Bool {
   var input = cursor.new(bytes), last_key: [u8]? = none
   while not input.is_at_end() {
@@ -64,14 +71,16 @@ fn Page.check(self, bytes: [u8]) fails Error {
 }
 
 pub fn Directory.get(self, key: [u8]) -> List<u8>? fails Error {
-  page = try @pages.get(@pages.partition_point(page => not key.less(page.first_key)) - 1)
-  bytes = page.read()
-  var input = cursor.new(bytes)
-  while not input.is_at_end() {
-    record = records.next(edit input) catch _ { fail Error.damaged(page_file(page.file)) }
-    if record.key == key { return copy (try record.value) }
+  if @pages.get(@pages.partition_point(page => not key.less(page.first_key)) - 1) is some(page) {
+    bytes = page.read()
+    var input = cursor.new(bytes)
+    while not input.is_at_end() {
+      record = records.next(edit input) catch _ { fail Error.damaged(page_file(page.file)) }
+      if record.key == key { return copy (try record.value) }
+    }
   }
 
+  if losses.covers(@lost, key) { fail Error.lost }
   none
 }
 
@@ -81,27 +90,31 @@ pub fn Directory.each<E>(self, changes: [Record], visit: fn([u8], [u8]) fails E 
   var rest = changes
   for index, page in @pages {
     count = @count_within(index, rest)
-    page.each(page.read(), rest[..count], visit)
+    page.each(page.read(), rest[..count], record => {
+      if record.value is some(value) { visit(record.key, value) }
+    })
+
     rest = rest[count..]
   }
 
   records.each_put(rest, visit)
+  if not @lost.is_empty() { fail Error.lost }
 }
 
-// Does the same for one page, given its bytes and the changes that belong to it.
-pub fn Page.each<E>(self, bytes: [u8], changes: [Record], visit: fn([u8], [u8]) fails E | Error)
+// Visits a page's records and deletions, given its bytes and the changes that belong to it.
+pub fn Page.each<E>(self, bytes: [u8], changes: [Record], visit: fn(Record) fails E | Error)
     fails E | Error {
   var input = cursor.new(bytes), rest = changes
   while not input.is_at_end() {
     stored = records.next(edit input) catch _ { fail Error.damaged(page_file(@file)) }
     count = records.count_before(rest, stored.key)
-    records.each_put(rest[..count], visit)
+    for change in rest[..count] { visit(change) }
     rest = rest[count..]
     is_changed = rest.first() is some(change) and change.key == stored.key
-    if not is_changed and stored.value is some(value) { visit(stored.key, value) }
+    if not is_changed { visit(stored) }
   }
 
-  records.each_put(rest, visit)
+  for change in rest { visit(change) }
 }
 
 // Counts the changes at the start of a sorted list that come before the end of a page.
@@ -124,7 +137,8 @@ pub fn Directory.sparse_files(self) -> Set<Size> {
 }
 
 pub spec fn Directory.encoding(self) -> List<u8> {
-  sizes.encoding(@file_sizes) + pages_bytes(@pages)
+  lost_bytes = if @lost.is_empty() { [] } else { losses.encoding(@lost) }
+  sizes.encoding(@file_sizes) + pages_bytes(@pages) + lost_bytes
 }
 
 pub fn Directory.encode(self, edit out: List<u8>) {
@@ -132,16 +146,21 @@ pub fn Directory.encode(self, edit out: List<u8>) {
 
   sizes.put(edit out, @file_sizes)
   put_pages(edit out, @pages)
+  if not @lost.is_empty() { losses.put(edit out, @lost) }
 }
 
-pub fn Directory.decode(edit input: Cursor) -> Directory fails cursor.Error {
+pub fn Directory.decode(edit input: Cursor, has_losses: Bool) -> Directory fails cursor.Error {
   claim every written: Directory {
-    if (old input.rest).starts_with(written.encoding()) {
+    if (old input.rest).starts_with(written.encoding()) and has_losses != written.lost.is_empty() {
       succeeds and result == written and old input.rest == written.encoding() + input.rest
     }
   }
 
-  Directory { file_sizes: sizes.next(edit input), pages: next_pages(edit input) }
+  Directory {
+    file_sizes: sizes.next(edit input),
+    pages: next_pages(edit input),
+    lost: if has_losses { losses.next(edit input) } else { [] },
+  }
 }
 
 spec fn pages_bytes(pages: [Page]) -> List<u8> {
