@@ -17,6 +17,7 @@ import ./engine/frames
 import ./engine/ledger { Ledger }
 import ./engine/leftovers
 import ./engine/log { Log, Origin, is_segment_after }
+import ./engine/losses
 import ./engine/moves
 import ./engine/page_writer
 import ./engine/pages { Directory, page_file }
@@ -30,6 +31,7 @@ import ./engine/owners
 const max_segments = 64
 
 pub type Error = errors.Error
+pub type LostRange = losses.LostRange
 pub type MoveError = errors.MoveError
 pub type TransactionId = ledger.TransactionId
 pub type Verdict = ledger.Verdict
@@ -289,7 +291,8 @@ fn Store.record(edit self, id: TransactionId) {
   @ledger.record(id)
 }
 
-// Returns a key's value, or none if it has none.
+// Returns a key's value, or none if it has none. A key in a lost range fails as lost, unless it has
+// been put or deleted since its page was written.
 pub fn Store.get(self, key: [u8]) -> List<u8>? fails Error uses Device {
   // It needs nothing of a disk but reads, so it works on one that can't be written.
   claim never uses Device except [Device.read, Device.is_owned_by]
@@ -298,11 +301,15 @@ pub fn Store.get(self, key: [u8]) -> List<u8>? fails Error uses Device {
   if @changes.get(key) is some(changed) { changed } else { @directory.get(key) }
 }
 
-// Visits every key and its value, in the order of the keys' bytes, and stops if `visit` fails.
+// Visits every key and its value, in the order of the keys' bytes, and stops if `visit` fails. If
+// any range is lost, it visits all that's known and then fails as lost.
 pub fn Store.each<E>(self, visit: fn([u8], [u8]) fails E | Error) fails E | Error uses Device {
   owners.check_owner(@owner)
   @directory.each(@sorted_changes(), visit)
 }
+
+// Returns what salvages have left behind, in key order, until a transaction accepts the losses.
+pub fn Store.lost_ranges(self) -> [LostRange] { @directory.lost }
 
 // Returns the id that the next commit will have, or none if the store is read-only. A caller that
 // may crash before it hears the outcome can save this first, and settle it afterward.
@@ -713,7 +720,10 @@ fn Store.begin_epoch(edit self, number: Int) {
 
 // Moves the store from OldDevice, which it was opened on, to Device, where it can then be opened.
 // After that this Store acts as one that's been replaced. If the move fails, it's as it was.
-pub fn Store.move(edit self) fails MoveError uses Device, OldDevice, Random {
+//
+// A page is bad if it's damaged, or if three reads of it in a row fail. That fails the move, unless
+// it's to `salvage` the rest.
+pub fn Store.move(edit self, salvage: Bool = false) fails MoveError uses Device, OldDevice, Random {
   owner = @owner else fail MoveError.old_device(:replaced)
   changes = @sorted_changes()
   moves.write_store(moves.Source {
@@ -721,6 +731,7 @@ pub fn Store.move(edit self) fails MoveError uses Device, OldDevice, Random {
     ledger: @settled_ledger(),
     directory: @directory,
     changes,
+    salvage,
   })
 
   (@owner, @read_only_cause) = (none, Error.replaced)

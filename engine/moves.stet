@@ -20,7 +20,13 @@ import ./remedy { max_failures, remedy }
 import ./segment { segment_file }
 
 // What a move takes from the old store. Its log isn't needed, since `changes` is a copy of that.
-pub data Source { owner: Int, ledger: Ledger, directory: read Directory, changes: [Record] }
+pub data Source {
+  owner: Int,
+  ledger: Ledger,
+  directory: read Directory,
+  changes: [Record],
+  salvage: Bool,
+}
 
 pub fn is_unfinished(files: [FileId]) -> Bool { not files.is_empty() and not holds_store(files) }
 
@@ -101,7 +107,9 @@ fn copy_pages(source: Source, owner: Int, marker: Size) -> Directory fails MoveE
   loop {
     check_old_owner(source)
     file = file_number(marker * max_failures + failures)
-    return page_writer.copy_pages(source.directory, source.changes, file) catch cause {
+    return page_writer.copy_pages(
+      source.directory, source.changes, file, source.salvage,
+    ) catch cause {
       failures += 1
       :new_device(:disk(fault)) = cause else fail cause
       if remedy(:pages, fault, failures) is :turn_read_only { fail cause }

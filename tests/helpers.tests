@@ -19,8 +19,8 @@ pub fn next_id(store: Store) -> TransactionId {
   store.next_id() else panic("the store is read-only")
 }
 
-pub fn move_to(edit store: Store, edit disk: SimulatedDisk) {
-  with OldDevice = ThisDevice {}, Device = edit disk { store.move() }
+pub fn move_to(edit store: Store, edit disk: SimulatedDisk, salvage: Bool = false) {
+  with OldDevice = ThisDevice {}, Device = edit disk { store.move(salvage) }
 }
 
 pub fn restart_on(edit disk: SimulatedDisk) -> Store {

@@ -90,6 +90,7 @@ test "damage to an open store's log loses nothing" {
 
   moved = restart_on(edit disk)
   with Device = edit disk { expect records_in(moved).keys() == ["a", "b", "c"] }
+  expect moved.lost_ranges().is_empty()
 }
 
 test "a damaged page fails a move, and the old device is blamed" {

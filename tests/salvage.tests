@@ -1,0 +1,134 @@
+// Moves a store that has bad pages.
+
+import flushstore { Error, LostRange, MoveError, Store, Transaction }
+import ../device { Device }
+import ../simulated { Failure, Loss, SimulatedDisk }
+import ./helpers {
+  move_to, records_in, restart_on, text_at, thousand, thousand_pages, thousand_records,
+}
+
+// A store, and the disk that it's on.
+unique type Site { disk: SimulatedDisk, store: Store }
+
+fn Site.of_thousand() -> Site {
+  var disk = SimulatedDisk.new(loss: each(Loss.all))
+  store = with Device = edit disk { thousand() }
+  Site { disk, store }
+}
+
+fn Site.restart(edit self) { @store = restart_on(edit @disk) }
+
+fn Site.move(edit self, salvage: Bool) {
+  var disk = SimulatedDisk.new(loss: @disk.loss)
+  with Device = edit @disk { move_to(edit @store, edit disk, salvage) }
+  @disk = disk
+  @restart()
+}
+
+fn Site.change(edit self, put: Str, deleted: Str) {
+  var transaction = Transaction()
+  transaction.put(put, "new")
+  transaction.delete(deleted)
+  with Device = edit @disk { expect @store.commit(transaction) == :committed }
+}
+
+fn Site.checkpoint(edit self) {
+  with Device = edit @disk { @store.checkpoint() }
+}
+
+// Gives each key's value, or "absent" or "lost". In the thousand, a value is its key.
+fn Site.answers(edit self, keys: Str) -> Text {
+  with Device = edit @disk {
+    keys.words()
+      .map(key => {
+        answer = (text_at(@store, key) else "absent") catch Error.lost { "lost" }
+        copy answer.trim()
+      })
+      .join(" ")
+  }
+}
+
+// Counts the records that a visit gives, in order, before it fails as lost.
+fn Site.count_known(edit self) -> Size {
+  var keys = List<Text>()
+  with Device = edit @disk {
+    expect @store.each((key, _) => keys.push(key.utf8_lossy())) fails Error.lost
+  }
+
+  expect keys.is_sorted()
+  keys.size
+}
+
+fn range(start: Str, end: Str? = none) -> LostRange {
+  LostRange { start: start.bytes, end: end?.bytes }
+}
+
+// The page of k456 to k493 is lost, after a put of k460 and a delete of k461.
+fn Site.salvaged() -> Site {
+  var site = Site.of_thousand(), disk = SimulatedDisk.new(loss: site.disk.loss)
+  site.change("k460", "k461")
+  site.disk.corrupt(thousand_pages, 50_000)
+  with Device = edit site.disk {
+    expect move_to(edit site.store, edit disk) fails MoveError.old_device(:damaged(_))
+    move_to(edit site.store, edit disk, salvage: true)
+  }
+
+  site.disk = disk
+  site.restart()
+  site
+}
+
+test "a salvage loses a bad page's range, apart from the keys that have changed since" {
+  var site = Site.salvaged()
+  expect site.store.lost_ranges() == [range("k456", "k494")]
+  expect site.answers("k455 k494 k460 k461 k455x") == "k455 k494 new absent absent"
+  expect site.answers("k456 k470x k493x") == "lost lost lost"
+  expect site.count_known() == 963
+}
+
+fn Site.moved_again() -> Site {
+  var site = Site.salvaged()
+  site.change("k470", "k471")
+  site.checkpoint()
+  site.restart()
+  site.move(salvage: false)
+  site
+}
+
+fn Site.check_moved_again(edit self) {
+  expect @store.lost_ranges() == [range("k456", "k494")]
+  expect @answers("k461 k470 k471 k472") == "absent new absent lost"
+  expect @count_known() == 964
+}
+
+test "losses last through a checkpoint, a restart and a move without salvage" {
+  var site = Site.moved_again()
+  site.check_moved_again()
+}
+
+test "the ranges of neighboring pages are joined, and the last page's has no end" {
+  var site = Site.of_thousand()
+  for at in [50_000, 54_000, 105_999] { site.disk.corrupt(thousand_pages, at) }
+  site.move(salvage: true)
+  expect site.store.lost_ranges() == [range("k456", "k532"), range("k988")]
+  expect site.answers("z a") == "lost absent" and site.count_known() == 912
+}
+
+test "a second salvage joins its range to one that it overlaps" {
+  var site = Site.salvaged()
+  pages = site.disk.file_ids().filter(file => file.kind is :pages)
+
+  // This page starts with k460, and goes on with k494.
+  site.disk.corrupt(pages[0], 456 * 106)
+  site.move(salvage: true)
+  expect site.store.lost_ranges() == [range("k456", "k532")]
+  expect site.answers("k455 k460 k461 k494 k532") == "k455 lost lost lost k532"
+}
+
+test "any two failed reads in a row lose nothing" {
+  var site = Site.of_thousand()
+  site.disk.plan(Failure { operation: :read, after: each(0..27), times: 2 })
+  site.move(salvage: true)
+  expect site.store.lost_ranges().is_empty()
+  with Device = edit site.disk { expect records_in(site.store) == thousand_records() }
+}
