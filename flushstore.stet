@@ -52,7 +52,11 @@ pub data Options {
 pub data Repairs { segments_rewritten: Int, page_files_rebuilt: Int }
 
 // Changes that take effect together, in order, or not at all.
-pub type Transaction { records: List<u8>, changes: ProofOnly<List<Change>> = proof_only([]) }
+pub type Transaction {
+  records: List<u8>,
+  accepts_losses: Bool = false,
+  changes: ProofOnly<List<Change>> = proof_only([]),
+}
   claim @records == @changes.flat_map(records.encoding) and @changes.size <= @records.size
 
 pub fn Transaction.new() -> Transaction {
@@ -74,6 +78,9 @@ pub fn Transaction.delete(edit self, key: [u8]) {
   records.put(edit @records, key, none)
   @changes = proof_only(@changes + [Change { key, value: none }])
 }
+
+// If the transaction commits, no range is lost any more, and the keys that were are absent.
+pub fn Transaction.accept_losses(edit self) { @accepts_losses = true }
 
 // The last entry that was found in the log. It may be only in the disk's cache, so the store keeps
 // this copy until it has made it durable itself.
@@ -225,10 +232,11 @@ fn Store.load(edit self, entry: Entry, is_durable: Bool) -> TransactionId? fails
         if is_durable { @begin_epoch(entry.at.segment) }
         none
       }
-      :transaction(id, encoded) => {
+      :transaction(id, encoded, accepts_losses) => {
         if not @ledger.can_record(id) or id.epoch > entry.at.segment { fail Malformed {} }
         @begin_epoch(id.epoch)
         @apply(encoded)
+        if accepts_losses { @directory.lost.clear() }
         id
       }
       :checkpoint(ledger, directory) => {
@@ -386,7 +394,11 @@ fn Store.log_transaction(edit self, transaction: Transaction) -> Outcome {
 
   // The log is given the whole transaction, under its id, and all of it takes effect.
   claim before Log.append(_, entry) {
-    entry == events.transaction_bytes((old self).ledger.next_id(), transaction.records)
+    entry == events.transaction_bytes(
+      (old self).ledger.next_id(),
+      transaction.records,
+      transaction.accepts_losses,
+    )
   }
 
   claim if result is :committed { has_applied(transaction.changes, old @changes, @changes) }
@@ -416,7 +428,9 @@ fn Store.log_transaction(edit self, transaction: Transaction) -> Outcome {
   }
 
   id = @ledger.next_id()
-  @log.append(events.transaction(id, transaction.records)) catch failure {
+  @log.append(
+    events.transaction(id, transaction.records, transaction.accepts_losses)
+  ) catch failure {
     cause = Error.disk(failure.fault)
     @read_only_cause = cause
     if not failure.may_be_on_disk { @fail_next_id() }
@@ -434,6 +448,7 @@ fn Store.log_transaction(edit self, transaction: Transaction) -> Outcome {
   // Without this step, the store's claim takes a long search.
   prove @ledger.epoch == old @ledger.epoch and @log.last_number >= old @log.last_number
   @apply(transaction.records) catch _ { panic("a Transaction is well formed") }
+  if transaction.accepts_losses { @directory.lost.clear() }
   :committed
 }
 

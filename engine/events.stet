@@ -11,31 +11,35 @@ const fence_tag: u8 = 1
 const transaction_tag: u8 = 2
 const checkpoint_tag: u8 = 3
 
-// Earlier versions refuse this, and so can't take a lost record for an absent one.
+// Earlier versions refuse these, and so can't take a lost record for an absent one.
 const checkpoint_with_losses_tag: u8 = 4
+const accepting_transaction_tag: u8 = 5
 
 // A fence changes no record. It's the entry of a segment that's only there to cut off another.
-// A checkpoint stands for all the entries before it.
-pub type Event = fence | transaction(TransactionId, [u8]) | checkpoint(Ledger, Directory)
+// A checkpoint stands for all the entries before it. A transaction's Bool says whether it accepts
+// the losses.
+pub type Event = fence | transaction(TransactionId, [u8], Bool) | checkpoint(Ledger, Directory)
 
 pub data Malformed {}
 
 pub fn fence() -> List<u8> { [fence_tag] }
 
-pub spec fn transaction_bytes(id: TransactionId, records: [u8]) -> List<u8> {
-  [transaction_tag] + leb128.encoding(id.epoch) + leb128.encoding(id.number) + records
+pub spec fn transaction_bytes(id: TransactionId, records: [u8], accepts_losses: Bool) -> List<u8> {
+  tag = if accepts_losses { accepting_transaction_tag } else { transaction_tag }
+  [tag] + leb128.encoding(id.epoch) + leb128.encoding(id.number) + records
 }
 
 pub spec fn is_transaction(entry: [u8], id: TransactionId) -> Bool {
-  entry.starts_with(transaction_bytes(id, []))
+  entry.starts_with(transaction_bytes(id, [], false))
+    or entry.starts_with(transaction_bytes(id, [], true))
 }
 
-pub fn transaction(id: TransactionId, records: [u8]) -> List<u8> {
-  claim result == transaction_bytes(id, records)
+pub fn transaction(id: TransactionId, records: [u8], accepts_losses: Bool) -> List<u8> {
+  claim result == transaction_bytes(id, records, accepts_losses)
 
   var entry = List<u8>()
   entry.reserve(1 + 2 * leb128.max_size + records.size)
-  entry.push(transaction_tag)
+  entry.push(if accepts_losses { accepting_transaction_tag } else { transaction_tag })
   leb128.put(edit entry, u64(id.epoch))
   leb128.put(edit entry, u64(id.number))
   entry.extend(records)
@@ -62,7 +66,7 @@ pub fn checkpoint(ledger: Ledger, directory: Directory) -> List<u8> {
 pub fn decode(entry: [u8]) -> Event fails Malformed | cursor.Error {
   claim every id: TransactionId {
     if is_transaction(entry, id) {
-      succeeds and result is :transaction(found, _) and found == id
+      succeeds and result is :transaction(found, _, _) and found == id
     }
   }
 
@@ -70,9 +74,9 @@ pub fn decode(entry: [u8]) -> Event fails Malformed | cursor.Error {
   tag = input.u8()
   match tag {
     events.fence_tag => :fence
-    events.transaction_tag => {
+    events.transaction_tag | events.accepting_transaction_tag => {
       id = TransactionId { epoch: input.varint_size(), number: input.varint_size() }
-      :transaction(id, input.rest)
+      :transaction(id, input.rest, tag == accepting_transaction_tag)
     }
     events.checkpoint_tag | events.checkpoint_with_losses_tag => {
       has_losses = tag == checkpoint_with_losses_tag
@@ -86,13 +90,16 @@ pub fn decode(entry: [u8]) -> Event fails Malformed | cursor.Error {
 pub proof fn reads_back(
   id: TransactionId,
   records: List<u8>,
+  accepts_losses: Bool,
   ledger: Ledger,
   directory: Directory,
 ) {
   claim decode(fence()) is :fence
-  claim decode(transaction(id, records)) is :transaction(found_id, found_records)
+  claim decode(transaction(id, records, accepts_losses))
+      is :transaction(found_id, found_records, accepts)
     and found_id == id
     and found_records == records
+    and accepts == accepts_losses
   claim decode(checkpoint(ledger, directory)) is :checkpoint(found_ledger, found_directory)
     and found_ledger == ledger
     and found_directory == directory

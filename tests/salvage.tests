@@ -1,8 +1,8 @@
 // Moves a store that has bad pages.
 
-import flushstore { Error, LostRange, MoveError, Store, Transaction }
+import flushstore { Error, LostRange, MoveError, Outcome, Store, Transaction }
 import ../device { Device }
-import ../simulated { Failure, Loss, SimulatedDisk }
+import ../simulated { Failure, Loss, Operation, SimulatedDisk }
 import ./helpers {
   move_to, records_in, restart_on, text_at, thousand, thousand_pages, thousand_records,
 }
@@ -131,4 +131,54 @@ test "any two failed reads in a row lose nothing" {
   site.move(salvage: true)
   expect site.store.lost_ranges().is_empty()
   with Device = edit site.disk { expect records_in(site.store) == thousand_records() }
+}
+
+fn Site.restore(edit self) -> Outcome {
+  var transaction = Transaction()
+  transaction.put("k472", "restored")
+  transaction.accept_losses()
+  with Device = edit @disk { @store.commit(transaction) }
+}
+
+fn Site.check_restored(edit self) {
+  expect @store.lost_ranges().is_empty()
+  expect @answers("k456 k461 k472") == "absent absent restored"
+  with Device = edit @disk { expect records_in(@store).size == 965 }
+}
+
+test "losses are only accepted by a transaction that commits, which takes one flush" {
+  var site = Site.moved_again()
+  site.disk.capacity = Size(site.disk.used_bytes() + 20_000)
+  expect site.restore() == :failed(:disk(:no_space))
+  site.check_moved_again()
+  site.restart()
+  site.check_moved_again()
+
+  site.disk.capacity = none
+  flushes = site.disk.flushes
+  expect site.restore() == :committed and site.disk.flushes == flushes + 1
+  site.check_restored()
+  site.restart()
+  site.check_restored()
+
+  if each(true, false) { site.checkpoint() } else { site.move(salvage: false) }
+  site.restart()
+  site.check_restored()
+}
+
+test "an unknown acceptance takes effect whole or not at all" {
+  var site = Site.moved_again()
+  for operation in [Operation.flush, :truncate, :create] {
+    site.disk.plan(Failure { operation, times: 1000 })
+  }
+
+  :unknown(id) = site.restore() else panic("nothing has been made durable")
+  site.check_moved_again()
+  site.disk.heal()
+  site.restart()
+  if site.disk.loss is not :mixed {
+    expect (site.store.settle(id) == :committed) == (site.disk.loss is :keeps_all)
+  }
+
+  if site.store.settle(id) == :committed { site.check_restored() } else { site.check_moved_again() }
 }
