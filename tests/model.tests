@@ -4,7 +4,7 @@ import flushstore { Error, Options, Store, Transaction, TransactionId, Verdict }
 import random
 import ../device { Device, Fault, block_size }
 import ../simulated { Failure, Loss, Operation, SimulatedDisk }
-import ./helpers { no_truncation }
+import ./helpers { move_to, no_truncation, records_in }
 
 type Key = a | b | c | d
 
@@ -18,7 +18,15 @@ table Value | size: Size {
 // A change with no value is a deletion.
 data Change { key: Key, value: Value? }
 
-type Action = commit(List<Change>) | checkpoint | recover | reopen | evict | cut_power
+// A move's failures are those of the new disk.
+type Action =
+  | commit(List<Change>)
+  | checkpoint
+  | recover
+  | reopen
+  | evict
+  | cut_power
+  | move(List<Failure>)
 
 // The failures and the limit on free space last for just this step. A failure that goes on long
 // enough is the same as the process being killed.
@@ -34,6 +42,7 @@ data Attempt {
 
 unique type World {
   disk: SimulatedDisk,
+  spare: SimulatedDisk = SimulatedDisk.new(),  // It keeps what failed moves have left on it.
   can_truncate: Bool = true,
   store: Store? = none,  // It's none after an open that failed.
   history: List<Attempt> = [],
@@ -67,7 +76,7 @@ fn World.run(edit self, step: Step) {
     }
   }
 
-  @act(step.action)
+  if step.action is :move(planned) { @move(planned) } else { @act(step.action) }
   if was_open and failures.all(failure => failure.operation is not (none | some(:truncate))) {
     @check_space(step.action, growth: @disk.used_bytes() - used_bytes)
   }
@@ -98,6 +107,7 @@ fn World.act(edit self, action: Action) {
     match action {
       :commit(changes) => {
         attempt = commit(edit store, changes, @history.size)
+        expect attempt.id is none or @history.all(earlier => earlier.id != attempt.id)
         has_fenced = attempt.verdict is :failed
         lacked_space = attempt.lacked_space
         @history.push(attempt)
@@ -118,7 +128,7 @@ fn World.act(edit self, action: Action) {
         // After a read-only open, it copies the last entry in place of writing a fence.
         has_fenced = was_read_only and not @is_unrecovered
       }
-      :reopen | :evict | :cut_power => {}
+      :reopen | :evict | :cut_power | :move(_) => {}
     }
   }
 
@@ -128,6 +138,45 @@ fn World.act(edit self, action: Action) {
     // A fence that's written for lack of space may replace the one before it.
     if has_fenced and not lacked_space { @fenced_twice = @fenced }
     if has_fenced { @fenced = @history.size }
+  }
+}
+
+// If the move succeeds, the world goes on with the new disk.
+fn World.move(edit self, failures: [Failure]) {
+  edit store = @store else return
+  var healed = copy @disk
+  healed.heal()
+  shown = with Device = edit healed { records_in(store) }
+
+  @spare.loss = @disk.loss
+  for failure in failures { @spare.plan(failure) }
+  var has_moved = true
+  with Device = edit @disk {
+    move_to(edit store, edit @spare) catch cause {
+      expect cause is :old_device(:disk(_))
+        or (cause is :new_device(:disk(_)) and not failures.is_empty())
+      has_moved = false
+    }
+  }
+
+  @spare.heal()
+  if @history.size % 2 == 0 { @spare.cut_power() }
+  expect @spare.retries == 0
+  if not has_moved and @spare.file_ids().is_empty() { return }
+  with Device = edit @spare {
+    moved = Store.open(options) catch Error.unfinished {
+      expect not has_moved
+      return
+    }
+
+    expect moved.read_only_cause is none and records_in(moved) == shown
+    if has_moved { store = moved }
+  }
+
+  whole = replace(edit @spare, SimulatedDisk.new(@history.size))
+  if has_moved {
+    (@disk, @is_unrecovered) = (whole, false)
+    (@fenced, @fenced_twice) = (@history.size, @history.size)
   }
 }
 
@@ -161,7 +210,7 @@ fn World.check_space(self, action: Action, growth: Int) {
   match action {
     :commit(_) => expect @history.last()?.verdict == :committed or growth <= block_size
     :recover | :reopen | :cut_power => expect @store?.next_id() is not none or growth <= 0
-    :checkpoint | :evict => {}
+    :checkpoint | :evict | :move(_) => {}
   }
 }
 
@@ -286,6 +335,17 @@ test "the store agrees with the model through long runs of failures" {
   disk = SimulatedDisk.new(seed, Loss.all[seed % 3])
   var rng = random.new(seed), world = World { disk, can_truncate: each(true, false) }
   for _ in 0..60 { world.run(random_step(edit rng)) }
+}
+
+test "the store agrees with the model through moves that fail and are tried again" {
+  set_time_limit(120s)
+  seed = each(0..30)
+  var rng = random.new(seed), world = World { disk: SimulatedDisk.new(seed, Loss.all[seed % 3]) }
+  for _ in 0..60 {
+    var step = random_step(edit rng)
+    if rng.below(3) == 0 { step.action = :move(random_step(edit rng).failures) }
+    world.run(step)
+  }
 }
 
 fn put(key: Key, value: Value) -> Action { :commit([Change { key, value }]) }

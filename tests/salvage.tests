@@ -1,6 +1,7 @@
 // Moves a store that has bad pages.
 
 import flushstore { Error, LostRange, MoveError, Outcome, Store, Transaction }
+import random
 import ../device { Device }
 import ../simulated { Failure, Loss, Operation, SimulatedDisk }
 import ./helpers {
@@ -181,4 +182,71 @@ test "an unknown acceptance takes effect whole or not at all" {
   }
 
   if site.store.settle(id) == :committed { site.check_restored() } else { site.check_moved_again() }
+}
+
+// Makes a few changes, to the store and to what each key should read as.
+fn Site.commit_at_random(edit self, edit rng: random.Rng, edit answers: Map<Text, Text>) {
+  var transaction = Transaction()
+  for _ in 0..rng.below(12) {
+    key = rng.below(answers.size).zero_pad(2)
+    if rng.below(3) == 0 {
+      transaction.delete(key)
+      answers[key] = "absent"
+    } else {
+      answers[key] = "{rng.below(1_000_000)}"
+      transaction.put(key, answers[key].pad_end([10, 1500, 5000][rng.below(3)]))
+    }
+  }
+
+  if rng.below(12) == 0 {
+    transaction.accept_losses()
+    for _, edit answer in answers {
+      if answer == "lost" { answer = "absent" }
+    }
+  }
+
+  with Device = edit @disk { expect @store.commit(transaction) == :committed }
+}
+
+// Damages some pages. Just the keys that can't be read then should be lost by a salvage.
+fn Site.damage_at_random(edit self, edit rng: random.Rng, edit answers: Map<Text, Text>) {
+  for file in @disk.file_ids().filter(file => file.kind is :pages) {
+    size = with Device = edit @disk { Device.size(file) }
+    @disk.corrupt(file, rng.below(size))
+  }
+
+  for key, edit answer in answers {
+    with Device = edit @disk {
+      _ = @store.get(key) catch _ { answer = "lost" }
+    }
+  }
+}
+
+test "each key reads as a plain map says, through any salvages and acceptances" {
+  set_time_limit(120s)
+  seed = each(0..60)
+  var rng = random.new(seed), disk = SimulatedDisk.new(seed, Loss.all[seed % 3])
+  store = restart_on(edit disk)
+  var site = Site { disk, store }
+  var answers = Map.of(List.filled_by(40, key => key.zero_pad(2)), key => (key, copy "absent"))
+  for _ in 0..60 {
+    match rng.below(8) {
+      0 => site.checkpoint()
+      1 => site.restart()
+      2 => site.move(salvage: false)
+      3 => {
+        site.damage_at_random(edit rng, edit answers)
+        site.move(salvage: true)
+      }
+      else => site.commit_at_random(edit rng, edit answers)
+    }
+
+    expect site.answers(answers.keys().join(" ")) == answers.values().join(" ")
+    known = answers.count((_, answer) => answer != "lost" and answer != "absent")
+    if site.store.lost_ranges().is_empty() {
+      with Device = edit site.disk { expect records_in(site.store).size == known }
+    } else {
+      expect site.count_known() == known
+    }
+  }
 }
