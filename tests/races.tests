@@ -1,9 +1,9 @@
-import flushstore { Error, Options, Store }
+import flushstore { Error, MoveError, Options, Store }
 import sim
 import tasks
-import ../device { Device, FileId }
+import ../device { Device, Fault, FileId, OldDevice, ThisDevice }
 import ../simulated { SimulatedDisk }
-import ./helpers { put }
+import ./helpers { put, records_in }
 
 with Device = SimulatedDisk.new()
 
@@ -45,4 +45,62 @@ test "tasks that open one store at the same time don't cut off each other's comm
   var found = List<Text>()
   Store.open().each((key, _) => found.push(key.utf8_lossy()))
   expect found == committed.flat_map(keys => keys).sorted() and found.size >= 3
+}
+
+// Moves a store of its own onto the shared disk, and returns its key if that succeeded.
+fn move_in(task: Int) -> List<Text> {
+  var disk = SimulatedDisk.new()
+  var store = with Device = edit disk { Store.open() }
+  with Device = edit disk { expect put(edit store, "m{task}", "value") == :committed }
+  pause()
+  with OldDevice = NoPages {} {
+    store.move() catch MoveError.new_device(:holds_store | :replaced) { return [] }
+  }
+
+  ["m{task}"]
+}
+
+// Stands for the disk of a store that has no pages to read.
+type NoPages {}
+
+NoPages is OldDevice {
+  fn is_owned_by(self, _owner: Int) -> Bool { true }
+  fn read(self, _file: FileId, _at: Size, _size: Size) -> List<u8> fails Fault {
+    fail Fault.missing
+  }
+}
+
+test "of tasks that move onto one disk or make a store there, none overwrites another" {
+  kept = with Device = SlowDevice {} {
+    simulate(only: [], () => tasks.map_index(3, task => {
+      if task > 0 {
+        move_in(task)
+      } else {
+        commit_some(task) catch Error.unfinished { [] }
+      }
+    }))
+  }
+
+  Device.cut_power()
+  found = records_in(Store.open()).keys() catch Error.unfinished { [] }
+  expect found == kept.flat_map(keys => keys)
+}
+
+fn salvage_slowly() {
+  var store = Store.open() catch Error.replaced { return }
+  if put(edit store, "a", "value") is not :committed { return }
+  store.checkpoint() catch Error.replaced { return }
+  with OldDevice = ThisDevice {}, Device = SimulatedDisk.new() {
+    with Device = SlowDevice {} {
+      store.move(salvage: true) catch MoveError.old_device(:replaced) { return }
+    }
+
+    expect records_in(Store.open()).has("a")
+  }
+}
+
+test "a salvage loses nothing to a task that opens the old store and frees its pages" {
+  simulate(only: [], () => tasks.each_index(2, task => {
+    if task == 0 { salvage_slowly() } else { _ = commit_some(task) }
+  }))
 }
