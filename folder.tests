@@ -1,8 +1,9 @@
 // These run on std's fake disk, which is a second opinion on how a failed flush behaves.
 
 import system { FakeDisk }
-import ./flushstore { Error, Options, Outcome, Store, Transaction }
-import ./simulated { Operation }
+import ./device { OldDevice, ThisDevice }
+import ./flushstore { Error, MoveError, Options, Outcome, Store, Transaction }
+import ./simulated { Operation, SimulatedDisk }
 
 with Fs, Disk, FileInfo, FileControl = FakeDisk.new()
 
@@ -242,5 +243,40 @@ test "every outcome is true, whichever call to the system fails" {
     var found = List<Text>()
     Store.open().each((key, _) => found.push(key.utf8_lossy()))
     expect found == committed
+  }
+}
+
+fn try_move(edit store: Store) -> Bool {
+  var target = folder() catch _ { return false }
+  with OldDevice = ThisDevice {}, Device = edit target {
+    store.move() catch MoveError.new_device(:disk(_)) { return false }
+  }
+
+  true
+}
+
+fn has_moved_record() -> Bool {
+  if Fs.files.is_empty() { return false }
+  with Device = folder() {
+    store = Store.open() catch Error.unfinished { return false }
+    expect store.read_only_cause is none and store.get("a")?.size == 3000
+  }
+
+  true
+}
+
+test "a move that's cut short at any call never passes for a whole store"
+    with Device = SimulatedDisk.new() {
+  var store = Store.open()
+  expect put(edit store, "a") == :committed
+  first = each(0..=50)
+  Disk.failing_calls = List.filled_by(200, later => first + later)
+  has_moved = try_move(edit store)
+  if first is 0 | 50 { expect has_moved == (first == 50) }
+
+  Disk.failing_calls = []
+  Disk.restart(each(0..4))
+  if not has_moved_record() {
+    expect not has_moved and try_move(edit store) and has_moved_record()
   }
 }

@@ -1,7 +1,8 @@
-import flushstore { Error, Store, TransactionId }
+import flushstore { Error, MoveError, Store, TransactionId }
 import grants
+import io
 import system { Disk, FakeDisk }
-import ../device { Device }
+import ../device { Device, OldDevice, ThisDevice }
 import ../engine/log { Log }
 import ../folder { Folder }
 import ../simulated { SimulatedDisk }
@@ -38,6 +39,28 @@ test "a store from the first version goes on taking commits"
     expect store.read_only_cause is none and text_at(store, "c") == "3"
     expect text_at(store, "paged") == "1" and text_at(store, "logged") == "x".repeat(5000)
     expect store.settle(TransactionId { epoch: 1, number: 2 }) == :committed
+    expect store.settle(TransactionId { epoch: 3, number: 0 }) == :committed
+  }
+}
+
+test "a store from the first version moves, and gets today's names"
+    with Fs, Disk, FileInfo, FileControl = FakeDisk.new() {
+  for (name, bytes) in saved { Fs.write_file("old/{name}", bytes) }
+  with Device = Folder.open(grants.writable("old")) {
+    var store = Store.open()
+    with OldDevice = ThisDevice {}, Device = Folder.open(grants.writable("old")) {
+      expect store.move() fails MoveError.new_device(:holds_store)
+    }
+
+    with OldDevice = ThisDevice {}, Device = Folder.open(grants.writable("new")) { store.move() }
+  }
+
+  expect io.list_names("new").all(name => name.ends_with(".flushstore"))
+  with Device = Folder.open(grants.writable("new")) {
+    store = Store.open()
+    expect text_at(store, "paged") == "1" and text_at(store, "logged") == "x".repeat(5000)
+    expect store.get("deleted") is none
+    expect store.settle(TransactionId { epoch: 1, number: 3 }) == :failed
     expect store.settle(TransactionId { epoch: 3, number: 0 }) == :committed
   }
 }
