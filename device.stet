@@ -69,8 +69,9 @@ pub port OldDevice {
   read(file: FileId, at: Size, size: Size) -> List<u8> fails Fault
 }
 
-// Stands for the Device that surrounds its `with`. So it comes before the new one, as in
-// `with OldDevice = ThisDevice {}, Device = new_folder { store.move() }`.
+// Stands for the Device that surrounds its `with`. So write
+// `with Device = old, OldDevice = ThisDevice {}`, and from there call a function that says
+// `with Device = new { store.move() }`.
 pub data ThisDevice {}
 
 pub ThisDevice is OldDevice {

@@ -248,7 +248,7 @@ test "every outcome is true, whichever call to the system fails" {
 
 fn try_move(edit store: Store) -> Bool {
   var target = folder() catch _ { return false }
-  with OldDevice = ThisDevice {}, Device = edit target {
+  with Device = edit target {
     store.move() catch MoveError.new_device(:disk(_)) { return false }
   }
 
@@ -266,7 +266,7 @@ fn has_moved_record() -> Bool {
 }
 
 test "a move that's cut short at any call never passes for a whole store"
-    with Device = SimulatedDisk.new() {
+    with Device = SimulatedDisk.new(), OldDevice = ThisDevice {} {
   var store = Store.open()
   expect put(edit store, "a") == :committed
   first = each(0..=50)

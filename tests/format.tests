@@ -46,13 +46,13 @@ test "a store from the first version goes on taking commits"
 test "a store from the first version moves, and gets today's names"
     with Fs, Disk, FileInfo, FileControl = FakeDisk.new() {
   for (name, bytes) in saved { Fs.write_file("old/{name}", bytes) }
-  with Device = Folder.open(grants.writable("old")) {
+  with Device = Folder.open(grants.writable("old")), OldDevice = ThisDevice {} {
     var store = Store.open()
-    with OldDevice = ThisDevice {}, Device = Folder.open(grants.writable("old")) {
+    with Device = Folder.open(grants.writable("old")) {
       expect store.move() fails MoveError.new_device(:holds_store)
     }
 
-    with OldDevice = ThisDevice {}, Device = Folder.open(grants.writable("new")) { store.move() }
+    with Device = Folder.open(grants.writable("new")) { store.move() }
   }
 
   expect io.list_names("new").all(name => name.ends_with(".flushstore"))

@@ -20,7 +20,11 @@ pub fn next_id(store: Store) -> TransactionId {
 }
 
 pub fn move_to(edit store: Store, edit disk: SimulatedDisk, salvage: Bool = false) {
-  with OldDevice = ThisDevice {}, Device = edit disk { store.move(salvage) }
+  with OldDevice = ThisDevice {} { move_onto(edit store, edit disk, salvage) }
+}
+
+fn move_onto(edit store: Store, edit disk: SimulatedDisk, salvage: Bool) {
+  with Device = edit disk { store.move(salvage) }
 }
 
 pub fn restart_on(edit disk: SimulatedDisk) -> Store {

@@ -20,7 +20,7 @@ fn commit_batch(edit store: Store, from: Int) {
 }
 
 fn move_to(edit store: Store, path: Path) {
-  with OldDevice = ThisDevice {}, Device = Folder.open(grants.writable(path)) { store.move() }
+  with Device = Folder.open(grants.writable(path)) { store.move() }
 }
 
 // Halfway through, it tries to move the store onto its own folder.
@@ -52,7 +52,8 @@ fn check(store: Store) {
 
 fn main() {
   [job] = Env.args() else panic("usage: mover (fill | move | check)")
-  with Device = Folder.open(grants.writable(if job == "check" { "new" } else { "old" })) {
+  with Device = Folder.open(grants.writable(if job == "check" { "new" } else { "old" })),
+      OldDevice = ThisDevice {} {
     var store = Store.open()
     if job == "fill" {
       fill(edit store)

@@ -90,7 +90,7 @@ fn salvage_slowly() {
   var store = Store.open() catch Error.replaced { return }
   if put(edit store, "a", "value") is not :committed { return }
   store.checkpoint() catch Error.replaced { return }
-  with OldDevice = ThisDevice {}, Device = SimulatedDisk.new() {
+  with Device = SimulatedDisk.new() {
     with Device = SlowDevice {} {
       store.move(salvage: true) catch MoveError.old_device(:replaced) { return }
     }
@@ -99,7 +99,8 @@ fn salvage_slowly() {
   }
 }
 
-test "a salvage loses nothing to a task that opens the old store and frees its pages" {
+test "a salvage loses nothing to a task that opens the old store and frees its pages"
+    with OldDevice = ThisDevice {} {
   simulate(only: [], () => tasks.each_index(2, task => {
     if task == 0 { salvage_slowly() } else { _ = commit_some(task) }
   }))
