@@ -639,7 +639,7 @@ pub fn Store.recover(edit self) fails Error uses Device {
 // Starts a fresh segment that holds just what the store has in memory. Once that's durable, no
 // later recovery can come to a different view.
 fn Store.resume(edit self) fails Error {
-  proved require @read_only_cause is not none
+  proved require @read_only_cause is not none and @owner is not none
 
   claim before Device.write(file) { is_segment_after(old @log.last_number, file) }
   claim before Device.flush(file) { is_segment_after(old @log.last_number, file) }

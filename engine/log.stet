@@ -19,7 +19,7 @@ import ./durable {
 }
 import ./events
 import ./frames { Position }
-import ./remedy { remedy }
+import ./remedy { max_failures, remedy }
 import ./segment { Segment, free_space, recovery_margin, room_to_recover, segment_file }
 
 pub unique type Log {
@@ -198,7 +198,7 @@ pub fn Log.restart(edit self, entry: [u8]) fails Fault {
     @end == old @end
   }
 
-  claim @last_number > old @last_number
+  claim old @last_number < @last_number <= old @last_number + max_failures
 
   @start_segment(none, :new, entry, room_to_recover(entry.size))
 }
@@ -212,6 +212,7 @@ fn Log.start_segment(
   earlier_failures: Int = 0,
 ) fails Fault {
   claim @can_append() == succeeds and @last_number > old @last_number
+  claim if earlier_failures == 0 { @last_number <= old @last_number + max_failures }
   claim if succeeds {
     @has_fresh_segment() and @current_file() == segment_file(@last_number)
   }
@@ -237,6 +238,10 @@ fn Log.start_segment(
   var failures = earlier_failures
   loop {
     invariant @segment is none and @last_number >= old @last_number
+    invariant if earlier_failures == 0 {
+      @last_number - old @last_number == failures and failures < max_failures
+    }
+
     invariant every Device.create(file) returned _ { file.number <= @last_number }
     invariant has_only_failed_below(:log, @last_number + 1)
 

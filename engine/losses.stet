@@ -44,14 +44,38 @@ pub spec fn encoding(ranges: [LostRange]) -> List<u8> {
 }
 
 pub fn put(edit out: List<u8>, ranges: [LostRange]) {
+  claim out == old out + encoding(ranges)
+
   leb128.put(edit out, u64(ranges.size))
-  for range in ranges { put_range(edit out, range) }
+  for index, range in ranges {
+    invariant out == old out + leb128.encoding(ranges.size) + ranges[..index].flat_map(range_bytes)
+
+    put_range(edit out, range)
+  }
 }
 
 pub fn next(edit input: Cursor) -> List<LostRange> fails cursor.Error {
+  claim every written: List<LostRange> {
+    if (old input.rest).starts_with(encoding(written)) {
+      succeeds and result == written and old input.rest == encoding(written) + input.rest
+    }
+  }
+
   count = input.varint_size()
   var ranges = List<LostRange>()
-  for _ in 0..count { ranges.push(next_range(edit input)) }
+  for index in 0..count {
+    invariant every written: List<LostRange> {
+      if (old input.rest).starts_with(encoding(written)) {
+        count == written.size
+          and ranges == written[..index]
+          and old input.rest
+            == leb128.encoding(count) + written[..index].flat_map(range_bytes) + input.rest
+      }
+    }
+
+    ranges.push(next_range(edit input))
+  }
+
   ranges
 }
 
@@ -60,9 +84,19 @@ spec fn range_bytes(range: LostRange) -> List<u8> {
   records.encoding(records.Change { key: range.start, value: range.end })
 }
 
-fn put_range(edit out: List<u8>, range: LostRange) { records.put(edit out, range.start, range.end) }
+fn put_range(edit out: List<u8>, range: LostRange) {
+  claim out == old out + range_bytes(range)
+
+  records.put(edit out, range.start, range.end)
+}
 
 fn next_range(edit input: Cursor) -> LostRange fails cursor.Error {
+  claim every written: LostRange {
+    if (old input.rest).starts_with(range_bytes(written)) {
+      succeeds and result == written and old input.rest == range_bytes(written) + input.rest
+    }
+  }
+
   record = records.next(edit input)
   LostRange { start: record.key, end: record.value }
 }

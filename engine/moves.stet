@@ -8,6 +8,7 @@
 must only panic explicitly
 
 import ../device { Device, FileId, FileKind, OldDevice }
+import ./durable { has_only_failed_below, is_sound }
 import ./errors { Error, MoveError }
 import ./events
 import ./ledger { Ledger }
@@ -44,8 +45,22 @@ fn is_own(marker: Size, file: FileId) -> Bool {
   }
 }
 
+// The file is one that this move made, that hasn't failed, and that isn't a segment up to `last`.
+spec fn is_fresh(file: FileId, last: Int) -> Bool {
+  is_sound(file, none) and (file.kind is not :log or file.number > last)
+}
+
+spec fn has_not_failed_up_to(segment: Int) -> Bool {
+  (every Device.write(file) failed _ { file.kind is not :log or file.number > segment })
+    and every Device.flush(file) failed _ { file.kind is not :log or file.number > segment }
+}
+
 // Makes a whole store durable on the device.
 pub fn write_store(source: Source) fails MoveError {
+  claim before Device.write(file) { is_fresh(file, source.ledger.epoch) }
+  claim before Device.flush(file) { is_fresh(file, source.ledger.epoch) }
+  claim has_not_failed_up_to(source.ledger.epoch)
+
   check_old_owner(source)
   (owner, marker) = begin(source.ledger.epoch) catch cause { fail MoveError.new_device(cause) }
   used = write_files(source, owner, marker) catch cause {
@@ -64,6 +79,9 @@ fn check_old_owner(source: Source) fails MoveError {
 
 // Takes the device, and returns its owner and the number of a durable marker.
 fn begin(epoch: Size) -> (Int, Size) fails Error {
+  claim if succeeds { result.1 >= epoch }
+  claim before Device.flush(file) { is_sound(file, none) and file.kind is :move }
+
   // Acquiring the device first would replace a store that's open on it.
   if holds_store(owners.files_in(Device.list())) { fail Error.holds_store }
   owner = owners.acquire()
@@ -71,7 +89,12 @@ fn begin(epoch: Size) -> (Int, Size) fails Error {
   // No epoch may be later than its segment. And a power cut may bring back an earlier move's files,
   // so their numbers aren't used again.
   var first = Int(epoch)
-  for marker in clear(owner) { first = max(first, marker.number + max_failures) }
+  for marker in clear(owner) {
+    invariant first >= epoch
+
+    first = max(first, marker.number + max_failures)
+  }
+
   (owner, create_empty(:move, first))
 }
 
@@ -88,6 +111,10 @@ fn clear(owner: Int) -> List<FileId> fails Error {
 
 // Returns the files of the finished store.
 fn write_files(source: Source, owner: Int, marker: Size) -> List<FileId> fails MoveError {
+  claim before Device.write(file) { is_fresh(file, marker) and file.kind is not :move }
+  claim before Device.flush(file) { is_fresh(file, marker) and file.kind is not :move }
+  claim has_not_failed_up_to(marker)
+
   directory = copy_pages(source, owner, marker)
   var log = Log.inherit(none, [], marker)
   log.restart(events.checkpoint(source.ledger, directory)) catch fault {
@@ -103,8 +130,14 @@ fn write_files(source: Source, owner: Int, marker: Size) -> List<FileId> fails M
 }
 
 fn copy_pages(source: Source, owner: Int, marker: Size) -> Directory fails MoveError {
+  claim before Device.write(file) { is_sound(file, none) and file.kind is :pages }
+  claim before Device.flush(file) { is_sound(file, none) and file.kind is :pages }
+  claim has_only_failed_below(:pages, (marker + 1) * max_failures)
+
   var failures = 0
   loop {
+    invariant has_only_failed_below(:pages, marker * max_failures + failures)
+
     check_old_owner(source)
     file = file_number(marker * max_failures + failures)
     return page_writer.copy_pages(
@@ -123,8 +156,16 @@ fn copy_pages(source: Source, owner: Int, marker: Size) -> Directory fails MoveE
 
 // Makes an empty file durable, and returns its number, which is `first` unless that one failed.
 fn create_empty(kind: FileKind, first: Int) -> Size fails Error {
+  claim if succeeds { result >= first }
+  claim every Device.flush(file) failed _ { file.kind == kind and file.number >= first }
+  claim before Device.flush(file) {
+    is_sound(file, none) and file.kind == kind and file.number >= first
+  }
+
   var failures = 0
   loop {
+    invariant failures >= 0 and has_only_failed_below(kind, first + failures)
+
     file = FileId { kind, number: file_number(first + failures) }
     {
       Device.create(file)

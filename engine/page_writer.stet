@@ -7,7 +7,7 @@ must only panic explicitly
 
 import cursor
 import ../device { Device, Fault }
-import ./durable { has_not_failed, is_flushed, is_named }
+import ./durable { has_not_failed, is_flushed, is_named, is_sound }
 import ./errors { Error, MoveError }
 import ./losses { LostRange }
 import ./pages { Directory, Page, page_file }
@@ -102,9 +102,26 @@ pub fn copy_pages(
   file: Size,
   salvage: Bool = false,
 ) -> Directory fails MoveError {
+  // It only touches a file that it has just made, and stops at the first failure.
+  claim before Device.write(to) { to == page_file(file) and is_sound(to, none) }
+  claim before Device.flush(to) { to == page_file(file) and is_sound(to, none) }
+  claim every Device.write(to) failed _ { to == page_file(file) }
+  claim every Device.flush(to) failed _ { to == page_file(file) }
+
+  // Each page is in the new file, which is then durable.
+  claim if succeeds {
+    every page in result.pages {
+      page.file == file and is_flushed(page_file(file)) and is_named(page_file(file))
+    }
+  }
+
   var writer = Writer { file }, merged = List<u8>(), rest = changes
   var lost = directory.lost
   for index, page in directory.pages {
+    invariant writer.file == file and writer.adds_to([])
+    invariant writer.written == 0 or Device.create(page_file(file)) returned _
+    invariant has_not_failed(page_file(file)) and Device.flush_names never called
+
     count = directory.count_within(index, rest)
     found: List<u8>? = page.read_from_old_device() catch cause {
       if not salvage { fail MoveError.old_device(cause) }
