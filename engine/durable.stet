@@ -24,6 +24,12 @@ pub spec fn has_not_failed_after(segment: Size) -> Bool {
     and every Device.flush(file) failed _ { file.kind is :pages or file.number <= segment }
 }
 
+// No segment up to this one has failed.
+pub spec fn has_not_failed_up_to(segment: Int) -> Bool {
+  (every Device.write(file) failed _ { file.kind is not :log or file.number > segment })
+    and every Device.flush(file) failed _ { file.kind is not :log or file.number > segment }
+}
+
 // Each write to the file was followed by a flush of it, and none of those calls failed.
 pub spec fn is_flushed(file: FileId) -> Bool {
   has_not_failed(file)

@@ -14,8 +14,8 @@ import cursor
 import leb128
 import ../device { Device, Fault, FileId }
 import ./durable {
-  has_just_written, has_not_failed, has_only_failed_below, has_written, is_flushed, is_named,
-  is_sound,
+  has_just_written, has_not_failed, has_not_failed_up_to, has_only_failed_below, has_written,
+  is_flushed, is_named, is_sound,
 }
 import ./events
 import ./frames { Position }
@@ -228,7 +228,7 @@ fn Log.start_segment(
   claim if succeeds and link is not none { @chain == old @chain + [@last_number] }
   claim before Device.write(file) { is_segment_after(old @last_number, file) }
   claim before Device.flush(file) { is_segment_after(old @last_number, file) }
-  claim has_only_failed_below(:log, @last_number + 1)
+  claim has_only_failed_below(:log, @last_number + 1) and has_not_failed_up_to(old @last_number)
 
   // Even an attempt that fails may leave a newer segment, which would hide later appends to this
   // one.
@@ -244,6 +244,7 @@ fn Log.start_segment(
 
     invariant every Device.create(file) returned _ { file.number <= @last_number }
     invariant has_only_failed_below(:log, @last_number + 1)
+    invariant has_not_failed_up_to(old @last_number)
 
     @last_number = Size.of(@last_number + 1) else panic("the segment numbers have run out")
     created = create_segment(@last_number, payload, origin, room) catch fault {

@@ -8,7 +8,7 @@
 must only panic explicitly
 
 import ../device { Device, FileId, FileKind, OldDevice }
-import ./durable { has_only_failed_below, is_sound }
+import ./durable { has_not_failed_up_to, has_only_failed_below, is_sound }
 import ./errors { Error, MoveError }
 import ./events
 import ./ledger { Ledger }
@@ -48,11 +48,6 @@ fn is_own(marker: Size, file: FileId) -> Bool {
 // The file is one that this move made, that hasn't failed, and that isn't a segment up to `last`.
 spec fn is_fresh(file: FileId, last: Int) -> Bool {
   is_sound(file, none) and (file.kind is not :log or file.number > last)
-}
-
-spec fn has_not_failed_up_to(segment: Int) -> Bool {
-  (every Device.write(file) failed _ { file.kind is not :log or file.number > segment })
-    and every Device.flush(file) failed _ { file.kind is not :log or file.number > segment }
 }
 
 // Makes a whole store durable on the device.
