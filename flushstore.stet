@@ -739,6 +739,16 @@ fn Store.begin_epoch(edit self, number: Int) {
 // A page is bad if it's damaged, or if three reads of it in a row fail. That fails the move, unless
 // it's to `salvage` the rest.
 pub fn Store.move(edit self, salvage: Bool = false) fails MoveError uses Device, OldDevice, Random {
+  claim if fails { identical(self, old self) }
+  claim if succeeds {
+    moves.write_store returned _ and @read_only_cause == Error.replaced
+  }
+
+  // The new store is given every id's answer, and only loses records if it's asked to salvage.
+  claim before moves.write_store(source) {
+    source.salvage == salvage and (old self).is_settled_by(source.ledger)
+  }
+
   owner = @owner else fail MoveError.old_device(:replaced)
   changes = @sorted_changes()
   moves.write_store(moves.Source {
@@ -752,8 +762,20 @@ pub fn Store.move(edit self, salvage: Bool = false) fails MoveError uses Device,
   (@owner, @read_only_cause) = (none, Error.replaced)
 }
 
+// Committed and failed stay as they are. Of the unknown ids, only the one that reads show is
+// committed, and none is left unknown, and so free to be given out, in an epoch that has begun.
+spec fn Store.is_settled_by(self, ledger: Ledger) -> Bool {
+  every id: TransactionId {
+    (@settle(id) is :unknown or ledger.verdict(id) == @settle(id))
+      and (ledger.verdict(id) is :committed) == (@settle(id) is :committed or @unproven?.id == id)
+      and (id.epoch > max(@ledger.epoch, @log.last_number) or ledger.verdict(id) is not :unknown)
+  }
+}
+
 // Settles each id that may have been given out, by whether reads show its transaction.
 fn Store.settled_ledger(self) -> Ledger {
+  claim @is_settled_by(result)
+
   var ledger = @ledger
   if @unproven?.id is some(id) {
     if not ledger.can_record(id) { panic("the transaction is out of order") }

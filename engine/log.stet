@@ -199,6 +199,7 @@ pub fn Log.restart(edit self, entry: [u8]) fails Fault {
   }
 
   claim old @last_number < @last_number <= old @last_number + max_failures
+  claim has_not_failed_up_to(old @last_number)
 
   @start_segment(none, :new, entry, room_to_recover(entry.size))
 }

@@ -56,6 +56,12 @@ pub fn write_store(source: Source) fails MoveError {
   claim before Device.flush(file) { is_fresh(file, source.ledger.epoch) }
   claim has_not_failed_up_to(source.ledger.epoch)
 
+  // The files are written under a marker, and from this source.
+  claim if succeeds { write_files returned _ }
+  claim before write_files(from, _, marker) {
+    identical(from, source) and last create_empty(:move, _) returned made and made == marker
+  }
+
   check_old_owner(source)
   (owner, marker) = begin(source.ledger.epoch) catch cause { fail MoveError.new_device(cause) }
   used = write_files(source, owner, marker) catch cause {
@@ -110,6 +116,15 @@ fn write_files(source: Source, owner: Int, marker: Size) -> List<FileId> fails M
   claim before Device.flush(file) { is_fresh(file, marker) and file.kind is not :move }
   claim has_not_failed_up_to(marker)
 
+  // The pages are durable first, then the entry with them and the ids, and only then is it whole.
+  claim before Log.restart(_, entry) {
+    last page_writer.copy_pages returned copied
+      and entry == events.checkpoint_bytes(source.ledger, copied)
+  }
+
+  claim before create_empty(_) { Log.restart returned _ }
+  claim if succeeds { create_empty(:log, _) returned _ }
+
   directory = copy_pages(source, owner, marker)
   var log = Log.inherit(none, [], marker)
   log.restart(events.checkpoint(source.ledger, directory)) catch fault {
@@ -128,6 +143,9 @@ fn copy_pages(source: Source, owner: Int, marker: Size) -> Directory fails MoveE
   claim before Device.write(file) { is_sound(file, none) and file.kind is :pages }
   claim before Device.flush(file) { is_sound(file, none) and file.kind is :pages }
   claim has_only_failed_below(:pages, (marker + 1) * max_failures)
+  claim if succeeds {
+    last page_writer.copy_pages returned copied and identical(result, copied)
+  }
 
   var failures = 0
   loop {
@@ -152,6 +170,12 @@ fn copy_pages(source: Source, owner: Int, marker: Size) -> Directory fails MoveE
 // Makes an empty file durable, and returns its number, which is `first` unless that one failed.
 fn create_empty(kind: FileKind, first: Int) -> Size fails Error {
   claim if succeeds { result >= first }
+  claim if succeeds {
+    last Device.flush(file) returned _
+      and file == FileId { kind, number: result }
+      and last Device.flush_names returned _
+  }
+
   claim every Device.flush(file) failed _ { file.kind == kind and file.number >= first }
   claim before Device.flush(file) {
     is_sound(file, none) and file.kind == kind and file.number >= first
