@@ -139,6 +139,9 @@ pub unique type Store {
     }
   }
 
+  // Only a commit can change what's lost.
+  claim every pub method except [commit] { @directory.lost == old @directory.lost }
+
   // Until a fresh segment is durable, recovery might still need any file.
   claim every pub method {
     before Store.remove_unused_files(_) { Log.resume returned _ or Log.restart returned _ }
@@ -305,6 +308,13 @@ pub fn Store.get(self, key: [u8]) -> List<u8>? fails Error uses Device {
   // It needs nothing of a disk but reads, so it works on one that can't be written.
   claim never uses Device except [Device.read, Device.is_owned_by]
 
+  claim if succeeds and not @changes.has(key) {
+    last Directory.get(directory, asked) returned found
+      and directory == @directory
+      and asked == key
+      and found == result
+  }
+
   owners.check_owner(@owner)
   if @changes.get(key) is some(changed) { changed } else { @directory.get(key) }
 }
@@ -312,6 +322,8 @@ pub fn Store.get(self, key: [u8]) -> List<u8>? fails Error uses Device {
 // Visits every key and its value, in the order of the keys' bytes, and stops if `visit` fails. If
 // any range is lost, it visits all that's known and then fails as lost.
 pub fn Store.each<E>(self, visit: fn([u8], [u8]) fails E | Error) fails E | Error uses Device {
+  claim if succeeds { @lost_ranges().is_empty() }
+
   owners.check_owner(@owner)
   @directory.each(@sorted_changes(), visit)
 }
@@ -350,6 +362,13 @@ pub fn Store.commit(edit self, transaction: Transaction) -> Outcome uses Device 
 
   claim if old @read_only_cause is some(cause) {
     result == :failed(cause) and Device.write never called
+  }
+
+  // The losses are accepted if the transaction asks for that and commits, and never otherwise.
+  claim if result is :committed and transaction.accepts_losses {
+    @directory.lost.is_empty()
+  } else {
+    @directory.lost == old @directory.lost
   }
 
   // A healthy commit makes one flush in all, unless it fills the log or finds over 64 segments.
@@ -402,6 +421,11 @@ fn Store.log_transaction(edit self, transaction: Transaction) -> Outcome {
   }
 
   claim if result is :committed { has_applied(transaction.changes, old @changes, @changes) }
+  claim if result is :committed and transaction.accepts_losses {
+    @directory.lost.is_empty()
+  } else {
+    @directory.lost == old @directory.lost
+  }
 
   claim before Device.write(file) { is_sound(file, old @log.current_file()) }
   claim before Device.flush(file) { is_sound(file, old @log.current_file()) }

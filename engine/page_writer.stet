@@ -56,6 +56,8 @@ pub fn write_pages(directory: Directory, changes: [Record], file: Size) -> Direc
     }
   }
 
+  claim if succeeds { result.lost == directory.lost }
+
   // A file that isn't listed here gets removed.
   claim if succeeds {
     every page in result.pages { result.file_sizes.has(page.file) }

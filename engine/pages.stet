@@ -71,6 +71,11 @@ fn Page.check(self, bytes: [u8]) fails Error {
 }
 
 pub fn Directory.get(self, key: [u8]) -> List<u8>? fails Error {
+  // In a lost range, the only answer is one that a page has for this very key.
+  claim if succeeds and losses.covers(@lost, key) {
+    last records.next returned record and record.key == key and record.value == result
+  }
+
   if @pages.get(@pages.partition_point(page => not key.less(page.first_key)) - 1) is some(page) {
     bytes = page.read()
     var input = cursor.new(bytes)
