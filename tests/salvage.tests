@@ -126,6 +126,29 @@ test "a second salvage joins its range to one that it overlaps" {
   expect site.answers("k455 k460 k461 k494 k532") == "k455 lost lost lost k532"
 }
 
+test "a key that a checkpoint dropped from the start of the next page is lost too" {
+  var site = Site.of_thousand()
+  site.change("k495", "k494")
+  site.checkpoint()
+  site.disk.corrupt(thousand_pages, 50_000)
+  site.move(salvage: true)
+  expect site.store.lost_ranges() == [range("k456", "k495")]
+  expect site.answers("k494 k495") == "lost new"
+}
+
+test "a store that has lost every page still takes commits and checkpoints" {
+  var site = Site.of_thousand()
+  site.disk.plan(Failure { operation: :read, times: 1000 })
+  site.move(salvage: true)
+  expect site.store.lost_ranges() == [range("k000")] and site.count_known() == 0
+
+  site.change("k460", "k461")
+  site.checkpoint()
+  site.restart()
+  expect site.answers("a k000 k460 k461 k462") == "absent lost new absent lost"
+  expect site.count_known() == 1
+}
+
 test "any two failed reads in a row lose nothing" {
   var site = Site.of_thousand()
   site.disk.plan(Failure { operation: :read, after: each(0..27), times: 2 })
