@@ -1,5 +1,6 @@
 #!/bin/sh
-# Has tests/mover.stet move a million records to a folder that holds someone else's file.
+# Has tests/mover.stet move a million records to a folder that holds someone else's file, and
+# then a store that the first version made.
 set -eu
 
 rm -rf tmp/real_move
@@ -12,6 +13,15 @@ echo "a line of mine" | tee mine >new/20270105.log
 ./mover move
 ./mover check
 cmp mine new/20270105.log
+diff -r before old
+
+rm -rf old new before
+mkdir before
+cp -R ../../tests/saved old
+./mover move
+test "$(./mover list)" = "logged 5000
+paged 1"
+test -z "$(ls new | grep -v '\.flushstore$')"
 diff -r before old
 
 cd ..

@@ -50,17 +50,23 @@ fn check(store: Store) {
   if store.read_only_cause is some(cause) { panic("it's read-only, because {cause}") }
 }
 
+fn list(store: Store) {
+  store.each((key, value) => Console.print("{key.utf8_lossy()} {value.size}"))
+}
+
 fn main() {
-  [job] = Env.args() else panic("usage: mover (fill | move | check)")
-  with Device = Folder.open(grants.writable(if job == "check" { "new" } else { "old" })),
-      OldDevice = ThisDevice {} {
+  [job] = Env.args() else panic("usage: mover (fill | move | check | list)")
+  path: Path = if job == "fill" or job == "move" { "old" } else { "new" }
+  with Device = Folder.open(grants.writable(path)), OldDevice = ThisDevice {} {
     var store = Store.open()
     if job == "fill" {
       fill(edit store)
     } else if job == "move" {
       move(edit store)
-    } else {
+    } else if job == "check" {
       check(store)
+    } else {
+      list(store)
     }
   }
 }
