@@ -90,11 +90,7 @@ fn begin(epoch: Size) -> (Int, Size) fails Error {
   // No epoch may be later than its segment. And a power cut may bring back an earlier move's files,
   // so their numbers aren't used again.
   var first = Int(epoch)
-  for marker in clear(owner) {
-    invariant first >= epoch
-
-    first = max(first, marker.number + max_failures)
-  }
+  for marker in clear(owner) { first = max(first, marker.number + max_failures) }
 
   (owner, create_empty(:move, first))
 }
@@ -149,6 +145,7 @@ fn copy_pages(source: Source, owner: Int, marker: Size) -> Directory fails MoveE
 
   var failures = 0
   loop {
+    // Each try has a higher number than any file that has failed.
     invariant has_only_failed_below(:pages, marker * max_failures + failures)
 
     check_old_owner(source)
