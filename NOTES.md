@@ -1,8 +1,7 @@
 # Notes
 
 ## Open questions
-- Should a key read as absent if it was deleted after a bad page was written, but from the page that follows? When a checkpoint drops a page's first keys, the page before takes over their range without being rewritten, and nothing records the deletion. If that page is then salvaged, they read as lost, which is the safe side.
-- May a store that opens read-only show an acceptance of the losses whose outcome is unknown? It does, as it shows any last transaction. So lost keys read as absent there, and are lost again if the transaction is settled as failed.
+- Should a listing give the known records around a lost one? The ticket on listings doesn't mention lost ranges. A list that passed over a lost key would report it as absent, against rule 16. So the listing fails as lost and gives no list, and rule 17 only holds of a span with no lost key.
 
 ## What must always hold
 1. A transaction that I was told is committed is there after every restart, whole.
@@ -20,7 +19,9 @@
 13. Once a move succeeds, the new device opens writable, with just the records that reads showed. Every rule holds there, and during the move.
 14. A move never turns committed and failed into each other. An unknown id becomes committed if reads showed its transaction, and otherwise failed. No id is given out again.
 15. A move that's cut short never passes for a whole store.
-16. Until I accept the losses, a lost record is never reported as absent, or with an older value.
+16. Until I accept the losses, a lost record is never reported as absent, or with an older value. That goes for a listing too.
+17. Going through a span a list at a time, with any limit above 0, gives each of its records once, in order, as reads show them. A list that's shorter than my limit means that the span has no more.
+18. A listing never asks the disk to write, and commits do no extra work for it.
 
 ## Other rules
 - A record is a key and a value, both of any bytes and any size. A transaction is a list of puts and deletes.
@@ -35,7 +36,11 @@
 - Durable bytes that later go bad are reported as `:damaged`, and aren't repaired. A checkpoint that needs a damaged page fails, and overwriting or deleting its records doesn't mend it. A move with salvage leaves it behind.
 - The exception is damage with no good entry after it, which can't be told from a torn write, and is treated as one. That's a limit on rules 1, 2 and 4, and on 16 if no page is left either. Those entries are dropped without a warning, however many there are, as they are if the newest segment is cut short or removed. A commit that's dropped is settled as failed, and a fence that's dropped can bring back the transaction that it cut off.
 - The store's own folder is outside rule 3: if `Folder.open` fails while it makes the folder, remove the empty folder before trying again, since the package isn't allowed to.
-- A commit blocks its core while it flushes. Only listing and removing files let other tasks run.
+- A commit blocks its core while it flushes. Other tasks only run while the store lists or removes files.
 - A move works around I/O errors on the new device as a checkpoint does, in fresh files, and gives up at the third in a row. One that fails frees what it wrote if it can, and leaves an empty file that marks the store as unfinished.
 - An id that `next_id` gave before a move, and that no commit had, is failed in the new store.
 - Any fault counts toward a page's three failed reads, even a missing file. A page that reads back damaged isn't read again.
+- A key that a checkpoint dropped from the start of a page reads as lost if the page before is later salvaged. That page took over its range without being rewritten, and nothing records the deletion.
+- A store that opens read-only shows an acceptance of the losses whose outcome is unknown, as it shows any last transaction. So lost keys read as absent there, and are lost again if the transaction is settled as failed. Rule 16 allows that.
+- A listing covers the keys from its start to its last record if it's full, and otherwise its whole span. It fails just where reading one of those keys would, with the first such key's error. So it needs no page for a key that has been put or deleted since the last checkpoint.
+- A store that's been replaced fails even a listing that would be empty.
