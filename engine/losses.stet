@@ -4,7 +4,7 @@ must only panic explicitly
 
 import cursor { Cursor }
 import leb128
-import ./records
+import ./records { is_before }
 
 // The keys from `start` up to `end`, which isn't included. With none, it has no end.
 pub data LostRange { start: List<u8>, end: List<u8>? }
@@ -17,6 +17,12 @@ pub fn LostRange.has(self, key: [u8]) -> Bool {
 pub fn covers(ranges: [LostRange], key: [u8]) -> Bool {
   index = ranges.partition_point(range => not key.less(range.start)) - 1
   ranges.get(index) is some(range) and range.has(key)
+}
+
+// Says whether a range has any key from `start` up to `end`. They have to be as for `covers`.
+pub fn overlaps(ranges: [LostRange], start: [u8], end: [u8]?) -> Bool {
+  index = ranges.partition_point(range => not is_before(start, range.end))
+  ranges.get(index) is some(range) and is_before(range.start, end) and is_before(start, end)
 }
 
 // Puts ranges in key order, and joins those that touch or overlap.

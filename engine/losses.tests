@@ -21,6 +21,15 @@ test "joined ranges have just the keys that the ranges had" (bounds: List<(u8, u
   }
 }
 
+test "a span overlaps the ranges just if one of its keys is in them" {
+  ranges: List<LostRange> =
+    each([], [range("b", "d"), range("e", "f")], [range("", "b"), range("e")])
+  keys = ["", "a", "b", "c", "d", "e", "f", "g"]
+  (start, end) = (each(0..keys.size), each(0..=keys.size))
+  expect overlaps(ranges, keys[start], keys.get(end)?.bytes)
+    == keys[start..max(start, end)].any(key => ranges.any(lost => lost.has(key)))
+}
+
 test "ranges read back as they were written" (ranges: List<LostRange>) {
   var bytes = List<u8>()
   put(edit bytes, ranges)

@@ -49,6 +49,9 @@ pub fn next(edit input: Cursor) -> Record fails cursor.Error {
   Record { key, value: if size == 0 { none } else { input.bytes(size - 1) } }
 }
 
+// An end of none comes after every key.
+pub fn is_before(key: [u8], end: [u8]?) -> Bool { end is not some(bound) or key.less(bound) }
+
 // Counts the records at the start of a sorted list that come before a key. It's linear, since a
 // merge passes each record once anyway.
 pub fn count_before(sorted: [Record], key: [u8]) -> Size {
