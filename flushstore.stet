@@ -16,12 +16,13 @@ import ./engine/events { Malformed }
 import ./engine/frames
 import ./engine/ledger { Ledger }
 import ./engine/leftovers
+import ./engine/listing
 import ./engine/log { Log, Origin, is_segment_after }
 import ./engine/losses
 import ./engine/moves
 import ./engine/page_writer
 import ./engine/pages { Directory, page_file }
-import ./engine/records { Change, Record }
+import ./engine/records { Change, Changes, Record }
 import ./engine/remedy { max_failures, remedy }
 import ./engine/replay { Entry }
 import ./engine/segment { segment_file }
@@ -31,6 +32,7 @@ import ./engine/owners
 const max_segments = 64
 
 pub type Error = errors.Error
+pub type KeyValue = listing.KeyValue
 pub type LostRange = losses.LostRange
 pub type MoveError = errors.MoveError
 pub type TransactionId = ledger.TransactionId
@@ -88,8 +90,6 @@ type Unproven { entry: List<u8>, id: TransactionId?, source: Size }
   claim every id: TransactionId {
     if events.is_transaction(@entry, id) { @id == id }
   }
-
-type Changes = Map<List<u8>, List<u8>?>
 
 pub unique type Store {
   // Why the store is read-only, or none if it takes commits.
@@ -326,6 +326,18 @@ pub fn Store.each<E>(self, visit: fn([u8], [u8]) fails E | Error) fails E | Erro
 
   owners.check_owner(@owner)
   @directory.each(@sorted_changes(), visit)
+}
+
+// Returns the first `limit` records from `start` up to `end`, which isn't included, in the order of
+// the keys' bytes. Fewer means that the span has no more. After a full list, go on from its last
+// key with a zero byte added.
+//
+// It fails if `get` would for any key that it has to pass, so a lost key fails it as lost. Each
+// call looks at every change since the last checkpoint.
+pub fn Store.list(self, start: [u8], end: [u8]? = none, limit: Size) -> List<KeyValue> fails Error
+    uses Device {
+  owners.check_owner(@owner)
+  listing.list(@directory, @changes, start, end, limit)
 }
 
 // Returns what salvages have left behind, in key order, until a transaction accepts the losses.

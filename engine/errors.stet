@@ -2,7 +2,8 @@ import ../device { Fault, FileId }
 
 // - `damaged`: bytes that were durable no longer read back.
 // - `replaced`: the store has been opened again since, or this isn't the device that it's on.
-// - `lost`: the key, or some key of the visit, is in a range that a salvage left behind.
+// - `lost`: the key, or some key of the visit or the listing, is in a range that a salvage left
+//   behind.
 // - `unfinished`: the device has only what a move left when it failed or was cut short.
 // - `holds_store`: a move was refused, since the device has a store already.
 pub type Error = disk(Fault) | damaged(FileId) | replaced | lost | unfinished | holds_store

@@ -70,13 +70,18 @@ fn Page.check(self, bytes: [u8]) fails Error {
   if checksum(bytes) != @checksum { fail Error.damaged(page_file(@file)) }
 }
 
+// Returns the index of the page that would hold a key, or -1 if it comes before them all.
+pub fn Directory.index_of(self, key: [u8]) -> Int {
+  @pages.partition_point(page => not key.less(page.first_key)) - 1
+}
+
 pub fn Directory.get(self, key: [u8]) -> List<u8>? fails Error {
   // In a lost range, the only answer is one that a page has for this very key.
   claim if succeeds and losses.covers(@lost, key) {
     last records.next returned record and record.key == key and record.value == result
   }
 
-  if @pages.get(@pages.partition_point(page => not key.less(page.first_key)) - 1) is some(page) {
+  if @pages.get(@index_of(key)) is some(page) {
     bytes = page.read()
     var input = cursor.new(bytes)
     while not input.is_at_end() {

@@ -8,6 +8,9 @@ import leb128
 // A value of none deletes the key.
 pub data Record { key: [u8], value: [u8]? }
 
+// What each key was last changed to, where none is a deletion.
+pub type Changes = Map<List<u8>, List<u8>?>
+
 // What claims use for a record, since it owns its bytes.
 pub data Change { key: List<u8>, value: List<u8>? }
 

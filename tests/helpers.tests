@@ -1,4 +1,4 @@
-import flushstore { Options, Outcome, Store, Transaction, TransactionId }
+import flushstore { KeyValue, Options, Outcome, Store, Transaction, TransactionId }
 import ../device { Device, FileId, OldDevice, ThisDevice }
 import ../simulated { Failure, SimulatedDisk }
 
@@ -54,3 +54,27 @@ pub fn records_in(store: Store) -> Map<Text, Text> {
   store.each((key, value) => { found[key.utf8_lossy()] = value.utf8_lossy() })
   found
 }
+
+// Goes through a span a list at a time, as far as the first list that isn't full.
+pub fn lists_of(
+  store: Store,
+  limit: Size,
+  start: [u8] = "",
+  end: [u8]? = none,
+) -> List<List<KeyValue>> {
+  var lists: List<List<KeyValue>> = [store.list(start, end, limit)]
+  while lists.last()?.get(limit - 1) is some(last) {
+    next = last.key + [0]
+    lists.push(store.list(next, end, limit))
+  }
+
+  lists
+}
+
+pub fn visited(store: Store) -> List<KeyValue> {
+  var found = List<KeyValue>()
+  store.each((key, value) => found.push(KeyValue { key, value }))
+  found
+}
+
+pub fn keys_of(list: [KeyValue]) -> Text { list.map(record => record.key.utf8_lossy()).join(" ") }

@@ -5,7 +5,7 @@ import random
 import ../device { Device }
 import ../simulated { Failure, Loss, Operation, SimulatedDisk }
 import ./helpers {
-  move_to, records_in, restart_on, text_at, thousand, thousand_pages, thousand_records,
+  keys_of, move_to, records_in, restart_on, text_at, thousand, thousand_pages, thousand_records,
 }
 
 // A store, and the disk that it's on.
@@ -87,6 +87,31 @@ test "a salvage loses a bad page's range, apart from the keys that have changed 
   expect site.count_known() == 963
 }
 
+// Gives the keys of a listing, or "lost".
+fn Site.listed(edit self, start: Str, end: Str? = none, limit: Size) -> Text {
+  with Device = edit @disk {
+    keys_of(@store.list(start, end?.bytes, limit)) catch Error.lost { "lost" }
+  }
+}
+
+test "a listing fails as lost just if it would have to pass a lost key" {
+  var site = Site.salvaged()
+  expect site.listed("k454", limit: 2) == "k454 k455"
+  expect site.listed("k454", "k456", limit: 10) == "k454 k455"
+  expect site.listed("k494", limit: 2) == "k494 k495"
+  expect site.listed("k470", "k470", limit: 10) == ""
+  expect site.listed("k454", limit: 3) == "lost"
+  expect site.listed("k470", "k471", limit: 10) == "lost"
+  expect site.listed("k493x", limit: 1) == "lost"
+
+  // These keys are known, and the ones just after them aren't.
+  expect site.listed("k460", limit: 1) == "k460" and site.listed("k460", limit: 2) == "lost"
+  expect site.listed("k461", "k461\0", limit: 10) == "" and site.listed("k461", limit: 1) == "lost"
+
+  site.change("k456", "k455")
+  expect site.listed("k454", limit: 2) == "k454 k456"
+}
+
 fn Site.moved_again() -> Site {
   var site = Site.salvaged()
   site.change("k470", "k471")
@@ -112,6 +137,7 @@ test "the ranges of neighboring pages are joined, and the last page's has no end
   for at in [50_000, 54_000, 105_999] { site.disk.corrupt(thousand_pages, at) }
   site.move(salvage: true)
   expect site.store.lost_ranges() == [range("k456", "k532"), range("k988")]
+  expect site.listed("k987", limit: 1) == "k987" and site.listed("k987", limit: 2) == "lost"
   expect site.answers("z a") == "lost absent" and site.count_known() == 912
 }
 
@@ -167,6 +193,7 @@ fn Site.restore(edit self) -> Outcome {
 fn Site.check_restored(edit self) {
   expect @store.lost_ranges().is_empty()
   expect @answers("k456 k461 k472") == "absent absent restored"
+  expect @listed("k455", limit: 5) == "k455 k460 k470 k472 k494"
   with Device = edit @disk { expect records_in(@store).size == 965 }
 }
 
