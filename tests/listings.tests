@@ -139,3 +139,46 @@ test "a read-only store lists what reads show, until it's replaced" {
   _ = Store.open(manual)
   expect store.list("", limit: each(0, 10)) fails Error.replaced
 }
+
+// Few keys are this short, so they're often equal, or a prefix of one another.
+type Key = List<Byte> where it.size <= 3
+type Byte = u8 where it <= 2
+
+// Two long values don't fit in a page.
+type Step = put(Key, is_long: Bool) | delete(Key) | checkpoint
+
+test "going through a span gives each of a plain map's records in it once, in order" (
+  steps: List<Step>,
+  start: Key,
+  end: Key?,
+) {
+  var store = Store.open(manual), model = Map<List<u8>, List<u8>>()
+  for serial, step in steps {
+    var transaction = Transaction()
+    match step {
+      :put(key, is_long) => {
+        model[bytes_of(key)] = "{serial}".pad_end(if is_long { 2500 } else { 0 }).bytes
+        transaction.put(bytes_of(key), model[bytes_of(key)])
+      }
+      :delete(key) => {
+        model.swap_remove(bytes_of(key))
+        transaction.delete(bytes_of(key))
+      }
+      :checkpoint => store.checkpoint()
+    }
+
+    expect store.commit(transaction) == :committed
+  }
+
+  (from, to) = (bytes_of(start), end.map(bytes_of))
+  expected = model.keys()
+    .filter(key => key >= from and (to is not some(bound) or key < bound))
+    .sorted()
+    .map(key => KeyValue { key, value: model[key] })
+
+  for limit in [1, 2, 3, 100] {
+    expect lists_of(store, limit, from, to).flat_map(list => list) == expected
+  }
+}
+
+fn bytes_of(key: Key) -> List<u8> { key.map(byte => u8(byte)) }

@@ -4,7 +4,7 @@ import flushstore { Error, Options, Store, Transaction, TransactionId, Verdict }
 import random
 import ../device { Device, Fault, block_size }
 import ../simulated { Failure, Loss, Operation, SimulatedDisk }
-import ./helpers { move_to, no_truncation, records_in }
+import ./helpers { lists_of, move_to, no_truncation, records_in, visited }
 
 type Key = a | b | c | d
 
@@ -283,6 +283,7 @@ fn check_store(store: Store, edit history: List<Attempt>, doubted: [Size]) {
     expect store.get(key.name)?.utf8_lossy() == found.get(key.name)
   }
 
+  expect lists_of(store, limit: 1 + history.size % 3).flat_map(list => list) == visited(store)
   expect found == records(history, [:committed])
     or found == records(history, [:committed, :unknown])
 }

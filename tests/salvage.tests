@@ -1,6 +1,6 @@
 // Moves a store that has bad pages.
 
-import flushstore { Error, LostRange, MoveError, Outcome, Store, Transaction }
+import flushstore { Error, KeyValue, LostRange, MoveError, Outcome, Store, Transaction }
 import random
 import ../device { Device }
 import ../simulated { Failure, Loss, Operation, SimulatedDisk }
@@ -238,7 +238,7 @@ test "an unknown acceptance takes effect whole or not at all" {
 fn Site.commit_at_random(edit self, edit rng: random.Rng, edit answers: Map<Text, Text>) {
   var transaction = Transaction()
   for _ in 0..rng.below(12) {
-    key = rng.below(answers.size).zero_pad(2)
+    key = copy answers.key_at(rng.below(answers.size))
     if rng.below(3) == 0 {
       transaction.delete(key)
       answers[key] = "absent"
@@ -298,5 +298,63 @@ test "each key reads as a plain map says, through any salvages and acceptances" 
     } else {
       expect site.count_known() == known
     }
+  }
+}
+
+type Listed = records(List<KeyValue>) | failed(Error)
+
+// A slow listing, which reads each of some sorted keys in turn.
+fn read_in_turn(store: Store, keys: [Text], limit: Size) -> Listed {
+  var found = List<KeyValue>()
+  for key in keys {
+    if found.size == limit { break }
+    answer = store.get(key) catch cause { return :failed(cause) }
+    if answer is some(value) { found.push(KeyValue { key: key.bytes, value }) }
+  }
+
+  :records(found)
+}
+
+fn Site.check_listings(edit self, edit rng: random.Rng, keys: [Text]) {
+  for _ in 0..12 {
+    start = rng.below(keys.size)
+    end = min(start + rng.below([3, 12, 100][rng.below(3)]), keys.size)
+    limit = rng.below([3, 30][rng.below(2)])
+    with Device = edit @disk {
+      listed = Listed.records(@store.list(keys[start], keys.get(end)?.bytes, limit)) catch cause {
+        Listed.failed(cause)
+      }
+
+      expect listed == read_in_turn(@store, keys[start..end], limit)
+    }
+  }
+}
+
+test "a listing answers as reads of its keys do, through any damage, salvages and acceptances" {
+  set_time_limit(120s)
+  seed = each(0..60)
+  var rng = random.new(seed), disk = SimulatedDisk.new(seed)
+  store = restart_on(edit disk)
+  var site = Site { disk, store }
+
+  // No key comes between those of a group. Its last is never written, and so stands for all the
+  // keys from there up to the next group.
+  groups = ["", "a", "b", "c", "d", "e", "f", "g", "h", "i"]
+  keys = groups.flat_map(group => List.filled_by(4, zeros => group + "\0".repeat(zeros)))
+  written = keys.filter(key => not key.ends_with("\0\0\0"))
+  var answers = Map.of(written, key => (key, copy "absent"))
+  for _ in 0..40 {
+    match rng.below(6) {
+      0 | 1 => site.checkpoint()
+      2 => {
+        site.damage_at_random(edit rng, edit answers)
+        site.commit_at_random(edit rng, edit answers)
+        site.check_listings(edit rng, keys)
+        site.move(salvage: true)
+      }
+      else => site.commit_at_random(edit rng, edit answers)
+    }
+
+    site.check_listings(edit rng, keys)
   }
 }
