@@ -336,6 +336,28 @@ pub fn Store.each<E>(self, visit: fn([u8], [u8]) fails E | Error) fails E | Erro
 // call looks at every change since the last checkpoint.
 pub fn Store.list(self, start: [u8], end: [u8]? = none, limit: Size) -> List<KeyValue> fails Error
     uses Device {
+  claim never uses Device except [Device.read, Device.is_owned_by]
+  claim if @owner is none or Device.is_owned_by returned false { fails Error.replaced }
+  claim if Device.read failed _ { fails }
+
+  // Nothing is read for a list that has to be empty.
+  claim if limit == 0 or (end is some(bound) and not start.less(bound)) {
+    Device.read never called and (fails Error.replaced or (succeeds and result.is_empty()))
+  }
+
+  claim if succeeds {
+    result.size <= limit and listing.is_in_order(result, start, end)
+  }
+
+  // No change since the last checkpoint is left out, or gives way to what a page has.
+  claim every key: List<u8> {
+    if succeeds
+        and listing.covers(result, start, end, limit, key)
+        and @changes.get(key) is some(value) {
+      listing.shows(result, key, value)
+    }
+  }
+
   owners.check_owner(@owner)
   listing.list(@directory, @changes, start, end, limit)
 }

@@ -24,6 +24,74 @@ type Listing {
   // The span's changes that haven't been reached. Most never are, so they aren't sorted.
   waiting: Heap<Record>,
   found: List<KeyValue> = [],
+
+  start: ProofOnly<List<u8>>,
+  changes: ProofOnly<Changes>,
+}
+
+spec fn is_within(key: [u8], start: [u8], end: [u8]?) -> Bool {
+  not key.less(start) and (end is not some(bound) or key.less(bound))
+}
+
+// Each key is in the span, and comes after all of those before it.
+pub spec fn is_in_order(list: [KeyValue], start: [u8], end: [u8]?) -> Bool {
+  every i in 0..list.size {
+    is_within(list[i].key, start, end) and every j in 0..i { list[j].key.less(list[i].key) }
+  }
+}
+
+// A full list answers for the keys up to its last, and a shorter one for its whole span.
+pub spec fn covers(list: [KeyValue], start: [u8], end: [u8]?, limit: Int, key: [u8]) -> Bool {
+  is_within(key, start, end)
+    and (list.size < limit or (list.last() is some(last) and not last.key.less(key)))
+}
+
+// The list has the key with just this value, or for none, doesn't have it.
+pub spec fn shows(list: [KeyValue], key: [u8], value: [u8]?) -> Bool {
+  (every record in list { record.key != key or record.value == value })
+    and (value is none or any record in list { record.key == key })
+}
+
+// What's been found is right for the keys before the next one.
+spec fn Listing.has_answered(self) -> Bool {
+  @found.size <= @limit
+    and is_in_order(@found, @start, @end)
+    and not @next_key.less(@start)
+    and (every record in @found { record.key.less(@next_key) })
+    and every key: List<u8> {
+      if is_within(key, @start, @next_key) and @changes.get(key) is some(value) {
+        shows(@found, key, value)
+      }
+    }
+}
+
+// The records are just the changes in a span, once each.
+spec fn are_changes(waiting: [Record], changes: Changes, start: [u8], end: [u8]?) -> Bool {
+  (every record in waiting {
+    is_within(record.key, start, end) and is_change(record, changes)
+  })
+    and (every i in 0..waiting.size {
+      every j in 0..i { waiting[i].key != waiting[j].key }
+    })
+    and every key: List<u8> {
+      if changes.has(key) and is_within(key, start, end) {
+        any record in waiting { record.key == key }
+      }
+    }
+}
+
+spec fn is_change(record: Record, changes: Changes) -> Bool {
+  changes.get(record.key) is some(value) and value == record.value
+}
+
+spec fn Listing.is_valid(self) -> Bool {
+  @has_answered()
+    and is_heap(@waiting.items(), comes_first)
+    and are_changes(@waiting.items(), @changes, @next_key, @end)
+}
+
+spec fn Listing.has_not_passed(self, stop: [u8]?) -> Bool {
+  stop is not some(bound) or not bound.less(@next_key)
 }
 
 pub fn list(
@@ -33,14 +101,26 @@ pub fn list(
   end: [u8]?,
   limit: Size,
 ) -> List<KeyValue> fails Error {
-  var in_span = List<Record>()
-  for key, value in changes {
-    if not key.less(start) and is_before(key, end) { in_span.push(Record { key, value }) }
+  claim if succeeds { result.size <= limit and is_in_order(result, start, end) }
+  claim every key: List<u8> {
+    if succeeds and covers(result, start, end, limit, key) and changes.get(key) is some(value) {
+      shows(result, key, value)
+    }
   }
 
-  waiting = Heap.of(in_span, comes_first)
-  var listing = Listing { next_key: start, end, limit, lost: directory.lost, waiting }
+  var listing = Listing {
+    next_key: start,
+    end,
+    limit,
+    lost: directory.lost,
+    waiting: changes_within(changes, start, end),
+    start: proof_only(start),
+    changes: proof_only(changes),
+  }
+
   while not listing.is_done() {
+    invariant listing.is_valid()
+
     // A key that has changed needs no page, which may be one that can't be read.
     if listing.waiting.peek() is some(change) and change.key == listing.next_key {
       listing.add_change()
@@ -48,9 +128,8 @@ pub fn list(
     }
 
     index = directory.index_of(listing.next_key)
-    if directory.pages.get(index) is some(page) { listing.add_page(page) }
-
     stop = earlier_end(directory.pages.get(index + 1)?.first_key, end)
+    if directory.pages.get(index) is some(page) { listing.add_page(page, stop) }
     listing.add_changes_before(stop)
     if listing.is_done() { break }
     listing.check_gap(stop)
@@ -58,6 +137,32 @@ pub fn list(
   }
 
   take listing.found
+}
+
+fn changes_within(changes: Changes, start: [u8], end: [u8]?) -> Heap<Record> {
+  claim is_heap(result.items(), comes_first) and are_changes(result.items(), changes, start, end)
+
+  var within = List<Record>()
+  for key, value in changes {
+    invariant every record in within {
+      is_within(record.key, start, end) and is_change(record, changes) and not _rest.has(record.key)
+    }
+
+    invariant every i in 0..within.size {
+      every j in 0..i { within[i].key != within[j].key }
+    }
+
+    invariant every done: List<u8> {
+      if changes.has(done) and not _rest.has(done) and is_within(done, start, end) {
+        any record in within { record.key == done }
+      }
+    }
+
+    if not key.less(start) and is_before(key, end) { within.push(Record { key, value }) }
+  }
+
+  prove are_changes(within, changes, start, end)
+  Heap.of(within, comes_first)
 }
 
 fn comes_first(a: Record, b: Record) -> Bool { a.key.less(b.key) }
@@ -68,36 +173,78 @@ fn earlier_end(a: [u8]?, b: [u8]?) -> [u8]? {
 
 fn Listing.is_done(self) -> Bool { @found.size >= @limit or not is_before(@next_key, @end) }
 
-// Goes through a page as far as its last record, with the changes among those.
-fn Listing.add_page(edit self, page: Page) fails Error {
+// Goes through a page's records before `stop`, with the changes among them.
+fn Listing.add_page(edit self, page: Page, stop: [u8]?) fails Error {
+  proved require @is_valid() and @has_not_passed(stop)
+  proved require @end is not some(end) or (stop is some(bound) and not end.less(bound))
+
+  claim if succeeds { @is_valid() and @has_not_passed(stop) }
+
   bytes = page.read()
   var input = cursor.new(bytes)
   while not input.is_at_end() {
+    invariant @is_valid() and @has_not_passed(stop)
+
     stored = records.next(edit input) catch _ { fail Error.damaged(page_file(page.file)) }
     if stored.key.less(@next_key) { continue }
+    if not is_before(stored.key, stop) { return }
     @add_changes_before(stored.key)
-    if @is_done() or not is_before(stored.key, @end) { return }
+    if @is_done() { return }
     if @waiting.peek()?.key == stored.key { @add_change() } else { @add(stored) }
+    proof is_next_key(stored.key)
   }
 }
 
 fn Listing.add_changes_before(edit self, stop: [u8]?) fails Error {
+  proved require @is_valid() and @has_not_passed(stop)
+
+  claim if succeeds { @is_valid() and @has_not_passed(stop) }
+  claim if succeeds and not @is_done() {
+    every change in @waiting.items() { not is_before(change.key, stop) }
+  }
+
   while not @is_done() and @waiting.peek() is some(change) and is_before(change.key, stop) {
+    invariant @is_valid() and @has_not_passed(stop)
+
+    proof is_next_key(change.key)
     @add_change()
   }
 }
 
 fn Listing.add_change(edit self) fails Error {
-  @add(@waiting.pop(comes_first) else panic("a change is waiting"))
+  proved require @is_valid() and not @is_done() and @waiting.size > 0
+
+  claim if succeeds {
+    @is_valid() and @next_key == (old @waiting).items()[0].key + [0]
+  }
+
+  change = @waiting.pop(comes_first) else panic("a change is waiting")
+  proof is_next_key(change.key)
+  prove are_changes(@waiting.items(), @changes, change.key + [0], @end)
+  @add(change)
 }
 
 // Answers for the next key that has a record or a deletion.
 fn Listing.add(edit self, record: Record) fails Error {
+  proved require @has_answered() and @found.size < @limit and is_within(record.key, @next_key, @end)
+  proved require is_change(record, @changes) or not @changes.has(record.key)
+  proved require every key: List<u8> {
+    not (is_within(key, @next_key, record.key) and @changes.has(key))
+  }
+
+  claim if succeeds { @has_answered() and @next_key == record.key + [0] }
+
   @check_gap(record.key)
   if record.value is some(value) { @found.push(KeyValue { key: record.key, value }) }
   @next_key.clear()
   @next_key.extend(record.key)
   @next_key.push(0)
+  proof is_next_key(record.key)
+}
+
+// No key comes between a key and itself with a zero byte added.
+proof fn is_next_key(key: [u8]) {
+  claim every other: [u8] { key.less(other) != other.less(key + [0]) }
 }
 
 // The keys from the next one up to `stop` have no record or deletion, so they're absent or lost.
