@@ -352,9 +352,18 @@ pub fn Store.list(self, start: [u8], end: [u8]? = none, limit: Size) -> List<Key
   // No change since the last checkpoint is left out, or gives way to what a page has.
   claim every key: List<u8> {
     if succeeds
-        and listing.covers(result, start, end, limit, key)
+        and listing.answers_for(result, start, end, limit, key)
         and @changes.get(key) is some(value) {
       listing.shows(result, key, value)
+    }
+  }
+
+  // As for `get`, a key in a lost range is only answered by a change, or by a page's record of it.
+  claim every key: List<u8> {
+    if succeeds
+        and listing.answers_for(result, start, end, limit, key)
+        and listing.is_in(@lost_ranges(), key) {
+      @changes.has(key) or listing.has_read(key)
     }
   }
 

@@ -7,6 +7,7 @@
 must only panic explicitly
 
 import cursor
+import ../device { Device }
 import ./errors { Error }
 import ./losses { LostRange }
 import ./pages { Directory, Page, page_file }
@@ -41,7 +42,7 @@ pub spec fn is_in_order(list: [KeyValue], start: [u8], end: [u8]?) -> Bool {
 }
 
 // A full list answers for the keys up to its last, and a shorter one for its whole span.
-pub spec fn covers(list: [KeyValue], start: [u8], end: [u8]?, limit: Int, key: [u8]) -> Bool {
+pub spec fn answers_for(list: [KeyValue], start: [u8], end: [u8]?, limit: Int, key: [u8]) -> Bool {
   is_within(key, start, end)
     and (list.size < limit or (list.last() is some(last) and not last.key.less(key)))
 }
@@ -50,6 +51,29 @@ pub spec fn covers(list: [KeyValue], start: [u8], end: [u8]?, limit: Int, key: [
 pub spec fn shows(list: [KeyValue], key: [u8], value: [u8]?) -> Bool {
   (every record in list { record.key != key or record.value == value })
     and (value is none or any record in list { record.key == key })
+}
+
+// The key is in one of the ranges, which are in order, as a store keeps them.
+pub spec fn is_in(lost: [LostRange], key: [u8]) -> Bool {
+  losses.are_in_order(lost) and lost.any(range => range.has(key))
+}
+
+pub spec fn has_read(key: [u8]) -> Bool {
+  any records.next returned record { record.key == key }
+}
+
+// Each key in a lost range, from `from` up to the next key, had a change or a record.
+spec fn Listing.has_passed_no_loss(self, from: [u8]) -> Bool {
+  every key: List<u8> {
+    if is_within(key, from, @next_key) and is_in(@lost, key) { @changes.has(key) or has_read(key) }
+  }
+}
+
+// The same, where each had a change.
+spec fn Listing.has_changed_each_loss(self, from: [u8]) -> Bool {
+  every key: List<u8> {
+    if is_within(key, from, @next_key) and is_in(@lost, key) { @changes.has(key) }
+  }
 }
 
 // What's been found is right for the keys before the next one.
@@ -101,10 +125,24 @@ pub fn list(
   end: [u8]?,
   limit: Size,
 ) -> List<KeyValue> fails Error {
+  claim Device.is_owned_by never called
+  claim if Device.read failed _ { fails }
+  claim if limit == 0 or not is_before(start, end) {
+    Device.read never called and succeeds and result.is_empty()
+  }
+
   claim if succeeds { result.size <= limit and is_in_order(result, start, end) }
   claim every key: List<u8> {
-    if succeeds and covers(result, start, end, limit, key) and changes.get(key) is some(value) {
+    if succeeds
+        and answers_for(result, start, end, limit, key)
+        and changes.get(key) is some(value) {
       shows(result, key, value)
+    }
+  }
+
+  claim every key: List<u8> {
+    if succeeds and answers_for(result, start, end, limit, key) and is_in(directory.lost, key) {
+      changes.has(key) or has_read(key)
     }
   }
 
@@ -119,7 +157,7 @@ pub fn list(
   }
 
   while not listing.is_done() {
-    invariant listing.is_valid()
+    invariant listing.is_valid() and listing.has_passed_no_loss(start)
 
     // A key that has changed needs no page, which may be one that can't be read.
     if listing.waiting.peek() is some(change) and change.key == listing.next_key {
@@ -130,7 +168,9 @@ pub fn list(
     index = directory.index_of(listing.next_key)
     stop = earlier_end(directory.pages.get(index + 1)?.first_key, end)
     if directory.pages.get(index) is some(page) { listing.add_page(page, stop) }
+    prove listing.has_passed_no_loss(start)
     listing.add_changes_before(stop)
+    prove listing.has_passed_no_loss(start)
     if listing.is_done() { break }
     listing.check_gap(stop)
     listing.next_key = stop else break
@@ -178,17 +218,23 @@ fn Listing.add_page(edit self, page: Page, stop: [u8]?) fails Error {
   proved require @is_valid() and @has_not_passed(stop)
   proved require @end is not some(end) or (stop is some(bound) and not end.less(bound))
 
-  claim if succeeds { @is_valid() and @has_not_passed(stop) }
+  claim if Device.read failed _ { fails }
+  claim if succeeds {
+    @is_valid() and @has_not_passed(stop) and @has_passed_no_loss(old @next_key)
+  }
 
   bytes = page.read()
   var input = cursor.new(bytes)
   while not input.is_at_end() {
-    invariant @is_valid() and @has_not_passed(stop)
+    invariant @is_valid() and @has_not_passed(stop) and @has_passed_no_loss(old @next_key)
 
     stored = records.next(edit input) catch _ { fail Error.damaged(page_file(page.file)) }
     if stored.key.less(@next_key) { continue }
     if not is_before(stored.key, stop) { return }
+    prove has_read(stored.key)
     @add_changes_before(stored.key)
+    prove has_read(stored.key)
+    prove @has_passed_no_loss(old @next_key)
     if @is_done() { return }
     if @waiting.peek()?.key == stored.key { @add_change() } else { @add(stored) }
     proof is_next_key(stored.key)
@@ -198,13 +244,16 @@ fn Listing.add_page(edit self, page: Page, stop: [u8]?) fails Error {
 fn Listing.add_changes_before(edit self, stop: [u8]?) fails Error {
   proved require @is_valid() and @has_not_passed(stop)
 
-  claim if succeeds { @is_valid() and @has_not_passed(stop) }
+  claim if succeeds {
+    @is_valid() and @has_not_passed(stop) and @has_changed_each_loss(old @next_key)
+  }
+
   claim if succeeds and not @is_done() {
     every change in @waiting.items() { not is_before(change.key, stop) }
   }
 
   while not @is_done() and @waiting.peek() is some(change) and is_before(change.key, stop) {
-    invariant @is_valid() and @has_not_passed(stop)
+    invariant @is_valid() and @has_not_passed(stop) and @has_changed_each_loss(old @next_key)
 
     proof is_next_key(change.key)
     @add_change()
@@ -217,6 +266,8 @@ fn Listing.add_change(edit self) fails Error {
   claim if succeeds {
     @is_valid() and @next_key == (old @waiting).items()[0].key + [0]
   }
+
+  claim if succeeds { @has_changed_each_loss(old @next_key) }
 
   change = @waiting.pop(comes_first) else panic("a change is waiting")
   proof is_next_key(change.key)
@@ -233,6 +284,11 @@ fn Listing.add(edit self, record: Record) fails Error {
   }
 
   claim if succeeds { @has_answered() and @next_key == record.key + [0] }
+  claim every key: List<u8> {
+    if succeeds and is_within(key, old @next_key, @next_key) and is_in(@lost, key) {
+      key == record.key
+    }
+  }
 
   @check_gap(record.key)
   if record.value is some(value) { @found.push(KeyValue { key: record.key, value }) }
@@ -249,5 +305,9 @@ proof fn is_next_key(key: [u8]) {
 
 // The keys from the next one up to `stop` have no record or deletion, so they're absent or lost.
 fn Listing.check_gap(self, stop: [u8]?) fails Error {
+  claim every key: List<u8> {
+    if succeeds and is_within(key, @next_key, stop) { not is_in(@lost, key) }
+  }
+
   if losses.overlaps(@lost, @next_key, stop) { fail Error.lost }
 }

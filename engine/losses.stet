@@ -19,8 +19,22 @@ pub fn covers(ranges: [LostRange], key: [u8]) -> Bool {
   ranges.get(index) is some(range) and range.has(key)
 }
 
+// Each range has some keys, and they all come before the next range's.
+pub spec fn are_in_order(ranges: [LostRange]) -> Bool {
+  every i in 0..ranges.size {
+    is_before(ranges[i].start, ranges[i].end)
+      and every j in 0..i { not is_before(ranges[i].start, ranges[j].end) }
+  }
+}
+
 // Says whether a range has any key from `start` up to `end`. They have to be as for `covers`.
 pub fn overlaps(ranges: [LostRange], start: [u8], end: [u8]?) -> Bool {
+  claim every key: List<u8> {
+    if are_in_order(ranges) and not key.less(start) and is_before(key, end) {
+      result or not ranges.any(range => range.has(key))
+    }
+  }
+
   index = ranges.partition_point(range => not is_before(start, range.end))
   ranges.get(index) is some(range) and is_before(range.start, end) and is_before(start, end)
 }
