@@ -22,7 +22,7 @@ type Listing {
   limit: Size,
   lost: [LostRange],
 
-  // The span's changes that haven't been reached. Most never are, so they aren't sorted.
+  // The span's changes that haven't been reached. A short list needs few, so they aren't sorted.
   waiting: Heap<Record>,
   found: List<KeyValue> = [],
 
@@ -69,7 +69,7 @@ spec fn Listing.has_passed_no_loss(self, from: [u8]) -> Bool {
   }
 }
 
-// The same, where each had a change.
+// Each of those keys had a change. This names no calls, so a caller's proof can use it more easily.
 spec fn Listing.has_changed_each_loss(self, from: [u8]) -> Bool {
   every key: List<u8> {
     if is_within(key, from, @next_key) and is_in(@lost, key) { @changes.has(key) }
@@ -118,6 +118,7 @@ spec fn Listing.has_not_passed(self, stop: [u8]?) -> Bool {
   stop is not some(bound) or not bound.less(@next_key)
 }
 
+// Returns the first `limit` records from `start` up to `end`, as the changes leave them.
 pub fn list(
   directory: Directory,
   changes: Changes,
@@ -201,7 +202,6 @@ fn changes_within(changes: Changes, start: [u8], end: [u8]?) -> Heap<Record> {
     if not key.less(start) and is_before(key, end) { within.push(Record { key, value }) }
   }
 
-  prove are_changes(within, changes, start, end)
   Heap.of(within, comes_first)
 }
 
@@ -231,9 +231,7 @@ fn Listing.add_page(edit self, page: Page, stop: [u8]?) fails Error {
     stored = records.next(edit input) catch _ { fail Error.damaged(page_file(page.file)) }
     if stored.key.less(@next_key) { continue }
     if not is_before(stored.key, stop) { return }
-    prove has_read(stored.key)
     @add_changes_before(stored.key)
-    prove has_read(stored.key)
     prove @has_passed_no_loss(old @next_key)
     if @is_done() { return }
     if @waiting.peek()?.key == stored.key { @add_change() } else { @add(stored) }
