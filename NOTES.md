@@ -1,7 +1,7 @@
 # Notes
 
 ## Open questions
-- Should a listing give the known records around a lost one? The ticket on listings doesn't mention lost ranges. A list that passed over a lost key would report it as absent, against rule 16. So the listing fails as lost and gives no list, and rule 17 only holds of a span with no lost key.
+None.
 
 ## What must always hold
 1. A transaction that I was told is committed is there after every restart, whole.
@@ -19,8 +19,8 @@
 13. Once a move succeeds, the new device opens writable, with just the records that reads showed. Every rule holds there, and during the move.
 14. A move never turns committed and failed into each other. An unknown id becomes committed if reads showed its transaction, and otherwise failed. No id is given out again.
 15. A move that's cut short never passes for a whole store.
-16. Until I accept the losses, a lost record is never reported as absent, or with an older value. That goes for a listing too.
-17. Going through a span a list at a time, with any limit above 0, gives each of its records once, in order, as reads show them. A list that's shorter than my limit means that the span has no more.
+16. Until I accept the losses, a lost record is never reported as absent, or with an older value. So a listing that would pass a lost key fails as lost, and gives no list.
+17. Going through a span that has no lost key, a list at a time, with any limit above 0, gives each of its records once, in order, as reads show them. A list that's shorter than my limit means that the span has no more.
 18. A listing never asks the disk to write, and commits do no extra work for it.
 
 ## Other rules
