@@ -1,0 +1,109 @@
+// The path of an open store stops leading to its folder.
+
+import file_details
+import flushstore { Error, MoveError, Store, TransactionId }
+import grants
+import io
+import system { FakeDisk }
+import ../device { Device, OldDevice, ThisDevice }
+import ../folder { Folder }
+import ./helpers { manual, put, records_in }
+
+with Fs, Disk, FileInfo, FileControl = FakeDisk.new()
+
+fn folder(path: Path) -> Folder { Folder.open(grants.writable(path)) }
+
+type Step = commit | commit_with_bad_flush | checkpoint | recover | reopen | read
+type Steps = List<Step> where it.size <= 6
+
+// What a store has told its user.
+type User { name: Text, records: Map<Text, Text> = Map(), ids: Map<Text, TransactionId> = Map() }
+
+fn User.run(edit self, edit store: Store, steps: [Step]) {
+  for step in steps {
+    match step {
+      :commit => @commit(edit store)
+      :commit_with_bad_flush => {
+        Disk.failing_syncs = 1
+        @commit(edit store)
+        Disk.failing_syncs = 0
+      }
+      :checkpoint => store.checkpoint() catch Error.disk(_) | Error.replaced {}
+      :recover => store.recover() catch Error.disk(_) | Error.replaced {}
+      :reopen => {
+        store = Store.open(manual) catch Error.disk(_) { continue }
+      }
+      :read => expect (records_in(store) catch Error.replaced { continue }) == @records
+    }
+  }
+}
+
+fn User.commit(edit self, edit store: Store) {
+  key = "{@name}{@records.size}-{@ids.size}"
+  match put(edit store, key, @name) {
+    :committed => @records[key] = @name
+    :failed(_) => {}
+    :unknown(id) => @ids[key] = id
+  }
+}
+
+fn User.check(edit self, path: Path) {
+  with Device = folder(path) {
+    store = Store.open(manual)
+    for key, id in @ids {
+      if store.settle(id) is :committed { @records[key] = @name }
+    }
+
+    expect store.read_only_cause is none and records_in(store) == @records
+  }
+}
+
+// What the path leads to afterward.
+type Successor = nothing | empty_folder | file | backup | link_to_backup
+
+fn files_below(path: Str) -> Map<Text, List<u8>> {
+  Fs.files.filter((name, _) => name.starts_with(path))
+}
+
+fn salvage_to(edit store: Store, path: Path) {
+  with Device = folder(path) { store.move(salvage: true) }
+}
+
+test "a store keeps to its own folder, whatever takes its path and whatever it then does" (
+  backup_steps: Steps,
+  earlier: Steps,
+  later: Steps,
+) {
+  var other = User { name: "other" }, user = User { name: "mine" }
+  with Device = folder("backup") {
+    var store = Store.open(manual)
+    other.run(edit store, backup_steps)
+  }
+
+  successor = each(Successor.all)
+  with Device = folder("data"), OldDevice = ThisDevice {} {
+    var store = Store.open(manual)
+    user.run(edit store, earlier)
+    io.rename("data", "own")
+    match successor {
+      :nothing => {}
+      :empty_folder => io.make_folders("data")
+      :file => io.save("data", "text")
+      :backup => io.rename("backup", "data")
+      :link_to_backup => file_details.make_symlink("backup", "data")
+    }
+
+    before = (files_below("data"), files_below("backup"))
+    user.run(edit store, later)
+    salvage_to(edit store, "spare") catch MoveError.old_device(:replaced) {}
+    expect (files_below("data"), files_below("backup")) == before
+  }
+
+  if not files_below("spare").is_empty() {
+    var moved = copy user
+    moved.check("spare")
+  }
+
+  user.check("own")
+  other.check(if successor is :backup { "data" } else { "backup" })
+}
