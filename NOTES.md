@@ -1,7 +1,7 @@
 # Notes
 
 ## Open questions
-None.
+- Must every record stay readable while a store's folder has moved? Rule 6 says so, and the ticket on swapped folders lets a move fail then. A package can only open a file by its path, so the store keeps up to 128 page files open. In a store that has more, reading the others fails until the folder is back.
 
 ## What must always hold
 1. A transaction that I was told is committed is there after every restart, whole.
@@ -22,6 +22,7 @@ None.
 16. Until I accept the losses, a lost record is never reported as absent, or with an older value. So a listing that would pass a lost key fails as lost, and gives no list.
 17. Going through a span that has no lost key, a list at a time, with any limit above 0, gives each of its records once, in order, as reads show them. A list that's shorter than my limit means that the span has no more.
 18. A listing never asks the disk to write, and commits do no extra work for it.
+19. A store keeps to the folder that it opened, and never harms another store. It never reads or changes what has taken its path, and a salvage never counts a page as bad for that reason. README.md gives the limit, for a swap in the middle of a call.
 
 ## Other rules
 - A record is a key and a value, both of any bytes and any size. A transaction is a list of puts and deletes.
@@ -39,7 +40,7 @@ None.
 - A commit blocks its core while it flushes. Other tasks only run while the store lists or removes files.
 - A move works around I/O errors on the new device as a checkpoint does, in fresh files, and gives up at the third in a row. One that fails frees what it wrote if it can, and leaves an empty file that marks the store as unfinished.
 - An id that `next_id` gave before a move, and that no commit had, is failed in the new store.
-- Any fault counts toward a page's three failed reads, even a missing file. A page that reads back damaged isn't read again.
+- Any fault counts toward a page's three failed reads, even a missing file, but not a folder that has moved, which fails the move. A page that reads back damaged isn't read again.
 - A key that a checkpoint dropped from the start of a page reads as lost if the page before is later salvaged. That page took over its range without being rewritten, and nothing records the deletion.
 - A store that opens read-only shows an acceptance of the losses whose outcome is unknown, as it shows any last transaction. So lost keys read as absent there, and are lost again if the transaction is settled as failed. Rule 16 allows that.
 - A listing covers the keys from its start to its last record if it's full, and otherwise its whole span. It fails just where reading one of those keys would, with the first such key's error. So it needs no page for a key that has been put or deleted since the last checkpoint.

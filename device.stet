@@ -20,8 +20,9 @@ pub type FileKind = log | pages | move
 pub data FileId { kind: FileKind, number: Size }
 
 // Why a call failed. `io_error` covers anything that has no case of its own, and `in_use` means
-// that someone else has the store open.
-pub type Fault = io_error | no_space | write_protected | missing | in_use
+// that someone else has the store open. `folder_moved` says nothing about the file itself, which is
+// out of reach until its folder is back at the path that the store was opened on.
+pub type Fault = io_error | no_space | write_protected | missing | in_use | folder_moved
 
 Fault is Shown {
   fn text(self) -> Text {
@@ -31,6 +32,7 @@ Fault is Shown {
       :write_protected => "the disk refuses writes"
       :missing => "a file of the store is missing"
       :in_use => "the store is open elsewhere"
+      :folder_moved => "the store's path no longer leads to its folder"
     }
   }
 }

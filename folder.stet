@@ -1,6 +1,9 @@
 // Keeps a store in a folder of real files: 00000002.log.flushstore, 00000003.pages.flushstore and
 // so on. Files whose names don't end in .flushstore are left alone. The exception is a store that
 // the first version made, which goes on taking names like 00000002.log for its own.
+//
+// A package can only reach a file by its path, and the folder may be renamed or replaced at any
+// time. So each use of a name first checks that the path still leads to the folder that was locked.
 
 pub module
 
@@ -29,6 +32,18 @@ pub unique type Folder {
   writing: Writing? = none,
   reading: Map<FileId, io.File> = Map(),
 }
+  // No file is opened, listed or removed without a check of where the path leads.
+  claim every method {
+    before grants.Writable.open(_) { last Folder.check_path returned _ }
+  }
+
+  claim every method {
+    before grants.Writable.remove(_) { last Folder.check_path returned _ }
+  }
+
+  claim every method {
+    before grants.Readable.list_names(_) { last Folder.check_path returned _ }
+  }
 
 // Makes the folder if it's missing. It's locked from when a store is opened on it until it's
 // dropped. If making it fails, remove it before you try again: its name may have been lost, and a
@@ -56,14 +71,18 @@ pub Folder is Device {
         and ids == listed.filter_map(name => @naming.id_of(name))
     }
 
+    @check_path() catch fault { return :failed(fault) }
     listed = @place.readable.list_names(".") catch e { return :failed(fault_of(e.reason)) }
     found = find_store(@place.readable, listed) catch e { return :failed(fault_of(e.reason)) }
+    @check_path() catch fault { return :failed(fault) }
     if found is some(naming) { @naming = naming }
     if @naming is :first_version {
       @take_old_lock() catch fault { return :failed(fault) }
     }
 
-    :ok(listed.filter_map(name => @naming.id_of(name)))
+    ids = listed.filter_map(name => @naming.id_of(name))
+    for id in ids { @keep_readable(id) }
+    :ok(ids)
   }
 
   fn size(edit self, id: FileId) -> Size fails Fault uses files.read, files {
@@ -101,6 +120,7 @@ pub Folder is Device {
     if @owner is none { fail Fault.write_protected }
     @writing = none
     @writing = Writing { id, file: @open_file(@naming.name_of(id), :create_new) }
+    @keep_readable(id)
   }
 
   fn write(edit self, id: FileId, at: Size, bytes: [u8]) fails Fault uses files {
@@ -148,6 +168,7 @@ pub Folder is Device {
     _ = @reading.swap_remove(id)
     if @writing?.id == id { @writing = none }
 
+    @check_path() catch fault { return :failed(fault) }
     @place.remove(@naming.name_of(id), durable: false) catch e {
       return :failed(fault_of(e.reason))
     }
@@ -185,8 +206,40 @@ fn Folder.open_with_shared_lock(edit self, name: Str) -> io.File fails Fault {
   }
 }
 
+// Fails unless the path leads to the folder that's locked, if one is yet.
+fn Folder.check_path(self) fails Fault {
+  claim if succeeds and @lock is not none {
+    last io.File.stat returned own
+      and last grants.Readable.stat(_, ".") returned some(found)
+      and found.is_same_file(own)
+  }
+
+  lock = @lock else return
+  own = lock.stat() catch e { fail fault_of(e.reason) }
+  found = @place.readable.stat(".") catch e {
+    fail if e.reason is :other { Fault.io_error } else { Fault.folder_moved }
+  }
+
+  if found is not some(folder) or not folder.is_same_file(own) { fail Fault.folder_moved }
+}
+
+// It checks again afterward, so that what it found in another folder is neither used nor reported.
 fn Folder.open_file(edit self, name: Str, mode: OpenMode) -> io.File fails Fault {
-  @place.open(name, mode, none) catch e { fail fault_of(e.reason) }
+  @check_path()
+  file = @place.open(name, mode, none) catch e {
+    @check_path()
+    fail fault_of(e.reason)
+  }
+
+  @check_path()
+  file
+}
+
+// Opens a page file before it's needed, so that it can still be read if the folder moves.
+fn Folder.keep_readable(edit self, id: FileId) {
+  if id.kind is :pages and @lock is not none and @reading.size < max_open_files {
+    @open_to_read(id) catch _ {}  // A read tries again, and reports it.
+  }
 }
 
 fn Folder.open_to_read(edit self, id: FileId) fails Fault {

@@ -177,6 +177,31 @@ test "a store can have more page files than are kept open" {
   }
 }
 
+fn salvage_to(edit store: Store, path: Path) {
+  with Device = Folder.open(grants.writable(path)) { store.move(salvage: true) }
+}
+
+test "a page that's out of reach while its folder has moved isn't taken for a bad one" {
+  with Device = Folder.open(grants.writable("data")), OldDevice = ThisDevice {} {
+    var store = Store.open()
+    for number in 0..max_open_files + 10 {
+      expect put(edit store, number.zero_pad(3)) == :committed
+      store.checkpoint()
+    }
+
+    io.rename("data", "elsewhere")
+    expect store.each((_, _) => {}) fails Error.disk(:folder_moved)
+    expect salvage_to(edit store, "spare") fails MoveError.old_device(:disk(:folder_moved))
+
+    io.rename("elsewhere", "data")
+    salvage_to(edit store, "spare")
+  }
+
+  with Device = Folder.open(grants.writable("spare")) {
+    expect Store.open().list("", limit: 1000).size == max_open_files + 10
+  }
+}
+
 test "every outcome is true after failed flushes, a restart and a power cut" {
   Disk.garbles_torn_writes = true
   var told = List<(Text, Outcome)>()
@@ -222,7 +247,7 @@ test "every outcome is true, whichever call to the system fails" {
     expect put(edit store, "logged") == :committed
   }
 
-  calls_before_failure = each(0..60)
+  calls_before_failure = each(0..120)
   Disk.failing_calls = [calls_before_failure]
   var committed: List<Text> = ["logged", "paged"]
   {
@@ -236,7 +261,7 @@ test "every outcome is true, whichever call to the system fails" {
 
   // The range above goes past the last call.
   expect Disk.failing_calls.is_empty() or committed.size == 5
-  expect calls_before_failure < 59 or not Disk.failing_calls.is_empty()
+  expect calls_before_failure < 119 or not Disk.failing_calls.is_empty()
   Disk.failing_calls = []
   Disk.restart(0)
   with Device = folder() {

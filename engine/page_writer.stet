@@ -126,7 +126,7 @@ pub fn copy_pages(
 
     count = directory.count_within(index, rest)
     found: List<u8>? = page.read_from_old_device() catch cause {
-      if not salvage { fail MoveError.old_device(cause) }
+      if not salvage or cause == :disk(:folder_moved) { fail MoveError.old_device(cause) }
       none
     }
 

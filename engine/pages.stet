@@ -51,7 +51,7 @@ pub fn Page.read(self) -> List<u8> fails Error {
   bytes
 }
 
-// Reads a page for a move. If this fails, the page is bad.
+// Reads a page for a move. If this fails, the page is bad, unless its folder has moved.
 pub fn Page.read_from_old_device(self) -> List<u8> fails Error {
   var failures = 0
   loop {

@@ -19,5 +19,5 @@ pub fn remedy(target: FileKind, fault: Fault, failures: Int) -> Remedy {
 table classify(target: FileKind, fault: Fault) -> Remedy {
   :log or :move | :io_error => :rewrite_segment
   :pages        | :io_error => :rebuild_pages
-  _             | :no_space or :write_protected or :missing or :in_use => :turn_read_only
+  _             | :no_space or :write_protected or :missing or :in_use or :folder_moved => :turn_read_only
 }

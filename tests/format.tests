@@ -83,7 +83,7 @@ test "a damaged store from the first version isn't taken for an empty one"
 test "a store from the first version isn't taken for an empty one, whichever call fails"
     with Fs, Disk, FileInfo, FileControl = FakeDisk.new() {
   for (name, bytes) in saved { Fs.files[name] = bytes }
-  Disk.failing_calls = [each(0..60)]
+  Disk.failing_calls = [each(0..120)]
   with Device = Folder.open(grants.fake_folder()) {
     store = Store.open() catch Error.disk(_) { Store.open() }
     Disk.failing_calls = []

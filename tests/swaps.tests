@@ -7,11 +7,34 @@ import io
 import system { FakeDisk }
 import ../device { Device, OldDevice, ThisDevice }
 import ../folder { Folder }
-import ./helpers { manual, put, records_in }
+import ./helpers { manual, put, records_in, text_at }
 
 with Fs, Disk, FileInfo, FileControl = FakeDisk.new()
 
 fn folder(path: Path) -> Folder { Folder.open(grants.writable(path)) }
+
+test "a store whose folder has moved turns read-only once it needs a name, until the folder is back" {
+  with Device = folder("data") {
+    var store = Store.open(manual)
+    expect put(edit store, "a", "1") == :committed
+    store.checkpoint()
+  }
+
+  with Device = folder("data") {
+    var store = Store.open(manual)
+    io.rename("data", "own")
+    expect put(edit store, "b", "2") == :committed
+    expect store.checkpoint() fails Error.disk(:folder_moved)
+    expect store.recover() fails Error.disk(:folder_moved)
+    expect store.read_only_cause == Error.disk(:folder_moved) and text_at(store, "a") == "1"
+
+    io.rename("own", "data")
+    store.recover()
+    expect put(edit store, "c", "3") == :committed
+  }
+
+  with Device = folder("data") { expect records_in(Store.open()).keys() == ["a", "b", "c"] }
+}
 
 type Step = commit | commit_with_bad_flush | checkpoint | recover | reopen | read
 type Steps = List<Step> where it.size <= 6
