@@ -139,6 +139,13 @@ pub unique type Store {
     }
   }
 
+  // While the store takes commits, only a commit can change the next id, or settle it.
+  claim every pub method except [commit] {
+    if (old self).next_id() is some(id) and @read_only_cause is none {
+      @next_id() == id and @settle(id) is :unknown
+    }
+  }
+
   // Only a commit can change what's lost.
   claim every pub method except [commit] { @directory.lost == old @directory.lost }
 

@@ -102,6 +102,7 @@ fn refuse_writes(edit disk: SimulatedDisk) {
 fn World.act(edit self, action: Action) {
   edit store = @store else return
   was_read_only = store.read_only_cause is not none
+  saved_id = store.next_id()
   var has_fenced = false, lacked_space = false
   with Device = edit @disk {
     match action {
@@ -134,6 +135,7 @@ fn World.act(edit self, action: Action) {
 
   if store.read_only_cause is none {
     @is_unrecovered = false
+    expect action is :commit(_) or was_read_only or store.next_id() == saved_id
 
     // A fence that's written for lack of space may replace the one before it.
     if has_fenced and not lacked_space { @fenced_twice = @fenced }
