@@ -23,6 +23,7 @@
 17. Going through a span that has no lost key, a list at a time, with any limit above 0, gives each of its records once, in order, as reads show them. A list that's shorter than my limit means that the span has no more.
 18. A listing never asks the disk to write, and commits do no extra work for it.
 19. A store keeps to the folder that it opened, and never harms another store. It never reads or changes what has taken its path, and a salvage never counts a page as bad for that reason. README.md gives the limit, for a swap in the middle of a call.
+20. An id that I saved for a commit tells me the truth about it. No checkpoint that leaves the store writable changes the next commit's id, or settles it.
 
 ## Other rules
 - A record is a key and a value, both of any bytes and any size. A transaction is a list of puts and deletes.

@@ -242,6 +242,12 @@ fn Store.load(edit self, entry: Entry, is_durable: Bool) -> TransactionId? fails
         if is_durable { @begin_epoch(entry.at.segment) }
         none
       }
+      :spacer(epoch) => {
+        // Even one that's only in the cache shows that the epoch had begun, as a transaction does.
+        if epoch < @ledger.epoch or epoch > entry.at.segment { fail Malformed {} }
+        @begin_epoch(epoch)
+        none
+      }
       :transaction(id, encoded, accepts_losses) => {
         if not @ledger.can_record(id) or id.epoch > entry.at.segment { fail Malformed {} }
         @begin_epoch(id.epoch)
@@ -382,7 +388,8 @@ pub fn Store.list(self, start: [u8], end: [u8]? = none, limit: Size) -> List<Key
 pub fn Store.lost_ranges(self) -> [LostRange] { @directory.lost }
 
 // Returns the id that the next commit will have, or none if the store is read-only. A caller that
-// may crash before it hears the outcome can save this first, and settle it afterward.
+// may crash before it hears the outcome can save this first, and settle it afterward. It only
+// changes with a commit, a new open, a move, or the recovery of a read-only store.
 pub fn Store.next_id(self) -> TransactionId? {
   if @read_only_cause is none { @ledger.next_id() } else { none }
 }
@@ -482,10 +489,10 @@ fn Store.log_transaction(edit self, transaction: Transaction) -> Outcome {
   claim if @log.current_file() is some(file) { is_sound(file, old @log.current_file()) }
   claim has_only_failed_below(:log, @log.last_number + 1)
 
-  // A fence links to where the log ended before the transaction, or replaces a fence there.
+  // A fence links to where the log ended before the transaction, or replaces a blank segment there.
   claim before Log.resume(log, entry) {
     entry == events.fence()
-      and (log.end == old @log.end or log.end == old @log.end_before_lone_fence())
+      and (log.end == old @log.end or log.end == old @log.end_before_blank_segment())
   }
 
   // It only says failed if the disk was never given the transaction, or a fence is durable.
@@ -585,7 +592,7 @@ pub fn Store.checkpoint(edit self) fails Error uses Device {
     @checkpoint_lacked_space = cause == Error.disk(:no_space)
     if @checkpoint_lacked_space {
       @postponed_at = @logged_bytes
-      @resume() catch _ {}
+      @resume(keeps_epoch: true) catch _ {}
     }
 
     fail cause
@@ -616,7 +623,7 @@ fn Store.write_checkpoint(edit self) -> Directory fails Error {
   // An append keeps the room to recover, so that the pages can't take it. It also shows a later
   // process that the segment is durable.
   if not @log.has_appended() {
-    @log.append(events.fence()) catch failure {
+    @log.append(events.spacer(@ledger.epoch)) catch failure {
       @read_only_cause = Error.disk(failure.fault)
       fail Error.disk(failure.fault)
     }
@@ -711,9 +718,11 @@ pub fn Store.recover(edit self) fails Error uses Device {
 }
 
 // Starts a fresh segment that holds just what the store has in memory. Once that's durable, no
-// later recovery can come to a different view.
-fn Store.resume(edit self) fails Error {
+// later recovery can come to a different view. With `keeps_epoch`, which is only for when no commit
+// has had the next id, that id stays as it is.
+fn Store.resume(edit self, keeps_epoch: Bool = false) fails Error {
   proved require @read_only_cause is not none and @owner is not none
+  proved require not keeps_epoch or (@unproven is none and @ledger.epoch <= @log.last_number)
 
   claim before Device.write(file) { is_segment_after(old @log.last_number, file) }
   claim before Device.flush(file) { is_segment_after(old @log.last_number, file) }
@@ -722,7 +731,7 @@ fn Store.resume(edit self) fails Error {
     and @log.last_number > old @log.last_number
 
   claim if succeeds {
-    @read_only_cause is none and @ledger.epoch == @log.last_number
+    @read_only_cause is none and (keeps_epoch or @ledger.epoch == @log.last_number)
   } else {
     @read_only_cause == old @read_only_cause
   }
@@ -730,23 +739,32 @@ fn Store.resume(edit self) fails Error {
   claim before Device.remove(_) { Log.resume returned _ }
 
   // Nothing is settled until the fresh segment is durable. Then all that came before it is.
-  claim if fails {
+  claim if fails or keeps_epoch {
     identical(@ledger, old @ledger) and @unproven == old @unproven
   }
 
+  spec blank_entry = if keeps_epoch {
+    events.spacer_bytes(old @ledger.epoch)
+  } else {
+    events.fence()
+  }
+
   claim if succeeds {
-    Log.resume(_, old @unproven?.entry else events.fence()) returned _
+    Log.resume(_, old @unproven?.entry else blank_entry) returned _
   }
 
   claim if succeeds and old @unproven?.id is some(id) { @settle(id) is :committed }
   claim every id: TransactionId {
-    if succeeds and id.epoch <= old @log.last_number { @settle(id) is not :unknown }
+    if succeeds and not keeps_epoch and id.epoch <= old @log.last_number {
+      @settle(id) is not :unknown
+    }
   }
 
   // However often a commit fails for space, its fences only take one block.
-  if @read_only_cause == Error.disk(:no_space) { @log.drop_lone_fence() }
+  if @read_only_cause == Error.disk(:no_space) { @log.drop_blank_segment() }
 
-  entry = @unproven?.entry else events.fence()
+  blank = if keeps_epoch { events.spacer(@ledger.epoch) } else { events.fence() }
+  entry = @unproven?.entry else blank
   origin: Origin = if @unproven is some(found) { :copied(found.source) } else { :new }
   @log.resume(entry, origin) catch fault {
     has_freed = fault is :no_space and (@free_leftovers() catch _ { false })
@@ -757,7 +775,7 @@ fn Store.resume(edit self) fails Error {
   if @unproven.take() is some(proven) and proven.id is some(id) { @record(id) }
 
   // No other durable segment has had this number, so no other epoch has.
-  @begin_epoch(@log.last_number)
+  if not keeps_epoch { @begin_epoch(@log.last_number) }
   @read_only_cause = none
   @remove_unused_files()
 }

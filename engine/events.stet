@@ -15,14 +15,34 @@ const checkpoint_tag: u8 = 3
 const checkpoint_with_losses_tag: u8 = 4
 const accepting_transaction_tag: u8 = 5
 
-// A fence changes no record. It's the entry of a segment that's only there to cut off another.
+const spacer_tag: u8 = 6
+
+// A fence changes no record. It's the entry of a segment that's only there to cut off another, and
+// it ends the epoch. A spacer is like a fence, but names the epoch that goes on after it.
 // A checkpoint stands for all the entries before it. A transaction's Bool says whether it accepts
 // the losses.
-pub type Event = fence | transaction(TransactionId, [u8], Bool) | checkpoint(Ledger, Directory)
+pub type Event =
+  | fence
+  | spacer(Size)
+  | transaction(TransactionId, [u8], Bool)
+  | checkpoint(Ledger, Directory)
 
 pub data Malformed {}
 
 pub fn fence() -> List<u8> { [fence_tag] }
+
+pub spec fn spacer_bytes(epoch: Size) -> List<u8> { [spacer_tag] + leb128.encoding(epoch) }
+
+pub fn spacer(epoch: Size) -> List<u8> {
+  claim result == spacer_bytes(epoch)
+
+  var entry: List<u8> = [spacer_tag]
+  leb128.put(edit entry, u64(epoch))
+  entry
+}
+
+// Says whether an entry is a fence or a spacer. A later one can stand for it.
+pub fn is_blank(entry: [u8]) -> Bool { entry == fence() or entry.first() == spacer_tag }
 
 pub spec fn transaction_bytes(id: TransactionId, records: [u8], accepts_losses: Bool) -> List<u8> {
   tag = if accepts_losses { accepting_transaction_tag } else { transaction_tag }
@@ -74,6 +94,7 @@ pub fn decode(entry: [u8]) -> Event fails Malformed | cursor.Error {
   tag = input.u8()
   match tag {
     events.fence_tag => :fence
+    events.spacer_tag => :spacer(input.varint_size())
     events.transaction_tag | events.accepting_transaction_tag => {
       id = TransactionId { epoch: input.varint_size(), number: input.varint_size() }
       :transaction(id, input.rest, tag == accepting_transaction_tag)
@@ -95,6 +116,7 @@ pub proof fn reads_back(
   directory: Directory,
 ) {
   claim decode(fence()) is :fence
+  claim decode(spacer(id.epoch)) is :spacer(epoch) and epoch == id.epoch
   claim decode(transaction(id, records, accepts_losses))
       is :transaction(found_id, found_records, accepts)
     and found_id == id

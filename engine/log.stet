@@ -46,8 +46,8 @@ pub unique type Log {
 }
   claim if @segment is some(current) { current.end.segment <= @last_number and @end == current.end }
 
-// What the last segment holds: just a fence with this link, just another entry, or more.
-type Tail = lone_fence(Position?) | first_entry | appended
+// What the last segment holds: just a blank entry with this link, just another entry, or more.
+type Tail = blank(Position?) | first_entry | appended
 
 // An entry wasn't stored. If `may_be_on_disk`, recovery could still find it, until a later segment
 // is durable.
@@ -126,8 +126,8 @@ pub fn Log.append(edit self, entry: [u8]) fails NotStored {
       or (old @end is some(at) and @ends_with(entry, at) and is_flushed(segment_file(at.segment)))
   }
 
-  // A segment with any other entry is never taken for a lone fence, and replaced.
-  claim if succeeds and @tail is :lone_fence(_) { entry == events.fence() }
+  // A segment with any other entry is never taken for a blank one, and replaced.
+  claim if succeeds and @tail is :blank(_) { events.is_blank(entry) }
 
   // So the next segment's link cuts off an entry that wasn't stored.
   claim if fails { @end == old @end and @tail == old @tail }
@@ -175,15 +175,15 @@ pub fn Log.resume(edit self, entry: [u8], origin: Origin = :new) fails Fault {
   @untrimmed.clear()
 }
 
-pub spec fn Log.end_before_lone_fence(self) -> Position? {
-  if @tail is :lone_fence(link) { link } else { @end }
+pub spec fn Log.end_before_blank_segment(self) -> Position? {
+  if @tail is :blank(link) { link } else { @end }
 }
 
-// Lets the next fence take the place of a segment that holds nothing but the last one.
-pub fn Log.drop_lone_fence(edit self) {
-  claim @end == (old self).end_before_lone_fence()
+// Lets the next segment take the place of the last one, if that's blank.
+pub fn Log.drop_blank_segment(edit self) {
+  claim @end == (old self).end_before_blank_segment()
 
-  :lone_fence(link) = @tail else return
+  :blank(link) = @tail else return
   @segment = none
   @end = link
   @tail = :first_entry
@@ -220,7 +220,7 @@ fn Log.start_segment(
 
   claim if succeeds { @has_started_with(link, origin, entry) } else { @end == old @end }
   claim if fails { @tail == old @tail }
-  claim if succeeds and @tail is :lone_fence(kept) { entry == events.fence() and kept == link }
+  claim if succeeds and @tail is :blank(kept) { events.is_blank(entry) and kept == link }
   claim if succeeds {
     last Device.flush(file) returned _ and file == segment_file(@last_number)
   }
@@ -259,7 +259,7 @@ fn Log.start_segment(
     @chain.push(created.end.segment)
     @end = created.end
     @has_room = true
-    @tail = if entry == events.fence() { :lone_fence(link) } else { :first_entry }
+    @tail = if events.is_blank(entry) { :blank(link) } else { :first_entry }
     @segment = created
     return
   }

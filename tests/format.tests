@@ -102,8 +102,8 @@ test "a store that the first version has open is in use"
 }
 
 test "an entry that makes no sense is reported, and not cut off" with Device = SimulatedDisk.new() {
-  // An unknown kind, a record that's cut short, an id that's skipped, and an epoch from the future.
-  entry: List<u8> = each([9], [2, 1, 0, 5], [2, 1, 1], [2, 7, 0])
+  // An unknown kind, a record that's cut short, an id that's skipped, and epochs from the future.
+  entry: List<u8> = each([9], [2, 1, 0, 5], [2, 1, 1], [2, 7, 0], [6, 7])
   var log = Log.inherit(none, [], 0)
   log.resume(entry)
   expect Store.open() fails Error.damaged(_)
