@@ -117,6 +117,22 @@ test "a checkpoint that doesn't fit stops no commit, and isn't tried again after
   expect fits(edit store, "large", 600_000) and Device.file_ids().any(file => file.kind is :pages)
 }
 
+test "trying a checkpoint that doesn't fit doesn't fill the disk" {
+  set_time_limit(120s)
+  var store = new_store(3_000_000)
+  for number in 0..40 { expect fits(edit store, "{number}", 50_000) }
+  expect store.checkpoint() fails :disk(:no_space)
+  (bytes, files) = (Device.used_bytes(), Device.file_ids().size)
+  for _ in 0..100 {
+    expect store.checkpoint() fails :disk(:no_space)
+    expect store.read_only_cause is none
+  }
+
+  expect Device.used_bytes() <= bytes + 8192 and Device.file_ids().size <= files + 1
+  for number in 40..230 { expect fits(edit store, "{number}", 1) }
+  expect sizes_in(restart()).size == 230
+}
+
 test "a store says that its last checkpoint failed for space, until one succeeds" {
   var store = new_store(1_000_000, Options { checkpoint_after: 900_000 })
   expect not store.checkpoint_lacked_space
