@@ -133,6 +133,40 @@ test "trying a checkpoint that doesn't fit doesn't fill the disk" {
   expect sizes_in(restart()).size == 230
 }
 
+type Call = commit | checkpoint | recover | restart
+type Calls = List<Call> where it.size <= 4
+
+// A commit's value has this size. It and a checkpoint may fail, but only for space.
+fn make(edit store: Store, call: Call, size: Size) {
+  match call {
+    :commit => { _ = fits(edit store, "a", size) }
+    :checkpoint => store.checkpoint() catch cause { expect cause == :disk(:no_space) }
+    :recover => store.recover()
+    :restart => { store = restart() }
+  }
+
+  expect store.read_only_cause is none
+}
+
+test "checkpoints that lack space take no more of it, wherever they run out" (
+  earlier: Calls,
+  between: Calls,
+) {
+  set_time_limit(120s)
+  var store = Store.open(manual)
+  for call in earlier { make(edit store, call, 20_000) }
+
+  // It's the room for recovery, the pages or their list that doesn't fit. No later commit does.
+  Device.capacity = Size(Device.used_bytes() + each(0, 30_000, 60_000))
+  store.checkpoint() catch _ {}
+  (bytes, files) = (Device.used_bytes(), Device.file_ids().size)
+  for _ in 0..4 {
+    if not store.checkpoint_lacked_space { return }
+    expect Device.used_bytes() <= bytes + 8192 and Device.file_ids().size <= files + 1
+    for call in between + [:checkpoint] { make(edit store, call, 200_000) }
+  }
+}
+
 test "a store says that its last checkpoint failed for space, until one succeeds" {
   var store = new_store(1_000_000, Options { checkpoint_after: 900_000 })
   expect not store.checkpoint_lacked_space
