@@ -24,6 +24,7 @@
 18. A listing never asks the disk to write, and commits do no extra work for it.
 19. A store keeps to the folder that it opened, and never harms another store. It never reads or changes what has taken its path, and a salvage never counts a page as bad for that reason. README.md gives the limit, for a swap in the middle of a call.
 20. An id that I saved for a commit tells me the truth about it. No checkpoint that leaves the store writable changes the next commit's id, or settles it.
+21. However many checkpoints in a row fail for space, together they take at most 8 KiB and one file more than the first did.
 
 ## Other rules
 - A record is a key and a value, both of any bytes and any size. A transaction is a list of puts and deletes.
@@ -32,7 +33,7 @@
 - Such a store may also say unknown of the failed transactions since the last one that committed, though reads never show them. Each is settled once two fences or a checkpoint follow it, counting its own fence, but not one that's written on opening or for lack of space. Everything older is settled.
 - Opening a store again takes over its device, and the old `Store` gets `:replaced` from then on. A second `Folder` on the same folder gets `:in_use`, even if both could only read. If two try at the same moment, both may get it.
 - On a full disk, deleting records frees nothing until some other space is freed.
-- If the disk lets files be truncated, a failed commit takes one block, for its fence, until the next checkpoint. Any number in a row that fail for space take one in all. A recovery or an opening that can't write leaves a few empty files, until one succeeds.
+- If the disk lets files be truncated, a failed commit takes one block, for its fence, until the next checkpoint. Any number in a row that fail for space take one in all, even with checkpoints among them that fail for space too. A recovery or an opening that can't write leaves a few empty files, until one succeeds.
 - After a checkpoint fails for space, the next automatic one waits until the log has grown by `checkpoint_after` again, or the store is opened again. A store that's just been opened has had no checkpoint, and one that a read-only store refuses doesn't count as its last.
 - With automatic checkpoints, one also follows a commit once the log has more than 64 segments. Each opening, fence or rewrite can add one.
 - Durable bytes that later go bad are reported as `:damaged`, and aren't repaired. A checkpoint that needs a damaged page fails, and overwriting or deleting its records doesn't mend it. A move with salvage leaves it behind.

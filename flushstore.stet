@@ -760,7 +760,7 @@ fn Store.resume(edit self, keeps_epoch: Bool = false) fails Error {
     }
   }
 
-  // However often a commit fails for space, its fences only take one block.
+  // However often commits and checkpoints fail for space, they only take one block.
   if @read_only_cause == Error.disk(:no_space) { @log.drop_blank_segment() }
 
   blank = if keeps_epoch { events.spacer(@ledger.epoch) } else { events.fence() }

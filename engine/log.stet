@@ -46,7 +46,7 @@ pub unique type Log {
 }
   claim if @segment is some(current) { current.end.segment <= @last_number and @end == current.end }
 
-// What the last segment holds: just a blank entry with this link, just another entry, or more.
+// What the last segment holds: just blank entries after this link, just one other entry, or more.
 type Tail = blank(Position?) | first_entry | appended
 
 // An entry wasn't stored. If `may_be_on_disk`, recovery could still find it, until a later segment
@@ -67,6 +67,7 @@ pub fn Log.inherit(
 
 pub fn Log.can_append(self) -> Bool { @segment is not none }
 
+// If this is false, the last segment may not have kept the room to recover.
 pub fn Log.has_appended(self) -> Bool { @tail is :appended }
 
 // The file that the next entry would be appended to.
@@ -147,7 +148,7 @@ pub fn Log.append(edit self, entry: [u8]) fails NotStored {
   }
 
   @end = appended.end
-  @tail = :appended
+  if @tail is not :blank(_) or not events.is_blank(entry) { @tail = :appended }
   @segment = appended
 }
 

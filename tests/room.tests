@@ -153,11 +153,12 @@ test "checkpoints that lack space take no more of it, wherever they run out" (
   between: Calls,
 ) {
   set_time_limit(120s)
-  var store = Store.open(manual)
-  for call in earlier { make(edit store, call, 20_000) }
 
-  // It's the room for recovery, the pages or their list that doesn't fit. No later commit does.
-  Device.capacity = Size(Device.used_bytes() + each(0, 30_000, 60_000))
+  // It may be the room for recovery, the pages or their list that doesn't fit. No later commit
+  // does.
+  Device.capacity = each(48_000, 60_000, 90_000, 120_000, 150_000)
+  var store = open_writable(manual)
+  for call in earlier { make(edit store, call, 20_000) }
   store.checkpoint() catch _ {}
   (bytes, files) = (Device.used_bytes(), Device.file_ids().size)
   for _ in 0..4 {
