@@ -1,0 +1,79 @@
+// A task that has run out of time, or been canceled, can't wait to list or remove files.
+
+import flushstore { Error, Store }
+import ../device { Device, FileId }
+import ../simulated { Failure, Operation, SimulatedDisk }
+import ./helpers { manual, no_truncation, put, records_in }
+
+// Makes this many waits, and then no more, even for a cleanup.
+type Hurried { waits_left: Int }
+
+Hurried is Device {
+  forward acquire, is_owned_by, size, read, create, write, flush, flush_names, truncate
+
+  fn list(edit self) -> Device.list {
+    @waits_left -= 1
+    if @waits_left < 0 { :canceled } else { Device.list() }
+  }
+
+  fn remove(edit self, file: FileId) -> Device.remove {
+    @waits_left -= 1
+    if @waits_left < 0 { :canceled } else { Device.remove(file) }
+  }
+}
+
+type Call = commit | checkpoint | recover | reopen | cut_power
+type Few = Int where 0 <= it <= 3
+
+// Each call may leave files behind, since it fails, or can't free them, or runs out of time.
+data Step { call: Call, waits: Few, failure: (Operation, Few, Few)?, can_truncate: Bool }
+type Steps = List<Step> where it.size <= 8
+
+fn run(edit disk: SimulatedDisk, steps: [Step]) -> Store {
+  var store = with Device = edit disk { Store.open(manual) }
+  for index, step in steps {
+    if step.call is :cut_power { disk.cut_power() }
+    if step.failure is some((operation, after, times)) {
+      disk.plan(Failure { operation, after, times })
+    }
+
+    if not step.can_truncate { disk.plan(no_truncation) }
+    with Device = edit disk, Device = Hurried { waits_left: step.waits } {
+      match step.call {
+        :commit => { _ = put(edit store, "{index % 3}", "{index}".pad_end(3000)) }
+        :checkpoint => store.checkpoint() catch _ {}
+        :recover => store.recover() catch _ {}
+        :reopen | :cut_power => {
+          store = Store.open(manual) catch _ { store }
+        }
+      }
+    }
+
+    disk.heal()
+    with Device = edit disk {
+      store.recover() catch Error.replaced { store = Store.open(manual) }
+    }
+  }
+
+  store
+}
+
+test "a checkpoint frees as much without time as with it, whatever came before" (steps: Steps) {
+  var patient_disk = SimulatedDisk.new(), disk = SimulatedDisk.new()
+  var patient = run(edit patient_disk, steps), store = run(edit disk, steps)
+  records = with Device = edit patient_disk {
+    patient.checkpoint()
+    records_in(patient)
+  }
+
+  with Device = edit disk, Device = Hurried { waits_left: each(0..3) } { store.checkpoint() }
+  expect disk.used_bytes() == patient_disk.used_bytes()
+
+  // The next one that has time removes the empty files.
+  with Device = edit patient_disk { patient.checkpoint() }
+  with Device = edit disk { store.checkpoint() }
+  expect disk.file_ids().size == patient_disk.file_ids().size
+
+  disk.cut_power()
+  with Device = edit disk { expect records_in(Store.open(manual)) == records }
+}
