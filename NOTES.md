@@ -25,6 +25,7 @@
 19. A store keeps to the folder that it opened, and never harms another store. It never reads or changes what has taken its path, and a salvage never counts a page as bad for that reason. README.md gives the limit, for a swap in the middle of a call.
 20. An id that I saved for a commit tells me the truth about it. No checkpoint that leaves the store writable changes the next commit's id, or settles it.
 21. However many checkpoints in a row fail for space, together they take at most 8 KiB and one file more than the first did.
+22. A checkpoint that succeeds frees as much room if its task has run out of time or been canceled. Empty files may stay until a checkpoint or an open that has time.
 
 ## Other rules
 - A record is a key and a value, both of any bytes and any size. A transaction is a list of puts and deletes.

@@ -114,6 +114,10 @@ pub unique type Store {
 
   directory: Directory = Directory {},
   page_files_rebuilt: Int = 0,
+
+  // The files that opening found or the last sweep left, and the log's last number at that time.
+  kept_files: List<FileId>,
+  kept_at: Size,
 }
   // A store that takes commits has a segment that has never failed, and nothing left to prove.
   claim if @read_only_cause is none {
@@ -202,7 +206,16 @@ pub fn Store.open(options: Options = Options {}) -> Store fails Error uses Devic
 
   // It's read-only until `resume` succeeds, or gives the real cause.
   read_only_cause = Error.disk(:write_protected)
-  var store = Store { read_only_cause, options, owner, log: take found.log }
+  kept_at = found.log.last_number
+  var store = Store {
+    read_only_cause,
+    options,
+    owner,
+    log: take found.log,
+    kept_files: files,
+    kept_at,
+  }
+
   for entry in found.durable {
     if store.load(entry, is_durable: true) is some(id) { store.record(id) }
   }
@@ -661,12 +674,9 @@ fn Store.write_pages(edit self) -> Directory fails Error {
   loop {
     invariant has_only_failed_below(:pages, @log.last_number * max_failures + failures)
 
-    // A segment sees at most one checkpoint, so no store ever uses this number again. That matters
-    // if a removal is slow, or is undone by a power cut.
-    number = @log.last_number * max_failures + failures
-    file = Size.of(number) else panic("the file numbers have run out")
+    file = page_file_number(@log.last_number, failures)
     return page_writer.write_pages(@directory, @sorted_changes(), file) catch cause {
-      _ = Device.remove(page_file(file))  // If it stays, a later sweep removes it.
+      _ = discard(page_file(file), @owner)  // If it stays, a later sweep removes it.
       owners.check_owner(@owner)
       failures += 1
       :disk(fault) = cause else fail cause
@@ -675,6 +685,12 @@ fn Store.write_pages(edit self) -> Directory fails Error {
       continue
     }
   }
+}
+
+// A segment sees at most one checkpoint, so no store ever uses this number again. That matters if a
+// removal is slow, or is undone by a power cut.
+fn page_file_number(segment: Size, failures: Int) -> Size {
+  Size.of(segment * max_failures + failures) else panic("the file numbers have run out")
 }
 
 fn Store.sorted_changes(self) -> List<Record> {
@@ -686,17 +702,13 @@ fn Store.sorted_changes(self) -> List<Record> {
 
 // Call this only once a fresh segment is durable. Until then, recovery might still need any file.
 // It only saves space, so what fails is left for the next time.
-fn Store.remove_unused_files(self) {
-  claim before Device.remove(file) {
-    if file.kind is :log {
-      not @log.chain.has(file.number)
-    } else {
-      file.kind is :move or not @directory.file_sizes.has(file.number)
-    }
-  }
+fn Store.remove_unused_files(edit self) {
+  claim before Device.remove(file) { not (old self).is_using(file) }
+  claim before Device.truncate(file) { not (old self).is_using(file) }
 
-  files = owners.list_files(@owner) catch _ { return }
+  files = @list_files() catch _ { @possible_files() }
   chain = Set.of(@log.chain)
+  var kept = List<FileId>()
   for file in files {
     is_used = match file.kind {
       :log => chain.has(file.number)
@@ -704,8 +716,36 @@ fn Store.remove_unused_files(self) {
       :move => false
     }
 
-    if not is_used and owners.is_owner(@owner) { _ = Device.remove(file) }
+    if is_used or not discard(file, @owner) { kept.push(file) }
   }
+
+  (@kept_files, @kept_at) = (kept, @log.last_number)
+}
+
+// Freeing space is a cleanup, so it may wait for a while after the task has run out of time.
+fn Store.list_files(self) -> List<FileId> fails Error {
+  as_cleanup(() => owners.list_files(@owner))
+}
+
+// Returns every file that may hold bytes, without a wait. Some of them may never have been made.
+fn Store.possible_files(self) -> List<FileId> {
+  var files = Set.of(@kept_files)
+  for number in @kept_at..=@log.last_number {
+    files.add(segment_file(number))
+    for failures in 0..max_failures { files.add(page_file(page_file_number(number, failures))) }
+  }
+
+  files.keys()
+}
+
+// Frees a file's space, and says whether it did. One that can't be removed is emptied, which needs
+// no wait. That comes second since it would also empty a backup that's a hard link to the file.
+fn discard(file: FileId, owner: Int?) -> Bool {
+  if not owners.is_owner(owner) { return false }
+  if as_cleanup(() => Device.remove(file)) is :done { return true }
+  if not owners.is_owner(owner) { return false }
+  Device.truncate(file, 0) catch fault { return fault is :missing }
+  true
 }
 
 // Makes a read-only store take commits again, which settles every unknown transaction. If the disk
@@ -791,7 +831,7 @@ fn Store.free_leftovers(self) -> Bool fails Error {
   ]
   claim before Device.truncate(file, size) { size > 0 or not @is_using(file) }
 
-  cuts = leftovers.find(owners.list_files(@owner))
+  cuts = leftovers.find(@list_files())
   if cuts.first_where(cut => cut.size == 0 and @is_using(cut.file)) is some(cut) {
     fail Error.damaged(cut.file)
   }
@@ -808,10 +848,10 @@ fn Store.free_leftovers(self) -> Bool fails Error {
 }
 
 fn Store.is_using(self, file: FileId) -> Bool {
-  if file.kind is :log {
-    @log.chain.has(file.number)
-  } else {
-    @directory.file_sizes.has(file.number)
+  match file.kind {
+    :log => @log.chain.has(file.number)
+    :pages => @directory.file_sizes.has(file.number)
+    :move => false
   }
 }
 

@@ -1,9 +1,48 @@
 // A task that has run out of time, or been canceled, can't wait to list or remove files.
 
 import flushstore { Error, Store }
+import tasks
 import ../device { Device, FileId }
 import ../simulated { Failure, Operation, SimulatedDisk }
 import ./helpers { manual, no_truncation, put, records_in }
+
+test "a checkpoint that's canceled or late still removes the old files"
+    with Device = SimulatedDisk.new() {
+  var store = Store.open(manual)
+  expect put(edit store, "a", "1") == :committed
+  if each(true, false) {
+    tasks.limit_waits(0s, () => store.checkpoint())
+  } else {
+    tasks.cancel_when(
+      () => {
+        expect tasks.sleep(1h) == :canceled
+        store.checkpoint()
+      },
+      () => {},
+    )
+  }
+
+  expect Device.file_ids().size == 2
+}
+
+test "late checkpoints that lack space leave the store writable, and take no more of it"
+    with Device = SimulatedDisk.new() {
+  set_time_limit(120s)
+  Device.capacity = each(250..=400) * 1000
+  var store = Store.open(manual)
+  expect put(edit store, "a", "x".repeat(100_000)) == :committed
+  tasks.limit_waits(0s, () => {
+    store.checkpoint() catch Error.disk(:no_space) {}
+    (bytes, files) = (Device.used_bytes(), Device.file_ids().size)
+    for _ in 0..3 {
+      store.checkpoint() catch Error.disk(:no_space) {}
+    }
+
+    expect store.read_only_cause is none
+    expect not store.checkpoint_lacked_space
+      or (Device.used_bytes() <= bytes + 8192 and Device.file_ids().size <= files + 1)
+  })
+}
 
 // Makes this many waits, and then no more, even for a cleanup.
 type Hurried { waits_left: Int }
@@ -29,6 +68,11 @@ type Few = Int where 0 <= it <= 3
 data Step { call: Call, waits: Few, failure: (Operation, Few, Few)?, can_truncate: Bool }
 type Steps = List<Step> where it.size <= 8
 
+fn try_to_open(edit store: Store) -> Bool {
+  store = Store.open(manual) catch _ { return false }
+  true
+}
+
 fn run(edit disk: SimulatedDisk, steps: [Step]) -> Store {
   var store = with Device = edit disk { Store.open(manual) }
   for index, step in steps {
@@ -38,20 +82,19 @@ fn run(edit disk: SimulatedDisk, steps: [Step]) -> Store {
     }
 
     if not step.can_truncate { disk.plan(no_truncation) }
+    var is_open = true
     with Device = edit disk, Device = Hurried { waits_left: step.waits } {
       match step.call {
         :commit => { _ = put(edit store, "{index % 3}", "{index}".pad_end(3000)) }
         :checkpoint => store.checkpoint() catch _ {}
         :recover => store.recover() catch _ {}
-        :reopen | :cut_power => {
-          store = Store.open(manual) catch _ { store }
-        }
+        :reopen | :cut_power => { is_open = try_to_open(edit store) }
       }
     }
 
     disk.heal()
     with Device = edit disk {
-      store.recover() catch Error.replaced { store = Store.open(manual) }
+      if is_open { store.recover() } else { store = Store.open(manual) }
     }
   }
 
