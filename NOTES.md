@@ -26,12 +26,13 @@
 20. An id that I saved for a commit tells me the truth about it. No checkpoint that leaves the store writable changes the next commit's id, or settles it.
 21. However many checkpoints in a row fail for space, together they take at most 8 KiB and one file more than the first did.
 22. A checkpoint that succeeds frees as much room if its task has run out of time or been canceled. Empty files may stay until a checkpoint or an open that has time.
+23. Once the disk has told a store that a part of its log is missing, it calls nothing committed that a restart can't read. It makes itself whole, or turns read-only and can still be read and moved. Recovery only succeeds if the store is then whole.
 
 ## Other rules
 - A record is a key and a value, both of any bytes and any size. A transaction is a list of puts and deletes.
 - A read-only store stays so until `recover` or a new open. `recover` settles a transaction that `commit` called unknown as failed. A new open settles it by what it finds, so it may be either, and after a read-only open `recover` may settle it as committed.
 - A store that opens read-only can't vouch for the last transaction in its log. Reads show it, and `settle` says unknown until recovery, even if it was once reported as committed. Once a fence or a checkpoint follows it, it's settled.
-- Such a store may also say unknown of the failed transactions since the last one that committed, though reads never show them. Each is settled once two fences or a checkpoint follow it, counting its own fence, but not one that's written on opening or for lack of space. Everything older is settled.
+- Such a store may also say unknown of the failed transactions since the last one that committed, though reads never show them. Each is settled once two fences or a checkpoint follow it, counting its own fence, but not one that's written on opening, for lack of space or for a missing file. Everything older is settled.
 - Opening a store again takes over its device, and the old `Store` gets `:replaced` from then on. A second `Folder` on the same folder gets `:in_use`, even if both could only read. If two try at the same moment, both may get it.
 - On a full disk, deleting records frees nothing until some other space is freed.
 - If the disk lets files be truncated, a failed commit takes one block, for its fence, until the next checkpoint. Any number in a row that fail for space take one in all, even with checkpoints among them that fail for space too. A recovery or an opening that can't write leaves a few empty files, until one succeeds.
@@ -39,6 +40,7 @@
 - With automatic checkpoints, one also follows a commit once the log has more than 64 segments. Each opening, fence or rewrite can add one.
 - Durable bytes that later go bad are reported as `:damaged`, and aren't repaired. A checkpoint that needs a damaged page fails, and overwriting or deleting its records doesn't mend it. A move with salvage leaves it behind.
 - The exception is damage with no good entry after it, which can't be told from a torn write, and is treated as one. That's a limit on rules 1, 2 and 4, and on 16 if no page is left either. Those entries are dropped without a warning, however many there are, as they are if the newest segment is cut short or removed. A commit that's dropped is settled as failed, and a fence that's dropped can bring back the transaction that it cut off.
+- What was durable before the disk reported a missing file is still called committed, even by the call that hears of it: a commit whose automatic checkpoint does, or an open or a recovery that has just copied the last transaction.
 - The store's own folder is outside rule 3: if `Folder.open` fails while it makes the folder, remove the empty folder before trying again, since the package isn't allowed to.
 - A commit blocks its core while it flushes. Other tasks only run while the store lists or removes files.
 - A move works around I/O errors on the new device as a checkpoint does, in fresh files, and gives up at the third in a row. One that fails frees what it wrote if it can, and leaves an empty file that marks the store as unfinished.

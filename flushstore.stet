@@ -115,6 +115,9 @@ pub unique type Store {
   directory: Directory = Directory {},
   page_files_rebuilt: Int = 0,
 
+  // The disk has said that a page file is missing, and no list of the files has had them all since.
+  lacks_pages: Bool = false,
+
   // The files that opening found or the last sweep left, and the log's last number at that time.
   kept_files: List<FileId>,
   kept_at: Size,
@@ -123,6 +126,9 @@ pub unique type Store {
   claim if @read_only_cause is none {
     @log.can_append() and @unproven is none and @ledger.epoch <= @log.last_number
   }
+
+  // Nor does one take commits while it knows that a restart couldn't read them.
+  claim if @read_only_cause is none { @is_whole() }
 
   // A store that has moved never takes commits again.
   claim if @owner is none { @read_only_cause == Error.replaced }
@@ -451,10 +457,14 @@ pub fn Store.commit(edit self, transaction: Transaction) -> Outcome uses Device 
     or has_met_trouble()
     or (result is :committed and has_flushed_once())
 
+  was_writable = @read_only_cause is none
   outcome = @log_transaction(transaction)
+
+  // The outcome stands either way, and `read_only_cause` reports a failure that lasts.
   if outcome is :committed and @is_checkpoint_due() {
-    // The transaction is durable either way, and `read_only_cause` reports a failure that lasts.
     @checkpoint() catch _ {}
+  } else if outcome is :failed(_) and was_writable and @log.is_broken and @log.can_append() {
+    @mend_log() catch _ {}
   }
 
   outcome
@@ -601,13 +611,35 @@ pub fn Store.checkpoint(edit self) fails Error uses Device {
   if @read_only_cause is some(cause) { fail cause }
   owners.check_owner(@owner)
 
-  directory = @write_checkpoint() catch cause {
-    @checkpoint_lacked_space = cause == Error.disk(:no_space)
+  @replace_log() catch cause {
     if @checkpoint_lacked_space {
       @postponed_at = @logged_bytes
       @resume(keeps_epoch: true) catch _ {}
     }
 
+    fail cause
+  }
+}
+
+// The records in a missing segment are still in memory, so a checkpoint makes the store whole.
+fn Store.mend_log(edit self) fails Error {
+  proved require @log.can_append() and @unproven is none and @ledger.epoch <= @log.last_number
+
+  owners.check_owner(@owner)
+  @replace_log() catch cause {
+    @read_only_cause = Error.disk(:missing)
+    fail cause
+  }
+
+  if @is_whole() { @read_only_cause = none }
+}
+
+fn Store.is_whole(self) -> Bool { not @log.is_broken and not @lacks_pages }
+
+// Puts a checkpoint in the log's place, or else turns the store read-only.
+fn Store.replace_log(edit self) fails Error {
+  directory = @write_checkpoint() catch cause {
+    @checkpoint_lacked_space = cause == Error.disk(:no_space)
     fail cause
   }
 
@@ -620,9 +652,14 @@ pub fn Store.checkpoint(edit self) fails Error uses Device {
 
 // Makes the pages and the entry that names them durable, or else turns the store read-only.
 fn Store.write_checkpoint(edit self) -> Directory fails Error {
-  proved require @read_only_cause is none and @log.can_append()
+  proved require @owner is not none and @log.can_append()
 
-  claim if fails cause { @read_only_cause == cause } else { @read_only_cause is none }
+  claim if fails cause {
+    @read_only_cause == cause
+  } else {
+    @read_only_cause == old @read_only_cause
+  }
+
   claim succeeds == Log.restart returned _
   claim if succeeds {
     last page_writer.write_pages returned written and identical(result, written)
@@ -644,6 +681,7 @@ fn Store.write_checkpoint(edit self) -> Directory fails Error {
 
   directory = @write_pages() catch cause {
     @read_only_cause = cause
+    if cause == Error.disk(:missing) { @lacks_pages = true }
     fail cause
   }
 
@@ -722,9 +760,19 @@ fn Store.remove_unused_files(edit self) {
   (@kept_files, @kept_at) = (kept, @log.last_number)
 }
 
-// Freeing space is a cleanup, so it may wait for a while after the task has run out of time.
-fn Store.list_files(self) -> List<FileId> fails Error {
-  as_cleanup(() => owners.list_files(@owner))
+// Lists the files, and turns the store read-only if one that it needs isn't among them. Freeing
+// space is a cleanup, so this may wait for a while after the task has run out of time.
+fn Store.list_files(edit self) -> List<FileId> fails Error {
+  files = as_cleanup(() => owners.list_files(@owner))
+  listed = Set.of(files)
+  lacks_segment = @log.chain.any(number => not listed.has(segment_file(number)))
+  if lacks_segment { @log.mark_broken() }
+  @lacks_pages = @directory.file_sizes.any((number, _) => not listed.has(page_file(number)))
+  if @read_only_cause is none and (lacks_segment or @lacks_pages) {
+    @read_only_cause = Error.disk(:missing)
+  }
+
+  files
 }
 
 // Returns every file that may hold bytes, without a wait. Some of them may never have been made.
@@ -749,17 +797,19 @@ fn discard(file: FileId, owner: Int?) -> Bool {
 }
 
 // Makes a read-only store take commits again, which settles every unknown transaction. If the disk
-// still can't be written, it fails and the store stays read-only.
+// still can't be written, or the store can't be made whole, it fails and the store stays read-only.
 pub fn Store.recover(edit self) fails Error uses Device {
   claim if succeeds { @read_only_cause is none }
 
   owners.check_owner(@owner)
   if @read_only_cause is not none { @resume() }
+  if @log.is_broken { @mend_log() }
+  if @read_only_cause is some(cause) { fail cause }
 }
 
 // Starts a fresh segment that holds just what the store has in memory. Once that's durable, no
 // later recovery can come to a different view. With `keeps_epoch`, which is only for when no commit
-// has had the next id, that id stays as it is.
+// has had the next id, that id stays as it is. The store then takes commits again, if it's whole.
 fn Store.resume(edit self, keeps_epoch: Bool = false) fails Error {
   proved require @read_only_cause is not none and @owner is not none
   proved require not keeps_epoch or (@unproven is none and @ledger.epoch <= @log.last_number)
@@ -771,7 +821,9 @@ fn Store.resume(edit self, keeps_epoch: Bool = false) fails Error {
     and @log.last_number > old @log.last_number
 
   claim if succeeds {
-    @read_only_cause is none and (keeps_epoch or @ledger.epoch == @log.last_number)
+    @log.can_append()
+      and (keeps_epoch or @ledger.epoch == @log.last_number)
+      and (@read_only_cause is none) == @is_whole()
   } else {
     @read_only_cause == old @read_only_cause
   }
@@ -800,14 +852,19 @@ fn Store.resume(edit self, keeps_epoch: Bool = false) fails Error {
     }
   }
 
-  // However often commits and checkpoints fail for space, they only take one block.
-  if @read_only_cause == Error.disk(:no_space) { @log.drop_blank_segment() }
+  // However often calls fail for space or for a missing file, they only take one block.
+  if @read_only_cause == Error.disk(:no_space) or not @is_whole() { @log.drop_blank_segment() }
 
   blank = if keeps_epoch { events.spacer(@ledger.epoch) } else { events.fence() }
   entry = @unproven?.entry else blank
   origin: Origin = if @unproven is some(found) { :copied(found.source) } else { :new }
   @log.resume(entry, origin) catch fault {
-    has_freed = fault is :no_space and (@free_leftovers() catch _ { false })
+    if fault is not :no_space { fail Error.disk(fault) }
+    has_freed = @free_leftovers() catch cause {
+      if cause == Error.disk(:missing) { @log.mark_broken() }
+      false
+    }
+
     if not has_freed { fail Error.disk(fault) }
     @log.resume(entry, origin) catch again { fail Error.disk(again) }
   }
@@ -816,12 +873,12 @@ fn Store.resume(edit self, keeps_epoch: Bool = false) fails Error {
 
   // No other durable segment has had this number, so no other epoch has.
   if not keeps_epoch { @begin_epoch(@log.last_number) }
-  @read_only_cause = none
   @remove_unused_files()
+  @read_only_cause = if @is_whole() { none } else { Error.disk(:missing) }
 }
 
 // Gives back the room that was kept for recovery, and says whether there was any.
-fn Store.free_leftovers(self) -> Bool fails Error {
+fn Store.free_leftovers(edit self) -> Bool fails Error {
   claim never uses Device except [
     Device.list,
     Device.is_owned_by,
@@ -829,7 +886,7 @@ fn Store.free_leftovers(self) -> Bool fails Error {
     Device.read,
     Device.truncate,
   ]
-  claim before Device.truncate(file, size) { size > 0 or not @is_using(file) }
+  claim before Device.truncate(file, size) { size > 0 or not (old self).is_using(file) }
 
   cuts = leftovers.find(@list_files())
   if cuts.first_where(cut => cut.size == 0 and @is_using(cut.file)) is some(cut) {

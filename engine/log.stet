@@ -35,6 +35,10 @@ pub unique type Log {
   // How many times an entry has been written again after a failure.
   pub readonly rewrites: Int = 0,
 
+  // The disk has said that a segment is missing. No restart could read the log, however much more
+  // is added to it, until a fresh segment takes the place of the whole chain.
+  pub readonly is_broken: Bool = false,
+
   // The disk has shown that it has room to recover. A new log or one of the first version's hasn't.
   has_room: Bool,
 
@@ -69,6 +73,8 @@ pub fn Log.can_append(self) -> Bool { @segment is not none }
 
 // If this is false, the last segment may not have kept the room to recover.
 pub fn Log.has_appended(self) -> Bool { @tail is :appended }
+
+pub fn Log.mark_broken(edit self) { @is_broken = true }
 
 // The file that the next entry would be appended to.
 pub spec fn Log.current_file(self) -> FileId? {
@@ -153,6 +159,7 @@ pub fn Log.append(edit self, entry: [u8]) fails NotStored {
 }
 
 fn Log.rewrite(edit self, entry: [u8], failure: NotStored) fails NotStored {
+  if failure.fault is :missing { @is_broken = true }
   if remedy(:log, failure.fault, 1) is :turn_read_only { fail failure }
   @rewrites += 1
   @start_segment(@end, :new, entry, room_to_recover(entry.size), earlier_failures: 1) catch fault {
@@ -172,7 +179,10 @@ pub fn Log.resume(edit self, entry: [u8], origin: Origin = :new) fails Fault {
   link = copy @end
   @start_segment(link, origin, entry, if @has_room { 0 } else { recovery_margin })
   if link is some(position) { @untrimmed.push(position) }
-  for position in @untrimmed { free_space(segment_file(position.segment), position.offset) }
+  for position in @untrimmed {
+    free_space(segment_file(position.segment), position.offset) catch _ { @is_broken = true }
+  }
+
   @untrimmed.clear()
 }
 
@@ -256,7 +266,7 @@ fn Log.start_segment(
       continue
     }
 
-    if link is none { @chain.clear() }
+    if link is none { (@chain, @is_broken) = ([], false) }
     @chain.push(created.end.segment)
     @end = created.end
     @has_room = true

@@ -71,10 +71,7 @@ pub fn Segment.create(number: Size, payload: [u8], room: Size = 0) -> Segment fa
   Device.create(file)
   if room > 0 { write_zeros(file, 0, reserved, durable_size: 0) }
   write_and_flush(file, 0, frame)
-  Device.flush_names() catch fault {
-    free_space(file, 0)
-    fail fault
-  }
+  Device.flush_names() catch fault { fail cut_back(file, 0, fault) }
 
   Segment { end: Position { segment: number, offset: frame.size }, reserved }
 }
@@ -139,16 +136,12 @@ pub fn Segment.seal(take self, payload: [u8]) -> Segment fails Fault {
   }
 
   file = segment_file(@end.segment)
-  @append(payload) catch fault {
-    free_space(file, 0)
-    fail fault
-  }
+  @append(payload) catch fault { fail cut_back(file, 0, fault) }
 }
 
 fn write_zeros(file: FileId, at: Size, count: Size, durable_size: Size) fails Fault {
   Device.write(file, at, List.filled(count, u8(0))) catch fault {
-    free_space(file, durable_size)
-    fail fault
+    fail cut_back(file, durable_size, fault)
   }
 }
 
@@ -160,16 +153,23 @@ fn write_and_flush(file: FileId, at: Size, frame: [u8]) fails Fault {
     Device.write(file, at, frame)
     Device.flush(file)
   } catch fault {
-    free_space(file, at)
-    fail fault
+    fail cut_back(file, at, fault)
   }
 }
 
-// Gives back what a failed write took. Files are only swept once a write has succeeded, so retries
-// would otherwise fill the disk and leave no room for that write. The file itself stays, which
-// keeps its number from being used again.
-pub fn free_space(file: FileId, durable_size: Size) {
-  Device.truncate(file, durable_size) catch _ {}  // Nothing depends on the bytes being gone.
+// Gives back what a failed write took, and returns the fault to report. Files are only swept once a
+// write has succeeded, so retries would otherwise fill the disk and leave no room for that write.
+// The file itself stays, which keeps its number from being used again.
+fn cut_back(file: FileId, durable_size: Size, fault: Fault) -> Fault {
+  free_space(file, durable_size) catch _ { return :missing }
+  fault
+}
+
+// Nothing depends on the bytes being gone, so this only fails if the whole file is.
+pub fn free_space(file: FileId, durable_size: Size) fails Fault {
+  Device.truncate(file, durable_size) catch fault {
+    if fault is :missing { fail fault }
+  }
 }
 
 fn file_offset(offset: Int) -> Size { Size.of(offset) else panic("no disk holds a file this long") }

@@ -33,12 +33,7 @@ type Action =
 data Step { action: Action, failures: List<Failure> = [], free_bytes: u16? = none }
 type Steps = List<Step> where it.size <= 12
 
-data Attempt {
-  id: TransactionId?,
-  changes: List<(Text, Text?)>,
-  verdict: Verdict,
-  lacked_space: Bool,
-}
+data Attempt { id: TransactionId?, changes: List<(Text, Text?)>, verdict: Verdict, cause: Error? }
 
 unique type World {
   disk: SimulatedDisk,
@@ -103,14 +98,15 @@ fn World.act(edit self, action: Action) {
   edit store = @store else return
   was_read_only = store.read_only_cause is not none
   saved_id = store.next_id()
-  var has_fenced = false, lacked_space = false
+  var has_fenced = false, lacked_space = false, lacked_file = false
   with Device = edit @disk {
     match action {
       :commit(changes) => {
         attempt = commit(edit store, changes, @history.size)
         expect attempt.id is none or @history.all(earlier => earlier.id != attempt.id)
         has_fenced = attempt.verdict is :failed
-        lacked_space = attempt.lacked_space
+        lacked_space = attempt.cause == Error.disk(:no_space)
+        lacked_file = attempt.cause == Error.disk(:missing)
         @history.push(attempt)
       }
       :checkpoint => {
@@ -124,6 +120,7 @@ fn World.act(edit self, action: Action) {
       }
       :recover => {
         lacked_space = store.read_only_cause == Error.disk(:no_space)
+        lacked_file = store.read_only_cause == Error.disk(:missing)
         store.recover() catch _ { expect store.read_only_cause is not none }
 
         // After a read-only open, it copies the last entry in place of writing a fence.
@@ -137,8 +134,8 @@ fn World.act(edit self, action: Action) {
     @is_unrecovered = false
     expect action is :commit(_) or was_read_only or store.next_id() == saved_id
 
-    // A fence that's written for lack of space may replace the one before it.
-    if has_fenced and not lacked_space { @fenced_twice = @fenced }
+    // A fence that's written for lack of space or of a file may replace the one before it.
+    if has_fenced and not lacked_space and not lacked_file { @fenced_twice = @fenced }
     if has_fenced { @fenced = @history.size }
   }
 }
@@ -204,12 +201,21 @@ fn commit(edit store: Store, changes: [Change], serial: Int) -> Attempt {
   }
 
   if id is some(used) { expect store.settle(used) == verdict } else { expect verdict == :failed }
-  Attempt { id, changes: texts, verdict, lacked_space: outcome == :failed(:disk(:no_space)) }
+  Attempt {
+    id,
+    changes: texts,
+    verdict,
+    cause: if outcome is :failed(cause) { cause } else { none },
+  }
 }
 
 // What fails has to give its space back, all but a fence, or trying it again would fill the disk.
+// But a store whose log is missing makes a checkpoint, which removals.tests tries again and again.
 fn World.check_space(self, action: Action, growth: Int) {
+  missing = Error.disk(:missing)
   match action {
+    :commit(_) if @history.last()?.cause == missing => {}
+    :recover if @store?.read_only_cause == missing => {}
     :commit(_) => expect @history.last()?.verdict == :committed or growth <= block_size
     :recover | :reopen | :cut_power => expect @store?.next_id() is not none or growth <= 0
     :checkpoint | :evict | :move(_) => {}
@@ -338,6 +344,17 @@ test "the store agrees with the model through long runs of failures" {
   disk = SimulatedDisk.new(seed, Loss.all[seed % 3])
   var rng = random.new(seed), world = World { disk, can_truncate: each(true, false) }
   for _ in 0..60 { world.run(random_step(edit rng)) }
+}
+
+test "the store agrees with the model when the disk says that files are missing" {
+  set_time_limit(120s)
+  seed = each(0..30)
+  var rng = random.new(seed), world = World { disk: SimulatedDisk.new(seed, Loss.all[seed % 3]) }
+  for _ in 0..60 {
+    var step = random_step(edit rng)
+    if edit step.failures.get(0) is some(failure) { failure.fault = :missing }
+    world.run(step)
+  }
 }
 
 test "the store agrees with the model through moves that fail and are tried again" {

@@ -1,10 +1,75 @@
 // Someone removes a file of an open store.
 
-import flushstore { Store }
+import flushstore { Error, Store }
+import grants
+import io
 import random
+import system { FakeDisk }
 import ../device { Device, Fault, FileId }
+import ../folder { Folder }
 import ../simulated { Failure, Loss, Operation, SimulatedDisk }
 import ./helpers { manual, move_to, put, records_in, restart_on }
+
+fn store_with_a_page() -> Store {
+  var store = Store.open(manual)
+  expect put(edit store, "a", "1") == :committed
+  store.checkpoint()
+  store
+}
+
+test "a store that has no room to make itself whole stays read-only until it has"
+    with Device = SimulatedDisk.new() {
+  var store = store_with_a_page()
+  expect put(edit store, "b", "x".repeat(100_000)) == :committed
+  expect Device.remove(FileId { kind: :log, number: 2 }) == :done
+  Device.capacity = each(20_000, 100_000, 160_000)
+  expect put(edit store, "c", "3") == :failed(:disk(:missing))
+  for _ in 0..50 {
+    expect store.recover() fails Error.disk(:no_space)
+    expect store.read_only_cause == Error.disk(:missing) and Device.file_ids().size <= 4
+  }
+
+  expect put(edit store, "d", "4") == :failed(:disk(:missing))
+  Device.capacity = none
+  store.recover()
+  Device.cut_power()
+  expect records_in(Store.open()).keys() == ["a", "b"]
+}
+
+test "a log that's replaced by an older copy of itself isn't relied on"
+    with Fs, Disk, FileInfo, FileControl = FakeDisk.new() {
+  with Device = Folder.open(grants.writable("data")) {
+    var store = store_with_a_page()
+    older = io.read("data/00000002.log.flushstore")
+    expect put(edit store, "b", "2") == :committed
+    io.save("data/00000002.log.flushstore", older)
+    expect put(edit store, "c", "3") == :failed(:disk(:missing))
+    expect put(edit store, "d", "4") == :committed
+  }
+
+  with Device = Folder.open(grants.writable("data")) {
+    expect records_in(Store.open()).keys() == ["a", "b", "d"]
+  }
+}
+
+test "a store that has lost a page file stays read-only until the file is back"
+    with Fs, Disk, FileInfo, FileControl = FakeDisk.new() {
+  with Device = Folder.open(grants.writable("data")) {
+    var store = store_with_a_page()
+    io.rename("data/00000003.pages.flushstore", "taken")
+    store.checkpoint()
+    expect put(edit store, "b", "2") == :failed(:disk(:missing))
+    expect store.recover() fails Error.disk(:missing)
+
+    io.rename("taken", "data/00000003.pages.flushstore")
+    store.recover()
+    expect put(edit store, "c", "3") == :committed
+  }
+
+  with Device = Folder.open(grants.writable("data")) {
+    expect records_in(Store.open()).keys() == ["a", "c"]
+  }
+}
 
 // Notes whether the disk has shown that a file is gone, by an error or by a list that lacks it.
 type Witness {
