@@ -463,8 +463,8 @@ pub fn Store.commit(edit self, transaction: Transaction) -> Outcome uses Device 
   // The outcome stands either way, and `read_only_cause` reports a failure that lasts.
   if outcome is :committed and @is_checkpoint_due() {
     @checkpoint() catch _ {}
-  } else if outcome is :failed(_) and was_writable and @log.is_broken and @log.can_append() {
-    @mend_log() catch _ {}
+  } else if outcome is :failed(_) and was_writable and @log.is_broken {
+    @recover() catch _ {}
   }
 
   outcome
@@ -620,21 +620,6 @@ pub fn Store.checkpoint(edit self) fails Error uses Device {
     fail cause
   }
 }
-
-// The records in a missing segment are still in memory, so a checkpoint makes the store whole.
-fn Store.mend_log(edit self) fails Error {
-  proved require @log.can_append() and @unproven is none and @ledger.epoch <= @log.last_number
-
-  owners.check_owner(@owner)
-  @replace_log() catch cause {
-    @read_only_cause = Error.disk(:missing)
-    fail cause
-  }
-
-  if @is_whole() { @read_only_cause = none }
-}
-
-fn Store.is_whole(self) -> Bool { not @log.is_broken and not @lacks_pages }
 
 // Puts a checkpoint in the log's place, or else turns the store read-only.
 fn Store.replace_log(edit self) fails Error {
@@ -802,10 +787,23 @@ pub fn Store.recover(edit self) fails Error uses Device {
   claim if succeeds { @read_only_cause is none }
 
   owners.check_owner(@owner)
-  if @read_only_cause is not none { @resume() }
-  if @log.is_broken { @mend_log() }
-  if @read_only_cause is some(cause) { fail cause }
+  if @read_only_cause is none { return }
+  @resume()
+
+  // The records of a missing segment are still in memory, and a checkpoint needs no old segment.
+  if @log.is_broken {
+    owners.check_owner(@owner)
+    @replace_log() catch cause {
+      @read_only_cause = Error.disk(:missing)
+      fail cause
+    }
+  }
+
+  if not @is_whole() { fail Error.disk(:missing) }
+  @read_only_cause = none
 }
+
+fn Store.is_whole(self) -> Bool { not @log.is_broken and not @lacks_pages }
 
 // Starts a fresh segment that holds just what the store has in memory. Once that's durable, no
 // later recovery can come to a different view. With `keeps_epoch`, which is only for when no commit
