@@ -428,13 +428,7 @@ pub fn Store.commit(edit self, transaction: Transaction) -> Outcome uses Device 
   claim before Store.log_transaction(_, logged) { identical(logged, transaction) }
 
   // The outcome is what `settle` says from then on.
-  claim if (old self).next_id() is some(id) {
-    match result {
-      :committed => @settle(id) is :committed
-      :failed(_) => @settle(id) is :failed
-      :unknown(unknown_id) => unknown_id == id and @read_only_cause is not none
-    }
-  }
+  claim if (old self).next_id() is some(id) { @agrees_with(result, id) }
 
   claim if old @read_only_cause is some(cause) {
     result == :failed(cause) and Device.write never called
@@ -460,14 +454,31 @@ pub fn Store.commit(edit self, transaction: Transaction) -> Outcome uses Device 
   was_writable = @read_only_cause is none
   outcome = @log_transaction(transaction)
 
+  // No file that a checkpoint or a recovery could make has failed yet. Without this step, the
+  // search for that goes through all of their code.
+  prove every file: FileId {
+    if file.kind is :pages or file.number > @log.last_number { has_not_failed(file) }
+  }
+
   // The outcome stands either way, and `read_only_cause` reports a failure that lasts.
   if outcome is :committed and @is_checkpoint_due() {
     @checkpoint() catch _ {}
+    prove if @log.current_file() is some(file) { is_sound(file, old @log.current_file()) }
   } else if outcome is :failed(_) and was_writable and @log.is_broken {
     @recover() catch _ {}
+    prove if @log.current_file() is some(file) { is_sound(file, old @log.current_file()) }
   }
 
   outcome
+}
+
+spec fn Store.agrees_with(self, outcome: Outcome, id: TransactionId) -> Bool {
+  match outcome {
+    :committed => @settle(id) is :committed
+    :failed(_) => @settle(id) is :failed
+    :unknown(unknown_id) =>
+      unknown_id == id and @read_only_cause is not none and id.epoch <= @log.last_number
+  }
 }
 
 spec fn has_met_trouble() -> Bool {
@@ -484,7 +495,18 @@ fn Store.log_transaction(edit self, transaction: Transaction) -> Outcome {
     or has_met_trouble()
     or (result is :committed and has_flushed_once() and @log.chain == old @log.chain)
 
-  claim @options == old @options
+  claim if old @read_only_cause is some(cause) {
+    result == :failed(cause) and Device.write never called
+  }
+
+  // These spare the proofs of `commit` from reading this code again.
+  claim @options == old @options and @owner == old @owner and @unproven == old @unproven
+  claim before Store.remove_unused_files(_) { Log.resume returned _ }
+  claim if (old self).next_id() is some(id) { @agrees_with(result, id) }
+  claim every id: TransactionId {
+    (old self).settle(id) is :unknown or @settle(id) == (old self).settle(id)
+  }
+
   claim if result is :committed {
     @logged_bytes == old @logged_bytes + frames.frame_size(transaction.records.size)
   }
@@ -623,6 +645,8 @@ pub fn Store.checkpoint(edit self) fails Error uses Device {
 
 // Puts a checkpoint in the log's place, or else turns the store read-only.
 fn Store.replace_log(edit self) fails Error {
+  proved require @owner is not none and @log.can_append()
+
   directory = @write_checkpoint() catch cause {
     @checkpoint_lacked_space = cause == Error.disk(:no_space)
     fail cause
@@ -646,6 +670,7 @@ fn Store.write_checkpoint(edit self) -> Directory fails Error {
   }
 
   claim succeeds == Log.restart returned _
+  claim if succeeds { @log.can_append() and result.lost == @directory.lost }
   claim if succeeds {
     last page_writer.write_pages returned written and identical(result, written)
   }
@@ -683,6 +708,10 @@ spec fn is_current_or_new(file: FileId, log: Log) -> Bool {
     and (file == log.current_file() or file.kind is :pages or file.number > log.last_number)
 }
 
+spec fn is_new(file: FileId, log: Log) -> Bool {
+  is_sound(file, none) and (file.kind is :pages or file.number > log.last_number)
+}
+
 // Pages whose file fails are never read back. They're built again from the store's own copies.
 fn Store.write_pages(edit self) -> Directory fails Error {
   claim before Device.write(file) { is_sound(file, none) and file.kind is :pages }
@@ -712,7 +741,7 @@ fn Store.write_pages(edit self) -> Directory fails Error {
 
 // A segment sees at most one checkpoint, so no store ever uses this number again. That matters if a
 // removal is slow, or is undone by a power cut.
-fn page_file_number(segment: Size, failures: Int) -> Size {
+fn page_file_number(segment: Size, failures: Size) -> Size {
   Size.of(segment * max_failures + failures) else panic("the file numbers have run out")
 }
 
@@ -785,6 +814,16 @@ fn discard(file: FileId, owner: Int?) -> Bool {
 // still can't be written, or the store can't be made whole, it fails and the store stays read-only.
 pub fn Store.recover(edit self) fails Error uses Device {
   claim if succeeds { @read_only_cause is none }
+  claim every id: TransactionId {
+    if succeeds and old @read_only_cause is not none and id.epoch <= old @log.last_number {
+      @settle(id) is not :unknown
+    }
+  }
+
+  // It keeps clear of any segment that failed in the commit before it.
+  claim before Device.write(file) { is_new(file, old @log) }
+  claim before Device.flush(file) { is_new(file, old @log) }
+  claim if @log.current_file() is some(file) { is_current_or_new(file, old @log) }
 
   owners.check_owner(@owner)
   if @read_only_cause is none { return }

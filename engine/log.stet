@@ -120,6 +120,7 @@ pub fn Log.append(edit self, entry: [u8]) fails NotStored {
   claim before Device.flush(file) { is_sound(file, old @current_file()) }
   claim has_only_failed_below(:log, @last_number + 1)
   claim @can_append() == succeeds and @last_number >= old @last_number
+  claim if succeeds and @is_broken { old @is_broken }
   claim if succeeds { last Device.flush(file) returned _ and has_not_failed(file) }
 
   claim if @current_file() is some(file) {
@@ -211,6 +212,7 @@ pub fn Log.restart(edit self, entry: [u8]) fails Fault {
 
   claim old @last_number < @last_number <= old @last_number + max_failures
   claim has_not_failed_up_to(old @last_number)
+  claim if succeeds { not @is_broken }
 
   @start_segment(none, :new, entry, room_to_recover(entry.size))
 }
@@ -236,6 +238,7 @@ fn Log.start_segment(
     last Device.flush(file) returned _ and file == segment_file(@last_number)
   }
 
+  claim @is_broken == (old @is_broken and (fails or link is not none))
   claim if succeeds and link is none { @chain == [@last_number] }
   claim if succeeds and link is not none { @chain == old @chain + [@last_number] }
   claim before Device.write(file) { is_segment_after(old @last_number, file) }
