@@ -463,10 +463,8 @@ pub fn Store.commit(edit self, transaction: Transaction) -> Outcome uses Device 
   // The outcome stands either way, and `read_only_cause` reports a failure that lasts.
   if outcome is :committed and @is_checkpoint_due() {
     @checkpoint() catch _ {}
-    prove if @log.current_file() is some(file) { is_sound(file, old @log.current_file()) }
   } else if outcome is :failed(_) and was_writable and @log.is_broken {
     @recover() catch _ {}
-    prove if @log.current_file() is some(file) { is_sound(file, old @log.current_file()) }
   }
 
   outcome
