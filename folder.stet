@@ -226,13 +226,19 @@ fn Folder.check_path(self) fails Fault {
 // It checks again afterward, so that what it found in another folder is neither used nor reported.
 fn Folder.open_file(edit self, name: Str, mode: OpenMode) -> io.File fails Fault {
   @check_path()
-  file = @place.open(name, mode, none) catch e {
-    @check_path()
-    fail fault_of(e.reason)
-  }
+  loop {
+    decreases @reading.size
 
-  @check_path()
-  file
+    file = @place.open(name, mode, none) catch e {
+      @check_path()
+      if e.reason is not :too_many or @reading.is_empty() { fail fault_of(e.reason) }
+      @reading.clear()  // The process is out of handles, and these can be opened again.
+      continue
+    }
+
+    @check_path()
+    return file
+  }
 }
 
 // Opens a page file before it's needed, so that it can still be read if the folder moves.

@@ -177,6 +177,19 @@ test "a store can have more page files than are kept open" {
   }
 }
 
+test "page files that are kept open give way when the process is out of handles" {
+  with Device = folder() {
+    var store = Store.open()
+    expect put(edit store, "a") == :committed
+    store.checkpoint()
+
+    next_log = FileId { kind: :log, number: 3 }
+    Disk.open.answer_next(:failed(:too_many))
+    Device.create(next_log)
+    expect Disk.open_count() == 2 and store.get("a")?.size == 3000
+  }
+}
+
 fn salvage_to(edit store: Store, path: Path) {
   with Device = Folder.open(grants.writable(path)) { store.move(salvage: true) }
 }
