@@ -24,7 +24,7 @@
 18. A listing never asks the disk to write, and commits do no extra work for it.
 19. A store keeps to the folder that it opened, and never harms another store. It never reads or changes what has taken its path, and a salvage never counts a page as bad for that reason. README.md gives the limit, for a swap in the middle of a call.
 20. An id that I saved for a commit tells me the truth about it. No checkpoint that leaves the store writable changes the next commit's id, or settles it.
-21. However many checkpoints in a row fail for space, together they take at most 8 KiB and one file more than the first did.
+21. However many checkpoints in a row fail for space, together they take at most 8 KiB and one file more than the first did. README.md gives the exception, for empty files in a task that's long out of time.
 22. A checkpoint that succeeds frees as much room if its task has run out of time or been canceled. Empty files may stay until a checkpoint or an open that has time.
 23. Once the disk has told a store that a part of its log is missing, it calls nothing committed that a restart can't read. It makes itself whole, or turns read-only and can still be read and moved. Recovery only succeeds if the store is then whole.
 
