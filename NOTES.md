@@ -1,7 +1,7 @@
 # Notes
 
 ## Open questions
-- Must every record stay readable while a store's folder has moved? Rule 6 says so, and the ticket on swapped folders lets a move fail then. A package can only open a file by its path, so the store keeps up to 128 page files open. In a store that has more, reading the others fails until the folder is back.
+None.
 
 ## What must always hold
 1. A transaction that I was told is committed is there after every restart, whole.
@@ -9,7 +9,7 @@
 3. A flush that succeeds is never taken as proof of an earlier one that failed, even by the next process to open the store.
 4. After recovery I can learn whether an unknown transaction committed. The answer matches the records. Committed and failed never turn into each other, and unknown comes back only in a read-only open, of the last commit and the failed ones since.
 5. A commit on a healthy disk costs me one flush, even one that accepts the losses. That means the commit itself: a checkpoint, an opening or a recovery may take more.
-6. When the store can't write, it turns read-only and says why, and I can still read my records.
+6. When the store can't write, it turns read-only and says why, and I can still read my records. While its folder has moved, it need only read the page files that it has open.
 7. The store never changes or removes a file of mine. README.md gives the exception, for a store that the first version made.
 8. The store never uses up the room that it needs to recover. Once it has opened writable, every later open and `recover` ends writable, on a disk whose only fault is its size and where nothing else takes the space.
 9. No commit fails for space while three times its size plus 64 KiB is free.
