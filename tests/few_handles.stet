@@ -1,0 +1,79 @@
+// The program that the scripts about file handles run on real files, once for each job.
+
+import flushstore { MoveError, Options, Store, Transaction }
+import grants
+import flushstore/device { Device, OldDevice, ThisDevice }
+import flushstore/folder { Folder }
+
+const manual = Options { checkpoint_after: none }
+
+fn folder(path: Path) -> Folder { Folder.open(grants.writable(path)) }
+
+fn check(is_true: Bool, rule: Str) {
+  if not is_true { panic("this doesn't hold: {rule}") }
+}
+
+fn commit(edit store: Store, key: Str) {
+  var transaction = Transaction()
+  transaction.put(key, key.pad_end(3000))
+  check(store.commit(transaction) is :committed, "{key} commits")
+}
+
+// A visit fails if any range is lost.
+fn check_records(store: Store, count: Int) {
+  var seen = 0
+  store.each((key, value) => {
+    check(value == key.utf8_lossy().pad_end(3000).bytes, "each value is right")
+    seen += 1
+  })
+
+  check(seen == count, "there are {count} records")
+}
+
+fn check_store(path: Path, count: Int) {
+  with Device = folder(path) {
+    store = Store.open(manual)
+    check(store.read_only_cause is none, "it opens writable")
+    check_records(store, count)
+  }
+}
+
+fn make(path: Path, count: Int) {
+  with Device = folder(path) {
+    var store = Store.open(manual)
+    for number in 0..count {
+      commit(edit store, "k{number.zero_pad(3)}")
+      store.checkpoint()
+    }
+  }
+}
+
+fn salvage_to(edit store: Store, path: Path) {
+  with Device = folder(path) { store.move(salvage: true) }
+}
+
+// Prints "moved", or why the move failed.
+fn salvage(path: Path) {
+  with Device = folder(path), OldDevice = ThisDevice {} {
+    var store = Store.open(manual)
+    salvage_to(edit store, "new") catch cause {
+      Console.print("{cause}")
+      return
+    }
+  }
+
+  Console.print("moved")
+}
+
+fn main() {
+  [job, name, number] = Env.args() else panic("usage: few_handles JOB FOLDER RECORDS")
+  path: Path = "{name}"
+  count = number.to_int() else panic("RECORDS is a number")
+  if job == "make" {
+    make(path, count)
+  } else if job == "salvage" {
+    salvage(path)
+  } else {
+    check_store(path, count)
+  }
+}
