@@ -1,0 +1,126 @@
+// The process runs out of file handles, on std's fake disk.
+
+import flushstore { Error, MoveError, Store }
+import grants
+import io
+import system { At, Disk, FakeDisk, FileAccess, Fs, FsError, OpenMode }
+import ../device { Device, OldDevice, ThisDevice }
+import ../folder { Folder }
+import ./helpers { manual, put, records_in }
+
+// Stands between a store and the disk, and refuses calls that take a handle.
+type Handles {
+  // A path that's a symbolic link takes one even to look up or to remove a file.
+  is_linked: Bool,
+
+  // Whether each of the next calls that take one is refused.
+  refusals: Deque<Bool> = Deque(),
+}
+
+fn Handles.refuse(edit self, after: Size, times: Size) {
+  for index in 0..after + times { @refusals.push_back(index >= after) }
+}
+
+fn Handles.is_out(edit self) -> Bool { @refusals.pop_front() == true }
+
+Handles is Fs {
+  forward begin, read, write, list_with_stat, prefetch, mkdir, mkdir_above, rename
+
+  fn list(edit self, at: At) -> Fs.list {
+    if @is_out() { :failed(:too_many) } else { Fs.list(at) }
+  }
+
+  fn stat_path(edit self, at: At) -> Fs.stat_path {
+    if @is_linked and @is_out() { :failed(:too_many) } else { Fs.stat_path(at) }
+  }
+
+  fn remove(edit self, at: At) -> Fs.remove {
+    if @is_linked and @is_out() { :failed(:too_many) } else { Fs.remove(at) }
+  }
+}
+
+Handles is Disk {
+  forward open_like,
+    open_to_change,
+    open_above,
+    save_target,
+    draft,
+    draft_in_turn,
+    draft_like,
+    create_to_replace,
+    publish,
+    copy_range,
+    read_at,
+    read_at_yielding,
+    write_at,
+    sync,
+    sync_yielding,
+    resize,
+    reserve,
+    truncate_and_reopen,
+    size,
+    stat_file,
+    lock,
+    is_locked,
+    sync_parent,
+    unlink,
+    keep_open,
+    free_space,
+    close,
+    real_path
+
+  fn open(edit self, at: At, mode: OpenMode, access: FileAccess) -> Disk.open {
+    if @is_out() { :failed(:too_many) } else { Disk.open(at, mode, access) }
+  }
+}
+
+with Fs, Disk, FileInfo, FileControl = FakeDisk.new()
+
+fn folder(path: Path) -> Folder { Folder.open(grants.writable(path)) }
+
+// Gives the store a page file for each record but the first, and returns the records.
+fn fill(edit store: Store, count: Size) -> Map<Text, Text> {
+  records = Map.of(List.filled_by(count, number => "k{number}"), key => (key, key.pad_end(3000)))
+  for key, value in records {
+    expect put(edit store, key, value) == :committed
+    store.checkpoint()
+  }
+
+  records
+}
+
+fn check_store(path: Path, records: Map<Text, Text>) {
+  with Device = folder(path) {
+    store = Store.open(manual)
+    expect store.read_only_cause is none and records_in(store) == records
+  }
+}
+
+fn salvage_to(edit store: Store, path: Path) {
+  with Device = folder(path) { store.move(salvage: true) }
+}
+
+test "a salvage loses nothing to a lack of handles, wherever it falls and however long it lasts"
+    with Fs, Disk = Handles { is_linked: each(false, true) } {
+  var records = Map<Text, Text>(), has_moved = true
+  with Device = folder("data"), OldDevice = ThisDevice {} {
+    var store = Store.open(manual)
+    records = fill(edit store, 4)
+
+    // This has the store give up its page files, so that the move has to open them.
+    Disk.open.answer_next(:failed(:too_many))
+    Device.flush_names()
+
+    // Two failed reads don't make a page bad, unless a refusal counts as the third.
+    for _ in 0..each(0, 2) { Disk.read_at.answer_next(:failed(:other)) }
+    after = each(0..=100)
+    Fs.refuse(after, times: each(1, 2, 3, 4, 1000))
+    salvage_to(edit store, "spare") catch _ { has_moved = false }
+
+    // The range above goes past the last call.
+    expect after < 100 or (has_moved and Fs.refusals.first() == false)
+    Fs.refusals.clear()
+  }
+
+  check_store(if has_moved { "spare" } else { "data" }, records)
+}
