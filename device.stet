@@ -20,9 +20,17 @@ pub type FileKind = log | pages | move
 pub data FileId { kind: FileKind, number: Size }
 
 // Why a call failed. `io_error` covers anything that has no case of its own, and `in_use` means
-// that someone else has the store open. `folder_moved` says nothing about the file itself, which is
-// out of reach until its folder is back at the path that the store was opened on.
-pub type Fault = io_error | no_space | write_protected | missing | in_use | folder_moved
+// that someone else has the store open. The cases after that say nothing about the file itself:
+// - `folder_moved`: the path that the store was opened on no longer leads to its folder.
+// - `no_handles`: the process, or the whole system, has too many files open.
+pub type Fault =
+  | io_error
+  | no_space
+  | write_protected
+  | missing
+  | in_use
+  | folder_moved
+  | no_handles
 
 Fault is Shown {
   fn text(self) -> Text {
@@ -33,6 +41,7 @@ Fault is Shown {
       :missing => "a file of the store is missing"
       :in_use => "the store is open elsewhere"
       :folder_moved => "the store's path no longer leads to its folder"
+      :no_handles => "too many files are open"
     }
   }
 }

@@ -276,5 +276,6 @@ table fault_of(reason: FsError) -> Fault {
   :full or :too_large   => :no_space
   :read_only or :denied => :write_protected
   :missing              => :missing
+  :too_many             => :no_handles
   else                  => :io_error
 }

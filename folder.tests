@@ -24,6 +24,7 @@ fn each_error() -> (FsError, Fault) {
     :full | :too_large => :no_space
     :read_only | :denied => :write_protected
     :missing => :missing
+    :too_many => :no_handles
     else => :io_error
   }
 

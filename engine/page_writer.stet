@@ -12,6 +12,7 @@ import ./errors { Error, MoveError }
 import ./losses { LostRange }
 import ./pages { Directory, Page, page_file }
 import ./records { Record }
+import ./remedy { counts_against_page }
 
 // A page is only larger than this if it's a single record.
 const page_size = 4096
@@ -126,7 +127,8 @@ pub fn copy_pages(
 
     count = directory.count_within(index, rest)
     found: List<u8>? = page.read_from_old_device() catch cause {
-      if not salvage or cause == :disk(:folder_moved) { fail MoveError.old_device(cause) }
+      is_bad = cause is not :disk(fault) or counts_against_page(fault)
+      if not salvage or not is_bad { fail MoveError.old_device(cause) }
       none
     }
 

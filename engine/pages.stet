@@ -14,6 +14,7 @@ import ../device { Device, FileId, OldDevice }
 import ./errors { Error }
 import ./losses { LostRange }
 import ./records { Record }
+import ./remedy { counts_against_page }
 import ./sizes
 
 // A move gives up on a page once this many reads of it in a row have failed.
@@ -51,13 +52,13 @@ pub fn Page.read(self) -> List<u8> fails Error {
   bytes
 }
 
-// Reads a page for a move. If this fails, the page is bad, unless its folder has moved.
+// Reads a page for a move. If this fails, the page is bad, unless its file was out of reach.
 pub fn Page.read_from_old_device(self) -> List<u8> fails Error {
   var failures = 0
   loop {
     bytes = OldDevice.read(page_file(@file), @offset, @size) catch fault {
       failures += 1
-      if failures >= max_reads { fail Error.disk(fault) }
+      if failures >= max_reads or not counts_against_page(fault) { fail Error.disk(fault) }
       continue
     }
 

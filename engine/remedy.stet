@@ -19,5 +19,11 @@ pub fn remedy(target: FileKind, fault: Fault, failures: Int) -> Remedy {
 table classify(target: FileKind, fault: Fault) -> Remedy {
   :log or :move | :io_error => :rewrite_segment
   :pages        | :io_error => :rebuild_pages
-  _             | :no_space or :write_protected or :missing or :in_use or :folder_moved => :turn_read_only
+  _             | _         => :turn_read_only
+}
+
+// Whether a read that failed this way is a sign that its page is bad.
+pub table counts_against_page(fault: Fault) -> Bool {
+  :io_error or :no_space or :write_protected or :missing or :in_use => true
+  :folder_moved or :no_handles                                      => false
 }

@@ -3,7 +3,7 @@
 import flushstore { Error, MoveError, Store }
 import grants
 import io
-import system { At, Disk, FakeDisk, FileAccess, Fs, FsError, OpenMode }
+import system { At, Disk, FakeDisk, FileAccess, Fs, OpenFile, OpenMode }
 import ../device { Device, OldDevice, ThisDevice }
 import ../folder { Folder }
 import ./helpers { manual, put, records_in }
@@ -15,6 +15,7 @@ type Handles {
 
   // Whether each of the next calls that take one is refused.
   refusals: Deque<Bool> = Deque(),
+  failing_reads: Size = 0,
 }
 
 fn Handles.refuse(edit self, after: Size, times: Size) {
@@ -40,37 +41,19 @@ Handles is Fs {
 }
 
 Handles is Disk {
-  forward open_like,
-    open_to_change,
-    open_above,
-    save_target,
-    draft,
-    draft_in_turn,
-    draft_like,
-    create_to_replace,
-    publish,
-    copy_range,
-    read_at,
-    read_at_yielding,
-    write_at,
-    sync,
-    sync_yielding,
-    resize,
-    reserve,
-    truncate_and_reopen,
-    size,
-    stat_file,
-    lock,
-    is_locked,
-    sync_parent,
-    unlink,
-    keep_open,
-    free_space,
-    close,
-    real_path
+  forward open_like, open_to_change, open_above, save_target, draft, draft_in_turn, draft_like
+  forward create_to_replace, publish, copy_range, read_at_yielding, write_at, sync, sync_yielding
+  forward resize, reserve, truncate_and_reopen, size, stat_file, lock, is_locked, sync_parent
+  forward unlink, keep_open, free_space, close, real_path
 
   fn open(edit self, at: At, mode: OpenMode, access: FileAccess) -> Disk.open {
     if @is_out() { :failed(:too_many) } else { Disk.open(at, mode, access) }
+  }
+
+  fn read_at(edit self, f: OpenFile, at: Int, edit into: [u8]) -> Disk.read_at {
+    if @failing_reads == 0 { return Disk.read_at(f, at, edit into) }
+    @failing_reads -= 1
+    :failed(:other)
   }
 }
 
@@ -112,7 +95,7 @@ test "a salvage loses nothing to a lack of handles, wherever it falls and howeve
     Device.flush_names()
 
     // Two failed reads don't make a page bad, unless a refusal counts as the third.
-    for _ in 0..each(0, 2) { Disk.read_at.answer_next(:failed(:other)) }
+    Fs.failing_reads = each(0, 2)
     after = each(0..=100)
     Fs.refuse(after, times: each(1, 2, 3, 4, 1000))
     salvage_to(edit store, "spare") catch _ { has_moved = false }
@@ -120,6 +103,7 @@ test "a salvage loses nothing to a lack of handles, wherever it falls and howeve
     // The range above goes past the last call.
     expect after < 100 or (has_moved and Fs.refusals.first() == false)
     Fs.refusals.clear()
+    Fs.failing_reads = 0
   }
 
   check_store(if has_moved { "spare" } else { "data" }, records)
