@@ -1,7 +1,8 @@
 // The program that the scripts about file handles run on real files, once for each job.
 
-import flushstore { MoveError, Options, Store, Transaction }
+import flushstore { Error, MoveError, Options, Store, Transaction }
 import grants
+import io
 import flushstore/device { Device, OldDevice, ThisDevice }
 import flushstore/folder { Folder }
 
@@ -48,6 +49,34 @@ fn make(path: Path, count: Int) {
   }
 }
 
+fn take_every_handle() -> List<io.File> {
+  var files = List<io.File>()
+  loop {
+    files.push(io.open("few_handles") catch io.Error { reason: :too_many, .. } { return files })
+  }
+}
+
+fn check_cause(cause: Error) {
+  check(cause != Error.disk(:folder_moved), "it doesn't say that the folder has moved")
+}
+
+fn starve(path: Path, count: Int) {
+  with Device = folder(path) {
+    var store = Store.open(manual), taken = take_every_handle()
+    commit(edit store, "z")
+    store.checkpoint() catch cause { check_cause(cause) }
+    store.recover() catch cause { check_cause(cause) }
+    check_records(store, count + 1) catch cause { check_cause(cause) }
+    if store.read_only_cause is some(cause) { check_cause(cause) }
+
+    taken.clear()
+    store.recover()
+    commit(edit store, "y")
+  }
+
+  check_store(path, count + 2)
+}
+
 fn salvage_to(edit store: Store, path: Path) {
   with Device = folder(path) { store.move(salvage: true) }
 }
@@ -71,6 +100,8 @@ fn main() {
   count = number.to_int() else panic("RECORDS is a number")
   if job == "make" {
     make(path, count)
+  } else if job == "starve" {
+    starve(path, count)
   } else if job == "salvage" {
     salvage(path)
   } else {

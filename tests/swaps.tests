@@ -36,6 +36,17 @@ test "a store whose folder has moved turns read-only once it needs a name, until
   with Device = folder("data") { expect records_in(Store.open()).keys() == ["a", "b", "c"] }
 }
 
+test "a store that may not look at its path doesn't say that its folder has moved" {
+  with Device = folder("data") {
+    var store = Store.open(manual)
+    Fs.denied = ["data"]
+    expect store.checkpoint() fails cause and cause != Error.disk(:folder_moved)
+
+    Fs.denied = []
+    store.recover()
+  }
+}
+
 type Step = commit | commit_with_bad_flush | checkpoint | recover | reopen | read
 type Steps = List<Step> where it.size <= 6
 
