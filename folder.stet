@@ -45,6 +45,20 @@ pub unique type Folder {
     before grants.Readable.list_names(_) { last Folder.check_path returned _ }
   }
 
+  // It only says that the folder has moved if it has. The methods that are left out can't fail.
+  claim every method except [is_owned_by, list, remove, give_up_writing, keep_readable] { if fails Fault.folder_moved { has_seen_a_move() } }
+
+// The system has said that the path leads nowhere, or to something other than the locked folder.
+spec fn has_seen_a_move() -> Bool {
+  grants.Readable.stat(_, ".") returned none
+    or (any grants.Readable.stat(_, name) failed e {
+      name == "." and e.reason is :missing | :not_folder | :not_file | :invalid | :link
+    })
+    or any grants.Readable.stat(_, name) returned some(found) {
+      name == "." and any io.File.stat returned own { not found.is_same_file(own) }
+    }
+}
+
 // Makes the folder if it's missing. It's locked from when a store is opened on it until it's
 // dropped. If making it fails, remove it before you try again: its name may have been lost, and a
 // later flush wouldn't say so.
@@ -70,6 +84,8 @@ pub Folder is Device {
       last grants.Readable.list_names(_, ".") returned listed
         and ids == listed.filter_map(name => @naming.id_of(name))
     }
+
+    claim if result == :failed(:folder_moved) { has_seen_a_move() }
 
     @check_path() catch fault { return :failed(fault) }
     listed = @place.readable.list_names(".") catch e { return :failed(fault_of(e.reason)) }
@@ -164,6 +180,8 @@ pub Folder is Device {
   }
 
   fn remove(edit self, id: FileId) -> Device.remove uses files {
+    claim if result == :failed(:folder_moved) { has_seen_a_move() }
+
     // A file keeps its space for as long as it's open.
     _ = @reading.swap_remove(id)
     if @writing?.id == id { @writing = none }

@@ -1,6 +1,6 @@
 // The process runs out of file handles, on std's fake disk.
 
-import flushstore { Error, MoveError, Store }
+import flushstore { Error, Store, TransactionId }
 import grants
 import io
 import system { At, Disk, FakeDisk, FileAccess, Fs, OpenFile, OpenMode }
@@ -107,4 +107,73 @@ test "a salvage loses nothing to a lack of handles, wherever it falls and howeve
   }
 
   check_store(if has_moved { "spare" } else { "data" }, records)
+}
+
+type Step = commit | commit_with_bad_flush | checkpoint | recover | reopen | read
+
+// What a store has told its user.
+type User { records: Map<Text, Text>, unknown: Map<Text, TransactionId> = Map(), commits: Int = 0 }
+
+fn User.take_step(edit self, edit store: Store, step: Step) fails Error {
+  match step {
+    :commit => @commit(edit store)
+    :commit_with_bad_flush => {
+      FileInfo.failing_syncs = 1  // Here Disk is the Handles, and FileInfo is still the fake disk.
+      @commit(edit store)
+    }
+    :checkpoint => store.checkpoint()
+    :recover => store.recover()
+    :reopen => store = Store.open(manual)
+    :read => {
+      found = records_in(store)
+      expect @records.all((key, value) => found.get(key) == value)
+    }
+  }
+}
+
+fn User.commit(edit self, edit store: Store) fails Error {
+  @commits += 1
+  key = "new{@commits}"
+  match put(edit store, key, key.pad_end(3000)) {
+    :committed => @records[key] = key.pad_end(3000)
+    :failed(cause) => fail cause
+    :unknown(id) => @unknown[key] = id
+  }
+}
+
+fn User.settle(edit self, store: Store) {
+  for key, id in @unknown {
+    if store.settle(id) is :committed { @records[key] = key.pad_end(3000) }
+  }
+}
+
+type FewCalls = Int where 0 <= it <= 24
+data Shortage { step: Step, after: FewCalls, times: FewCalls }
+type Shortages = List<Shortage> where it.size <= 8
+
+test "a store that lacks handles says so, and recovers with every record once it has them" (
+  shortages: Shortages,
+) with Fs, Disk = Handles { is_linked: each(false, true) } {
+  var user = User { records: Map() }
+  with Device = folder("data") {
+    var store = Store.open(manual)
+    user.records = fill(edit store, 4)
+    for shortage in shortages {
+      Fs.refuse(shortage.after, shortage.times)
+      user.take_step(edit store, shortage.step) catch cause {
+        expect cause is :disk(:no_handles) | :replaced
+      }
+
+      Fs.refusals.clear()
+      FileInfo.failing_syncs = 0
+      expect store.read_only_cause is none | some(:disk(:no_handles)) | some(:replaced)
+    }
+
+    // An open that failed has taken the device over all the same.
+    store.recover() catch Error.replaced { store = Store.open(manual) }
+    user.settle(store)
+    user.commit(edit store)
+  }
+
+  check_store("data", user.records)
 }
