@@ -28,6 +28,7 @@ None.
 22. A checkpoint that succeeds frees as much room if its task has run out of time or been canceled. Empty files may stay until a checkpoint or an open that has time.
 23. Once the disk has told a store that a part of its log is missing, it calls nothing committed that a restart can't read. It makes itself whole, or turns read-only and can still be read and moved. Recovery only succeeds if the store is then whole.
 24. A lack of file handles never costs me a record. It may fail a move, but it never makes a page bad.
+25. I'm only told that my folder has moved if it has. A call that can't get the handles that it needs may fail, and may turn the store read-only, but once they're free, recovery succeeds.
 
 ## Other rules
 - A record is a key and a value, both of any bytes and any size. A transaction is a list of puts and deletes.
@@ -46,7 +47,7 @@ None.
 - A commit blocks its core while it flushes. Other tasks only run while the store lists or removes files.
 - A move works around I/O errors on the new device as a checkpoint does, in fresh files, and gives up at the third in a row. One that fails frees what it wrote if it can, and leaves an empty file that marks the store as unfinished.
 - An id that `next_id` gave before a move, and that no commit had, is failed in the new store.
-- Any fault counts toward a page's three failed reads, even a missing file, but not a folder that has moved or a lack of handles, which fail the move at once. A page that reads back damaged isn't read again.
+- Any fault counts toward a page's three failed reads, even a missing file, but not a folder that has moved or is unreachable, or a lack of handles, which fail the move at once. A page that reads back damaged isn't read again.
 - A key that a checkpoint dropped from the start of a page reads as lost if the page before is later salvaged. That page took over its range without being rewritten, and nothing records the deletion.
 - A store that opens read-only shows an acceptance of the losses whose outcome is unknown, as it shows any last transaction. So lost keys read as absent there, and are lost again if the transaction is settled as failed. Rule 16 allows that.
 - A listing covers the keys from its start to its last record if it's full, and otherwise its whole span. It fails just where reading one of those keys would, with the first such key's error. So it needs no page for a key that has been put or deleted since the last checkpoint.

@@ -22,6 +22,7 @@ pub data FileId { kind: FileKind, number: Size }
 // Why a call failed. `io_error` covers anything that has no case of its own, and `in_use` means
 // that someone else has the store open. The cases after that say nothing about the file itself:
 // - `folder_moved`: the path that the store was opened on no longer leads to its folder.
+// - `folder_unreachable`: the system won't say where that path leads, as for a lack of permission.
 // - `no_handles`: the process, or the whole system, has too many files open.
 pub type Fault =
   | io_error
@@ -30,6 +31,7 @@ pub type Fault =
   | missing
   | in_use
   | folder_moved
+  | folder_unreachable
   | no_handles
 
 Fault is Shown {
@@ -41,6 +43,7 @@ Fault is Shown {
       :missing => "a file of the store is missing"
       :in_use => "the store is open elsewhere"
       :folder_moved => "the store's path no longer leads to its folder"
+      :folder_unreachable => "the store's path can't be followed"
       :no_handles => "too many files are open"
     }
   }

@@ -46,7 +46,9 @@ pub unique type Folder {
   }
 
   // It only says that the folder has moved if it has. The methods that are left out can't fail.
-  claim every method except [is_owned_by, list, remove, give_up_writing, keep_readable] { if fails Fault.folder_moved { has_seen_a_move() } }
+  claim every method except [is_owned_by, list, remove, give_up_writing, keep_readable] {
+    if fails Fault.folder_moved { has_seen_a_move() }
+  }
 
 // The system has said that the path leads nowhere, or to something other than the locked folder.
 spec fn has_seen_a_move() -> Bool {
@@ -234,10 +236,7 @@ fn Folder.check_path(self) fails Fault {
 
   lock = @lock else return
   own = lock.stat() catch e { fail fault_of(e.reason) }
-  found = @place.readable.stat(".") catch e {
-    fail if e.reason is :other { Fault.io_error } else { Fault.folder_moved }
-  }
-
+  found = @place.readable.stat(".") catch e { fail fault_of_lookup(e.reason) }
   if found is not some(folder) or not folder.is_same_file(own) { fail Fault.folder_moved }
 }
 
@@ -296,4 +295,13 @@ table fault_of(reason: FsError) -> Fault {
   :missing              => :missing
   :too_many             => :no_handles
   else                  => :io_error
+}
+
+// The first row's errors say where the path leads. The others only say that the system couldn't
+// look.
+table fault_of_lookup(reason: FsError) -> Fault {
+  :missing or :not_folder or :not_file or :invalid or :link => :folder_moved
+  :too_many => :no_handles
+  :other    => :io_error
+  else      => :folder_unreachable
 }

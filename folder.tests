@@ -195,7 +195,7 @@ fn salvage_to(edit store: Store, path: Path) {
   with Device = Folder.open(grants.writable(path)) { store.move(salvage: true) }
 }
 
-test "a page that's out of reach while its folder has moved isn't taken for a bad one" {
+test "a page that's out of reach with its whole folder isn't taken for a bad one" {
   with Device = Folder.open(grants.writable("data")), OldDevice = ThisDevice {} {
     var store = Store.open()
     for number in 0..max_open_files + 10 {
@@ -208,6 +208,10 @@ test "a page that's out of reach while its folder has moved isn't taken for a ba
     expect salvage_to(edit store, "spare") fails MoveError.old_device(:disk(:folder_moved))
 
     io.rename("elsewhere", "data")
+    Fs.denied = ["data"]
+    expect salvage_to(edit store, "spare") fails MoveError.old_device(:disk(:folder_unreachable))
+
+    Fs.denied = []
     salvage_to(edit store, "spare")
   }
 

@@ -25,5 +25,5 @@ table classify(target: FileKind, fault: Fault) -> Remedy {
 // Whether a read that failed this way is a sign that its page is bad.
 pub table counts_against_page(fault: Fault) -> Bool {
   :io_error or :no_space or :write_protected or :missing or :in_use => true
-  :folder_moved or :no_handles                                      => false
+  :folder_moved or :folder_unreachable or :no_handles               => false
 }

@@ -40,10 +40,19 @@ test "a store that may not look at its path doesn't say that its folder has move
   with Device = folder("data") {
     var store = Store.open(manual)
     Fs.denied = ["data"]
-    expect store.checkpoint() fails cause and cause != Error.disk(:folder_moved)
+    expect store.checkpoint() fails Error.disk(:folder_unreachable)
 
     Fs.denied = []
     store.recover()
+  }
+}
+
+test "a path that now goes through a file, or round a loop of links, has moved" {
+  with Device = folder("top/data") {
+    var store = Store.open(manual)
+    io.rename("top", "own")
+    if each(true, false) { io.save("top", "text") } else { file_details.make_symlink("top", "top") }
+    expect store.checkpoint() fails Error.disk(:folder_moved)
   }
 }
 
