@@ -49,6 +49,23 @@ fn make(path: Path, count: Int) {
   }
 }
 
+fn use_store(path: Path, count: Int) {
+  with Device = folder(path) {
+    var store = Store.open(manual)
+    check(store.read_only_cause is none, "it opens writable")
+    check_records(store, count)
+    keys = store.list("k010", limit: 2).map(record => record.key.utf8_lossy())
+    check(keys == ["k010", "k011"], "a listing is right")
+
+    commit(edit store, "z")
+    store.checkpoint()
+    check(store.read_only_cause is none, "it's still writable")
+    check_records(store, count + 1)
+  }
+
+  check_store(path, count + 1)
+}
+
 fn take_every_handle() -> List<io.File> {
   var files = List<io.File>()
   loop {
@@ -94,17 +111,45 @@ fn salvage(path: Path) {
   Console.print("moved")
 }
 
+// Puts the folder `other` in the place of `store` for a while.
+fn swap_folder(path: Path, count: Int) {
+  with Device = folder(path) {
+    var store = Store.open(manual), cause: Error? = none
+    io.rename("store", "away")
+    io.rename("other", "store")
+    store.checkpoint() catch error { cause = error }
+    check(cause == Error.disk(:folder_moved), "it says that the folder has moved")
+
+    io.rename("store", "other")
+    io.rename("away", "store")
+    store.recover()
+    check_records(store, count)
+  }
+}
+
+fn rename_folder(path: Path, count: Int) {
+  with Device = folder(path), OldDevice = ThisDevice {} {
+    var store = Store.open(manual)
+    io.rename("store", "away")
+    check_records(store, count)
+    salvage_to(edit store, "new")
+  }
+
+  check_store("new", count)
+}
+
 fn main() {
   [job, name, number] = Env.args() else panic("usage: few_handles JOB FOLDER RECORDS")
   path: Path = "{name}"
   count = number.to_int() else panic("RECORDS is a number")
-  if job == "make" {
-    make(path, count)
-  } else if job == "starve" {
-    starve(path, count)
-  } else if job == "salvage" {
-    salvage(path)
-  } else {
-    check_store(path, count)
+  match "{job}" {
+    "make" => make(path, count)
+    "check" => check_store(path, count)
+    "use" => use_store(path, count)
+    "starve" => starve(path, count)
+    "salvage" => salvage(path)
+    "swap" => swap_folder(path, count)
+    "rename" => rename_folder(path, count)
+    else => panic("there's no such job")
   }
 }
