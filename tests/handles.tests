@@ -10,8 +10,9 @@ import ./helpers { manual, put, records_in }
 
 // Stands between a store and the disk, and refuses calls that take a handle.
 type Handles {
-  // A path that's a symbolic link takes one even to look up or to remove a file.
+  // Following a symbolic link takes a handle, even to look up or to remove a file.
   is_linked: Bool,
+  limit: Int = 1000,
 
   // Whether each of the next calls that take one is refused.
   refusals: Deque<Bool> = Deque(),
@@ -22,7 +23,9 @@ fn Handles.refuse(edit self, after: Size, times: Size) {
   for index in 0..after + times { @refusals.push_back(index >= after) }
 }
 
-fn Handles.is_out(edit self) -> Bool { @refusals.pop_front() == true }
+fn Handles.is_out(edit self, needed: Int = 1) -> Bool {
+  @refusals.pop_front() == true or Disk.open_count() + needed > @limit
+}
 
 Handles is Fs {
   forward begin, read, write, list_with_stat, prefetch, mkdir, mkdir_above, rename
@@ -47,7 +50,8 @@ Handles is Disk {
   forward unlink, keep_open, free_space, close, real_path
 
   fn open(edit self, at: At, mode: OpenMode, access: FileAccess) -> Disk.open {
-    if @is_out() { :failed(:too_many) } else { Disk.open(at, mode, access) }
+    needed = if @is_linked { 2 } else { 1 }
+    if @is_out(needed) { :failed(:too_many) } else { Disk.open(at, mode, access) }
   }
 
   fn read_at(edit self, f: OpenFile, at: Int, edit into: [u8]) -> Disk.read_at {
@@ -173,6 +177,36 @@ test "a store that lacks handles says so, and recovers with every record once it
     store.recover() catch Error.replaced { store = Store.open(manual) }
     user.settle(store)
     user.commit(edit store)
+  }
+
+  check_store("data", user.records)
+}
+
+type Steps = List<Step> where it.size <= 8
+type Few = Int where 0 <= it <= 12
+
+test "three handles are enough for any store and any calls, or four through a link" (
+  count: Few,
+  spare: Few,
+  steps: Steps,
+) with Fs, Disk = Handles { is_linked: each(false, true) } {
+  var user = User { records: Map() }
+  with Device = folder("data") {
+    var store = Store.open(manual)
+    user.records = fill(edit store, count)
+  }
+
+  Fs.limit = (if Fs.is_linked { 4 } else { 3 }) + spare
+  with Device = folder("data") {
+    var store = Store.open(manual)
+    for step in steps {
+      user.take_step(edit store, step)
+      expect store.read_only_cause is none and user.unknown.is_empty()
+    }
+
+    // The files that a checkpoint has no more use for are removed, and not just emptied.
+    store.checkpoint()
+    expect FileInfo.files.count((name, _) => name.contains(".log.")) == 1
   }
 
   check_store("data", user.records)
