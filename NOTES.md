@@ -29,6 +29,7 @@ None.
 23. Once the disk has told a store that a part of its log is missing, it calls nothing committed that a restart can't read. It makes itself whole, or turns read-only and can still be read and moved. Recovery only succeeds if the store is then whole.
 24. A lack of file handles never costs me a record. It may fail a move, but it never makes a page bad.
 25. I'm only told that my folder has moved if it has. A call that can't get the handles that it needs may fail, and may turn the store read-only, but once they're free, recovery succeeds.
+26. However many page files a store has, it opens writable, reads, lists, commits, checkpoints and recovers in a process that's limited to 16 open files and has only its three standard streams besides.
 
 ## Other rules
 - A record is a key and a value, both of any bytes and any size. A transaction is a list of puts and deletes.

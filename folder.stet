@@ -46,7 +46,14 @@ pub unique type Folder {
   }
 
   // It only says that the folder has moved if it has. The methods that are left out can't fail.
-  claim every method except [is_owned_by, list, remove, give_up_writing, keep_readable] {
+  claim every method except [
+    is_owned_by,
+    list,
+    remove,
+    give_up_writing,
+    keep_readable,
+    free_handles_after,
+  ] {
     if fails Fault.folder_moved { has_seen_a_move() }
   }
 
@@ -79,7 +86,6 @@ pub Folder is Device {
 
   fn is_owned_by(self, owner: Int) -> Bool { @owner == owner }
 
-  // A store lists its files before it touches any, so this is where their naming is found.
   fn list(edit self) -> Device.list uses files.read, files {
     // A list that left a segment out would pass for a shorter log, or for a new store.
     claim if result is :ok(ids) {
@@ -89,17 +95,20 @@ pub Folder is Device {
 
     claim if result == :failed(:folder_moved) { has_seen_a_move() }
 
-    @check_path() catch fault { return :failed(fault) }
-    listed = @place.readable.list_names(".") catch e { return :failed(fault_of(e.reason)) }
-    found = find_store(@place.readable, listed) catch e { return :failed(fault_of(e.reason)) }
-    @check_path() catch fault { return :failed(fault) }
-    if found is some(naming) { @naming = naming }
+    listed = @list_names() catch fault { return :failed(fault) }
     if @naming is :first_version {
       @take_old_lock() catch fault { return :failed(fault) }
     }
 
     ids = listed.filter_map(name => @naming.id_of(name))
-    for id in ids { @keep_readable(id) }
+    for id in ids {
+      held = @reading.size
+      @keep_readable(id)
+
+      // The process has run out of handles, and would only do so again.
+      if @reading.size < held { break }
+    }
+
     :ok(ids)
   }
 
@@ -188,12 +197,17 @@ pub Folder is Device {
     _ = @reading.swap_remove(id)
     if @writing?.id == id { @writing = none }
 
-    @check_path() catch fault { return :failed(fault) }
-    @place.remove(@naming.name_of(id), durable: false) catch e {
-      return :failed(fault_of(e.reason))
-    }
+    loop {
+      decreases @reading.size
 
-    :done
+      @check_path() catch fault { return :failed(fault) }
+      @place.remove(@naming.name_of(id), durable: false) catch e {
+        if @free_handles_after(e) { continue }
+        return :failed(fault_of(e.reason))
+      }
+
+      return :done
+    }
   }
 }
 
@@ -227,7 +241,7 @@ fn Folder.open_with_shared_lock(edit self, name: Str) -> io.File fails Fault {
 }
 
 // Fails unless the path leads to the folder that's locked, if one is yet.
-fn Folder.check_path(self) fails Fault {
+fn Folder.check_path(edit self) fails Fault {
   claim if succeeds and @lock is not none {
     last io.File.stat returned own
       and last grants.Readable.stat(_, ".") returned some(found)
@@ -236,26 +250,62 @@ fn Folder.check_path(self) fails Fault {
 
   lock = @lock else return
   own = lock.stat() catch e { fail fault_of(e.reason) }
-  found = @place.readable.stat(".") catch e { fail fault_of_lookup(e.reason) }
-  if found is not some(folder) or not folder.is_same_file(own) { fail Fault.folder_moved }
+  loop {
+    decreases @reading.size
+
+    found = @place.readable.stat(".") catch e {
+      if @free_handles_after(e) { continue }
+      fail fault_of_lookup(e.reason)
+    }
+
+    if found is not some(folder) or not folder.is_same_file(own) { fail Fault.folder_moved }
+    return
+  }
 }
 
 // It checks again afterward, so that what it found in another folder is neither used nor reported.
 fn Folder.open_file(edit self, name: Str, mode: OpenMode) -> io.File fails Fault {
-  @check_path()
   loop {
     decreases @reading.size
 
+    @check_path()
     file = @place.open(name, mode, none) catch e {
+      if @free_handles_after(e) { continue }
       @check_path()
-      if e.reason is not :too_many or @reading.is_empty() { fail fault_of(e.reason) }
-      @reading.clear()  // The process is out of handles, and these can be opened again.
-      continue
+      fail fault_of(e.reason)
     }
 
     @check_path()
     return file
   }
+}
+
+// A store lists its files before it touches any, so this is where their naming is found.
+fn Folder.list_names(edit self) -> List<Text> fails Fault {
+  loop {
+    decreases @reading.size
+
+    @check_path()
+    (names, found) = {
+      listed = @place.readable.list_names(".")
+      (listed, find_store(@place.readable, listed))
+    } catch e {
+      if @free_handles_after(e) { continue }
+      fail fault_of(e.reason)
+    }
+
+    @check_path()
+    if found is some(naming) { @naming = naming }
+    return names
+  }
+}
+
+// Any use of a path may take a handle, even a lookup. If a call failed for lack of one, this gives
+// up the files that are only being read, and says whether the call is worth trying again.
+fn Folder.free_handles_after(edit self, failure: io.Error) -> Bool {
+  if failure.reason is not :too_many or @reading.is_empty() { return false }
+  @reading.clear()
+  true
 }
 
 // Opens a page file before it's needed, so that it can still be read if the folder moves.

@@ -68,6 +68,7 @@ test "a read or a listing that fails isn't taken for an empty one" with Device =
   Disk.size.answer_next(:failed(reason))
   expect Device.size(first_log) fails e and e == fault
   Fs.list.answer_next(:failed(reason))
+  if reason is :too_many { Fs.list.answer_next(:failed(reason)) }  // It has a file to give up.
   expect Device.list() == :failed(fault)
 
   expect Device.read(first_log, 1, 9) == "bc" and Device.size(first_log) == 3
