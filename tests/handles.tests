@@ -1,5 +1,6 @@
 // The process runs out of file handles, on std's fake disk.
 
+import file_details
 import flushstore { Error, Store, TransactionId }
 import grants
 import io
@@ -210,4 +211,25 @@ test "three handles are enough for any store and any calls, or four through a li
   }
 
   check_store("data", user.records)
+}
+
+test "a file that can't be removed for lack of a handle isn't emptied, and goes later"
+    with Fs, Disk = Handles { is_linked: true } {
+  with Device = folder("data") {
+    var store = Store.open(manual)
+    expect put(edit store, "a", "1") == :committed
+    file_details.make_hard_link("data/00000001.log.flushstore", "backup")
+    saved = io.read("backup")
+
+    after = each(0..=40)
+    Fs.refuse(after, times: each(1..=3))
+    store.checkpoint() catch Error.disk(:no_handles) {}
+    expect after < 40 or Fs.refusals.first() == false
+    Fs.refusals.clear()
+    expect io.read("backup") == saved
+
+    store.recover()
+    store.checkpoint()
+    expect not io.exists("data/00000001.log.flushstore")
+  }
 }
