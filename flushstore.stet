@@ -802,7 +802,12 @@ fn Store.possible_files(self) -> List<FileId> {
 // no wait. That comes second since it would also empty a backup that's a hard link to the file.
 fn discard(file: FileId, owner: Int?) -> Bool {
   if not owners.is_owner(owner) { return false }
-  if as_cleanup(() => Device.remove(file)) is :done { return true }
+  match as_cleanup(() => Device.remove(file)) {
+    :done => return true
+    :failed(:no_handles) => return false  // Emptying it takes a handle too.
+    else => {}
+  }
+
   if not owners.is_owner(owner) { return false }
   Device.truncate(file, 0) catch fault { return fault is :missing }
   true
