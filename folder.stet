@@ -248,16 +248,16 @@ fn Folder.check_path(edit self) fails Fault {
       and found.is_same_file(own)
   }
 
-  lock = @lock else return
-  own = lock.stat() catch e { fail fault_of(e.reason) }
   loop {
     decreases @reading.size
 
+    lock = @lock else return
     found = @place.readable.stat(".") catch e {
       if @free_handles_after(e) { continue }
       fail fault_of_lookup(e.reason)
     }
 
+    own = lock.stat() catch e { fail fault_of(e.reason) }
     if found is not some(folder) or not folder.is_same_file(own) { fail Fault.folder_moved }
     return
   }
@@ -347,8 +347,7 @@ table fault_of(reason: FsError) -> Fault {
   else                  => :io_error
 }
 
-// The first row's errors say where the path leads. The others only say that the system couldn't
-// look.
+// Only the first row's errors say anything about where the path leads.
 table fault_of_lookup(reason: FsError) -> Fault {
   :missing or :not_folder or :not_file or :invalid or :link => :folder_moved
   :too_many => :no_handles

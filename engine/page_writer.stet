@@ -6,7 +6,7 @@
 must only panic explicitly
 
 import cursor
-import ../device { Device, Fault }
+import ../device { Device, Fault, OldDevice }
 import ./durable { has_not_failed, is_flushed, is_named, is_sound }
 import ./errors { Error, MoveError }
 import ./losses { LostRange }
@@ -96,6 +96,13 @@ pub fn write_pages(directory: Directory, changes: [Record], file: Size) -> Direc
   Directory { pages: take writer.pages, file_sizes, lost: directory.lost }
 }
 
+// No read of the old device has failed for a reason that has nothing to do with its file.
+spec fn has_reached_old_device() -> Bool {
+  every OldDevice.read failed fault {
+    fault is not :no_handles | :folder_moved | :folder_unreachable
+  }
+}
+
 // Returns a directory of all the old device's records with the changes applied, once its pages are
 // durable on the new one. It holds one old page at a time. With `salvage`, a bad page's range is
 // lost, apart from the changes in it.
@@ -118,9 +125,13 @@ pub fn copy_pages(
     }
   }
 
+  // A page that was only out of reach is never lost, even by a salvage.
+  claim if succeeds { has_reached_old_device() }
+
   var writer = Writer { file }, merged = List<u8>(), rest = changes
   var lost = directory.lost
   for index, page in directory.pages {
+    invariant has_reached_old_device()
     invariant writer.file == file and writer.adds_to([])
     invariant writer.written == 0 or Device.create(page_file(file)) returned _
     invariant has_not_failed(page_file(file)) and Device.flush_names never called
