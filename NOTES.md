@@ -38,13 +38,14 @@ None.
 - Such a store may also say unknown of the failed transactions since the last one that committed, though reads never show them. Each is settled once two fences or a checkpoint follow it, counting its own fence, but not one that's written on opening, for lack of space or for a missing file. Everything older is settled.
 - Opening a store again takes over its device, and the old `Store` gets `:replaced` from then on. A second `Folder` on the same folder gets `:in_use`, even if both could only read. If two try at the same moment, both may get it.
 - On a full disk, deleting records frees nothing until some other space is freed.
-- If the disk lets files be truncated, a failed commit takes one block, for its fence, until the next checkpoint. Any number in a row that fail for space take one in all, even with checkpoints among them that fail for space too. A recovery or an opening that can't write leaves a few empty files, until one succeeds.
+- If the disk lets files be truncated, a failed commit takes one block, for its fence, until the next checkpoint. Any number in a row that fail for space take one in all, even with checkpoints among them that fail for space too. A recovery or an opening that can't write leaves a few empty files, until one succeeds. One that runs out of handles may leave what it wrote, too.
 - After a checkpoint fails for space, the next automatic one waits until the log has grown by `checkpoint_after` again, or the store is opened again. A store that's just been opened has had no checkpoint, and one that a read-only store refuses doesn't count as its last.
 - With automatic checkpoints, one also follows a commit once the log has more than 64 segments. Each opening, fence or rewrite can add one.
 - Durable bytes that later go bad are reported as `:damaged`, and aren't repaired. A checkpoint that needs a damaged page fails, and overwriting or deleting its records doesn't mend it. A move with salvage leaves it behind.
 - The exception is damage with no good entry after it, which can't be told from a torn write, and is treated as one. That's a limit on rules 1, 2 and 4, and on 16 if no page is left either. Those entries are dropped without a warning, however many there are, as they are if the newest segment is cut short or removed. A commit that's dropped is settled as failed, and a fence that's dropped can bring back the transaction that it cut off.
 - What was durable before the disk reported a missing file is still called committed, even by the call that hears of it: a commit whose automatic checkpoint does, or an open or a recovery that has just copied the last transaction.
 - The store's own folder is outside rule 3: if `Folder.open` fails while it makes the folder, remove the empty folder before trying again, since the package isn't allowed to.
+- An old file that can't be removed for lack of a handle isn't emptied, and stays until a later checkpoint, recovery or open.
 - A commit blocks its core while it flushes. Other tasks only run while the store lists or removes files.
 - A move works around I/O errors on the new device as a checkpoint does, in fresh files, and gives up at the third in a row. One that fails frees what it wrote if it can, and leaves an empty file that marks the store as unfinished.
 - An id that `next_id` gave before a move, and that no commit had, is failed in the new store.

@@ -966,7 +966,7 @@ fn Store.begin_epoch(edit self, number: Int) {
 // After that this Store acts as one that's been replaced. If the move fails, it's as it was.
 //
 // A page is bad if it's damaged, or if three reads of it in a row fail. That fails the move, unless
-// it's to `salvage` the rest.
+// it's to `salvage` the rest. A lack of handles or a folder that's out of reach always fails it.
 pub fn Store.move(edit self, salvage: Bool = false) fails MoveError uses Device, OldDevice, Random {
   claim if fails { identical(self, old self) }
   claim if succeeds {

@@ -69,8 +69,8 @@ spec fn has_seen_a_move() -> Bool {
 }
 
 // Makes the folder if it's missing. It's locked from when a store is opened on it until it's
-// dropped. If making it fails, remove it before you try again: its name may have been lost, and a
-// later flush wouldn't say so.
+// dropped. If making it fails, remove the empty folder before you try again: its name may have been
+// lost, and a later flush wouldn't say so.
 pub fn Folder.open(take place: grants.Writable) -> Folder fails io.Error uses files {
   // A store is only made once the folder's name is durable, so one that's there needs no writes.
   found = find_store(place.readable, place.readable.list_names(".")) catch _ { none }
