@@ -1,12 +1,14 @@
-import flushstore { Error, MoveError, Store, TransactionId }
+import flushstore { Error, LostRange, MoveError, Store, TransactionId }
 import grants
 import io
 import system { Disk, FakeDisk }
 import ../device { Device, OldDevice, ThisDevice }
+import ../engine/events
 import ../engine/log { Log }
+import ../engine/replay
 import ../folder { Folder }
 import ../simulated { SimulatedDisk }
-import ./helpers { put, text_at }
+import ./helpers { put, records_in, text_at }
 
 // A store as the first version wrote it: a checkpoint, a link, and an entry that spans two blocks.
 const saved = embed "saved/"
@@ -99,6 +101,53 @@ test "a store that the first version has open is in use"
   expect Disk.lock(lock.handle, 0, 1, :exclusive) == :done
   with Device = Folder.open(grants.fake_folder()) { expect Store.open() fails Error.disk(:in_use) }
   lock.close()
+}
+
+// A store that had "a", "c" and "e" in a page each, and lost the second in a salvage. Then a commit
+// failed, "d" was put, a checkpoint failed for space, and "f" was put.
+const saved_with_losses = embed "saved_with_losses/"
+
+// The same store, after a put of "cc" that accepted the losses, and then a deletion of "a".
+const saved_with_acceptance = embed "saved_with_acceptance/"
+
+// Gives the first letter of what became of each of an epoch's first five ids.
+fn verdicts_in(store: Store, epoch: Size) -> Text {
+  List.filled_by(5, number => copy store.settle(TransactionId { epoch, number }).name[..1]).join("")
+}
+
+test "a saved store with a lost range and a spacer still opens"
+    with Fs, Disk, FileInfo, FileControl = FakeDisk.new() {
+  for (name, bytes) in saved_with_losses { Fs.files[name] = bytes }
+  with Device = Folder.open(grants.fake_folder()) {
+    :ok(files) = Device.list() else panic("the disk is healthy")
+    expect replay.replay(files).durable.any(entry => events.decode(entry.bytes) is :spacer(9))
+
+    store = Store.open()
+    expect store.read_only_cause is none
+    expect store.lost_ranges() == [LostRange { start: "c".bytes, end: "e".bytes }]
+    expect store.get(each("c", "cc")) fails Error.lost
+
+    var found = List<(Text, Text)>()
+    expect store.each(
+      (key, value) => found.push((key.utf8_lossy(), value.utf8_lossy()))
+    ) fails Error.lost
+    expect found == [("a", "a".pad_end(3000)), ("d", "2"), ("e", "e".pad_end(3000)), ("f", "3")]
+    expect [1, 8, 9, 10, 11].map(epoch => verdicts_in(store, epoch))
+      == ["cccff", "fffff", "ccfff", "fffff", "uuuuu"]
+  }
+}
+
+test "a saved store whose log has accepted its losses still opens"
+    with Fs, Disk, FileInfo, FileControl = FakeDisk.new() {
+  for (name, bytes) in saved_with_acceptance { Fs.files[name] = bytes }
+  with Device = Folder.open(grants.fake_folder()) {
+    store = Store.open()
+    expect store.read_only_cause is none and store.lost_ranges().is_empty()
+    expect records_in(store)
+      == Map.of_pairs([("cc", "4"), ("d", "2"), ("e", "e".pad_end(3000)), ("f", "3")])
+    expect [1, 8, 9, 10, 11].map(epoch => verdicts_in(store, epoch))
+      == ["cccff", "fffff", "ccccf", "fffff", "uuuuu"]
+  }
 }
 
 test "an entry that makes no sense is reported, and not cut off" with Device = SimulatedDisk.new() {
