@@ -1,7 +1,7 @@
 import flushstore { Error, Options, Repairs, Store, Transaction }
 import ../device { Device, Fault, FileId }
 import ../simulated { Failure, Loss, Operation, SimulatedDisk }
-import ./helpers { no_truncation, put, text_at }
+import ./helpers { manual, no_truncation, put, text_at }
 
 with Device = SimulatedDisk.new()
 
@@ -66,6 +66,28 @@ test "pages whose write or flush fails are rebuilt" {
   expect has_its_records(store)
   Device.cut_power()
   expect has_its_records(Store.open()) and Device.retries == 0
+}
+
+// The numbers are a part of the file format.
+test "files that fail use up their numbers" {
+  two_flushes = Failure { operation: :flush, times: 2 }
+  var store = Store.open(manual)
+  expect put(edit store, "a", "1") == :committed
+  Device.plan(two_flushes)
+  store.checkpoint()
+  expect Set.of(Device.file_ids())
+    == Set.of([FileId { kind: :log, number: 2 }, FileId { kind: :pages, number: 5 }])
+
+  Device.plan(two_flushes)
+  expect put(edit store, "b", "2") == :committed
+  store.checkpoint()
+  expect Set.of(Device.file_ids())
+    == Set.of([FileId { kind: :log, number: 5 }, FileId { kind: :pages, number: 12 }])
+  expect store.repairs() == Repairs { segments_rewritten: 2, page_files_rebuilt: 2 }
+
+  Device.cut_power()
+  store = Store.open(manual)
+  expect text_at(store, "a") == "1" and text_at(store, "b") == "2"
 }
 
 test "a checkpoint that can't finish keeps its copies, and turns the store read-only" {

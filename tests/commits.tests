@@ -1,7 +1,7 @@
-import flushstore { Error, Store, Transaction }
+import flushstore { Error, Store, Transaction, TransactionId }
 import ../device { Device }
 import ../simulated { SimulatedDisk }
-import ./helpers { put, text_at }
+import ./helpers { manual, next_id, put, records_in, text_at }
 
 with Device = SimulatedDisk.new()
 
@@ -31,6 +31,21 @@ test "a healthy commit costs one flush, whatever its size" {
     expect put(edit store, "key", "x".repeat(size)) == :committed
     expect Device.flushes == flushes + 1
   }
+}
+
+test "a transaction with no changes commits as any other does" {
+  var store = Store.open(manual), accepting = Transaction(), ids = List<TransactionId>()
+  accepting.accept_losses()
+  for transaction in [Transaction(), accepting] {
+    ids.push(next_id(store))
+    flushes = Device.flushes
+    expect store.commit(transaction) == :committed and Device.flushes == flushes + 1
+  }
+
+  Device.cut_power()
+  store = Store.open(manual)
+  expect ids[0] != ids[1] and ids.all(id => store.settle(id) == :committed)
+  expect records_in(store).is_empty() and store.lost_ranges().is_empty()
 }
 
 test "an id that was saved before a crash can be settled" {

@@ -66,6 +66,14 @@ fn use_store(path: Path, count: Int) {
   check_store(path, count + 1)
 }
 
+fn fail_to_commit(path: Path) {
+  with Device = folder(path) {
+    var store = Store.open(manual), transaction = Transaction()
+    transaction.put("z", "z")
+    check(store.commit(transaction) == :failed(:disk(:no_handles)), "the commit lacks a handle")
+  }
+}
+
 fn take_every_handle() -> List<io.File> {
   var files = List<io.File>()
   loop {
@@ -146,6 +154,7 @@ fn main() {
     "make" => make(path, count)
     "check" => check_store(path, count)
     "use" => use_store(path, count)
+    "lack" => fail_to_commit(path)
     "starve" => starve(path, count)
     "salvage" => salvage(path)
     "swap" => swap_folder(path, count)

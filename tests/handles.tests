@@ -213,6 +213,23 @@ test "three handles are enough for any store and any calls, or four through a li
   check_store("data", user.records)
 }
 
+test "a brief lack of handles only stops the opening of page files if it cost more than one"
+    with Fs, Disk = Handles { is_linked: false } {
+  with Device = folder("data") {
+    var store = Store.open(manual)
+    _ = fill(edit store, 6)
+  }
+
+  // The listing takes the first handle, and then each of the five page files takes one.
+  held = each(0..5)
+  with Device = folder("data") {
+    Device.acquire(1)
+    Fs.refuse(after: 1 + held, times: 1)
+    expect Device.list() is :ok(_)
+    expect FileInfo.open_count() - 1 == if held <= 1 { 4 } else { 1 }
+  }
+}
+
 test "a file that can't be removed for lack of a handle isn't emptied, and goes later"
     with Fs, Disk = Handles { is_linked: true } {
   with Device = folder("data") {

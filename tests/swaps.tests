@@ -1,13 +1,13 @@
 // The path of an open store stops leading to its folder.
 
 import file_details
-import flushstore { Error, MoveError, Store, TransactionId }
+import flushstore { Error, MoveError, Options, Store, TransactionId }
 import grants
 import io
 import system { FakeDisk }
 import ../device { Device, OldDevice, ThisDevice }
 import ../folder { Folder }
-import ./helpers { manual, put, records_in, text_at }
+import ./helpers { keys_of, manual, put, records_in, text_at }
 
 with Fs, Disk, FileInfo, FileControl = FakeDisk.new()
 
@@ -34,6 +34,23 @@ test "a store whose folder has moved turns read-only once it needs a name, until
   }
 
   with Device = folder("data") { expect records_in(Store.open()).keys() == ["a", "b", "c"] }
+}
+
+test "a commit stands if its automatic checkpoint finds that the folder has moved" {
+  with Device = folder("data") {
+    var store = Store.open(Options { checkpoint_after: 1 })
+    expect put(edit store, "a", "1") == :committed
+    io.rename("data", "own")
+    expect put(edit store, "b", "2") == :committed
+    expect store.read_only_cause == Error.disk(:folder_moved)
+    expect keys_of(store.list("", limit: 10)) == "a b"
+    expect put(edit store, "c", "3") == :failed(:disk(:folder_moved))
+
+    io.rename("own", "data")
+    store.recover()
+    expect put(edit store, "d", "4") == :committed
+    expect records_in(store).keys() == ["a", "b", "d"]
+  }
 }
 
 test "a store that may not look at its path doesn't say that its folder has moved" {

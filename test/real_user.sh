@@ -1,0 +1,40 @@
+#!/bin/sh
+# Adds the package to a new program, as README.md says to, and counts the handles that a store needs
+# there. Such a program has limits, so Stet follows its paths one name at a time.
+set -eu
+
+package=$PWD
+top=$(mktemp -d)
+trap 'rm -rf "$top"' EXIT
+mkdir -p "$top/flushstore" "$top/user/src"
+cp -R ./*.stet engine "$top/flushstore"
+
+cd "$top/user"
+printf '%s\n\nlimits src/main.stet\n  may edit .\n' "$(head -n 1 "$package/package.stet")" >package.stet
+echo 'fn main() {}' >src/main.stet
+stet add ../flushstore me/flushstore
+echo '  may use Random, files' >>package.stet
+
+sed 's#^import flushstore#import me/flushstore#' "$package/tests/few_handles.stet" >src/main.stet
+stet build -o few_handles
+./few_handles make seed 20
+ln -s data link
+
+# Runs a job on a fresh store at $path, with this many handles besides the three standard streams.
+run() {
+  rm -rf data
+  mkdir -p data/live
+  cp seed/* $path
+  (ulimit -n $((3 + $2)) && exec ./few_handles $1 $path 20) 2>errors || {
+    echo "$1 failed at $path, with $2 handles"
+    cat errors
+    exit 1
+  }
+}
+
+for needs in data:3 data/live:4 link:4 link/live:4; do
+  path=${needs%:*} handles=${needs#*:}
+  run use $handles
+  run lack $((handles - 1))
+  ./few_handles check $path 20
+done
