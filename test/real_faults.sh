@@ -1,5 +1,5 @@
 #!/bin/sh
-# Runs tests/workload.stet on real files, and has strace fail each of its calls to the disk in turn.
+# Runs harness/workload.stet on real files, and has strace fail each of its disk calls in turn.
 # The call is skipped and nothing is dropped from the cache, so lost data is left to the fake disks.
 set -eu
 
@@ -10,7 +10,7 @@ fi
 
 rm -rf tmp/real_faults
 mkdir -p tmp/real_faults
-stet build tests/workload.stet -o tmp/real_faults/workload
+stet build harness/workload.stet -o tmp/real_faults/workload
 cd tmp/real_faults
 ./workload seed old >seed.told
 

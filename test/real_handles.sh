@@ -1,11 +1,11 @@
 #!/bin/sh
-# Runs tests/few_handles.stet under the system's own limit on open files. The path `link` is a
+# Runs harness/few_handles.stet under the system's own limit on open files. The path `link` is a
 # symbolic link to `store`, and takes a handle more to follow.
 set -eu
 
 rm -rf tmp/real_handles
 mkdir -p tmp/real_handles
-stet build tests/few_handles.stet -o tmp/real_handles/few_handles
+stet build harness/few_handles.stet -o tmp/real_handles/few_handles
 cd tmp/real_handles
 for count in 0 20 300; do ./few_handles make seed$count $count; done
 ln -s store link

@@ -1,11 +1,11 @@
 #!/bin/sh
-# Has tests/mover.stet move a million records to a folder that holds someone else's file, and
+# Has harness/mover.stet move a million records to a folder that holds someone else's file, and
 # then a store that the first version made.
 set -eu
 
 rm -rf tmp/real_move
 mkdir -p tmp/real_move/new tmp/real_move/before
-stet build tests/mover.stet -o tmp/real_move/mover
+stet build harness/mover.stet -o tmp/real_move/mover
 cd tmp/real_move
 echo "a line of mine" | tee mine >new/20270105.log
 

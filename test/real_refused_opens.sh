@@ -10,7 +10,7 @@ fi
 
 rm -rf tmp/real_refused_opens
 mkdir -p tmp/real_refused_opens
-stet build tests/few_handles.stet -o tmp/real_refused_opens/few_handles
+stet build harness/few_handles.stet -o tmp/real_refused_opens/few_handles
 cd tmp/real_refused_opens
 ./few_handles make large 300
 
