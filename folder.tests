@@ -2,19 +2,13 @@
 
 import system { FakeDisk }
 import ./device { OldDevice, ThisDevice }
-import ./flushstore { Error, MoveError, Options, Outcome, Store, Transaction }
+import ./flushstore { Error, MoveError, Options, Outcome, Store }
+import ./harness/common { folder, put, salvage_to }
 import ./simulated { Operation, SimulatedDisk }
 
 with Fs, Disk, FileInfo, FileControl = FakeDisk.new()
 
-fn folder() -> Folder { Folder.open(grants.fake_folder()) }
-
-fn put(edit store: Store, key: Str, size: Size = 3000) -> Outcome {
-  var transaction = Transaction()
-  transaction.put(key, "x".repeat(size))
-  store.commit(transaction)
-}
-
+const value = "x".repeat(3000)
 const first_log = FileId { kind: :log, number: 1 }
 
 // Every error that the system has. Those that aren't named here are I/O errors.
@@ -37,7 +31,7 @@ fn create_first_log() {
   Device.write(first_log, 0, "abc")
 }
 
-test "a write or a flush that fails is reported" with Device = folder() {
+test "a write or a flush that fails is reported" with Device = folder(".") {
   (reason, fault) = each_error()
   create_first_log()
   match each(Operation.write, :flush, :flush_names, :truncate) {
@@ -60,7 +54,7 @@ test "a write or a flush that fails is reported" with Device = folder() {
   }
 }
 
-test "a read or a listing that fails isn't taken for an empty one" with Device = folder() {
+test "a read or a listing that fails isn't taken for an empty one" with Device = folder(".") {
   (reason, fault) = each_error()
   create_first_log()
   Disk.read_at.answer_next(:failed(reason))
@@ -75,7 +69,7 @@ test "a read or a listing that fails isn't taken for an empty one" with Device =
   expect Device.list() == :ok([first_log])
 }
 
-test "only a file that was just made is written or flushed" with Device = folder() {
+test "only a file that was just made is written or flushed" with Device = folder(".") {
   create_first_log()
   Device.create(FileId { kind: :log, number: 2 })
   expect Device.write(first_log, 0, "x") fails :missing
@@ -84,7 +78,7 @@ test "only a file that was just made is written or flushed" with Device = folder
   expect Device.read(first_log, 0, 9) == "abc"
 }
 
-test "a file that has failed is closed, and can't be tried again" with Device = folder() {
+test "a file that has failed is closed, and can't be tried again" with Device = folder(".") {
   create_first_log()
   if each(true, false) {
     Disk.sync.answer_next(:failed(:other))
@@ -101,39 +95,39 @@ test "a file that has failed is closed, and can't be tried again" with Device = 
 
 test "records survive a power cut, and other files are left alone" {
   Fs.files["notes.log"] = []
-  with Device = folder() {
+  with Device = folder(".") {
     var store = Store.open()
-    expect put(edit store, "a") == :committed
+    expect put(edit store, "a", value) == :committed
     store.checkpoint()
-    expect put(edit store, "b") == :committed
+    expect put(edit store, "b", value) == :committed
   }
 
   expect Fs.files.keys().sorted()
     == ["00000002.log.flushstore", "00000003.pages.flushstore", "notes.log"]
   Disk.restart(0)
-  with Device = folder() {
+  with Device = folder(".") {
     store = Store.open()
     expect store.get("a")?.size == 3000 and store.get("b")?.size == 3000
   }
 }
 
 test "a folder is locked until it's dropped" {
-  with Device = folder() {
+  with Device = folder(".") {
     _ = Store.open()
-    with Device = folder() { expect Store.open() fails Error.disk(:in_use) }
+    with Device = folder(".") { expect Store.open() fails Error.disk(:in_use) }
   }
 
-  with Device = folder() { expect Store.open() succeeds }
+  with Device = folder(".") { expect Store.open() succeeds }
 }
 
 test "a store on a read-only file system can be read" {
-  with Device = folder() {
+  with Device = folder(".") {
     var store = Store.open()
-    expect put(edit store, "a") == :committed
+    expect put(edit store, "a", value) == :committed
   }
 
   Disk.write_at.answer_next(:failed(:read_only))
-  with Device = folder() {
+  with Device = folder(".") {
     store = Store.open()
     expect store.read_only_cause == Error.disk(:write_protected) and store.get("a")?.size == 3000
     expect Store.open().read_only_cause is none
@@ -141,24 +135,24 @@ test "a store on a read-only file system can be read" {
 }
 
 test "a full disk fails a large commit, and gets its space back" {
-  with Device = folder() {
+  with Device = folder(".") {
     var store = Store.open()
     Disk.free_bytes = 100_000
-    expect put(edit store, "large", 300_000) == :failed(:disk(:no_space))
-    expect put(edit store, "a") == :committed
+    expect put(edit store, "large", "x".repeat(300_000)) == :failed(:disk(:no_space))
+    expect put(edit store, "a", value) == :committed
   }
 }
 
 test "a commit that nearly fills half the disk leaves room to open again" {
   Disk.free_bytes = 300_000
-  with Device = folder() {
+  with Device = folder(".") {
     var store = Store.open()
-    expect put(edit store, "large", 120_000) == :committed
+    expect put(edit store, "large", "x".repeat(120_000)) == :committed
   }
 
   for seed in 0..6 {
     Disk.restart(seed)
-    with Device = folder() {
+    with Device = folder(".") {
       store = Store.open()
       expect store.read_only_cause is none and store.get("large")?.size == 120_000
     }
@@ -166,10 +160,10 @@ test "a commit that nearly fills half the disk leaves room to open again" {
 }
 
 test "a store can have more page files than are kept open" {
-  with Device = folder() {
+  with Device = folder(".") {
     var store = Store.open()
     for number in 0..max_open_files + 10 {
-      expect put(edit store, number.zero_pad(3)) == :committed
+      expect put(edit store, number.zero_pad(3), value) == :committed
       store.checkpoint()
     }
 
@@ -180,9 +174,9 @@ test "a store can have more page files than are kept open" {
 }
 
 test "page files that are kept open give way when the process is out of handles" {
-  with Device = folder() {
+  with Device = folder(".") {
     var store = Store.open()
-    expect put(edit store, "a") == :committed
+    expect put(edit store, "a", value) == :committed
     store.checkpoint()
 
     next_log = FileId { kind: :log, number: 3 }
@@ -192,15 +186,11 @@ test "page files that are kept open give way when the process is out of handles"
   }
 }
 
-fn salvage_to(edit store: Store, path: Path) {
-  with Device = Folder.open(grants.writable(path)) { store.move(salvage: true) }
-}
-
 test "a page that's out of reach with its whole folder isn't taken for a bad one" {
-  with Device = Folder.open(grants.writable("data")), OldDevice = ThisDevice {} {
+  with Device = folder("data"), OldDevice = ThisDevice {} {
     var store = Store.open()
     for number in 0..max_open_files + 10 {
-      expect put(edit store, number.zero_pad(3)) == :committed
+      expect put(edit store, number.zero_pad(3), value) == :committed
       store.checkpoint()
     }
 
@@ -216,7 +206,7 @@ test "a page that's out of reach with its whole folder isn't taken for a bad one
     salvage_to(edit store, "spare")
   }
 
-  with Device = Folder.open(grants.writable("spare")) {
+  with Device = folder("spare") {
     expect Store.open().list("", limit: 1000).size == max_open_files + 10
   }
 }
@@ -224,7 +214,7 @@ test "a page that's out of reach with its whole folder isn't taken for a bad one
 test "every outcome is true after failed flushes, a restart and a power cut" {
   Disk.garbles_torn_writes = true
   var told = List<(Text, Outcome)>()
-  with Device = folder() {
+  with Device = folder(".") {
     var store = Store.open(Options { checkpoint_after: 8192 })
     Disk.syncs_before_failure = each(0..12)
     if each(true, false) {
@@ -233,7 +223,7 @@ test "every outcome is true after failed flushes, a restart and a power cut" {
 
     heals_after = each(0..4)
     for index, key in ["a", "b", "c", "d"] {
-      told.push((key, put(edit store, key)))
+      told.push((key, put(edit store, key, value)))
       if index == heals_after { Disk.syncs_before_failure = none }
     }
   }
@@ -241,7 +231,7 @@ test "every outcome is true after failed flushes, a restart and a power cut" {
   Disk.syncs_before_failure = none
   if each(true, false) { Disk.drop_cache() }
   var committed = List<Text>()
-  with Device = folder() {
+  with Device = folder(".") {
     store = Store.open()
     for (key, outcome) in told {
       if outcome is :committed or (outcome is :unknown(id) and store.settle(id) is :committed) {
@@ -251,7 +241,7 @@ test "every outcome is true after failed flushes, a restart and a power cut" {
   }
 
   Disk.restart(each(0, 1))
-  with Device = folder() {
+  with Device = folder(".") {
     store = Store.open()
     for (key, _) in told { expect (store.get(key) is not none) == committed.has(key) }
   }
@@ -259,21 +249,21 @@ test "every outcome is true after failed flushes, a restart and a power cut" {
 
 // Unlike the test above, this fails calls of every kind, and lets the later ones succeed.
 test "every outcome is true, whichever call to the system fails" {
-  with Device = folder() {
+  with Device = folder(".") {
     var store = Store.open()
-    expect put(edit store, "paged") == :committed
+    expect put(edit store, "paged", value) == :committed
     store.checkpoint()
-    expect put(edit store, "logged") == :committed
+    expect put(edit store, "logged", value) == :committed
   }
 
   calls_before_failure = each(0..120)
   Disk.failing_calls = [calls_before_failure]
   var committed: List<Text> = ["logged", "paged"]
   {
-    with Device = folder() {
+    with Device = folder(".") {
       var store = Store.open(Options { checkpoint_after: 12_288 })
       for key in ["x", "y", "z"] {
-        if put(edit store, key) is :committed { committed.push(key) }
+        if put(edit store, key, value) is :committed { committed.push(key) }
       }
     }
   } catch _ {}  // A failed read stops the store from opening.
@@ -283,7 +273,7 @@ test "every outcome is true, whichever call to the system fails" {
   expect calls_before_failure < 119 or not Disk.failing_calls.is_empty()
   Disk.failing_calls = []
   Disk.restart(0)
-  with Device = folder() {
+  with Device = folder(".") {
     var found = List<Text>()
     Store.open().each((key, _) => found.push(key.utf8_lossy()))
     expect found == committed
@@ -291,7 +281,7 @@ test "every outcome is true, whichever call to the system fails" {
 }
 
 fn try_move(edit store: Store) -> Bool {
-  var target = folder() catch _ { return false }
+  var target = folder(".") catch _ { return false }
   with Device = edit target {
     store.move() catch MoveError.new_device(:disk(_)) { return false }
   }
@@ -301,7 +291,7 @@ fn try_move(edit store: Store) -> Bool {
 
 fn has_moved_record() -> Bool {
   if Fs.files.is_empty() { return false }
-  with Device = folder() {
+  with Device = folder(".") {
     store = Store.open() catch Error.unfinished { return false }
     expect store.read_only_cause is none and store.get("a")?.size == 3000
   }
@@ -312,7 +302,7 @@ fn has_moved_record() -> Bool {
 test "a move that's cut short at any call never passes for a whole store"
     with Device = SimulatedDisk.new(), OldDevice = ThisDevice {} {
   var store = Store.open()
-  expect put(edit store, "a") == :committed
+  expect put(edit store, "a", value) == :committed
   first = each(0..=50)
   Disk.failing_calls = List.filled_by(200, later => first + later)
   has_moved = try_move(edit store)

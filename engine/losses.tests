@@ -1,6 +1,4 @@
-fn range(start: Str, end: Str? = none) -> LostRange {
-  LostRange { start: start.bytes, end: end?.bytes }
-}
+import ../tests/helpers { range }
 
 test "ranges that touch or overlap are joined, and the rest are put in order" {
   expect joined([range("c", "e"), range("a", "c")]) == [range("a", "e")]

@@ -1,23 +1,12 @@
 // The program that the scripts about file handles run on real files, once for each job.
 
-import flushstore { Error, MoveError, Options, Store, Transaction }
-import grants
+import flushstore { Error, Store }
 import io
 import flushstore/device { Device, OldDevice, ThisDevice }
-import flushstore/folder { Folder }
-
-const manual = Options { checkpoint_after: none }
-
-fn folder(path: Path) -> Folder { Folder.open(grants.writable(path)) }
-
-fn check(is_true: Bool, rule: Str) {
-  if not is_true { panic("this doesn't hold: {rule}") }
-}
+import ./common { check, folder, manual, put, salvage_to }
 
 fn commit(edit store: Store, key: Str) {
-  var transaction = Transaction()
-  transaction.put(key, key.pad_end(3000))
-  check(store.commit(transaction) is :committed, "{key} commits")
+  check(put(edit store, key, key.pad_end(3000)) is :committed, "{key} commits")
 }
 
 // A visit fails if any range is lost.
@@ -68,9 +57,8 @@ fn use_store(path: Path, count: Int) {
 
 fn fail_to_commit(path: Path) {
   with Device = folder(path) {
-    var store = Store.open(manual), transaction = Transaction()
-    transaction.put("z", "z")
-    check(store.commit(transaction) == :failed(:disk(:no_handles)), "the commit lacks a handle")
+    var store = Store.open(manual)
+    check(put(edit store, "z", "z") == :failed(:disk(:no_handles)), "the commit lacks a handle")
   }
 }
 
@@ -100,10 +88,6 @@ fn starve(path: Path, count: Int) {
   }
 
   check_store(path, count + 2)
-}
-
-fn salvage_to(edit store: Store, path: Path) {
-  with Device = folder(path) { store.move(salvage: true) }
 }
 
 // Prints "moved", or why the move failed.

@@ -1,10 +1,9 @@
 // The program that test/real_move.sh runs on real files, once for each job.
 
 import flushstore { MoveError, Store, Transaction }
-import grants
 import io
 import flushstore/device { Device, OldDevice, ThisDevice }
-import flushstore/folder { Folder }
+import ./common { folder }
 
 const count = 1_000_000
 const batch_size = 1000
@@ -20,7 +19,7 @@ fn commit_batch(edit store: Store, from: Int) {
 }
 
 fn move_to(edit store: Store, path: Path) {
-  with Device = Folder.open(grants.writable(path)) { store.move() }
+  with Device = folder(path) { store.move() }
 }
 
 // Halfway through, it tries to move the store onto its own folder.
@@ -36,7 +35,7 @@ fn move(edit store: Store) {
   move_to(edit store, "new")
 }
 
-fn check(store: Store) {
+fn check_records(store: Store) {
   var seen = 0
   store.each((key, value) => {
     if key != key_of(seen).bytes or value != value_of(seen).bytes {
@@ -57,14 +56,14 @@ fn list(store: Store) {
 fn main() {
   [job] = Env.args() else panic("usage: mover (fill | move | check | list)")
   path: Path = if job == "fill" or job == "move" { "old" } else { "new" }
-  with Device = Folder.open(grants.writable(path)), OldDevice = ThisDevice {} {
+  with Device = folder(path), OldDevice = ThisDevice {} {
     var store = Store.open()
     if job == "fill" {
       fill(edit store)
     } else if job == "move" {
       move(edit store)
     } else if job == "check" {
-      check(store)
+      check_records(store)
     } else {
       list(store)
     }

@@ -1,10 +1,9 @@
 // The program that test/real_faults.sh runs on real files, while it makes their system calls fail.
 
-import flushstore { Error, Options, Store, Transaction, TransactionId }
-import grants
+import flushstore { Error, Options, Store, TransactionId }
 import io
 import flushstore/device { Device }
-import flushstore/folder { Folder }
+import ./common { folder, put }
 
 // A checkpoint follows every second commit.
 const options = Options { checkpoint_after: 16_384 }
@@ -16,9 +15,7 @@ fn commit_some(prefix: Str) {
   var store = Store.open(options) catch Error.disk(_) { return }
   for number in 0..5 {
     key = "{prefix}{number}"
-    var transaction = Transaction()
-    transaction.put(key, value_of(key))
-    Console.print(match store.commit(transaction) {
+    Console.print(match put(edit store, key, value_of(key)) {
       :committed => "{key} committed"
       :failed(_) => "{key} failed"
       :unknown(id) => "{key} unknown {id.epoch} {id.number}"
@@ -27,7 +24,7 @@ fn commit_some(prefix: Str) {
 }
 
 // Compares the store with the lines that `commit_some` printed.
-fn check(told: Str) {
+fn check_outcomes(told: Str) {
   store = Store.open(options)
   for line in told.lines() {
     words = line.words().list()
@@ -52,7 +49,7 @@ fn size_in(word: Str) -> Size { Size(word.to_int() else panic("{word} isn't a nu
 
 fn main() {
   [path, job] = Env.args() else panic("usage: workload FOLDER (check | PREFIX)")
-  with Device = Folder.open(grants.writable("{path}")) {
-    if job == "check" { check(io.read_stdin().utf8_lossy()) } else { commit_some("{job}") }
+  with Device = folder("{path}") {
+    if job == "check" { check_outcomes(io.read_stdin().utf8_lossy()) } else { commit_some("{job}") }
   }
 }

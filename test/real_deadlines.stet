@@ -1,11 +1,10 @@
 // Checkpoints in a task that has run out of time, on real files.
 
-import flushstore { Options, Store, Transaction }
-import grants
+import flushstore { Options, Store }
 import io
 import tasks
 import flushstore/device { Device }
-import flushstore/folder { Folder }
+import ../harness/common { check, folder, put }
 
 const path: Path = "tmp/real_deadlines"
 
@@ -15,9 +14,7 @@ type Limited = checkpoints | commits | long_task
 fn value_of(round: Int) -> Text { "{round}".pad_end(1_000_000) }
 
 fn commit(edit store: Store, round: Int) {
-  var transaction = Transaction()
-  transaction.put("a", value_of(round))
-  if store.commit(transaction) is not :committed { panic("a commit didn't get through") }
+  check(put(edit store, "a", value_of(round)) is :committed, "each commit gets through")
 }
 
 fn overwrite(edit store: Store, limited: Limited) {
@@ -44,7 +41,7 @@ fn main() {
   for limited in Limited.all {
     io.remove_tree(path)
     options = Options { checkpoint_after: if limited is :checkpoints { none } else { 500_000 } }
-    with Device = Folder.open(grants.writable(path)) {
+    with Device = folder(path) {
       var store = Store.open(options)
       overwrite(edit store, limited)
       bytes = io.list(path).sum(entry => entry.stat.size)
@@ -53,7 +50,7 @@ fn main() {
       }
     }
 
-    with Device = Folder.open(grants.writable(path)) {
+    with Device = folder(path) {
       if Store.open().get("a") != copy value_of(9).bytes { panic("the last value is gone") }
     }
   }

@@ -1,11 +1,10 @@
 // Lists twenty of a million records on real files, from each of 1,000 scattered keys.
 
 import flushstore { KeyValue, Store, Transaction }
-import grants
 import io
 import random
 import flushstore/device { Device }
-import flushstore/folder { Folder }
+import ../harness/common { folder }
 
 const path: Path = "tmp/real_listings"
 const count = 1_000_000
@@ -32,7 +31,7 @@ fn fill(edit store: Store) {
 
 fn main() {
   io.remove_tree(path)
-  with Device = Folder.open(grants.writable(path)) {
+  with Device = folder(path) {
     var store = Store.open(), rng = random.new(1)
     fill(edit store)
 

@@ -1,36 +1,32 @@
 // Removes the log of an open store, on real files. There the flush is what reports it.
 
-import flushstore { Options, Store, Transaction }
-import grants
+import flushstore { Store }
 import io
 import flushstore/device { Device }
-import flushstore/folder { Folder }
+import ../harness/common { folder, manual, put }
 
 const path: Path = "tmp/real_missing_log"
-const manual = Options { checkpoint_after: none }
 
 // Returns the key if it was reported as committed.
-fn put(edit store: Store, key: Str) -> List<Text> {
-  var transaction = Transaction()
-  transaction.put(key, "value")
-  if store.commit(transaction) is :committed { [key] } else { [] }
+fn try_to_commit(edit store: Store, key: Str) -> List<Text> {
+  if put(edit store, key, "value") is :committed { [key] } else { [] }
 }
 
 fn main() {
   io.remove_tree(path)
   var committed = List<Text>(), found = List<Text>()
-  with Device = Folder.open(grants.writable(path)) {
+  with Device = folder(path) {
     var store = Store.open(manual)
-    committed += put(edit store, "a")
+    committed += try_to_commit(edit store, "a")
     store.checkpoint()
     io.remove("{path}/00000002.log.flushstore")
-    committed += put(edit store, "b")
-    committed += put(edit store, "c")
+    committed += try_to_commit(edit store, "b")
+    committed += try_to_commit(edit store, "c")
     store.recover()
-    committed += put(edit store, "d")
+    committed += try_to_commit(edit store, "d")
   }
 
-  with Device = Folder.open(grants.writable(path)) {
+  with Device = folder(path) {
     Store.open(manual).each((key, _) => found.push(key.utf8_lossy()))
   }
 

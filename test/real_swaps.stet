@@ -2,32 +2,17 @@
 // end of its process.
 
 import file_details
-import flushstore { MoveError, Options, Outcome, Store, Transaction }
-import grants
+import flushstore { MoveError, Store, Transaction }
 import io
 import flushstore/device { Device, OldDevice, ThisDevice }
-import flushstore/folder { Folder }
+import ../harness/common { check, folder, manual, put, salvage_to }
 
 const top: Path = "tmp/real_swaps"
-const manual = Options { checkpoint_after: none }
-
-fn folder(name: Str) -> Folder { Folder.open(grants.writable("{top}/{name}")) }
-
 fn rename(from: Str, to: Str) { io.rename("{top}/{from}", "{top}/{to}") }
-
-fn check(is_true: Bool, rule: Str) {
-  if not is_true { panic("this doesn't hold: {rule}") }
-}
-
-fn put(edit store: Store, key: Str) -> Outcome {
-  var transaction = Transaction()
-  transaction.put(key, "value")
-  store.commit(transaction)
-}
 
 fn keys_in(name: Str) -> List<Text> {
   var keys = List<Text>()
-  with Device = folder(name) {
+  with Device = folder("{top}/{name}") {
     Store.open(manual).each((key, _) => keys.push(key.utf8_lossy()))
   }
 
@@ -41,9 +26,9 @@ fn files_in(name: Str) -> List<(Text, List<u8>)> {
 // Returns the keys that the store has to have afterward.
 fn try_to_go_on(edit store: Store) -> List<Text> {
   store.checkpoint() catch _ {}
-  b = put(edit store, "b")
+  b = put(edit store, "b", "value")
   store.recover() catch _ {}
-  c = put(edit store, "c")
+  c = put(edit store, "c", "value")
   check(b is not :unknown(_) and c is not :unknown(_), "the outcomes are known")
 
   var keys: List<Text> = ["a"]
@@ -54,9 +39,9 @@ fn try_to_go_on(edit store: Store) -> List<Text> {
 
 fn restore_a_backup(is_link: Bool, has_second_process: Bool) {
   io.remove_tree(top)
-  with Device = folder("backup") {
+  with Device = folder("{top}/backup") {
     var store = Store.open(manual)
-    check(put(edit store, "x") is :committed, "the backup is made")
+    check(put(edit store, "x", "value") is :committed, "the backup is made")
   }
 
   backup = files_in("backup")
@@ -66,9 +51,9 @@ fn restore_a_backup(is_link: Bool, has_second_process: Bool) {
   }
 
   var kept = List<Text>()
-  with Device = folder("data") {
+  with Device = folder("{top}/data") {
     var store = Store.open(manual)
-    check(put(edit store, "a") is :committed, "a commits")
+    check(put(edit store, "a", "value") is :committed, "a commits")
     if is_link {
       file_details.make_symlink("backup", "{top}/link")
       rename("link", "data")
@@ -78,11 +63,16 @@ fn restore_a_backup(is_link: Bool, has_second_process: Bool) {
     }
 
     if has_second_process {
-      var restored = folder("data")
+      var restored = folder("{top}/data")
       var second = with Device = edit restored { Store.open(manual) }
-      with Device = edit restored { check(put(edit second, "y") is :committed, "y commits") }
+      with Device = edit restored {
+        check(put(edit second, "y", "value") is :committed, "y commits")
+      }
+
       kept = try_to_go_on(edit store)
-      with Device = edit restored { check(put(edit second, "z") is :committed, "z commits") }
+      with Device = edit restored {
+        check(put(edit second, "z", "value") is :committed, "z commits")
+      }
     } else {
       kept = try_to_go_on(edit store)
     }
@@ -97,14 +87,10 @@ fn restore_a_backup(is_link: Bool, has_second_process: Bool) {
   check(keys_in("data.old") == kept, "the first store has just what was committed")
 }
 
-fn salvage_to(edit store: Store, name: Str) {
-  with Device = folder(name) { store.move(salvage: true) }
-}
-
 fn salvage_a_renamed_store() {
   io.remove_tree(top)
   keys = List.filled_by(1000, number => "k{number.zero_pad(3)}")
-  with Device = folder("data") {
+  with Device = folder("{top}/data") {
     var store = Store.open(manual), transaction = Transaction()
     for key in keys { transaction.put(key, key.pad_end(100)) }
     check(store.commit(transaction) is :committed, "the records commit")
@@ -112,10 +98,10 @@ fn salvage_a_renamed_store() {
   }
 
   var has_moved = true
-  with Device = folder("data"), OldDevice = ThisDevice {} {
+  with Device = folder("{top}/data"), OldDevice = ThisDevice {} {
     var store = Store.open(manual)
     rename("data", "data.old")
-    salvage_to(edit store, "new") catch MoveError.old_device(_) { has_moved = false }
+    salvage_to(edit store, "{top}/new") catch MoveError.old_device(_) { has_moved = false }
   }
 
   // A visit fails if any range is lost.

@@ -15,7 +15,9 @@ echo 'fn main() {}' >src/main.stet
 stet add ../flushstore me/flushstore
 echo '  may use Random, files' >>package.stet
 
-sed 's#^import flushstore#import me/flushstore#' "$package/harness/few_handles.stet" >src/main.stet
+as_user() { sed 's#^import flushstore#import me/flushstore#' "$package/harness/$1"; }
+as_user common.stet >src/common.stet
+as_user few_handles.stet >src/main.stet
 stet build -o few_handles
 ./few_handles make seed 20
 ln -s data link

@@ -1,7 +1,8 @@
 import flushstore { Error, Options, Repairs, Store, Transaction }
 import ../device { Device, Fault, FileId }
+import ../harness/common { manual, put }
 import ../simulated { Failure, Loss, Operation, SimulatedDisk }
-import ./helpers { manual, no_truncation, put, text_at }
+import ./helpers { next_id, no_truncation, text_at }
 
 with Device = SimulatedDisk.new()
 
@@ -27,7 +28,7 @@ fn has_its_records(store: Store) -> Bool {
 
 test "a checkpoint keeps the records and the outcomes, and removes the old files" {
   var store = store_with_pages()
-  id = store.next_id() else panic("the store is writable")
+  id = next_id(store)
   expect put(edit store, "paged", "1") == :committed and has_its_records(store)
   store.checkpoint()
   expect has_its_records(store) and Device.file_ids().size == 2
@@ -149,7 +150,7 @@ test "a full log is followed by a checkpoint, unless that's turned off" {
 
 test "a commit is followed by a checkpoint once the log has more than 64 segments" {
   is_automatic = each(true, false)
-  options = if is_automatic { Options {} } else { Options { checkpoint_after: none } }
+  options = if is_automatic { Options {} } else { manual }
 
   // Each opening adds a segment.
   for segments in 1..=65 {

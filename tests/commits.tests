@@ -1,7 +1,8 @@
 import flushstore { Error, Store, Transaction, TransactionId }
 import ../device { Device }
+import ../harness/common { manual, put }
 import ../simulated { SimulatedDisk }
-import ./helpers { manual, next_id, put, records_in, text_at }
+import ./helpers { next_id, records_in, text_at }
 
 with Device = SimulatedDisk.new()
 
@@ -50,10 +51,10 @@ test "a transaction with no changes commits as any other does" {
 
 test "an id that was saved before a crash can be settled" {
   var store = Store.open()
-  used = store.next_id() else panic("the store is writable")
+  used = next_id(store)
   expect store.settle(used) == :unknown
   expect put(edit store, "a", "1") == :committed
-  unused = store.next_id() else panic("the store is writable")
+  unused = next_id(store)
 
   Device.cut_power()
   store = Store.open()
@@ -74,7 +75,7 @@ test "a store that has been opened again can't be used through its old handle" {
 
 test "a store doesn't write to another store's device" {
   var store = Store.open()
-  id = store.next_id() else panic("the store is writable")
+  id = next_id(store)
   var other = SimulatedDisk.new()
   with Device = edit other { expect put(edit store, "a", "1") == :failed(:replaced) }
   expect other.file_ids().is_empty()

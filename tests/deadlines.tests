@@ -3,8 +3,9 @@
 import flushstore { Error, Store }
 import tasks
 import ../device { Device, FileId }
+import ../harness/common { manual, put }
 import ../simulated { Failure, Operation, SimulatedDisk }
-import ./helpers { manual, no_truncation, put, records_in }
+import ./helpers { no_truncation, records_in }
 
 test "a checkpoint that's canceled or late still removes the old files"
     with Device = SimulatedDisk.new() {

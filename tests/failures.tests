@@ -2,8 +2,9 @@
 
 import flushstore { Error, Store, TransactionId }
 import ../device { Device, Fault }
+import ../harness/common { put }
 import ../simulated { Failure, Loss, Operation, SimulatedDisk }
-import ./helpers { no_truncation, put, text_at }
+import ./helpers { next_id, no_truncation, text_at }
 
 with Device = SimulatedDisk.new()
 
@@ -38,7 +39,7 @@ test "a failed commit never appears, though every copy of it reached the disk" {
   Device.plan(no_truncation)
   Device.loss = :keeps_all
   var store = store_with_a_record()
-  id = store.next_id() else panic("the store is writable")
+  id = next_id(store)
   Device.plan(Failure { operation: :flush, times: 3 })
   expect put(edit store, "new", "2") == :failed(:disk(:io_error))
   expect store.get("new") is none and store.read_only_cause is none
@@ -122,7 +123,7 @@ test "a store that opens read-only doesn't vouch for what it found in the cache"
 
 // Commits while the flushes fail for long enough that only the fence gets through.
 fn commit_and_fail(edit store: Store) -> TransactionId {
-  id = store.next_id() else panic("the store is writable")
+  id = next_id(store)
   Device.plan(Failure { operation: :flush, times: 3 })
   expect put(edit store, "new", "2") is :failed(_)
   id
@@ -150,7 +151,7 @@ test "a store that opens read-only doesn't vouch for a fence that may be only in
   Device.plan(no_truncation)
   Device.loss = :keeps_all
   var store = store_with_a_record()
-  id = store.next_id() else panic("the store is writable")
+  id = next_id(store)
 
   // Both the transaction and the fence after it read back, but neither is known to be durable.
   Device.plan(Failure { operation: :flush, fault: :write_protected })
@@ -169,7 +170,7 @@ test "a transaction that doesn't fit fails, and a smaller one commits" {
 test "a disk that fills up fails the commit for certain, and can still be read" {
   var store = store_with_a_record()
   Device.capacity = 8192
-  id = store.next_id() else panic("the store is writable")
+  id = next_id(store)
   expect put(edit store, "new", "x".repeat(10_000)) == :failed(:disk(:no_space))
   expect store.read_only_cause == Error.disk(:no_space) and store.settle(id) == :failed
 

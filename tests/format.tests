@@ -6,9 +6,9 @@ import ../device { Device, OldDevice, ThisDevice }
 import ../engine/events
 import ../engine/log { Log }
 import ../engine/replay
-import ../folder { Folder }
+import ../harness/common { folder, put }
 import ../simulated { SimulatedDisk }
-import ./helpers { put, records_in, text_at }
+import ./helpers { records_in, text_at }
 
 // A store as the first version wrote it: a checkpoint, a link, and an entry that spans two blocks.
 const saved = embed "saved/"
@@ -16,7 +16,7 @@ const saved = embed "saved/"
 test "a store from the first version still opens"
     with Fs, Disk, FileInfo, FileControl = FakeDisk.new() {
   for (name, bytes) in saved { Fs.files[name] = bytes }
-  with Device = Folder.open(grants.fake_folder()) {
+  with Device = folder(".") {
     store = Store.open()
     expect text_at(store, "paged") == "1" and text_at(store, "logged") == "x".repeat(5000)
     expect store.get("deleted") is none
@@ -30,13 +30,13 @@ test "a store from the first version goes on taking commits"
     with Fs, Disk, FileInfo, FileControl = FakeDisk.new() {
   for (name, bytes) in saved { Fs.files[name] = bytes }
   if each(true, false) { Fs.files["lock"] = [] }
-  with Device = Folder.open(grants.fake_folder()) {
+  with Device = folder(".") {
     var store = Store.open()
     expect put(edit store, "c", "3") == :committed
     store.checkpoint()
   }
 
-  with Device = Folder.open(grants.fake_folder()) {
+  with Device = folder(".") {
     store = Store.open()
     expect store.read_only_cause is none and text_at(store, "c") == "3"
     expect text_at(store, "paged") == "1" and text_at(store, "logged") == "x".repeat(5000)
@@ -48,17 +48,15 @@ test "a store from the first version goes on taking commits"
 test "a store from the first version moves, and gets today's names"
     with Fs, Disk, FileInfo, FileControl = FakeDisk.new() {
   for (name, bytes) in saved { Fs.write_file("old/{name}", bytes) }
-  with Device = Folder.open(grants.writable("old")), OldDevice = ThisDevice {} {
+  with Device = folder("old"), OldDevice = ThisDevice {} {
     var store = Store.open()
-    with Device = Folder.open(grants.writable("old")) {
-      expect store.move() fails MoveError.new_device(:holds_store)
-    }
+    with Device = folder("old") { expect store.move() fails MoveError.new_device(:holds_store) }
 
-    with Device = Folder.open(grants.writable("new")) { store.move() }
+    with Device = folder("new") { store.move() }
   }
 
   expect io.list_names("new").all(name => name.ends_with(".flushstore"))
-  with Device = Folder.open(grants.writable("new")) {
+  with Device = folder("new") {
     store = Store.open()
     expect text_at(store, "paged") == "1" and text_at(store, "logged") == "x".repeat(5000)
     expect store.get("deleted") is none
@@ -78,7 +76,7 @@ test "a damaged store from the first version isn't taken for an empty one"
   }
 
   before = copy Fs.files
-  with Device = Folder.open(grants.fake_folder()) { expect Store.open() fails Error.damaged(_) }
+  with Device = folder(".") { expect Store.open() fails Error.damaged(_) }
   expect Fs.files == before
 }
 
@@ -86,7 +84,7 @@ test "a store from the first version isn't taken for an empty one, whichever cal
     with Fs, Disk, FileInfo, FileControl = FakeDisk.new() {
   for (name, bytes) in saved { Fs.files[name] = bytes }
   Disk.failing_calls = [each(0..120)]
-  with Device = Folder.open(grants.fake_folder()) {
+  with Device = folder(".") {
     store = Store.open() catch Error.disk(_) { Store.open() }
     Disk.failing_calls = []
     expect text_at(store, "paged") == "1"
@@ -99,7 +97,7 @@ test "a store that the first version has open is in use"
   var place = grants.fake_folder()
   lock = place.open("lock", :open_or_create, none)
   expect Disk.lock(lock.handle, 0, 1, :exclusive) == :done
-  with Device = Folder.open(grants.fake_folder()) { expect Store.open() fails Error.disk(:in_use) }
+  with Device = folder(".") { expect Store.open() fails Error.disk(:in_use) }
   lock.close()
 }
 
@@ -118,7 +116,7 @@ fn verdicts_in(store: Store, epoch: Size) -> Text {
 test "a saved store with a lost range and a spacer still opens"
     with Fs, Disk, FileInfo, FileControl = FakeDisk.new() {
   for (name, bytes) in saved_with_losses { Fs.files[name] = bytes }
-  with Device = Folder.open(grants.fake_folder()) {
+  with Device = folder(".") {
     :ok(files) = Device.list() else panic("the disk is healthy")
     expect replay.replay(files).durable.any(entry => events.decode(entry.bytes) is :spacer(9))
 
@@ -140,7 +138,7 @@ test "a saved store with a lost range and a spacer still opens"
 test "a saved store whose log has accepted its losses still opens"
     with Fs, Disk, FileInfo, FileControl = FakeDisk.new() {
   for (name, bytes) in saved_with_acceptance { Fs.files[name] = bytes }
-  with Device = Folder.open(grants.fake_folder()) {
+  with Device = folder(".") {
     store = Store.open()
     expect store.read_only_cause is none and store.lost_ranges().is_empty()
     expect records_in(store)

@@ -2,12 +2,11 @@
 
 import file_details
 import flushstore { Error, Store, TransactionId }
-import grants
 import io
 import system { At, Disk, FakeDisk, FileAccess, Fs, OpenFile, OpenMode }
 import ../device { Device, OldDevice, ThisDevice }
-import ../folder { Folder }
-import ./helpers { manual, put, records_in }
+import ../harness/common { folder, manual, put, salvage_to }
+import ./helpers { records_in }
 
 // Stands between a store and the disk, and refuses calls that take a handle.
 type Handles {
@@ -64,8 +63,6 @@ Handles is Disk {
 
 with Fs, Disk, FileInfo, FileControl = FakeDisk.new()
 
-fn folder(path: Path) -> Folder { Folder.open(grants.writable(path)) }
-
 // Gives the store a page file for each record but the first, and returns the records.
 fn fill(edit store: Store, count: Size) -> Map<Text, Text> {
   records = Map.of(List.filled_by(count, number => "k{number}"), key => (key, key.pad_end(3000)))
@@ -82,10 +79,6 @@ fn check_store(path: Path, records: Map<Text, Text>) {
     store = Store.open(manual)
     expect store.read_only_cause is none and records_in(store) == records
   }
-}
-
-fn salvage_to(edit store: Store, path: Path) {
-  with Device = folder(path) { store.move(salvage: true) }
 }
 
 test "a salvage loses nothing to a lack of handles, wherever it falls and however long it lasts"

@@ -1,17 +1,10 @@
-import flushstore { KeyValue, Options, Outcome, Store, Transaction, TransactionId }
+import flushstore { KeyValue, LostRange, Store, Transaction, TransactionId }
 import ../device { Device, FileId, OldDevice, ThisDevice }
+import ../harness/common { manual }
 import ../simulated { Failure, SimulatedDisk }
-
-pub const manual = Options { checkpoint_after: none }
 
 // With this planned, whatever a failed write or flush left in a file stays there.
 pub const no_truncation = Failure { operation: :truncate, times: 1000 }
-
-pub fn put(edit store: Store, key: Str, value: Str) -> Outcome {
-  var transaction = Transaction()
-  transaction.put(key, value)
-  store.commit(transaction)
-}
 
 pub fn text_at(store: Store, key: Str) -> Text? { (try store.get(key)).utf8_lossy() }
 
@@ -78,3 +71,7 @@ pub fn visited(store: Store) -> List<KeyValue> {
 }
 
 pub fn keys_of(list: [KeyValue]) -> Text { list.map(record => record.key.utf8_lossy()).join(" ") }
+
+pub fn range(start: Str, end: Str? = none) -> LostRange {
+  LostRange { start: start.bytes, end: end?.bytes }
+}

@@ -2,8 +2,9 @@
 
 import flushstore { Error, Store }
 import ../device { Device }
+import ../harness/common { manual, put }
 import ../simulated { Failure, Loss, Operation, SimulatedDisk }
-import ./helpers { manual, next_id, no_truncation, put }
+import ./helpers { next_id, no_truncation }
 
 with Device = SimulatedDisk.new()
 

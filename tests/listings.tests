@@ -2,8 +2,9 @@
 
 import flushstore { Error, KeyValue, Store, Transaction }
 import ../device { Device }
+import ../harness/common { manual, put }
 import ../simulated { Failure, SimulatedDisk }
-import ./helpers { keys_of, lists_of, manual, next_id, put, thousand, thousand_pages, visited }
+import ./helpers { keys_of, lists_of, next_id, thousand, thousand_pages, visited }
 
 with Device = SimulatedDisk.new()
 

@@ -2,27 +2,24 @@
 
 import file_details
 import flushstore { Error, Store }
-import grants
 import io
 import system { FakeDisk }
 import ../device { Device }
-import ../folder { Folder }
-import ./helpers { put, text_at }
+import ../harness/common { folder, put }
+import ./helpers { text_at }
 
 with Fs, Disk, FileInfo, FileControl = FakeDisk.new()
 
-fn folder(path: Path = "data") -> Folder { Folder.open(grants.writable(path)) }
-
 test "removing a file named lock doesn't let a second process in" {
-  with Device = folder() {
+  with Device = folder("data") {
     var store = Store.open()
     expect put(edit store, "a", "1") == :committed
     io.remove("data/lock")
-    with Device = folder() { expect Store.open() fails Error.disk(:in_use) }
+    with Device = folder("data") { expect Store.open() fails Error.disk(:in_use) }
     expect put(edit store, "b", "2") == :committed
   }
 
-  with Device = folder() {
+  with Device = folder("data") {
     store = Store.open()
     expect store.read_only_cause is none
     expect text_at(store, "a") == "1" and text_at(store, "b") == "2"
@@ -30,7 +27,7 @@ test "removing a file named lock doesn't let a second process in" {
 }
 
 test "a backup with no lock file opens on a disk that refuses writes" {
-  with Device = folder() {
+  with Device = folder("data") {
     var store = Store.open()
     expect put(edit store, "a", "1") == :committed
   }
@@ -68,7 +65,7 @@ test "nothing that's done to the folder's files lets a second process in" (
   chosen: u8,
 ) {
   is_put_back = each(true, false)
-  with Device = folder() {
+  with Device = folder("data") {
     _ = store_after(steps)
     for index, name in io.list_names("data") {
       if (chosen >> (index % 8)) & 1 == 1 { continue }
@@ -77,12 +74,12 @@ test "nothing that's done to the folder's files lets a second process in" (
       if is_put_back { io.save("data/{name}", bytes) }
     }
 
-    with Device = folder() { expect Store.open() fails Error.disk(:in_use) }
+    with Device = folder("data") { expect Store.open() fails Error.disk(:in_use) }
   }
 }
 
 test "the files that hold bytes are all that a read-only copy needs" (steps: Steps) {
-  count = with Device = folder() { text_at(store_after(steps), "count") }
+  count = with Device = folder("data") { text_at(store_after(steps), "count") }
   for name in io.list_names("data") {
     bytes = io.read("data/{name}")
     if not bytes.is_empty() { Fs.write_file("backup/{name}", bytes) }

@@ -368,26 +368,28 @@ test "the store agrees with the model through moves that fail and are tried agai
   }
 }
 
-fn put(key: Key, value: Value) -> Action { :commit([Change { key, value }]) }
+fn commit_of(key: Key, value: Value) -> Action { :commit([Change { key, value }]) }
 
 // The commit that's tried fills the log, so with its checkpoint it makes 16 calls.
 test "a failure at any call of a commit and its checkpoint is survived" {
   set_time_limit(120s)
   var world = World { disk: SimulatedDisk.new(loss: each(Loss.all)) }
-  for action in [put(:a, :medium), :checkpoint, put(:b, :large)] { world.run(Step { action }) }
+  for action in [commit_of(:a, :medium), :checkpoint, commit_of(:b, :large)] {
+    world.run(Step { action })
+  }
 
   // A failed write is followed by a truncation, so it takes four failures to spoil three segments.
   failure = Failure { after: each(0..=17), times: each(1, 3, 4, 1000) }
-  world.run(Step { action: put(:a, :large), failures: [failure] })
+  world.run(Step { action: commit_of(:a, :large), failures: [failure] })
   world.run(Step { action: each(Action.recover, :reopen) })
 }
 
 test "a failure at any call of recovery is survived, with a commit left in the cache" {
   set_time_limit(120s)
   var world = World { disk: SimulatedDisk.new(loss: each(Loss.all)) }
-  world.run(Step { action: put(:a, :small) })
+  world.run(Step { action: commit_of(:a, :small) })
   world.run(Step {
-    action: put(:b, :large),
+    action: commit_of(:b, :large),
     failures: [
       Failure { operation: :flush },
       no_truncation,

@@ -2,9 +2,10 @@
 
 import flushstore { Error, MoveError, Store, Transaction }
 import ../device { Device, FileId, OldDevice, ThisDevice }
+import ../harness/common { manual, put }
 import ../simulated { Failure, Loss, Operation, SimulatedDisk }
 import ./helpers {
-  manual, move_to, next_id, put, records_in, restart_on, thousand, thousand_pages, thousand_records,
+  move_to, next_id, records_in, restart_on, thousand, thousand_pages, thousand_records,
 }
 
 with Device = SimulatedDisk.new()

@@ -2,34 +2,31 @@
 
 import file_details
 import flushstore { Store }
-import grants
 import system { FakeDisk }
 import ../device { Device }
 import ../engine/pages
-import ../folder { Folder }
-import ./helpers { put, text_at }
+import ../harness/common { folder, put }
+import ./helpers { text_at }
 
 with Fs, Disk, FileInfo, FileControl = FakeDisk.new()
 
 data OtherFile { name: Text, bytes: List<u8> }
 
-fn folder() -> Folder { Folder.open(grants.fake_folder()) }
-
 fn share_the_folder(earlier: [OtherFile], later: [OtherFile]) {
   for file in earlier { Fs.write_file(file.name, file.bytes) }
-  with Device = folder() {
+  with Device = folder(".") {
     var store = Store.open()
     expect store.next_id()?.epoch == 1 and put(edit store, "a", "1") == :committed
   }
 
   for file in later { Fs.write_file(file.name, file.bytes) }
-  with Device = folder() {
+  with Device = folder(".") {
     var store = Store.open()
     expect store.next_id()?.epoch == 2 and put(edit store, "b", "2") == :committed
     store.checkpoint()
   }
 
-  with Device = folder() {
+  with Device = folder(".") {
     store = Store.open()
     expect store.read_only_cause is none
     expect text_at(store, "a") == "1" and text_at(store, "b") == "2"

@@ -2,8 +2,9 @@ import flushstore { Error, MoveError, Options, Store }
 import sim
 import tasks
 import ../device { Device, Fault, FileId, OldDevice, ThisDevice }
+import ../harness/common { put }
 import ../simulated { SimulatedDisk }
-import ./helpers { put, records_in }
+import ./helpers { records_in }
 
 with Device = SimulatedDisk.new()
 

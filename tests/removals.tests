@@ -1,14 +1,13 @@
 // Someone removes a file of an open store.
 
 import flushstore { Error, Store }
-import grants
 import io
 import random
 import system { FakeDisk }
 import ../device { Device, Fault, FileId }
-import ../folder { Folder }
+import ../harness/common { folder, manual, put }
 import ../simulated { Failure, Loss, Operation, SimulatedDisk }
-import ./helpers { manual, move_to, put, records_in, restart_on }
+import ./helpers { move_to, records_in, restart_on }
 
 fn store_with_a_page() -> Store {
   var store = Store.open(manual)
@@ -38,7 +37,7 @@ test "a store that has no room to make itself whole stays read-only until it has
 
 test "a log that's replaced by an older copy of itself isn't relied on"
     with Fs, Disk, FileInfo, FileControl = FakeDisk.new() {
-  with Device = Folder.open(grants.writable("data")) {
+  with Device = folder("data") {
     var store = store_with_a_page()
     older = io.read("data/00000002.log.flushstore")
     expect put(edit store, "b", "2") == :committed
@@ -47,14 +46,12 @@ test "a log that's replaced by an older copy of itself isn't relied on"
     expect put(edit store, "d", "4") == :committed
   }
 
-  with Device = Folder.open(grants.writable("data")) {
-    expect records_in(Store.open()).keys() == ["a", "b", "d"]
-  }
+  with Device = folder("data") { expect records_in(Store.open()).keys() == ["a", "b", "d"] }
 }
 
 test "a store that has lost a page file stays read-only until the file is back"
     with Fs, Disk, FileInfo, FileControl = FakeDisk.new() {
-  with Device = Folder.open(grants.writable("data")) {
+  with Device = folder("data") {
     var store = store_with_a_page()
     io.rename("data/00000003.pages.flushstore", "taken")
     store.checkpoint()
@@ -66,9 +63,7 @@ test "a store that has lost a page file stays read-only until the file is back"
     expect put(edit store, "c", "3") == :committed
   }
 
-  with Device = Folder.open(grants.writable("data")) {
-    expect records_in(Store.open()).keys() == ["a", "c"]
-  }
+  with Device = folder("data") { expect records_in(Store.open()).keys() == ["a", "c"] }
 }
 
 // Notes whether the disk has shown that a file is gone, by an error or by a list that lacks it.

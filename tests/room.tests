@@ -3,8 +3,9 @@
 import flushstore { Options, Outcome, Store, Transaction, TransactionId }
 import random
 import ../device { Device, Fault, FileId }
+import ../harness/common { manual, put }
 import ../simulated { Failure, Loss, SimulatedDisk }
-import ./helpers { manual, next_id, put }
+import ./helpers { next_id }
 
 with Device = SimulatedDisk.new()
 
@@ -245,7 +246,7 @@ fn run_process(
   var store = with Device = edit mortal { Store.open(options) }
   for _ in 0..rng.below(12) {
     if mortal.calls_left < 0 { return }
-    check(store, edit history)
+    check_history(store, edit history)
     if rng.below(4) == 0 {
       with Device = edit mortal {
         store.checkpoint() catch _ {}
@@ -265,11 +266,11 @@ fn run_process(
       or (outcome == no_space and free < 3 * (key.size + size) + 65_536)
   }
 
-  if mortal.calls_left >= 0 { check(store, edit history) }
+  if mortal.calls_left >= 0 { check_history(store, edit history) }
 }
 
 // The store takes commits, and agrees with all that it has said.
-fn check(store: Store, edit history: List<Attempt>) {
+fn check_history(store: Store, edit history: List<Attempt>) {
   expect store.read_only_cause is none
   var sizes = Map<Text, Int>()
   for edit attempt in history {
@@ -303,7 +304,7 @@ test "a store that has opened writable always does, wherever its processes are s
     if rng.below(3) > 0 { Device.cut_power() }
   }
 
-  check(restart(), edit history)
+  check_history(restart(), edit history)
   expect Device.retries == 0
 }
 
@@ -321,5 +322,5 @@ test "a commit that only just fits leaves room, wherever later processes are sto
     if rng.below(3) > 0 { Device.cut_power() }
   }
 
-  check(restart(), edit history)
+  check_history(restart(), edit history)
 }

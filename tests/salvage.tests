@@ -1,11 +1,12 @@
 // Moves a store that has bad pages.
 
-import flushstore { Error, KeyValue, LostRange, MoveError, Outcome, Store, Transaction }
+import flushstore { Error, KeyValue, MoveError, Outcome, Store, Transaction }
 import random
 import ../device { Device }
 import ../simulated { Failure, Loss, Operation, SimulatedDisk }
 import ./helpers {
-  keys_of, move_to, records_in, restart_on, text_at, thousand, thousand_pages, thousand_records,
+  keys_of, move_to, range, records_in, restart_on, text_at, thousand, thousand_pages,
+  thousand_records,
 }
 
 // A store, and the disk that it's on.
@@ -58,10 +59,6 @@ fn Site.count_known(edit self) -> Size {
 
   expect keys.is_sorted()
   keys.size
-}
-
-fn range(start: Str, end: Str? = none) -> LostRange {
-  LostRange { start: start.bytes, end: end?.bytes }
 }
 
 // The page of k456 to k493 is lost, after a put of k460 and a delete of k461.

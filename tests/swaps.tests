@@ -2,16 +2,13 @@
 
 import file_details
 import flushstore { Error, MoveError, Options, Store, TransactionId }
-import grants
 import io
 import system { FakeDisk }
 import ../device { Device, OldDevice, ThisDevice }
-import ../folder { Folder }
-import ./helpers { keys_of, manual, put, records_in, text_at }
+import ../harness/common { folder, manual, put, salvage_to }
+import ./helpers { keys_of, records_in, text_at }
 
 with Fs, Disk, FileInfo, FileControl = FakeDisk.new()
-
-fn folder(path: Path) -> Folder { Folder.open(grants.writable(path)) }
 
 test "a store whose folder has moved turns read-only once it needs a name, until the folder is back" {
   with Device = folder("data") {
@@ -123,10 +120,6 @@ type Successor = nothing | empty_folder | file | backup | link_to_backup
 
 fn files_below(path: Str) -> Map<Text, List<u8>> {
   Fs.files.filter((name, _) => name.starts_with(path))
-}
-
-fn salvage_to(edit store: Store, path: Path) {
-  with Device = folder(path) { store.move(salvage: true) }
 }
 
 test "a store keeps to its own folder, whatever takes its path and whatever it then does" (

@@ -2,8 +2,9 @@
 
 import flushstore { Error, Options, Store, TransactionId }
 import ../device { Device }
+import ../harness/common { manual, put }
 import ../simulated { Failure, Operation, SimulatedDisk }
-import ./helpers { manual, move_to, next_id, put, restart_on, text_at }
+import ./helpers { move_to, next_id, restart_on, text_at }
 
 with Device = SimulatedDisk.new()
 
