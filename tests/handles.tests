@@ -1,12 +1,12 @@
 // The process runs out of file handles, on std's fake disk.
 
 import file_details
-import flushstore { Error, Store, TransactionId }
+import flushstore { Error, Store }
 import io
 import system { At, Disk, FakeDisk, FileAccess, Fs, OpenFile, OpenMode }
 import ../device { Device, OldDevice, ThisDevice }
 import ../harness/common { folder, manual, put, salvage_to }
-import ./helpers { records_in }
+import ./users { Step, User }
 
 // Stands between a store and the disk, and refuses calls that take a handle.
 type Handles {
@@ -74,19 +74,14 @@ fn fill(edit store: Store, count: Size) -> Map<Text, Text> {
   records
 }
 
-fn check_store(path: Path, records: Map<Text, Text>) {
-  with Device = folder(path) {
-    store = Store.open(manual)
-    expect store.read_only_cause is none and records_in(store) == records
-  }
-}
+fn new_user() -> User { User { name: "new", value_size: 3000 } }
 
 test "a salvage loses nothing to a lack of handles, wherever it falls and however long it lasts"
     with Fs, Disk = Handles { is_linked: each(false, true) } {
-  var records = Map<Text, Text>(), has_moved = true
+  var user = new_user(), has_moved = true
   with Device = folder("data"), OldDevice = ThisDevice {} {
     var store = Store.open(manual)
-    records = fill(edit store, 4)
+    user.records = fill(edit store, 4)
 
     // This has the store give up its page files, so that the move has to open them.
     Disk.open.answer_next(:failed(:too_many))
@@ -104,45 +99,7 @@ test "a salvage loses nothing to a lack of handles, wherever it falls and howeve
     Fs.failing_reads = 0
   }
 
-  check_store(if has_moved { "spare" } else { "data" }, records)
-}
-
-type Step = commit | commit_with_bad_flush | checkpoint | recover | reopen | read
-
-// What a store has told its user.
-type User { records: Map<Text, Text>, unknown: Map<Text, TransactionId> = Map(), commits: Int = 0 }
-
-fn User.take_step(edit self, edit store: Store, step: Step) fails Error {
-  match step {
-    :commit => @commit(edit store)
-    :commit_with_bad_flush => {
-      FileInfo.failing_syncs = 1  // Here Disk is the Handles, and FileInfo is still the fake disk.
-      @commit(edit store)
-    }
-    :checkpoint => store.checkpoint()
-    :recover => store.recover()
-    :reopen => store = Store.open(manual)
-    :read => {
-      found = records_in(store)
-      expect @records.all((key, value) => found.get(key) == value)
-    }
-  }
-}
-
-fn User.commit(edit self, edit store: Store) fails Error {
-  @commits += 1
-  key = "new{@commits}"
-  match put(edit store, key, key.pad_end(3000)) {
-    :committed => @records[key] = key.pad_end(3000)
-    :failed(cause) => fail cause
-    :unknown(id) => @unknown[key] = id
-  }
-}
-
-fn User.settle(edit self, store: Store) {
-  for key, id in @unknown {
-    if store.settle(id) is :committed { @records[key] = key.pad_end(3000) }
-  }
+  user.check_store(if has_moved { "spare" } else { "data" })
 }
 
 type FewCalls = Int where 0 <= it <= 24
@@ -152,7 +109,7 @@ type Shortages = List<Shortage> where it.size <= 8
 test "a store that lacks handles says so, and recovers with every record once it has them" (
   shortages: Shortages,
 ) with Fs, Disk = Handles { is_linked: each(false, true) } {
-  var user = User { records: Map() }
+  var user = new_user()
   with Device = folder("data") {
     var store = Store.open(manual)
     user.records = fill(edit store, 4)
@@ -163,17 +120,17 @@ test "a store that lacks handles says so, and recovers with every record once it
       }
 
       Fs.refusals.clear()
-      FileInfo.failing_syncs = 0
       expect store.read_only_cause is none | some(:disk(:no_handles)) | some(:replaced)
     }
 
     // An open that failed has taken the device over all the same.
     store.recover() catch Error.replaced { store = Store.open(manual) }
-    user.settle(store)
+    user.records = user.records_for(store)
+    user.unknown.clear()
     user.commit(edit store)
   }
 
-  check_store("data", user.records)
+  user.check_store("data")
 }
 
 type Steps = List<Step> where it.size <= 8
@@ -184,7 +141,7 @@ test "three handles are enough for any store and any calls, or four through a li
   spare: Few,
   steps: Steps,
 ) with Fs, Disk = Handles { is_linked: each(false, true) } {
-  var user = User { records: Map() }
+  var user = new_user()
   with Device = folder("data") {
     var store = Store.open(manual)
     user.records = fill(edit store, count)
@@ -203,7 +160,7 @@ test "three handles are enough for any store and any calls, or four through a li
     expect FileInfo.files.count((name, _) => name.contains(".log.")) == 1
   }
 
-  check_store("data", user.records)
+  user.check_store("data")
 }
 
 test "a brief lack of handles only stops the opening of page files if it cost more than one"

@@ -1,12 +1,13 @@
 // The path of an open store stops leading to its folder.
 
 import file_details
-import flushstore { Error, MoveError, Options, Store, TransactionId }
+import flushstore { Error, MoveError, Options, Store }
 import io
 import system { FakeDisk }
 import ../device { Device, OldDevice, ThisDevice }
 import ../harness/common { folder, manual, put, salvage_to }
 import ./helpers { keys_of, records_in, text_at }
+import ./users { Step, User }
 
 with Fs, Disk, FileInfo, FileControl = FakeDisk.new()
 
@@ -70,48 +71,18 @@ test "a path that now goes through a file, or round a loop of links, has moved" 
   }
 }
 
-type Step = commit | commit_with_bad_flush | checkpoint | recover | reopen | read
 type Steps = List<Step> where it.size <= 6
 
-// What a store has told its user.
-type User { name: Text, records: Map<Text, Text> = Map(), ids: Map<Text, TransactionId> = Map() }
-
-fn User.run(edit self, edit store: Store, steps: [Step]) {
+// A call may fail for the disk, or since an open that failed has taken the device over.
+fn run(edit user: User, edit store: Store, steps: [Step]) {
   for step in steps {
-    match step {
-      :commit => @commit(edit store)
-      :commit_with_bad_flush => {
-        Disk.failing_syncs = 1
-        @commit(edit store)
-        Disk.failing_syncs = 0
+    user.take_step(edit store, step) catch cause {
+      expect match step {
+        :reopen => cause is :disk(_)
+        :read => cause is :replaced
+        :commit | :commit_with_bad_flush | :checkpoint | :recover => cause is :disk(_) | :replaced
       }
-      :checkpoint => store.checkpoint() catch Error.disk(_) | Error.replaced {}
-      :recover => store.recover() catch Error.disk(_) | Error.replaced {}
-      :reopen => {
-        store = Store.open(manual) catch Error.disk(_) { continue }
-      }
-      :read => expect (records_in(store) catch Error.replaced { continue }) == @records
     }
-  }
-}
-
-fn User.commit(edit self, edit store: Store) {
-  key = "{@name}{@records.size}-{@ids.size}"
-  match put(edit store, key, @name) {
-    :committed => @records[key] = @name
-    :failed(_) => {}
-    :unknown(id) => @ids[key] = id
-  }
-}
-
-fn User.check(edit self, path: Path) {
-  with Device = folder(path) {
-    store = Store.open(manual)
-    for key, id in @ids {
-      if store.settle(id) is :committed { @records[key] = @name }
-    }
-
-    expect store.read_only_cause is none and records_in(store) == @records
   }
 }
 
@@ -130,13 +101,13 @@ test "a store keeps to its own folder, whatever takes its path and whatever it t
   var other = User { name: "other" }, user = User { name: "mine" }
   with Device = folder("backup") {
     var store = Store.open(manual)
-    other.run(edit store, backup_steps)
+    run(edit other, edit store, backup_steps)
   }
 
   successor = each(Successor.all)
   with Device = folder("data"), OldDevice = ThisDevice {} {
     var store = Store.open(manual)
-    user.run(edit store, earlier)
+    run(edit user, edit store, earlier)
     io.rename("data", "own")
     match successor {
       :nothing => {}
@@ -147,16 +118,12 @@ test "a store keeps to its own folder, whatever takes its path and whatever it t
     }
 
     before = (files_below("data"), files_below("backup"))
-    user.run(edit store, later)
+    run(edit user, edit store, later)
     salvage_to(edit store, "spare") catch MoveError.old_device(:replaced) {}
     expect (files_below("data"), files_below("backup")) == before
   }
 
-  if not files_below("spare").is_empty() {
-    var moved = copy user
-    moved.check("spare")
-  }
-
-  user.check("own")
-  other.check(if successor is :backup { "data" } else { "backup" })
+  if not files_below("spare").is_empty() { user.check_store("spare") }
+  user.check_store("own")
+  other.check_store(if successor is :backup { "data" } else { "backup" })
 }
