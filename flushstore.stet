@@ -20,11 +20,12 @@ import ./engine/listing
 import ./engine/log { Log, Origin, is_segment_after }
 import ./engine/losses
 import ./engine/moves
+import ./engine/numbering { page_file_number, run_size }
 import ./engine/page_writer
 import ./engine/pages { Directory, page_file }
 import ./engine/records { Change, Changes, Record }
-import ./engine/remedy { max_failures, remedy }
 import ./engine/replay { Entry }
+import ./engine/retries { should_try_fresh_file }
 import ./engine/segment { segment_file }
 import ./engine/owners
 
@@ -714,7 +715,7 @@ spec fn is_new(file: FileId, log: Log) -> Bool {
 fn Store.write_pages(edit self) -> Directory fails Error {
   claim before Device.write(file) { is_sound(file, none) and file.kind is :pages }
   claim before Device.flush(file) { is_sound(file, none) and file.kind is :pages }
-  claim has_only_failed_below(:pages, (@log.last_number + 1) * max_failures)
+  claim has_only_failed_below(:pages, (@log.last_number + 1) * run_size)
 
   claim if succeeds {
     last page_writer.write_pages returned written and identical(result, written)
@@ -722,7 +723,7 @@ fn Store.write_pages(edit self) -> Directory fails Error {
 
   var failures = 0
   loop {
-    invariant has_only_failed_below(:pages, @log.last_number * max_failures + failures)
+    invariant has_only_failed_below(:pages, @log.last_number * run_size + failures)
 
     file = page_file_number(@log.last_number, failures)
     return page_writer.write_pages(@directory, @sorted_changes(), file) catch cause {
@@ -730,17 +731,11 @@ fn Store.write_pages(edit self) -> Directory fails Error {
       owners.check_owner(@owner)
       failures += 1
       :disk(fault) = cause else fail cause
-      if remedy(:pages, fault, failures) is :turn_read_only { fail cause }
+      if not should_try_fresh_file(fault, failures) { fail cause }
       @page_files_rebuilt += 1
       continue
     }
   }
-}
-
-// A segment sees at most one checkpoint, so no store ever uses this number again. That matters if a
-// removal is slow, or is undone by a power cut.
-fn page_file_number(segment: Size, failures: Size) -> Size {
-  Size.of(segment * max_failures + failures) else panic("the file numbers have run out")
 }
 
 fn Store.sorted_changes(self) -> List<Record> {
@@ -792,7 +787,7 @@ fn Store.possible_files(self) -> List<FileId> {
   var files = Set.of(@kept_files)
   for number in @kept_at..=@log.last_number {
     files.add(segment_file(number))
-    for failures in 0..max_failures { files.add(page_file(page_file_number(number, failures))) }
+    for failures in 0..run_size { files.add(page_file(page_file_number(number, failures))) }
   }
 
   files.keys()

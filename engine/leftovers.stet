@@ -9,7 +9,7 @@ must only panic explicitly
 import ../device { FileId }
 import ./errors { Error }
 import ./events
-import ./remedy { max_failures }
+import ./numbering { segment_of_pages }
 import ./replay { Contents, read_segment, segment_numbers }
 import ./segment { segment_file }
 
@@ -49,7 +49,7 @@ pub fn find(files: [FileId]) -> List<Cut> fails Error {
   durable = anchor else return cuts
   for file in files {
     if file.kind is :pages
-        and file.number / max_failures < durable
+        and segment_of_pages(file.number) < durable
         and not named_pages.has(file.number) {
       cuts.push(Cut { file, size: 0 })
     }

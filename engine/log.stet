@@ -19,7 +19,7 @@ import ./durable {
 }
 import ./events
 import ./frames { Position }
-import ./remedy { max_failures, remedy }
+import ./retries { max_failures, should_try_fresh_file }
 import ./segment { Segment, free_space, recovery_margin, room_to_recover, segment_file }
 
 pub unique type Log {
@@ -161,7 +161,7 @@ pub fn Log.append(edit self, entry: [u8]) fails NotStored {
 
 fn Log.rewrite(edit self, entry: [u8], failure: NotStored) fails NotStored {
   if failure.fault is :missing { @is_broken = true }
-  if remedy(:log, failure.fault, 1) is :turn_read_only { fail failure }
+  if not should_try_fresh_file(failure.fault, 1) { fail failure }
   @rewrites += 1
   @start_segment(@end, :new, entry, room_to_recover(entry.size), earlier_failures: 1) catch fault {
     fail NotStored { fault, may_be_on_disk: true }
@@ -264,7 +264,7 @@ fn Log.start_segment(
     @last_number = Size.of(@last_number + 1) else panic("the segment numbers have run out")
     created = create_segment(@last_number, payload, origin, room) catch fault {
       failures += 1
-      if remedy(:log, fault, failures) is :turn_read_only { fail fault }
+      if not should_try_fresh_file(fault, failures) { fail fault }
       @rewrites += 1
       continue
     }

@@ -13,11 +13,14 @@ import ./errors { Error, MoveError }
 import ./events
 import ./ledger { Ledger }
 import ./log { Log }
+import ./numbering {
+  belongs_to_move, file_number, last_segment_of_move, page_file_number, run_size,
+}
 import ./owners { check_owner, list_files }
 import ./page_writer
 import ./pages { Directory, page_file }
 import ./records { Record }
-import ./remedy { max_failures, remedy }
+import ./retries { should_try_fresh_file }
 import ./segment { segment_file }
 
 // What a move takes from the old store. Its log isn't needed, since `changes` is a copy of that.
@@ -33,16 +36,9 @@ pub fn is_unfinished(files: [FileId]) -> Bool { not files.is_empty() and not hol
 
 // Any file that isn't a move's own will do, so that a damaged store isn't moved onto.
 fn holds_store(files: [FileId]) -> Bool {
-  files.any(file => not files.any(marker => marker.kind is :move and is_own(marker.number, file)))
-}
-
-// A move numbers its files as a checkpoint would, if the marker were the last segment.
-fn is_own(marker: Size, file: FileId) -> Bool {
-  match file.kind {
-    :move => file.number == marker
-    :pages => file.number / max_failures == marker
-    :log => marker < file.number <= marker + max_failures
-  }
+  files.any(
+    file => not files.any(marker => marker.kind is :move and belongs_to_move(file, marker.number))
+  )
 }
 
 // The file is one that this move made, that hasn't failed, and that isn't a segment up to `last`.
@@ -90,7 +86,7 @@ fn begin(epoch: Size) -> (Int, Size) fails Error {
   // No epoch may be later than its segment. And a power cut may bring back an earlier move's files,
   // so their numbers aren't used again.
   var first = Int(epoch)
-  for marker in clear(owner) { first = max(first, marker.number + max_failures) }
+  for marker in clear(owner) { first = max(first, last_segment_of_move(marker.number)) }
 
   (owner, create_empty(:move, first))
 }
@@ -128,7 +124,7 @@ fn write_files(source: Source, owner: Int, marker: Size) -> List<FileId> fails M
   }
 
   // It's empty so that it takes none of the room that the log has just kept for opening.
-  last = create_empty(:log, marker + max_failures + 1) catch cause {
+  last = create_empty(:log, last_segment_of_move(marker) + 1) catch cause {
     fail MoveError.new_device(cause)
   }
 
@@ -138,7 +134,7 @@ fn write_files(source: Source, owner: Int, marker: Size) -> List<FileId> fails M
 fn copy_pages(source: Source, owner: Int, marker: Size) -> Directory fails MoveError {
   claim before Device.write(file) { is_sound(file, none) and file.kind is :pages }
   claim before Device.flush(file) { is_sound(file, none) and file.kind is :pages }
-  claim has_only_failed_below(:pages, (marker + 1) * max_failures)
+  claim has_only_failed_below(:pages, (marker + 1) * run_size)
   claim if succeeds {
     last page_writer.copy_pages returned copied and identical(result, copied)
   }
@@ -146,16 +142,16 @@ fn copy_pages(source: Source, owner: Int, marker: Size) -> Directory fails MoveE
   var failures = 0
   loop {
     // Each try has a higher number than any file that has failed.
-    invariant has_only_failed_below(:pages, marker * max_failures + failures)
+    invariant has_only_failed_below(:pages, marker * run_size + failures)
 
     check_old_owner(source)
-    file = file_number(marker * max_failures + failures)
+    file = page_file_number(marker, failures)
     return page_writer.copy_pages(
       source.directory, source.changes, file, source.salvage,
     ) catch cause {
       failures += 1
       :new_device(:disk(fault)) = cause else fail cause
-      if remedy(:pages, fault, failures) is :turn_read_only { fail cause }
+      if not should_try_fresh_file(fault, failures) { fail cause }
 
       _ = Device.remove(page_file(file))  // If it stays, it's removed at the end.
       check_owner(owner) catch error { fail MoveError.new_device(error) }
@@ -189,7 +185,7 @@ fn create_empty(kind: FileKind, first: Int) -> Size fails Error {
       Device.flush_names()
     } catch fault {
       failures += 1
-      if remedy(kind, fault, failures) is :turn_read_only { fail Error.disk(fault) }
+      if not should_try_fresh_file(fault, failures) { fail Error.disk(fault) }
       continue
     }
 
@@ -212,5 +208,3 @@ fn remove(file: FileId, owner: Int) fails Error {
     :timed_out | :canceled | :malformed => fail Error.disk(:io_error)
   }
 }
-
-fn file_number(number: Int) -> Size { Size.of(number) else panic("the file numbers have run out") }

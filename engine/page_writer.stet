@@ -12,7 +12,7 @@ import ./errors { Error, MoveError }
 import ./losses { LostRange }
 import ./pages { Directory, Page, page_file }
 import ./records { Record }
-import ./remedy { counts_against_page }
+import ./retries { counts_against_page }
 
 // A page is only larger than this if it's a single record.
 const page_size = 4096

@@ -14,7 +14,7 @@ import ../device { Device, FileId, OldDevice }
 import ./errors { Error }
 import ./losses { LostRange }
 import ./records { Record }
-import ./remedy { counts_against_page }
+import ./retries { counts_against_page }
 import ./sizes
 
 // A move gives up on a page once this many reads of it in a row have failed.
