@@ -23,9 +23,9 @@ import ./engine/moves
 import ./engine/numbering { page_file_number, run_size }
 import ./engine/page_writer
 import ./engine/pages { Directory, page_file }
-import ./engine/records { Change, Changes, Record }
+import ./engine/records { Change, Changes, sorted }
 import ./engine/replay { Entry }
-import ./engine/retries { should_try_fresh_file }
+import ./engine/retries
 import ./engine/segment { segment_file }
 import ./engine/owners
 
@@ -358,7 +358,7 @@ pub fn Store.each<E>(self, visit: fn([u8], [u8]) fails E | Error) fails E | Erro
   claim if succeeds { @lost_ranges().is_empty() }
 
   owners.check_owner(@owner)
-  @directory.each(@sorted_changes(), visit)
+  @directory.each(sorted(@changes), visit)
 }
 
 // Returns the first `limit` records from `start` up to `end`, which isn't included, in the order of
@@ -721,28 +721,16 @@ fn Store.write_pages(edit self) -> Directory fails Error {
     last page_writer.write_pages returned written and identical(result, written)
   }
 
-  var failures = 0
-  loop {
-    invariant has_only_failed_below(:pages, @log.last_number * run_size + failures)
-
-    file = page_file_number(@log.last_number, failures)
-    return page_writer.write_pages(@directory, @sorted_changes(), file) catch cause {
+  retries.in_fresh_page_file(
+    @log.last_number,
+    write: file => page_writer.write_pages(@directory, sorted(@changes), file) catch cause {
       _ = discard(page_file(file), @owner)  // If it stays, a later sweep removes it.
       owners.check_owner(@owner)
-      failures += 1
-      :disk(fault) = cause else fail cause
-      if not should_try_fresh_file(fault, failures) { fail cause }
-      @page_files_rebuilt += 1
-      continue
-    }
-  }
-}
-
-fn Store.sorted_changes(self) -> List<Record> {
-  var sorted = List<Record>()
-  for key, value in @changes { sorted.push(Record { key, value }) }
-  sorted.sort_by(record => record.key)
-  sorted
+      fail cause
+    },
+    fault_in: cause => if cause is :disk(fault) { fault } else { none },
+    before_retry: _ => { @page_files_rebuilt += 1 },
+  )
 }
 
 // Call this only once a fresh segment is durable. Until then, recovery might still need any file.
@@ -974,7 +962,7 @@ pub fn Store.move(edit self, salvage: Bool = false) fails MoveError uses Device,
   }
 
   owner = @owner else fail MoveError.old_device(:replaced)
-  changes = @sorted_changes()
+  changes = sorted(@changes)
   moves.write_store(moves.Source {
     owner,
     ledger: @settled_ledger(),

@@ -13,9 +13,7 @@ import ./errors { Error, MoveError }
 import ./events
 import ./ledger { Ledger }
 import ./log { Log }
-import ./numbering {
-  belongs_to_move, file_number, last_segment_of_move, page_file_number, run_size,
-}
+import ./numbering { belongs_to_move, file_number, last_segment_of_move, run_size }
 import ./owners { check_owner, list_files }
 import ./page_writer
 import ./pages { Directory, page_file }
@@ -139,25 +137,18 @@ fn copy_pages(source: Source, owner: Int, marker: Size) -> Directory fails MoveE
     last page_writer.copy_pages returned copied and identical(result, copied)
   }
 
-  var failures = 0
-  loop {
-    // Each try has a higher number than any file that has failed.
-    invariant has_only_failed_below(:pages, marker * run_size + failures)
-
-    check_old_owner(source)
-    file = page_file_number(marker, failures)
-    return page_writer.copy_pages(
-      source.directory, source.changes, file, source.salvage,
-    ) catch cause {
-      failures += 1
-      :new_device(:disk(fault)) = cause else fail cause
-      if not should_try_fresh_file(fault, failures) { fail cause }
-
-      _ = Device.remove(page_file(file))  // If it stays, it's removed at the end.
+  retries.in_fresh_page_file(
+    marker,
+    write: file => {
+      check_old_owner(source)
+      page_writer.copy_pages(source.directory, source.changes, file, source.salvage)
+    },
+    fault_in: cause => if cause is :new_device(:disk(fault)) { fault } else { none },
+    before_retry: spoiled => {
+      _ = Device.remove(page_file(spoiled))  // If it stays, it's removed at the end.
       check_owner(owner) catch error { fail MoveError.new_device(error) }
-      continue
-    }
-  }
+    },
+  )
 }
 
 // Makes an empty file durable, and returns its number, which is `first` unless that one failed.

@@ -69,3 +69,10 @@ pub fn each_put<E>(changes: [Record], visit: fn([u8], [u8]) fails E) fails E {
     if change.value is some(value) { visit(change.key, value) }
   }
 }
+
+pub fn sorted(changes: Changes) -> List<Record> {
+  var list = List<Record>()
+  for key, value in changes { list.push(Record { key, value }) }
+  list.sort_by(record => record.key)
+  list
+}
