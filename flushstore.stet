@@ -15,19 +15,19 @@ import ./engine/errors
 import ./engine/events { Malformed }
 import ./engine/frames
 import ./engine/ledger { Ledger }
-import ./engine/leftovers
 import ./engine/listing
 import ./engine/log { Log, Origin, is_segment_after }
 import ./engine/losses
 import ./engine/moves
-import ./engine/numbering { page_file_number, run_size }
+import ./engine/numbering { run_size }
+import ./engine/owners
 import ./engine/page_writer
 import ./engine/pages { Directory, page_file }
 import ./engine/records { Change, Changes, sorted }
 import ./engine/replay { Entry }
 import ./engine/retries
 import ./engine/segment { segment_file }
-import ./engine/owners
+import ./engine/sweep { Sweeper, is_in_use }
 
 // Each recovery can add a segment, and opening the store reads them all.
 const max_segments = 64
@@ -118,10 +118,7 @@ pub unique type Store {
 
   // The disk has said that a page file is missing, and no list of the files has had them all since.
   lacks_pages: Bool = false,
-
-  // The files that opening found or the last sweep left, and the log's last number at that time.
-  kept_files: List<FileId>,
-  kept_at: Size,
+  sweeper: Sweeper,
 }
   // A store that takes commits has a segment that has never failed, and nothing left to prove.
   claim if @read_only_cause is none {
@@ -162,7 +159,7 @@ pub unique type Store {
 
   // Until a fresh segment is durable, recovery might still need any file.
   claim every pub method {
-    before Store.remove_unused_files(_) { Log.resume returned _ or Log.restart returned _ }
+    before Store.tidy_up(_) { Log.resume returned _ or Log.restart returned _ }
   }
 
   // A file that has failed is never written or flushed again, in that call or in a later one.
@@ -213,15 +210,8 @@ pub fn Store.open(options: Options = Options {}) -> Store fails Error uses Devic
 
   // It's read-only until `resume` succeeds, or gives the real cause.
   read_only_cause = Error.disk(:write_protected)
-  kept_at = found.log.last_number
-  var store = Store {
-    read_only_cause,
-    options,
-    owner,
-    log: take found.log,
-    kept_files: files,
-    kept_at,
-  }
+  sweeper = Sweeper(files, found.log)
+  var store = Store { read_only_cause, options, owner, log: take found.log, sweeper }
 
   for entry in found.durable {
     if store.load(entry, is_durable: true) is some(id) { store.record(id) }
@@ -500,7 +490,7 @@ fn Store.log_transaction(edit self, transaction: Transaction) -> Outcome {
 
   // These spare the proofs of `commit` from reading this code again.
   claim @options == old @options and @owner == old @owner and @unproven == old @unproven
-  claim before Store.remove_unused_files(_) { Log.resume returned _ }
+  claim before Store.tidy_up(_) { Log.resume returned _ }
   claim if (old self).next_id() is some(id) { @agrees_with(result, id) }
   claim every id: TransactionId {
     (old self).settle(id) is :unknown or @settle(id) == (old self).settle(id)
@@ -608,7 +598,7 @@ pub fn Store.checkpoint(edit self) fails Error uses Device {
       and entry == events.checkpoint_bytes(old @ledger, written)
   }
 
-  claim before Store.remove_unused_files(store) {
+  claim before Store.tidy_up(store) {
     if Log.restart returned _ {
       last page_writer.write_pages returned written and identical(store.directory, written)
     } else {
@@ -655,7 +645,7 @@ fn Store.replace_log(edit self) fails Error {
   @directory = directory
   @changes.clear()
   (@logged_bytes, @postponed_at, @checkpoint_lacked_space) = (0, none, false)
-  @remove_unused_files()
+  @tidy_up()
 }
 
 // Makes the pages and the entry that names them durable, or else turns the store read-only.
@@ -724,7 +714,7 @@ fn Store.write_pages(edit self) -> Directory fails Error {
   retries.in_fresh_page_file(
     @log.last_number,
     write: file => page_writer.write_pages(@directory, sorted(@changes), file) catch cause {
-      _ = discard(page_file(file), @owner)  // If it stays, a later sweep removes it.
+      _ = sweep.discard(page_file(file), @owner)  // If it stays, a later sweep removes it.
       owners.check_owner(@owner)
       fail cause
     },
@@ -733,32 +723,18 @@ fn Store.write_pages(edit self) -> Directory fails Error {
   )
 }
 
-// Call this only once a fresh segment is durable. Until then, recovery might still need any file.
-// It only saves space, so what fails is left for the next time.
-fn Store.remove_unused_files(edit self) {
-  claim before Device.remove(file) { not (old self).is_using(file) }
-  claim before Device.truncate(file) { not (old self).is_using(file) }
+// Call this only once a fresh segment is durable. It turns the store read-only if the list of files
+// lacks one that it needs.
+fn Store.tidy_up(edit self) {
+  claim before Device.remove(file) { not is_in_use(file, old @log, old @directory) }
+  claim before Device.truncate(file) { not is_in_use(file, old @log, old @directory) }
 
-  files = @list_files() catch _ { @possible_files() }
-  chain = Set.of(@log.chain)
-  var kept = List<FileId>()
-  for file in files {
-    is_used = match file.kind {
-      :log => chain.has(file.number)
-      :pages => @directory.file_sizes.has(file.number)
-      :move => false
-    }
-
-    if is_used or not discard(file, @owner) { kept.push(file) }
-  }
-
-  (@kept_files, @kept_at) = (kept, @log.last_number)
+  listed: List<FileId>? = sweep.list_files(@owner) catch _ { none }
+  if listed is some(files) { @look_for_missing_files(files) }
+  @sweeper.remove_unused_files(listed, @log, @directory, @owner)
 }
 
-// Lists the files, and turns the store read-only if one that it needs isn't among them. Freeing
-// space is a cleanup, so this may wait for a while after the task has run out of time.
-fn Store.list_files(edit self) -> List<FileId> fails Error {
-  files = as_cleanup(() => owners.list_files(@owner))
+fn Store.look_for_missing_files(edit self, files: [FileId]) {
   listed = Set.of(files)
   lacks_segment = @log.chain.any(number => not listed.has(segment_file(number)))
   if lacks_segment { @log.mark_broken() }
@@ -766,34 +742,6 @@ fn Store.list_files(edit self) -> List<FileId> fails Error {
   if @read_only_cause is none and (lacks_segment or @lacks_pages) {
     @read_only_cause = Error.disk(:missing)
   }
-
-  files
-}
-
-// Returns every file that may hold bytes, without a wait. Some of them may never have been made.
-fn Store.possible_files(self) -> List<FileId> {
-  var files = Set.of(@kept_files)
-  for number in @kept_at..=@log.last_number {
-    files.add(segment_file(number))
-    for failures in 0..run_size { files.add(page_file(page_file_number(number, failures))) }
-  }
-
-  files.keys()
-}
-
-// Frees a file's space, and says whether it did. One that can't be removed is emptied, which needs
-// no wait. That comes second since it would also empty a backup that's a hard link to the file.
-fn discard(file: FileId, owner: Int?) -> Bool {
-  if not owners.is_owner(owner) { return false }
-  match as_cleanup(() => Device.remove(file)) {
-    :done => return true
-    :failed(:no_handles) => return false  // Emptying it takes a handle too.
-    else => {}
-  }
-
-  if not owners.is_owner(owner) { return false }
-  Device.truncate(file, 0) catch fault { return fault is :missing }
-  true
 }
 
 // Makes a read-only store take commits again, which settles every unknown transaction. If the disk
@@ -883,7 +831,7 @@ fn Store.resume(edit self, keeps_epoch: Bool = false) fails Error {
   origin: Origin = if @unproven is some(found) { :copied(found.source) } else { :new }
   @log.resume(entry, origin) catch fault {
     if fault is not :no_space { fail Error.disk(fault) }
-    has_freed = @free_leftovers() catch cause {
+    has_freed = @make_room() catch cause {
       if cause == Error.disk(:missing) { @log.mark_broken() }
       false
     }
@@ -896,12 +844,12 @@ fn Store.resume(edit self, keeps_epoch: Bool = false) fails Error {
 
   // No other durable segment has had this number, so no other epoch has.
   if not keeps_epoch { @begin_epoch(@log.last_number) }
-  @remove_unused_files()
+  @tidy_up()
   @read_only_cause = if @is_whole() { none } else { Error.disk(:missing) }
 }
 
-// Gives back the room that was kept for recovery, and says whether there was any.
-fn Store.free_leftovers(edit self) -> Bool fails Error {
+// Frees what no recovery can need, and says whether there was any.
+fn Store.make_room(edit self) -> Bool fails Error {
   claim never uses Device except [
     Device.list,
     Device.is_owned_by,
@@ -909,30 +857,13 @@ fn Store.free_leftovers(edit self) -> Bool fails Error {
     Device.read,
     Device.truncate,
   ]
-  claim before Device.truncate(file, size) { size > 0 or not (old self).is_using(file) }
-
-  cuts = leftovers.find(@list_files())
-  if cuts.first_where(cut => cut.size == 0 and @is_using(cut.file)) is some(cut) {
-    fail Error.damaged(cut.file)
+  claim before Device.truncate(file, size) {
+    size > 0 or not is_in_use(file, old @log, old @directory)
   }
 
-  var has_freed = false
-  for cut in cuts {
-    size = Device.size(cut.file) catch fault { fail Error.disk(fault) }
-    if size <= cut.size { continue }
-    Device.truncate(cut.file, cut.size) catch fault { fail Error.disk(fault) }
-    has_freed = true
-  }
-
-  has_freed
-}
-
-fn Store.is_using(self, file: FileId) -> Bool {
-  match file.kind {
-    :log => @log.chain.has(file.number)
-    :pages => @directory.file_sizes.has(file.number)
-    :move => false
-  }
+  files = sweep.list_files(@owner)
+  @look_for_missing_files(files)
+  sweep.free_leftovers(files, @log, @directory)
 }
 
 fn Store.begin_epoch(edit self, number: Int) {
