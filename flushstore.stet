@@ -16,8 +16,9 @@ import ./engine/events { Malformed }
 import ./engine/frames
 import ./engine/ledger { Ledger }
 import ./engine/listing
-import ./engine/log { Log, Origin, is_segment_after }
+import ./engine/log { Log, NotStored, Origin, is_segment_after }
 import ./engine/losses
+import ./engine/missing { Missing }
 import ./engine/moves
 import ./engine/numbering { run_size }
 import ./engine/owners
@@ -115,9 +116,7 @@ pub unique type Store {
 
   directory: Directory = Directory {},
   page_files_rebuilt: Int = 0,
-
-  // The disk has said that a page file is missing, and no list of the files has had them all since.
-  lacks_pages: Bool = false,
+  missing: Missing = Missing.nothing(),
   sweeper: Sweeper,
 }
   // A store that takes commits has a segment that has never failed, and nothing left to prove.
@@ -126,7 +125,7 @@ pub unique type Store {
   }
 
   // Nor does one take commits while it knows that a restart couldn't read them.
-  claim if @read_only_cause is none { @is_whole() }
+  claim if @read_only_cause is none { @missing.is_nothing() }
 
   // A store that has moved never takes commits again.
   claim if @owner is none { @read_only_cause == Error.replaced }
@@ -159,7 +158,7 @@ pub unique type Store {
 
   // Until a fresh segment is durable, recovery might still need any file.
   claim every pub method {
-    before Store.tidy_up(_) { Log.resume returned _ or Log.restart returned _ }
+    before Store.sweep_and_take_commits(_) { Log.resume returned _ or Log.restart returned _ }
   }
 
   // A file that has failed is never written or flushed again, in that call or in a later one.
@@ -454,7 +453,7 @@ pub fn Store.commit(edit self, transaction: Transaction) -> Outcome uses Device 
   // The outcome stands either way, and `read_only_cause` reports a failure that lasts.
   if outcome is :committed and @is_checkpoint_due() {
     @checkpoint() catch _ {}
-  } else if outcome is :failed(_) and was_writable and @log.is_broken {
+  } else if outcome is :failed(_) and was_writable and @missing.segment {
     @recover() catch _ {}
   }
 
@@ -490,7 +489,7 @@ fn Store.log_transaction(edit self, transaction: Transaction) -> Outcome {
 
   // These spare the proofs of `commit` from reading this code again.
   claim @options == old @options and @owner == old @owner and @unproven == old @unproven
-  claim before Store.tidy_up(_) { Log.resume returned _ }
+  claim before Store.sweep_and_take_commits(_) { Log.resume returned _ }
   claim if (old self).next_id() is some(id) { @agrees_with(result, id) }
   claim every id: TransactionId {
     (old self).settle(id) is :unknown or @settle(id) == (old self).settle(id)
@@ -543,11 +542,8 @@ fn Store.log_transaction(edit self, transaction: Transaction) -> Outcome {
   }
 
   id = @ledger.next_id()
-  @log.append(
-    events.transaction(id, transaction.records, transaction.accepts_losses)
-  ) catch failure {
+  @append(events.transaction(id, transaction.records, transaction.accepts_losses)) catch failure {
     cause = Error.disk(failure.fault)
-    @read_only_cause = cause
     if not failure.may_be_on_disk { @fail_next_id() }
 
     // A fence is small, and may get through where the transaction didn't. That settles it.
@@ -565,6 +561,19 @@ fn Store.log_transaction(edit self, transaction: Transaction) -> Outcome {
   @apply(transaction.records) catch _ { panic("a Transaction is well formed") }
   if transaction.accepts_losses { @directory.lost.clear() }
   :committed
+}
+
+// Makes an entry durable at the end of the log, or else turns the store read-only.
+fn Store.append(edit self, entry: [u8]) fails NotStored {
+  proved require @owner is not none and @log.can_append()
+
+  claim if succeeds { @missing == old @missing }
+
+  @log.append(entry) catch failure {
+    @read_only_cause = Error.disk(failure.fault)
+    if failure.is_segment_missing { @missing.note_segment() }
+    fail failure
+  }
 }
 
 // Settles a transaction that the disk was never given, so that its id isn't used again.
@@ -598,7 +607,7 @@ pub fn Store.checkpoint(edit self) fails Error uses Device {
       and entry == events.checkpoint_bytes(old @ledger, written)
   }
 
-  claim before Store.tidy_up(store) {
+  claim before Store.sweep_and_take_commits(store) {
     if Log.restart returned _ {
       last page_writer.write_pages returned written and identical(store.directory, written)
     } else {
@@ -645,7 +654,7 @@ fn Store.replace_log(edit self) fails Error {
   @directory = directory
   @changes.clear()
   (@logged_bytes, @postponed_at, @checkpoint_lacked_space) = (0, none, false)
-  @tidy_up()
+  @sweep_and_take_commits()
 }
 
 // Makes the pages and the entry that names them durable, or else turns the store read-only.
@@ -659,6 +668,7 @@ fn Store.write_checkpoint(edit self) -> Directory fails Error {
   }
 
   claim succeeds == Log.restart returned _
+  claim if succeeds { not @missing.segment } else { @missing.segment or not old @missing.segment }
   claim if succeeds { @log.can_append() and result.lost == @directory.lost }
   claim if succeeds {
     last page_writer.write_pages returned written and identical(result, written)
@@ -672,15 +682,12 @@ fn Store.write_checkpoint(edit self) -> Directory fails Error {
   // An append keeps the room to recover, so that the pages can't take it. It also shows a later
   // process that the segment is durable.
   if not @log.has_appended() {
-    @log.append(events.spacer(@ledger.epoch)) catch failure {
-      @read_only_cause = Error.disk(failure.fault)
-      fail Error.disk(failure.fault)
-    }
+    @append(events.spacer(@ledger.epoch)) catch failure { fail Error.disk(failure.fault) }
   }
 
   directory = @write_pages() catch cause {
     @read_only_cause = cause
-    if cause == Error.disk(:missing) { @lacks_pages = true }
+    if cause == Error.disk(:missing) { @missing.note_pages() }
     fail cause
   }
 
@@ -689,6 +696,7 @@ fn Store.write_checkpoint(edit self) -> Directory fails Error {
     fail Error.disk(fault)
   }
 
+  @missing.forget_old_log()
   directory
 }
 
@@ -723,25 +731,20 @@ fn Store.write_pages(edit self) -> Directory fails Error {
   )
 }
 
-// Call this only once a fresh segment is durable. It turns the store read-only if the list of files
-// lacks one that it needs.
-fn Store.tidy_up(edit self) {
+// The last step of a checkpoint or a recovery, once its fresh segment is durable. It frees the old
+// files, and leaves the store writable unless it knows of a missing one.
+fn Store.sweep_and_take_commits(edit self) {
+  proved require @owner is not none and @unproven is none
+  proved require @log.can_append() and @ledger.epoch <= @log.last_number
+
+  claim (@read_only_cause is none) == @missing.is_nothing()
   claim before Device.remove(file) { not is_in_use(file, old @log, old @directory) }
   claim before Device.truncate(file) { not is_in_use(file, old @log, old @directory) }
 
   listed: List<FileId>? = sweep.list_files(@owner) catch _ { none }
-  if listed is some(files) { @look_for_missing_files(files) }
+  if listed is some(files) { @missing.note_list(files, @log, @directory) }
+  @read_only_cause = if @missing.is_nothing() { none } else { Error.disk(:missing) }
   @sweeper.remove_unused_files(listed, @log, @directory, @owner)
-}
-
-fn Store.look_for_missing_files(edit self, files: [FileId]) {
-  listed = Set.of(files)
-  lacks_segment = @log.chain.any(number => not listed.has(segment_file(number)))
-  if lacks_segment { @log.mark_broken() }
-  @lacks_pages = @directory.file_sizes.any((number, _) => not listed.has(page_file(number)))
-  if @read_only_cause is none and (lacks_segment or @lacks_pages) {
-    @read_only_cause = Error.disk(:missing)
-  }
 }
 
 // Makes a read-only store take commits again, which settles every unknown transaction. If the disk
@@ -764,7 +767,7 @@ pub fn Store.recover(edit self) fails Error uses Device {
   @resume()
 
   // The records of a missing segment are still in memory, and a checkpoint needs no old segment.
-  if @log.is_broken {
+  if @missing.segment {
     owners.check_owner(@owner)
     @replace_log() catch cause {
       @read_only_cause = Error.disk(:missing)
@@ -772,11 +775,8 @@ pub fn Store.recover(edit self) fails Error uses Device {
     }
   }
 
-  if not @is_whole() { fail Error.disk(:missing) }
-  @read_only_cause = none
+  if @read_only_cause is some(cause) { fail cause }
 }
-
-fn Store.is_whole(self) -> Bool { not @log.is_broken and not @lacks_pages }
 
 // Starts a fresh segment that holds just what the store has in memory. Once that's durable, no
 // later recovery can come to a different view. With `keeps_epoch`, which is only for when no commit
@@ -794,7 +794,7 @@ fn Store.resume(edit self, keeps_epoch: Bool = false) fails Error {
   claim if succeeds {
     @log.can_append()
       and (keeps_epoch or @ledger.epoch == @log.last_number)
-      and (@read_only_cause is none) == @is_whole()
+      and (@read_only_cause is none) == @missing.is_nothing()
   } else {
     @read_only_cause == old @read_only_cause
   }
@@ -824,15 +824,18 @@ fn Store.resume(edit self, keeps_epoch: Bool = false) fails Error {
   }
 
   // However often calls fail for space or for a missing file, they only take one block.
-  if @read_only_cause == Error.disk(:no_space) or not @is_whole() { @log.drop_blank_segment() }
+  if @read_only_cause == Error.disk(:no_space) or not @missing.is_nothing() {
+    @log.drop_blank_segment()
+  }
 
   blank = if keeps_epoch { events.spacer(@ledger.epoch) } else { events.fence() }
   entry = @unproven?.entry else blank
   origin: Origin = if @unproven is some(found) { :copied(found.source) } else { :new }
+  starts_over = @log.end is none
   @log.resume(entry, origin) catch fault {
     if fault is not :no_space { fail Error.disk(fault) }
     has_freed = @make_room() catch cause {
-      if cause == Error.disk(:missing) { @log.mark_broken() }
+      if cause == Error.disk(:missing) { @missing.note_segment() }
       false
     }
 
@@ -840,16 +843,19 @@ fn Store.resume(edit self, keeps_epoch: Bool = false) fails Error {
     @log.resume(entry, origin) catch again { fail Error.disk(again) }
   }
 
+  if starts_over { @missing.forget_old_log() }
+  if @log.trim_to_links() is :file_missing { @missing.note_segment() }
   if @unproven.take() is some(proven) and proven.id is some(id) { @record(id) }
 
   // No other durable segment has had this number, so no other epoch has.
   if not keeps_epoch { @begin_epoch(@log.last_number) }
-  @tidy_up()
-  @read_only_cause = if @is_whole() { none } else { Error.disk(:missing) }
+  @sweep_and_take_commits()
 }
 
 // Frees what no recovery can need, and says whether there was any.
 fn Store.make_room(edit self) -> Bool fails Error {
+  proved require @read_only_cause is not none
+
   claim never uses Device except [
     Device.list,
     Device.is_owned_by,
@@ -862,7 +868,7 @@ fn Store.make_room(edit self) -> Bool fails Error {
   }
 
   files = sweep.list_files(@owner)
-  @look_for_missing_files(files)
+  @missing.note_list(files, @log, @directory)
   sweep.free_leftovers(files, @log, @directory)
 }
 

@@ -20,7 +20,7 @@ import ./durable {
 import ./events
 import ./frames { Position }
 import ./retries { max_failures, should_try_fresh_file }
-import ./segment { Segment, free_space, recovery_margin, room_to_recover, segment_file }
+import ./segment { Segment, Trimmed, recovery_margin, room_to_recover, segment_file, trim }
 
 pub unique type Log {
   // The end of the entries that are known to be durable, or none if there are none.
@@ -34,10 +34,6 @@ pub unique type Log {
 
   // How many times an entry has been written again after a failure.
   pub readonly rewrites: Int = 0,
-
-  // The disk has said that a segment is missing. No restart could read the log, however much more
-  // is added to it, until a fresh segment takes the place of the whole chain.
-  pub readonly is_broken: Bool = false,
 
   // The disk has shown that it has room to recover. A new log or one of the first version's hasn't.
   has_room: Bool,
@@ -54,8 +50,8 @@ pub unique type Log {
 type Tail = blank(Position?) | first_entry | appended
 
 // An entry wasn't stored. If `may_be_on_disk`, recovery could still find it, until a later segment
-// is durable.
-pub data NotStored { fault: Fault, may_be_on_disk: Bool }
+// is durable. If `is_segment_missing`, the disk has said that the log's last segment is gone.
+pub data NotStored { fault: Fault, may_be_on_disk: Bool, is_segment_missing: Bool = false }
 
 // Returns a log that has to start a segment before it can append. It never writes to the files that
 // it inherits, since it can't know what failures they've seen.
@@ -73,8 +69,6 @@ pub fn Log.can_append(self) -> Bool { @segment is not none }
 
 // If this is false, the last segment may not have kept the room to recover.
 pub fn Log.has_appended(self) -> Bool { @tail is :appended }
-
-pub fn Log.mark_broken(edit self) { @is_broken = true }
 
 // The file that the next entry would be appended to.
 pub spec fn Log.current_file(self) -> FileId? {
@@ -120,7 +114,6 @@ pub fn Log.append(edit self, entry: [u8]) fails NotStored {
   claim before Device.flush(file) { is_sound(file, old @current_file()) }
   claim has_only_failed_below(:log, @last_number + 1)
   claim @can_append() == succeeds and @last_number >= old @last_number
-  claim if succeeds and @is_broken { old @is_broken }
   claim if succeeds { last Device.flush(file) returned _ and has_not_failed(file) }
 
   claim if @current_file() is some(file) {
@@ -160,7 +153,7 @@ pub fn Log.append(edit self, entry: [u8]) fails NotStored {
 }
 
 fn Log.rewrite(edit self, entry: [u8], failure: NotStored) fails NotStored {
-  if failure.fault is :missing { @is_broken = true }
+  if failure.fault is :missing { fail NotStored { ..failure, is_segment_missing: true } }
   if not should_try_fresh_file(failure.fault, 1) { fail failure }
   @rewrites += 1
   @start_segment(@end, :new, entry, room_to_recover(entry.size), earlier_failures: 1) catch fault {
@@ -180,11 +173,17 @@ pub fn Log.resume(edit self, entry: [u8], origin: Origin = :new) fails Fault {
   link = copy @end
   @start_segment(link, origin, entry, if @has_room { 0 } else { recovery_margin })
   if link is some(position) { @untrimmed.push(position) }
-  for position in @untrimmed {
-    free_space(segment_file(position.segment), position.offset) catch _ { @is_broken = true }
+}
+
+// Frees what the links have cut off. Call it once `resume` has succeeded.
+pub fn Log.trim_to_links(edit self) -> Trimmed {
+  var trimmed = Trimmed.tried
+  for link in @untrimmed {
+    if trim(segment_file(link.segment), link.offset) is :file_missing { trimmed = :file_missing }
   }
 
   @untrimmed.clear()
+  trimmed
 }
 
 pub spec fn Log.end_before_blank_segment(self) -> Position? {
@@ -212,7 +211,7 @@ pub fn Log.restart(edit self, entry: [u8]) fails Fault {
 
   claim old @last_number < @last_number <= old @last_number + max_failures
   claim has_not_failed_up_to(old @last_number)
-  claim if succeeds { not @is_broken }
+  claim if succeeds { @chain == [@last_number] }
 
   @start_segment(none, :new, entry, room_to_recover(entry.size))
 }
@@ -238,7 +237,6 @@ fn Log.start_segment(
     last Device.flush(file) returned _ and file == segment_file(@last_number)
   }
 
-  claim @is_broken == (old @is_broken and (fails or link is not none))
   claim if succeeds and link is none { @chain == [@last_number] }
   claim if succeeds and link is not none { @chain == old @chain + [@last_number] }
   claim before Device.write(file) { is_segment_after(old @last_number, file) }
@@ -269,7 +267,7 @@ fn Log.start_segment(
       continue
     }
 
-    if link is none { (@chain, @is_broken) = ([], false) }
+    if link is none { @chain = [] }
     @chain.push(created.end.segment)
     @end = created.end
     @has_room = true

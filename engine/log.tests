@@ -47,7 +47,12 @@ test "a fresh segment that fails is left behind too" {
 test "the log gives up after three failures" {
   var log = started_log()
   Device.plan(Failure { operation: :flush, times: 3 })
-  expect log.append("second") fails NotStored { fault: :io_error, may_be_on_disk: true }
+  expect log.append("second") fails NotStored {
+    fault: :io_error,
+    may_be_on_disk: true,
+    is_segment_missing: false,
+  }
+
   expect not log.can_append() and log.end == Position { segment: 1, offset: 4096 }
 }
 
@@ -65,6 +70,25 @@ test "no fresh segment is tried on a disk that's full or refuses writes" {
 
   expect failure == NotStored { fault, may_be_on_disk: operation is :flush }
   expect log.last_number == 1
+}
+
+test "an append says so if its own segment is missing, but not if a fresh one is" {
+  var log = started_log()
+  is_own = each(true, false)
+  if not is_own { Device.plan(Failure { operation: :create, fault: :missing }) }
+  Device.plan(Failure { operation: :flush, fault: if is_own { :missing } else { :io_error } })
+  expect log.append("second") fails NotStored { fault: :missing, is_segment_missing, .. }
+    and is_segment_missing == is_own
+}
+
+test "trimming frees what a link has cut off, or says that the segment is missing" {
+  var log = started_log()
+  log.resume("second")
+  if each(true, false) {
+    expect log.trim_to_links() == :tried and Device.size(segment_file(1)) == 4096
+  } else {
+    expect Device.remove(segment_file(1)) == :done and log.trim_to_links() == :file_missing
+  }
 }
 
 test "a restart drops the earlier segments, and one that fails ends appending" {

@@ -161,15 +161,19 @@ fn write_and_flush(file: FileId, at: Size, frame: [u8]) fails Fault {
 // write has succeeded, so retries would otherwise fill the disk and leave no room for that write.
 // The file itself stays, which keeps its number from being used again.
 fn cut_back(file: FileId, durable_size: Size, fault: Fault) -> Fault {
-  free_space(file, durable_size) catch _ { return :missing }
-  fault
+  if trim(file, durable_size) is :file_missing { :missing } else { fault }
 }
 
-// Nothing depends on the bytes being gone, so this only fails if the whole file is.
-pub fn free_space(file: FileId, durable_size: Size) fails Fault {
+pub type Trimmed = tried | file_missing
+
+// Nothing depends on the bytes being gone, so the only fault that matters is that the whole file
+// is.
+pub fn trim(file: FileId, durable_size: Size) -> Trimmed {
   Device.truncate(file, durable_size) catch fault {
-    if fault is :missing { fail fault }
+    if fault is :missing { return :file_missing }
   }
+
+  :tried
 }
 
 fn file_offset(offset: Int) -> Size { Size.of(offset) else panic("no disk holds a file this long") }
