@@ -618,7 +618,7 @@ pub fn Store.checkpoint(edit self) fails Error uses Device {
   claim if fails cause {
     @read_only_cause == cause
       or cause is :replaced
-      or (cause == Error.disk(:no_space) and Store.resume returned _)
+      or (cause == Error.disk(:no_space) and Store.cut_off_checkpoint returned _)
   }
 
   claim if Store.write_checkpoint called { @checkpoint_lacked_space == fails Error.disk(:no_space) }
@@ -634,7 +634,7 @@ pub fn Store.checkpoint(edit self) fails Error uses Device {
   @replace_log() catch cause {
     if @checkpoint_lacked_space {
       @postponed_at = @logged_bytes
-      @resume(keeps_epoch: true) catch _ {}
+      @cut_off_checkpoint() catch _ {}
     }
 
     fail cause
@@ -778,22 +778,18 @@ pub fn Store.recover(edit self) fails Error uses Device {
   if @read_only_cause is some(cause) { fail cause }
 }
 
-// Starts a fresh segment that holds just what the store has in memory. Once that's durable, no
-// later recovery can come to a different view. With `keeps_epoch`, which is only for when no commit
-// has had the next id, that id stays as it is. The store then takes commits again, if it's whole.
-fn Store.resume(edit self, keeps_epoch: Bool = false) fails Error {
+// Starts a fresh segment that holds just what the store has in memory, and a new epoch. Once that's
+// durable, no later recovery can come to a different view. The store then takes commits again, if
+// no file is missing.
+fn Store.resume(edit self) fails Error {
   proved require @read_only_cause is not none and @owner is not none
-  proved require not keeps_epoch or (@unproven is none and @ledger.epoch <= @log.last_number)
 
   claim before Device.write(file) { is_segment_after(old @log.last_number, file) }
   claim before Device.flush(file) { is_segment_after(old @log.last_number, file) }
-  claim if @log.current_file() is some(file) { is_segment_after(old @log.last_number, file) }
-  claim has_only_failed_below(:log, @log.last_number + 1)
-    and @log.last_number > old @log.last_number
-
+  claim @has_only_moved_on_from(old @log.last_number)
   claim if succeeds {
     @log.can_append()
-      and (keeps_epoch or @ledger.epoch == @log.last_number)
+      and @ledger.epoch == @log.last_number
       and (@read_only_cause is none) == @missing.is_nothing()
   } else {
     @read_only_cause == old @read_only_cause
@@ -802,25 +798,74 @@ fn Store.resume(edit self, keeps_epoch: Bool = false) fails Error {
   claim before Device.remove(_) { Log.resume returned _ }
 
   // Nothing is settled until the fresh segment is durable. Then all that came before it is.
-  claim if fails or keeps_epoch {
+  claim if fails {
     identical(@ledger, old @ledger) and @unproven == old @unproven
   }
 
-  spec blank_entry = if keeps_epoch {
-    events.spacer_bytes(old @ledger.epoch)
-  } else {
-    events.fence()
-  }
-
   claim if succeeds {
-    Log.resume(_, old @unproven?.entry else blank_entry) returned _
+    Log.resume(_, old @unproven?.entry else events.fence()) returned _
   }
 
   claim if succeeds and old @unproven?.id is some(id) { @settle(id) is :committed }
   claim every id: TransactionId {
-    if succeeds and not keeps_epoch and id.epoch <= old @log.last_number {
-      @settle(id) is not :unknown
-    }
+    if succeeds and id.epoch <= old @log.last_number { @settle(id) is not :unknown }
+  }
+
+  entry = @unproven?.entry else events.fence()
+  origin: Origin = if @unproven is some(found) { :copied(found.source) } else { :new }
+  @start_fresh_segment(entry, origin)
+  if @unproven.take() is some(proven) and proven.id is some(id) { @record(id) }
+
+  // No other durable segment has had this number, so no other epoch has.
+  @begin_epoch(@log.last_number)
+  @sweep_and_take_commits()
+}
+
+// Takes commits again after a checkpoint has failed, if no file is missing. No commit has had the
+// next id, and a caller may have saved it, so the epoch goes on.
+fn Store.cut_off_checkpoint(edit self) fails Error {
+  proved require @read_only_cause is not none and @owner is not none
+  proved require @unproven is none and @ledger.epoch <= @log.last_number
+
+  claim before Device.write(file) { is_segment_after(old @log.last_number, file) }
+  claim before Device.flush(file) { is_segment_after(old @log.last_number, file) }
+  claim @has_only_moved_on_from(old @log.last_number)
+  claim if succeeds {
+    @log.can_append() and (@read_only_cause is none) == @missing.is_nothing()
+  } else {
+    @read_only_cause == old @read_only_cause
+  }
+
+  claim before Device.remove(_) { Log.resume returned _ }
+  claim identical(@ledger, old @ledger) and @unproven is none
+  claim if succeeds {
+    Log.resume(_, events.spacer_bytes(old @ledger.epoch)) returned _
+  }
+
+  @start_fresh_segment(events.spacer(@ledger.epoch), :new)
+  @sweep_and_take_commits()
+}
+
+// The log has gone past this segment. Only its own segments have failed, and not the current one.
+spec fn Store.has_only_moved_on_from(self, segment: Size) -> Bool {
+  @log.last_number > segment
+    and has_only_failed_below(:log, @log.last_number + 1)
+    and if @log.current_file() is some(file) { is_segment_after(segment, file) }
+}
+
+// Makes an entry durable in a fresh segment, which cuts off whatever a failure has left. On a full
+// disk, it makes room and tries once more.
+fn Store.start_fresh_segment(edit self, entry: [u8], origin: Origin) fails Error {
+  proved require @read_only_cause is not none
+
+  claim before Device.write(file) { is_segment_after(old @log.last_number, file) }
+  claim before Device.flush(file) { is_segment_after(old @log.last_number, file) }
+  claim @has_only_moved_on_from(old @log.last_number)
+  claim if succeeds { @log.can_append() and Log.resume(_, entry) returned _ }
+
+  // A missing segment is only forgotten once the log has no need of it.
+  claim if old @missing.segment and not @missing.segment {
+    succeeds and @log.chain == [@log.last_number]
   }
 
   // However often calls fail for space or for a missing file, they only take one block.
@@ -828,9 +873,6 @@ fn Store.resume(edit self, keeps_epoch: Bool = false) fails Error {
     @log.drop_blank_segment()
   }
 
-  blank = if keeps_epoch { events.spacer(@ledger.epoch) } else { events.fence() }
-  entry = @unproven?.entry else blank
-  origin: Origin = if @unproven is some(found) { :copied(found.source) } else { :new }
   starts_over = @log.end is none
   @log.resume(entry, origin) catch fault {
     if fault is not :no_space { fail Error.disk(fault) }
@@ -845,11 +887,6 @@ fn Store.resume(edit self, keeps_epoch: Bool = false) fails Error {
 
   if starts_over { @missing.forget_old_log() }
   if @log.trim_to_links() is :file_missing { @missing.note_segment() }
-  if @unproven.take() is some(proven) and proven.id is some(id) { @record(id) }
-
-  // No other durable segment has had this number, so no other epoch has.
-  if not keeps_epoch { @begin_epoch(@log.last_number) }
-  @sweep_and_take_commits()
 }
 
 // Frees what no recovery can need, and says whether there was any.
