@@ -27,11 +27,9 @@ import ./engine/pages { Directory, page_file }
 import ./engine/records { Change, Changes, sorted }
 import ./engine/replay { Entry }
 import ./engine/retries
+import ./engine/schedule { Schedule }
 import ./engine/segment { segment_file }
 import ./engine/sweep { Sweeper, is_in_use }
-
-// Each recovery can add a segment, and opening the store reads them all.
-const max_segments = 64
 
 pub type Error = errors.Error
 pub type KeyValue = listing.KeyValue
@@ -101,7 +99,6 @@ pub unique type Store {
   // succeeds, the log and its copy in memory go on growing.
   pub readonly checkpoint_lacked_space: Bool = false,
 
-  options: Options,
   owner: Int?,
   log: Log,
   ledger: Ledger = Ledger.new(),
@@ -109,14 +106,11 @@ pub unique type Store {
 
   // The store's own copy of what has changed since the last checkpoint, where none is a deletion.
   changes: Changes = Map(),
-  logged_bytes: Size = 0,
-
-  // What `logged_bytes` was when a checkpoint last failed for space, if none has succeeded since.
-  postponed_at: Size? = none,
 
   directory: Directory = Directory {},
   page_files_rebuilt: Int = 0,
   missing: Missing = Missing.nothing(),
+  schedule: Schedule,
   sweeper: Sweeper,
 }
   // A store that takes commits has a segment that has never failed, and nothing left to prove.
@@ -210,7 +204,8 @@ pub fn Store.open(options: Options = Options {}) -> Store fails Error uses Devic
   // It's read-only until `resume` succeeds, or gives the real cause.
   read_only_cause = Error.disk(:write_protected)
   sweeper = Sweeper(files, found.log)
-  var store = Store { read_only_cause, options, owner, log: take found.log, sweeper }
+  schedule = Schedule(options.checkpoint_after)
+  var store = Store { read_only_cause, owner, log: take found.log, schedule, sweeper }
 
   for entry in found.durable {
     if store.load(entry, is_durable: true) is some(id) { store.record(id) }
@@ -295,8 +290,7 @@ fn Store.apply(edit self, encoded: [u8]) fails cursor.Error {
     }
   }
 
-  logged_bytes = @logged_bytes + frames.frame_size(encoded.size)
-  @logged_bytes = Size.of(logged_bytes) else panic("no disk holds a log this long")
+  @schedule.add(frames.frame_size(encoded.size))
   var input = cursor.new(encoded)
   spec var count = 0
   while not input.is_at_end() {
@@ -432,8 +426,8 @@ pub fn Store.commit(edit self, transaction: Transaction) -> Outcome uses Device 
   }
 
   // A healthy commit makes one flush in all, unless it fills the log or finds over 64 segments.
-  spec has_room = old @options.checkpoint_after is not some(limit)
-    or (old @logged_bytes + frames.frame_size(transaction.records.size) < limit
+  spec has_room = old @schedule.limit is not some(limit)
+    or (old @schedule.logged_bytes + frames.frame_size(transaction.records.size) < limit
       and old @log.chain.size <= 64)
 
   claim old @read_only_cause is not none
@@ -451,7 +445,7 @@ pub fn Store.commit(edit self, transaction: Transaction) -> Outcome uses Device 
   }
 
   // The outcome stands either way, and `read_only_cause` reports a failure that lasts.
-  if outcome is :committed and @is_checkpoint_due() {
+  if outcome is :committed and @schedule.is_due(segments: @log.chain.size) {
     @checkpoint() catch _ {}
   } else if outcome is :failed(_) and was_writable and @missing.segment {
     @recover() catch _ {}
@@ -488,7 +482,9 @@ fn Store.log_transaction(edit self, transaction: Transaction) -> Outcome {
   }
 
   // These spare the proofs of `commit` from reading this code again.
-  claim @options == old @options and @owner == old @owner and @unproven == old @unproven
+  claim @schedule.limit == old @schedule.limit
+    and @owner == old @owner
+    and @unproven == old @unproven
   claim before Store.sweep_and_take_commits(_) { Log.resume returned _ }
   claim if (old self).next_id() is some(id) { @agrees_with(result, id) }
   claim every id: TransactionId {
@@ -496,7 +492,8 @@ fn Store.log_transaction(edit self, transaction: Transaction) -> Outcome {
   }
 
   claim if result is :committed {
-    @logged_bytes == old @logged_bytes + frames.frame_size(transaction.records.size)
+    @schedule.logged_bytes
+      == old @schedule.logged_bytes + frames.frame_size(transaction.records.size)
   }
 
   claim if result is :committed { Log.append returned _ } else { identical(@changes, old @changes) }
@@ -583,12 +580,6 @@ fn Store.fail_next_id(edit self) {
   @begin_epoch(@ledger.epoch + 1)
 }
 
-fn Store.is_checkpoint_due(self) -> Bool {
-  limit = @options.checkpoint_after else return false
-  if @postponed_at is some(size) { return @logged_bytes - size >= limit }
-  @logged_bytes >= limit or @log.chain.size > max_segments
-}
-
 // Moves the log's changes into pages, and frees the memory and the files that held them. If it
 // fails, no record is lost. The store is then read-only or has been replaced, unless the disk was
 // only too small, which needn't stop a commit.
@@ -621,7 +612,7 @@ pub fn Store.checkpoint(edit self) fails Error uses Device {
       or (cause == Error.disk(:no_space) and Store.cut_off_checkpoint returned _)
   }
 
-  claim if Store.write_checkpoint called { @checkpoint_lacked_space == fails Error.disk(:no_space) }
+  claim if Store.save_checkpoint called { @checkpoint_lacked_space == fails Error.disk(:no_space) }
 
   // It keeps clear of any segment that failed in the commit before it.
   claim before Device.write(file) { is_current_or_new(file, old @log) }
@@ -631,34 +622,21 @@ pub fn Store.checkpoint(edit self) fails Error uses Device {
   if @read_only_cause is some(cause) { fail cause }
   owners.check_owner(@owner)
 
-  @replace_log() catch cause {
-    if @checkpoint_lacked_space {
-      @postponed_at = @logged_bytes
+  directory = @save_checkpoint() catch cause {
+    if cause == Error.disk(:no_space) {
+      @schedule.put_off()
       @cut_off_checkpoint() catch _ {}
     }
 
     fail cause
   }
+
+  @drop_old_log(directory)
 }
 
-// Puts a checkpoint in the log's place, or else turns the store read-only.
-fn Store.replace_log(edit self) fails Error {
-  proved require @owner is not none and @log.can_append()
-
-  directory = @write_checkpoint() catch cause {
-    @checkpoint_lacked_space = cause == Error.disk(:no_space)
-    fail cause
-  }
-
-  // Only now are the pages, and the entry that names them, known to be durable.
-  @directory = directory
-  @changes.clear()
-  (@logged_bytes, @postponed_at, @checkpoint_lacked_space) = (0, none, false)
-  @sweep_and_take_commits()
-}
-
-// Makes the pages and the entry that names them durable, or else turns the store read-only.
-fn Store.write_checkpoint(edit self) -> Directory fails Error {
+// The first half of a checkpoint. It makes the pages and the entry that names them durable, or else
+// turns the store read-only.
+fn Store.save_checkpoint(edit self) -> Directory fails Error {
   proved require @owner is not none and @log.can_append()
 
   claim if fails cause {
@@ -679,25 +657,40 @@ fn Store.write_checkpoint(edit self) -> Directory fails Error {
   claim before Device.flush(file) { is_current_or_new(file, old @log) }
   claim if @log.current_file() is some(file) { is_current_or_new(file, old @log) }
 
-  // An append keeps the room to recover, so that the pages can't take it. It also shows a later
-  // process that the segment is durable.
-  if not @log.has_appended() {
-    @append(events.spacer(@ledger.epoch)) catch failure { fail Error.disk(failure.fault) }
-  }
+  directory = {
+    // An append keeps the room to recover, so that the pages can't take it. It also shows a later
+    // process that the segment is durable.
+    if not @log.has_appended() {
+      @append(events.spacer(@ledger.epoch)) catch failure { fail Error.disk(failure.fault) }
+    }
 
-  directory = @write_pages() catch cause {
+    written = @write_pages() catch cause {
+      if cause == Error.disk(:missing) { @missing.note_pages() }
+      fail cause
+    }
+
+    @log.restart(events.checkpoint(@ledger, written)) catch fault { fail Error.disk(fault) }
+    written
+  } catch cause {
     @read_only_cause = cause
-    if cause == Error.disk(:missing) { @missing.note_pages() }
+    @checkpoint_lacked_space = cause == Error.disk(:no_space)
     fail cause
   }
 
-  @log.restart(events.checkpoint(@ledger, directory)) catch fault {
-    @read_only_cause = Error.disk(fault)
-    fail Error.disk(fault)
-  }
-
+  @checkpoint_lacked_space = false
   @missing.forget_old_log()
   directory
+}
+
+// The second half, once the first has succeeded. It frees the log's copy in memory, and its files.
+fn Store.drop_old_log(edit self, take directory: Directory) {
+  proved require @owner is not none and @unproven is none
+  proved require @log.can_append() and @ledger.epoch <= @log.last_number
+
+  @directory = directory
+  @changes.clear()
+  @schedule.start_over()
+  @sweep_and_take_commits()
 }
 
 spec fn is_current_or_new(file: FileId, log: Log) -> Bool {
@@ -769,10 +762,12 @@ pub fn Store.recover(edit self) fails Error uses Device {
   // The records of a missing segment are still in memory, and a checkpoint needs no old segment.
   if @missing.segment {
     owners.check_owner(@owner)
-    @replace_log() catch cause {
+    directory = @save_checkpoint() catch cause {
       @read_only_cause = Error.disk(:missing)
       fail cause
     }
+
+    @drop_old_log(directory)
   }
 
   if @read_only_cause is some(cause) { fail cause }
