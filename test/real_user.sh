@@ -7,7 +7,7 @@ package=$PWD
 top=$(mktemp -d)
 trap 'rm -rf "$top"' EXIT
 mkdir -p "$top/flushstore" "$top/user/src"
-cp -R ./*.stet engine "$top/flushstore"
+cp -R ./*.stet engine store "$top/flushstore"
 
 cd "$top/user"
 printf '%s\n\nlimits src/main.stet\n  may edit .\n' "$(head -n 1 "$package/package.stet")" >package.stet
