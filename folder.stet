@@ -2,8 +2,7 @@
 // so on. Files whose names don't end in .flushstore are left alone. The exception is a store that
 // the first version made, which goes on taking names like 00000002.log for its own.
 //
-// A package can only reach a file by its path, and the folder may be renamed or replaced at any
-// time. So each use of a name first checks that the path still leads to the folder that was locked.
+// engine/place.stet keeps it to its folder, and engine/handles.stet rations its file handles.
 
 pub module
 
@@ -11,49 +10,40 @@ must only panic explicitly
 
 import grants
 import io
-import system { Disk, FsError, OpenMode }
+import system { Disk, OpenMode }
 import ./device { Device, Fault, FileId }
+import ./engine/handles { Readers }
 import ./engine/names { Naming, find_store }
+import ./engine/place { Place, fault_of }
 
 // The first version locked this file, and not the folder.
 const old_lock_name = "lock"
 
-// Keeps a store with many page files from using up the process's file handles.
-const max_open_files = 128
-
 unique type Writing { id: FileId, file: io.File }
 
 pub unique type Folder {
-  place: grants.Writable,
+  place: Place,
   naming: Naming = :current,
-  lock: io.File? = none,
   old_lock: io.File? = none,
   owner: Int? = none,
   writing: Writing? = none,
-  reading: Map<FileId, io.File> = Map(),
+  readers: Readers = Readers(),
 }
   // No file is opened, listed or removed without a check of where the path leads.
   claim every method {
-    before grants.Writable.open(_) { last Folder.check_path returned _ }
+    before grants.Writable.open(_) { last Place.check_path returned _ }
   }
 
   claim every method {
-    before grants.Writable.remove(_) { last Folder.check_path returned _ }
+    before grants.Writable.remove(_) { last Place.check_path returned _ }
   }
 
   claim every method {
-    before grants.Readable.list_names(_) { last Folder.check_path returned _ }
+    before grants.Readable.list_names(_) { last Place.check_path returned _ }
   }
 
   // It only says that the folder has moved if it has. The methods that are left out can't fail.
-  claim every method except [
-    is_owned_by,
-    list,
-    remove,
-    give_up_writing,
-    keep_readable,
-    free_handles_after,
-  ] {
+  claim every method except [is_owned_by, list, remove, give_up_writing, keep_readable] {
     if fails Fault.folder_moved { has_seen_a_move() }
   }
 
@@ -75,12 +65,12 @@ pub fn Folder.open(take place: grants.Writable) -> Folder fails io.Error uses fi
   // A store is only made once the folder's name is durable, so one that's there needs no writes.
   found = find_store(place.readable, place.readable.list_names(".")) catch _ { none }
   if found is none { place.make_folders(".") }
-  Folder { place }
+  Folder { place: Place(place) }
 }
 
 pub Folder is Device {
   fn acquire(edit self, owner: Int) fails Fault uses files {
-    if @lock is none { @lock = @take_lock() }
+    if @place.lock is none { @place.lock = @take_lock() }
     @owner = owner
   }
 
@@ -95,20 +85,15 @@ pub Folder is Device {
 
     claim if result == :failed(:folder_moved) { has_seen_a_move() }
 
-    listed = @list_names() catch fault { return :failed(fault) }
+    // A store lists its files before it touches any, so this is where their naming is found.
+    (listed, found) = @place.list(edit @readers) catch fault { return :failed(fault) }
+    if found is some(naming) { @naming = naming }
     if @naming is :first_version {
       @take_old_lock() catch fault { return :failed(fault) }
     }
 
     ids = listed.filter_map(name => @naming.id_of(name))
-    for id in ids {
-      held = @reading.size
-      @keep_readable(id)
-
-      // The process has run out of handles, and would only do so again.
-      if @reading.size < held { break }
-    }
-
+    @keep_readable(ids)
     :ok(ids)
   }
 
@@ -116,7 +101,7 @@ pub Folder is Device {
     claim if succeeds { last io.File.size returned found and result == found }
 
     @open_to_read(id)
-    @reading[id].size() catch e { fail fault_of(e.reason) }
+    @readers.files[id].size() catch e { fail fault_of(e.reason) }
   }
 
   fn read(edit self, id: FileId, at: Size, size: Size) -> List<u8> fails Fault
@@ -130,7 +115,7 @@ pub Folder is Device {
 
     @open_to_read(id)
     var bytes = List.filled(size, u8(0))
-    match Disk.read_at(@reading[id].handle, at, edit bytes) {
+    match Disk.read_at(@readers.files[id].handle, at, edit bytes) {
       :ok(count) => bytes.truncate(count)
       :failed(reason) => fail fault_of(reason)
     }
@@ -147,7 +132,7 @@ pub Folder is Device {
     if @owner is none { fail Fault.write_protected }
     @writing = none
     @writing = Writing { id, file: @open_file(@naming.name_of(id), :create_new) }
-    @keep_readable(id)
+    @keep_readable([id])
   }
 
   fn write(edit self, id: FileId, at: Size, bytes: [u8]) fails Fault uses files {
@@ -194,20 +179,10 @@ pub Folder is Device {
     claim if result == :failed(:folder_moved) { has_seen_a_move() }
 
     // A file keeps its space for as long as it's open.
-    _ = @reading.swap_remove(id)
+    @readers.close(id)
     if @writing?.id == id { @writing = none }
-
-    loop {
-      decreases @reading.size
-
-      @check_path() catch fault { return :failed(fault) }
-      @place.remove(@naming.name_of(id), durable: false) catch e {
-        if @free_handles_after(e) { continue }
-        return :failed(fault_of(e.reason))
-      }
-
-      return :done
-    }
+    @place.remove(@naming.name_of(id), edit @readers) catch fault { return :failed(fault) }
+    :done
   }
 }
 
@@ -240,88 +215,23 @@ fn Folder.open_with_shared_lock(edit self, name: Str) -> io.File fails Fault {
   }
 }
 
-// Fails unless the path leads to the folder that's locked, if one is yet.
-fn Folder.check_path(edit self) fails Fault {
-  claim if succeeds and @lock is not none {
-    last io.File.stat returned own
-      and last grants.Readable.stat(_, ".") returned some(found)
-      and found.is_same_file(own)
-  }
-
-  loop {
-    decreases @reading.size
-
-    lock = @lock else return
-    found = @place.readable.stat(".") catch e {
-      if @free_handles_after(e) { continue }
-      fail fault_of_lookup(e.reason)
-    }
-
-    own = lock.stat() catch e { fail fault_of(e.reason) }
-    if found is not some(folder) or not folder.is_same_file(own) { fail Fault.folder_moved }
-    return
-  }
-}
-
-// It checks again afterward, so that what it found in another folder is neither used nor reported.
 fn Folder.open_file(edit self, name: Str, mode: OpenMode) -> io.File fails Fault {
-  loop {
-    decreases @reading.size
-
-    @check_path()
-    file = @place.open(name, mode, none) catch e {
-      if @free_handles_after(e) { continue }
-      @check_path()
-      fail fault_of(e.reason)
-    }
-
-    @check_path()
-    return file
-  }
+  @place.open(name, mode, edit @readers)
 }
 
-// A store lists its files before it touches any, so this is where their naming is found.
-fn Folder.list_names(edit self) -> List<Text> fails Fault {
-  loop {
-    decreases @reading.size
-
-    @check_path()
-    (names, found) = {
-      listed = @place.readable.list_names(".")
-      (listed, find_store(@place.readable, listed))
-    } catch e {
-      if @free_handles_after(e) { continue }
-      fail fault_of(e.reason)
-    }
-
-    @check_path()
-    if found is some(naming) { @naming = naming }
-    return names
-  }
-}
-
-// Any use of a path may take a handle, even a lookup. If a call failed for lack of one, this gives
-// up the files that are only being read, and says whether the call is worth trying again.
-fn Folder.free_handles_after(edit self, failure: io.Error) -> Bool {
-  if failure.reason is not :too_many or @reading.is_empty() { return false }
-  @reading.clear()
-  true
-}
-
-// Opens a page file before it's needed, so that it can still be read if the folder moves.
-fn Folder.keep_readable(edit self, id: FileId) {
-  if id.kind is :pages and @lock is not none and @reading.size < max_open_files {
-    @open_to_read(id) catch _ {}  // A read tries again, and reports it.
-  }
+// Opens page files before they're needed, so that they can still be read if the folder moves.
+fn Folder.keep_readable(edit self, ids: [FileId]) {
+  if @place.lock is none { return }
+  @readers.open_ahead(
+    ids.filter(id => id.kind is :pages),
+    (id, readers) => @place.open(@naming.name_of(id), :read, edit readers),
+  )
 }
 
 fn Folder.open_to_read(edit self, id: FileId) fails Fault {
-  claim if succeeds { @reading.has(id) }
+  claim if succeeds { @readers.files.has(id) }
 
-  if @reading.has(id) { return }
-  if @reading.size >= max_open_files { _ = @reading.swap_remove(copy @reading.key_at(0)) }
-  file = @open_file(@naming.name_of(id), :read)
-  @reading[id] = file
+  @readers.open(id, (_, readers) => @place.open(@naming.name_of(id), :read, edit readers))
 }
 
 fn Folder.file_to_write(self, id: FileId) -> read io.File fails Fault {
@@ -337,20 +247,4 @@ fn Folder.give_up_writing(edit self) {
 // the program would print that its writes may be lost, even once they've been made again.
 fn close_failed(take file: io.File) {
   file.close() catch _ {}
-}
-
-table fault_of(reason: FsError) -> Fault {
-  :full or :too_large   => :no_space
-  :read_only or :denied => :write_protected
-  :missing              => :missing
-  :too_many             => :no_handles
-  else                  => :io_error
-}
-
-// Only the first row's errors say anything about where the path leads.
-table fault_of_lookup(reason: FsError) -> Fault {
-  :missing or :not_folder or :not_file or :invalid or :link => :folder_moved
-  :too_many => :no_handles
-  :other    => :io_error
-  else      => :folder_unreachable
 }

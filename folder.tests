@@ -1,7 +1,8 @@
 // These run on std's fake disk, which is a second opinion on how a failed flush behaves.
 
-import system { FakeDisk }
+import system { FakeDisk, FsError }
 import ./device { OldDevice, ThisDevice }
+import ./engine/handles { max_open_files }
 import ./flushstore { Error, MoveError, Options, Outcome, Store }
 import ./harness/common { folder, put, salvage_to }
 import ./simulated { Operation, SimulatedDisk }
