@@ -292,7 +292,7 @@ fn Store.apply(edit self, encoded: [u8]) fails cursor.Error {
     }
   }
 
-  @schedule.add(frames.frame_size(encoded.size))
+  @schedule.add(encoded.size)
   var input = cursor.new(encoded)
   spec var count = 0
   while not input.is_at_end() {
@@ -566,7 +566,18 @@ fn Store.log_transaction(edit self, transaction: Transaction) -> Outcome {
 fn Store.append(edit self, entry: [u8]) fails NotStored {
   proved require @owner is not none and @log.can_append()
 
-  claim if succeeds { @missing == old @missing }
+  claim if succeeds {
+    @missing == old @missing and @read_only_cause == old @read_only_cause
+  } else {
+    @read_only_cause is not none
+  }
+
+  // These spare the callers' proofs from reading the log's code again.
+  claim before Device.write(file) { is_current_or_new(file, old @log) }
+  claim before Device.flush(file) { is_current_or_new(file, old @log) }
+  claim if @log.current_file() is some(file) { is_current_or_new(file, old @log) }
+  claim has_only_failed_below(:log, @log.last_number + 1)
+  claim @log.can_append() == succeeds and @log.last_number >= old @log.last_number
 
   @log.append(entry) catch failure {
     @read_only_cause = Error.disk(failure.fault)

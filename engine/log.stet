@@ -210,7 +210,7 @@ pub fn Log.restart(edit self, entry: [u8]) fails Fault {
   }
 
   claim old @last_number < @last_number <= old @last_number + max_failures
-  claim has_not_failed_up_to(old @last_number)
+  claim has_only_failed_below(:log, @last_number + 1) and has_not_failed_up_to(old @last_number)
   claim if succeeds { @chain == [@last_number] }
 
   @start_segment(none, :new, entry, room_to_recover(entry.size))

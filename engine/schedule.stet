@@ -2,6 +2,8 @@
 
 must only panic explicitly
 
+import ./frames
+
 // Each recovery can add a segment, and opening the store reads them all.
 const max_segments = 64
 
@@ -18,8 +20,10 @@ pub type Schedule {
 
 pub fn Schedule.new(limit: Size?) -> Schedule { Schedule { limit } }
 
-pub fn Schedule.add(edit self, bytes: Int) {
-  @logged_bytes = Size.of(@logged_bytes + bytes) else panic("no disk holds a log this long")
+// Counts a transaction whose records have this size.
+pub fn Schedule.add(edit self, size: Size) {
+  logged_bytes = @logged_bytes + frames.frame_size(size)
+  @logged_bytes = Size.of(logged_bytes) else panic("no disk holds a log this long")
 }
 
 pub fn Schedule.is_due(self, segments: Size) -> Bool {

@@ -83,15 +83,26 @@ fn Store.save_checkpoint(edit self) -> Directory fails Error {
     // An append keeps the room to recover, so that the pages can't take it. It also shows a later
     // process that the segment is durable.
     if not @log.has_appended() {
-      @append(events.spacer(@ledger.epoch)) catch failure { fail Error.disk(failure.fault) }
+      @append(events.spacer(@ledger.epoch)) catch failure {
+        prove has_not_failed_after(@log.last_number)
+        fail Error.disk(failure.fault)
+      }
     }
 
+    prove has_not_failed_after(@log.last_number)
     written = @write_pages() catch cause {
+      prove has_not_failed_after(@log.last_number)
       if cause == Error.disk(:missing) { @missing.note_pages() }
       fail cause
     }
 
-    @log.restart(events.checkpoint(@ledger, written)) catch fault { fail Error.disk(fault) }
+    prove has_not_failed_after(@log.last_number)
+    @log.restart(events.checkpoint(@ledger, written)) catch fault {
+      prove has_not_failed_after(@log.last_number)
+      fail Error.disk(fault)
+    }
+
+    prove has_not_failed_after(@log.last_number)
     written
   } catch cause {
     @read_only_cause = cause
