@@ -250,6 +250,7 @@ fn Log.start_segment(
   payload = with_link(link, origin, entry)
   var failures = earlier_failures
   loop {
+    // Nothing can be appended until a try succeeds, and no number is used twice.
     invariant @segment is none and @last_number >= old @last_number
     invariant if earlier_failures == 0 {
       @last_number - old @last_number == failures and failures < max_failures

@@ -79,6 +79,7 @@ fn Store.save_checkpoint(edit self) -> Directory fails Error {
   claim before Device.flush(file) { is_current_or_new(file, old @log) }
   claim if @log.current_file() is some(file) { is_current_or_new(file, old @log) }
 
+  // The proof steps say that whichever call ends this, the segments still to come are sound.
   directory = {
     // An append keeps the room to recover, so that the pages can't take it. It also shows a later
     // process that the segment is durable.
