@@ -4,7 +4,7 @@
 None.
 
 ## What must always hold
-README.md lists the limits on these rules, under "How you can lose data".
+README.md lists the limits on these rules, under "How you can lose data" and "Other limits". GUIDE.md has the rules that README.md leaves to it.
 
 1. **Committed.** A transaction that I was told is committed is there after every restart, whole.
 2. **Failed.** A transaction that I was told has failed never appears, not even in part.

@@ -1,6 +1,6 @@
 #!/bin/sh
-# Adds the package to a new program, as README.md says to, and counts the handles that a store needs
-# there. Such a program has limits, so Stet follows its paths one name at a time.
+# Adds the package to a new program, as README.md says to, and runs the example there. Then it counts
+# the handles that a store needs. Such a program has limits, so Stet follows a path a name at a time.
 set -eu
 
 package=$PWD
@@ -10,11 +10,19 @@ mkdir -p "$top/flushstore" "$top/user/src"
 cp -R ./*.stet engine store "$top/flushstore"
 
 cd "$top/user"
-printf '%s\n\nlimits src/main.stet\n  may edit .\n' "$(head -n 1 "$package/package.stet")" >package.stet
+printf '%s\n\nlimits src/main.stet\n  may edit data\n' "$(head -n 1 "$package/package.stet")" >package.stet
 echo 'fn main() {}' >src/main.stet
 stet add ../flushstore me/flushstore
 echo '  may use Random, files' >>package.stet
 
+# Prints README.md's first block in this language.
+block() { sed -n "/^\`\`\`$1\$/,\$p" "$package/README.md" | sed '1d; /^```$/,$d'; }
+block stet >src/main.stet
+stet build -o example
+block text >expected
+./example | diff expected -
+
+sed -i 's/may edit data/may edit ./' package.stet
 as_user() { sed 's#^import flushstore#import me/flushstore#' "$package/harness/$1"; }
 as_user common.stet >src/common.stet
 as_user few_handles.stet >src/main.stet
