@@ -154,7 +154,7 @@ pub unique type Store {
 
   // Until a fresh segment is durable, recovery might still need any file.
   claim every pub method {
-    before Store.sweep_and_take_commits(_) { Log.resume returned _ or Log.restart returned _ }
+    before Sweeper.remove_unused_files(_) { Log.resume returned _ or Log.restart returned _ }
   }
 
   // A file that has failed is never written or flushed again, in that call or in a later one.
@@ -487,7 +487,7 @@ fn Store.log_transaction(edit self, transaction: Transaction) -> Outcome {
   claim @schedule.limit == old @schedule.limit
     and @owner == old @owner
     and @unproven == old @unproven
-  claim before Store.sweep_and_take_commits(_) { Log.resume returned _ }
+  claim before Sweeper.remove_unused_files(_) { Log.resume returned _ }
   claim if (old self).next_id() is some(id) { @agrees_with(result, id) }
   claim every id: TransactionId {
     (old self).settle(id) is :unknown or @settle(id) == (old self).settle(id)

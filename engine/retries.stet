@@ -1,5 +1,7 @@
 // Decides whether a failure is worth another try. A write is never tried again in the same file.
 
+must only panic explicitly
+
 import ../device { Fault }
 import ./durable { has_only_failed_below }
 import ./numbering { page_file_number, run_size }

@@ -166,8 +166,7 @@ fn cut_back(file: FileId, durable_size: Size, fault: Fault) -> Fault {
 
 pub type Trimmed = tried | file_missing
 
-// Nothing depends on the bytes being gone, so the only fault that matters is that the whole file
-// is.
+// Nothing depends on the bytes being gone, so it only matters whether the whole file is.
 pub fn trim(file: FileId, durable_size: Size) -> Trimmed {
   Device.truncate(file, durable_size) catch fault {
     if fault is :missing { return :file_missing }

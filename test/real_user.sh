@@ -1,6 +1,6 @@
 #!/bin/sh
-# Adds the package to a new program, as README.md says to, and runs the example there. Then it counts
-# the handles that a store needs. Such a program has limits, so Stet follows a path a name at a time.
+# Adds the package to a new program, as README.md says to, and runs its example. Then it counts the
+# handles that a store needs there. In a program with limits, Stet follows a path a name at a time.
 set -eu
 
 package=$PWD
@@ -10,7 +10,8 @@ mkdir -p "$top/flushstore" "$top/user/src"
 cp -R ./*.stet engine store "$top/flushstore"
 
 cd "$top/user"
-printf '%s\n\nlimits src/main.stet\n  may edit data\n' "$(head -n 1 "$package/package.stet")" >package.stet
+head -n 1 "$package/package.stet" >package.stet
+printf '\nlimits src/main.stet\n  may edit data\n' >>package.stet
 echo 'fn main() {}' >src/main.stet
 stet add ../flushstore me/flushstore
 echo '  may use Random, files' >>package.stet
